@@ -1,0 +1,44 @@
+// The four miners in the cage, and where they stand.
+
+pub table Miner | label: Str {
+  you           | "You"
+  bryn          | "Bryn"
+  mags          | "Mags"
+  jory          | "Jory"
+}
+
+// The rivals shuffle round one place at each landing, so that you challenge, and are challenged
+// by, each of them equally often.
+pub table Seating | left: Miner | across: Miner | right: Miner {
+  first           | :bryn       | :mags         | :jory
+  second          | :mags       | :jory         | :bryn
+  third           | :jory       | :bryn         | :mags
+}
+
+// The miners in the order that they speak, starting from you.
+pub fn Seating.order(self) -> [Miner; 4] { [:you, @left, @across, @right] }
+
+pub fn Seating.after(self, miner: Miner) -> Miner {
+  claim result != miner
+
+  if miner == :you { return @left }
+  if miner == @left { return @across }
+  if miner == @across { @right } else { :you }
+}
+
+// Nobody is ever skipped: every miner's turn comes within three turns of anyone else's.
+claim every seating: Seating {
+  every from: Miner {
+    every miner: Miner {
+      next = seating.after(from)
+      [from, next, seating.after(next), seating.after(seating.after(next))].has(miner)
+    }
+  }
+}
+
+test "the turn passes from left to right, and then back to you" {
+  for seating in Seating.all {
+    order = seating.order()
+    for place, miner in order { expect seating.after(miner) == order[(place + 1) % 4] }
+  }
+}
