@@ -1,0 +1,146 @@
+// A whole game: nine rounds on the way up the shaft, and the pennies that change hands in them.
+import random { Rng }
+import ./cards { Chord, Pitch, chord_of, deal }
+import ./levels { Level }
+import ./miners { Miner }
+import ./round { Move, Round, Showdown }
+
+pub const starting_purse = 20
+pub const hush_price = 1
+
+// A round goes from `bidding`, which a hush may interrupt, to `singing` once there's a challenge.
+// It's `settled` when the loser has paid.
+pub type Stage = bidding | hushed | singing | settled | surfaced
+
+// The loser paid `paid`, and the winner also took `pot`, which is what you had spent on hushing.
+pub data Outcome { level: Level, showdown: Showdown, paid: Size, pot: Size }
+
+pub type Ride {
+  pub readonly level: Level,
+  pub readonly round: Round,
+  pub readonly stage: Stage = :bidding,
+  pub readonly pot: Size = 0,
+  pub readonly outcomes: List<Outcome> = [],
+  purses: [Size; 4] = [starting_purse; 4],
+}
+  // No penny is ever made or lost, and since a purse is a Size, nobody is ever in debt.
+  claim @purses[0] + @purses[1] + @purses[2] + @purses[3] + @pot == 4 * starting_purse
+  // Your voice is never silent for free.
+  claim if @stage == :hushed { @pot >= hush_price }
+  // No pennies are left lying in the pot after a showdown.
+  claim if @stage is :settled | :surfaced { @pot == 0 }
+  claim (@round.showdown is none) == (@stage is :bidding | :hushed)
+
+fn deal_round(level: Level, opener: Miner, edit rng: Rng) -> Round {
+  Round(deal(level.hand_size, edit rng), level.seating(), opener)
+}
+
+pub fn Ride.new(edit rng: Rng) -> Ride {
+  Ride { level: :sump, round: deal_round(:sump, :you, edit rng) }
+}
+
+pub fn Ride.purse(self, miner: Miner) -> Size { @purses[Int(miner)] }
+
+pub fn Ride.is_humming(self) -> Bool { @stage is :bidding | :hushed }
+
+// The hum has one voice for each card in play, apart from your own while you're hushed.
+pub fn Ride.hum(self) -> Chord {
+  claim every pitch: Pitch {
+    result.on(pitch) == match @stage {
+      :bidding => @round.cards.count(card => card.pitch == pitch)
+      :hushed => @round.cards.count(card => card.pitch == pitch and card.holder != :you)
+      else => 0
+    }
+  }
+
+  match @stage {
+    :bidding => chord_of(@round.cards)
+    :hushed => chord_of(@round.cards.filter(card => card.holder != :you))
+    else => Chord {}
+  }
+}
+
+pub fn Ride.can_hush(self) -> Bool { @stage == :bidding and @purse(:you) >= hush_price }
+
+// Puts your penny in the pot, and silences your voice until `resume` or the next move.
+pub fn Ride.hush(edit self) -> Bool {
+  claim result == (old @stage == :bidding and old @purse(:you) >= 1)
+  claim if not result { identical(self, old self) }
+  claim if result { @stage == :hushed and @purse(:you) == old @purse(:you) - 1 }
+  claim every miner: Miner { miner == :you or @purse(miner) == old @purse(miner) }
+  claim identical(@round, old @round)
+
+  if not @can_hush() { return false }
+  @purses[Int(Miner.you)] -= hush_price
+  @pot += hush_price
+  @stage = :hushed
+  true
+}
+
+pub fn Ride.resume(edit self) {
+  if @stage == :hushed { @stage = :bidding }
+}
+
+// Returns false, and changes nothing, if the round doesn't allow the move.
+pub fn Ride.play(edit self, miner: Miner, move: Move) -> Bool {
+  claim result == old @round.allows(miner, move)
+  claim if not result { identical(self, old self) }
+  claim @round.cards == old @round.cards and @purses == old @purses
+
+  if not @round.play(miner, move) { return false }
+  @stage = if move == :challenge { :singing } else { :bidding }
+  true
+}
+
+// The loser of the showdown pays the winner the stake, or all that they have if that's less. The
+// winner takes the pot too.
+pub fn Ride.settle(edit self) {
+  claim if old @stage != :singing { identical(self, old self) }
+  claim if old @stage == :singing and @round.showdown is some(showdown) {
+    owed = min(@level.stake, old @purse(showdown.loser()))
+    @stage == :settled and every miner: Miner {
+      @purse(miner) - old @purse(miner)
+        == if miner == showdown.winner() {
+          owed + old @pot
+        } else if miner == showdown.loser() {
+          -owed
+        } else {
+          0
+        }
+    }
+  }
+
+  if @stage != :singing { return }
+  showdown = @round.showdown else panic("the singing only starts after a challenge")
+  paid = min(@level.stake, @purse(showdown.loser()))
+  @outcomes.push(Outcome { level: @level, showdown, paid, pot: @pot })
+  @purses[Int(showdown.loser())] -= paid
+  @purses[Int(showdown.winner())] += paid + @pot
+  @pot = 0
+  @stage = :settled
+}
+
+// Goes up from a settled round to the next level, where its loser opens, or else to the surface.
+pub fn Ride.climb(edit self, edit rng: Rng) {
+  claim if old @stage != :settled { identical(self, old self) }
+  claim @purses == old @purses
+
+  if @stage != :settled { return }
+  showdown = @round.showdown else panic("a settled round has had its showdown")
+  if @level.above() is some(level) {
+    @level = level
+    @round = deal_round(level, showdown.loser(), edit rng)
+    @stage = :bidding
+  } else {
+    @stage = :surfaced
+  }
+}
+
+// Miners with equal purses share a place.
+pub fn Ride.place(self, miner: Miner) -> Int {
+  claim (result == 1) == every other: Miner { @purse(other) <= @purse(miner) }
+
+  1 + Miner.all.count(other => @purse(other) > @purse(miner))
+}
+
+pub fn Ride.standings(self) -> List<Miner> { Miner.all.sorted_by(miner => @place(miner)) }
