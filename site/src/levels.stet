@@ -5,15 +5,15 @@ import ./miners { Seating }
 
 // `din` is the largest share of a pitch's strength that the gear can mask.
 pub table Level | label: Str        | meters: Int | hand_size: HandSize | stake: Size | din: F64 {
-  sump          | "The Sump"        | 900         | 2                   | 3           | 0.35
-  black_vein    | "Black Vein"      | 800         | 3                   | 3           | 0.38
-  stables       | "Pony Stables"    | 700         | 3                   | 3           | 0.41
-  nine_feet     | "Nine Feet Seam"  | 600         | 3                   | 4           | 0.44
-  old_workings  | "Old Workings"    | 500         | 4                   | 4           | 0.47
-  red_vein      | "Red Vein"        | 400         | 4                   | 4           | 0.50
-  pump_room     | "Pump Room"       | 300         | 4                   | 5           | 0.53
-  fan_drift     | "Fan Drift"       | 200         | 5                   | 5           | 0.56
-  under_wheel   | "Under the Wheel" | 100         | 5                   | 6           | 0.60
+  sump          | "The Sump"        | 900         | 2                   | 3           | 0.48
+  black_vein    | "Black Vein"      | 800         | 3                   | 3           | 0.50
+  stables       | "Pony Stables"    | 700         | 3                   | 3           | 0.52
+  nine_feet     | "Nine Feet Seam"  | 600         | 3                   | 4           | 0.54
+  old_workings  | "Old Workings"    | 500         | 4                   | 4           | 0.56
+  red_vein      | "Red Vein"        | 400         | 4                   | 4           | 0.58
+  pump_room     | "Pump Room"       | 300         | 4                   | 5           | 0.60
+  fan_drift     | "Fan Drift"       | 200         | 5                   | 5           | 0.62
+  under_wheel   | "Under the Wheel" | 100         | 5                   | 6           | 0.64
 }
 
 pub fn Level.above(self) -> Level? { Level.all.get(Int(self) + 1) }

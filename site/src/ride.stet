@@ -1,6 +1,7 @@
 // A whole game: nine rounds on the way up the shaft, and the pennies that change hands in them.
 import random { Rng }
 import ./cards { Chord, Pitch, chord_of, deal }
+import ./gear { Gear }
 import ./levels { Level }
 import ./miners { Miner }
 import ./round { Move, Round, Showdown }
@@ -18,6 +19,7 @@ pub data Outcome { level: Level, showdown: Showdown, paid: Size, pot: Size }
 pub type Ride {
   pub readonly level: Level,
   pub readonly round: Round,
+  pub readonly gear: Gear,
   pub readonly stage: Stage = :bidding,
   pub readonly pot: Size = 0,
   pub readonly outcomes: List<Outcome> = [],
@@ -36,7 +38,11 @@ fn deal_round(level: Level, opener: Miner, edit rng: Rng) -> Round {
 }
 
 pub fn Ride.new(edit rng: Rng) -> Ride {
-  Ride { level: :sump, round: deal_round(:sump, :you, edit rng) }
+  Ride {
+    level: :sump,
+    round: deal_round(:sump, :you, edit rng),
+    gear: Gear(Level.sump.din, edit rng),
+  }
 }
 
 pub fn Ride.purse(self, miner: Miner) -> Size { @purses[Int(miner)] }
@@ -130,6 +136,7 @@ pub fn Ride.climb(edit self, edit rng: Rng) {
   if @level.above() is some(level) {
     @level = level
     @round = deal_round(level, showdown.loser(), edit rng)
+    @gear = Gear(level.din, edit rng)
     @stage = :bidding
   } else {
     @stage = :surfaced
