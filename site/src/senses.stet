@@ -1,0 +1,70 @@
+// All that a rival knows about a deal, and the odds that they work out from it.
+import random
+import ./bids { Bid }
+import ./cards { Chord, Pitch, chord_of, copies_in_pack, hand_of, pack_size }
+import ./gear { Gear, spread }
+import ./miners { Miner }
+import ./round { Round }
+
+// Any ear is out by about this many voices, even on a pitch that's silent.
+const least_error = 0.35
+
+// `heard` estimates the voices on each pitch, and `spread` is how far out, in proportion, the
+// listener expects that to be.
+pub data Senses { hand: Chord, heard: List<F64>, spread: F64 }
+
+// This is the only way that anything about the cards reaches a rival. `ear_error` is how badly
+// they hear, on top of what the gear masks. They keep their first impression for the whole round.
+pub fn sense(round: Round, gear: Gear, miner: Miner, ear_error: F64) -> Senses {
+  Senses {
+    hand: chord_of(hand_of(round.cards, miner)),
+    heard: mishear(chord_of(round.cards), gear, miner, ear_error),
+    spread: spread(gear.din).hypot(ear_error),
+  }
+}
+
+fn mishear(hum: Chord, gear: Gear, miner: Miner, ear_error: F64) -> List<F64> {
+  var rng = random.stream(gear.seed, Int(miner)), heard = List<F64>()
+  for pitch in Pitch.all {
+    strength = F64(hum.on(pitch)) * gear.strength(pitch, 60.0 * rng.float())
+    heard.push(strength * (1.0 + ear_error * rng.normal()) + least_error * rng.normal())
+  }
+
+  heard
+}
+
+// The chance that a bid is true. By Bayes' rule, each possible count is weighed by how often it's
+// dealt, and by how well it explains what was heard.
+pub fn Senses.chance_of(self, bid: Bid) -> F64 {
+  var enough = 0.0, all = 0.0
+  for total in @hand.on(bid.pitch)..=copies_in_pack {
+    weight = @ways_to_deal(bid.pitch, total) * @likelihood(bid.pitch, total)
+    all += weight
+    if total >= bid.count { enough += weight }
+  }
+
+  enough / all
+}
+
+// How many ways the other three hands could bring this pitch up to `total`.
+fn Senses.ways_to_deal(self, pitch: Pitch, total: Int) -> F64 {
+  hand_size = @hand.voices.sum()
+  wanted = total - @hand.on(pitch)
+  matching = copies_in_pack - @hand.on(pitch)
+  choose(matching, wanted) * choose(pack_size - hand_size - matching, 3 * hand_size - wanted)
+}
+
+fn Senses.likelihood(self, pitch: Pitch, total: Int) -> F64 {
+  deviation = (F64(total) * @spread).hypot(least_error)
+  surprise = (@heard[Int(pitch)] - F64(total)) / deviation
+
+  // The small floor allows for having misheard altogether.
+  (-surprise * surprise / 2.0).exp() / deviation + 0.001
+}
+
+fn choose(from: Int, count: Int) -> F64 {
+  if not (0 <= count <= from) { return 0.0 }
+  var ways = 1.0
+  for i in 0..count { ways = ways * F64(from - i) / F64(i + 1) }
+  ways
+}
