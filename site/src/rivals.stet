@@ -1,0 +1,71 @@
+// How a rival chooses a move, from nothing but their senses and the claim on the table.
+import random { Rng }
+import ./bids { Bid, least_raise }
+import ./cards { Pitch }
+import ./miners { Miner }
+import ./ride { Ride }
+import ./round { Move }
+import ./senses { Senses, sense }
+
+// How well the rivals hear, which is the game's difficulty.
+pub table Crew | label: Str | ear_error: F64 {
+  weary        | "Weary"    | 0.7
+  wakeful      | "Wakeful"  | 0.3
+  sharp        | "Sharp"    | 0.08
+}
+
+// `deafness` multiplies the crew's ear error, `bluffing` is the chance of a bluff on each turn, and
+// `suspicion` tilts a close decision toward a challenge.
+data Temper { deafness: F64, bluffing: F64, suspicion: F64 }
+
+table temper_of(miner: Miner) -> Temper {
+  :bryn => Temper { deafness: 1.4, bluffing: 0.03, suspicion: 0.2 }
+  :mags => Temper { deafness: 0.6, bluffing: 0.1, suspicion: 0.0 }
+  :jory => Temper { deafness: 1.0, bluffing: 0.35, suspicion: -0.1 }
+  :you  => Temper { deafness: 1.0, bluffing: 0.0, suspicion: 0.0 }
+}
+
+// Even a bluff has to have this much chance of being true.
+const barely_credible = 0.15
+
+// About how often a raise gets challenged.
+const chance_of_challenge = 0.6
+
+// The move of the miner whose turn it is.
+pub fn next_move(ride: Ride, crew: Crew, edit rng: Rng) -> Move {
+  // A rival never gets stuck on a move that the rules refuse.
+  claim if ride.is_humming() { ride.round.allows(ride.round.turn, result) }
+
+  temper = temper_of(ride.round.turn)
+  senses = sense(ride.round, ride.gear, ride.round.turn, crew.ear_error * temper.deafness)
+  decide(senses, ride.round.last_bid(), temper, edit rng)
+}
+
+fn decide(senses: Senses, last: Bid?, temper: Temper, edit rng: Rng) -> Move {
+  claim match result {
+    :raise(bid) => bid.beats(last)
+    :challenge => last is not none
+  }
+
+  raises = Pitch.all.filter_map(pitch => least_raise(pitch, last))
+  safest = raises.max_by(bid => senses.chance_of(bid)) else return :challenge
+  if last is some(doubted) and prefers_challenge(senses, doubted, safest, temper) {
+    return :challenge
+  }
+
+  least_chance = if rng.chance(temper.bluffing) {
+    barely_credible
+  } else {
+    senses.chance_of(safest) - 0.03
+  }
+
+  choices = raises.filter(bid => senses.chance_of(bid) >= least_chance)
+  :raise(if choices.is_empty() { safest } else { choices[rng.below(choices.size)] })
+}
+
+// Compares what each move is expected to win, in stakes.
+fn prefers_challenge(senses: Senses, last: Bid, raise: Bid, temper: Temper) -> Bool {
+  from_challenge = 1.0 - 2.0 * senses.chance_of(last)
+  from_raise = chance_of_challenge * (2.0 * senses.chance_of(raise) - 1.0)
+  from_challenge + temper.suspicion > from_raise
+}
