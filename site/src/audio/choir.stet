@@ -1,0 +1,44 @@
+// The voices that hum one pitch, with an oscillator for each card.
+import ../cards { Pitch, copies_in_pack }
+import ./waves { Fader, Wave }
+
+// A closed mouth leaves a strong fundamental and little else.
+const hum_harmonics = [1.0, 0.36, 0.16, 0.07, 0.04, 0.02]
+
+// The singers stay within this many cycles of each other. That's close enough for their
+// fundamentals to add up, so that twice the cards are twice as strong, while their overtones
+// shimmer as a choir's do.
+const sway_cycles = 0.05
+const vibrato_cycles = 0.035
+
+// The height of one voice's fundamental. The ear favors the higher pitches, so they're softer.
+pub fn voice_height(pitch: Pitch) -> F64 { 0.032 * (Pitch.coal.hertz / pitch.hertz).pow(0.35) }
+
+pub type Choir { pitch: Pitch, hum: Wave, sine: Wave, voices: [Fader; copies_in_pack] }
+
+pub fn Choir.new(pitch: Pitch) -> Choir {
+  Choir { pitch, hum: Wave(hum_harmonics), sine: Wave([1.0]), voices: [Fader {}; copies_in_pack] }
+}
+
+pub fn Choir.set_voices(edit self, count: Size) {
+  for i in 0..copies_in_pack {
+    @voices[i].target = if i < count { 1.0 } else { 0.0 }
+  }
+}
+
+// The next sample, in which each voice has a height of 1.
+pub fn Choir.next(edit self, seconds: F64, step: F64) -> F64 {
+  // Each pitch has a vibrato of its own, which helps the ear to pick it out of the chord.
+  section = F64(Int(@pitch))
+  cycles = seconds * @pitch.hertz + vibrato_cycles * @sine.at(seconds * (4.3 + 0.4 * section))
+
+  var sum = 0.0
+  for i in 0..copies_in_pack {
+    level = @voices[i].next(step)
+    if level == 0.0 { continue }
+    sway = sway_cycles * @sine.at(seconds * (0.7 + 0.37 * F64(i) + 0.11 * section))
+    sum += level * @hum.at(cycles + sway)
+  }
+
+  sum
+}

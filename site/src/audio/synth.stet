@@ -1,0 +1,73 @@
+// Turns a scene into samples.
+import random { Rng }
+import ../cards { Chord, Pitch }
+import ../gear { Gear }
+import ./choir { Choir, voice_height }
+import ./waves { Band, Fader }
+
+// What there is to hear. `lean` is a pitch that you're straining to pick out from the others.
+pub data Scene { hum: Chord = Chord {}, gear: Gear = Gear {}, lean: Pitch? = none }
+
+// Leaning toward one pitch leaves this much of the others.
+const overheard = 0.12
+
+// Where the gear masks a pitch, it grinds there. Masking all of it would be as loud as this many
+// voices.
+const grind_in_voices = 3.0
+const grind_width = 30.0
+
+// The voices on one pitch, and what the gear and your attention do to them.
+type Section {
+  pitch: Pitch,
+  choir: Choir,
+  grind: Band,
+  choir_fader: Fader = Fader {},
+  grind_fader: Fader = Fader {},
+}
+
+fn Section.aim(edit self, scene: Scene, seconds: F64) {
+  is_attended = scene.lean is none or scene.lean == @pitch
+  height = voice_height(@pitch) * if is_attended { 1.0 } else { overheard }
+  @choir.set_voices(scene.hum.on(@pitch))
+  @choir_fader.target = height * scene.gear.strength(@pitch, seconds)
+  @grind_fader.target = height * grind_in_voices * scene.gear.masking(@pitch, seconds)
+}
+
+fn Section.next(edit self, seconds: F64, step: F64, edit rng: Rng) -> F64 {
+  voices = @choir_fader.next(step) * @choir.next(seconds, step)
+  voices + @grind_fader.next(step) * @grind.next(edit rng)
+}
+
+pub type Synth {
+  step: F64,
+  sections: List<Section>,
+  rng: Rng,
+  scene: Scene = Scene {},
+  seconds: F64 = 0.0,
+}
+
+pub fn Synth.new(sample_rate: F64) -> Synth {
+  step = 1.0 / sample_rate
+  sections = Pitch.all.map(pitch => Section {
+    pitch,
+    choir: Choir(pitch),
+    grind: Band(pitch.hertz, grind_width, step),
+  })
+
+  Synth { step, sections, rng: random.new(0) }
+}
+
+pub fn Synth.set_scene(edit self, scene: Scene) { @scene = scene }
+
+// Writes the next samples, with left and right interleaved. The hum is the same in both ears, so
+// nothing in it says who holds which card.
+pub fn Synth.fill(edit self, edit block: [F32]) {
+  for edit section in @sections { section.aim(@scene, @seconds) }
+  for frame in 0..block.size / 2 {
+    var middle = 0.0
+    for edit section in @sections { middle += section.next(@seconds, @step, edit @rng) }
+    block[2 * frame] = F32(middle)
+    block[2 * frame + 1] = F32(middle)
+    @seconds += @step
+  }
+}

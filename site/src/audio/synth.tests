@@ -1,0 +1,60 @@
+import ../cards { chord_of, deal }
+import ../levels { Level }
+import ./listening { Recording, height_at, peak, record }
+
+fn settled_recording(scene: Scene, rate: F64 = 8000.0, seconds: F64 = 1.0) -> Recording {
+  var synth = Synth(rate)
+  synth.set_scene(scene)
+  _ = record(edit synth, rate, 0.4)
+  record(edit synth, rate, seconds)
+}
+
+fn voices_in(recording: Recording, pitch: Pitch) -> F64 {
+  height_at(recording.left, recording.rate, pitch.hertz) / voice_height(pitch)
+}
+
+test "with the gear stopped, the count of every pitch can be read back from the samples" (
+  level: Level,
+  seed: Int,
+) {
+  var rng = random.new(seed)
+  cards = deal(level.hand_size, edit rng)
+  recording = settled_recording(Scene { hum: chord_of(cards) })
+  expect recording.left == recording.right
+  for pitch in Pitch.all {
+    expect voices_in(recording, pitch).round() == F64(cards.count(card => card.pitch == pitch))
+  }
+}
+
+test "the pitches and their strengths are the same at any sample rate" {
+  scene = Scene { hum: Chord { voices: [8, 0, 1, 7, 4] } }
+  recording = settled_recording(scene, rate: each(44_100.0, 48_000.0))
+  expect Pitch.all.map(pitch => voices_in(recording, pitch).round()) == [8.0, 0.0, 1.0, 7.0, 4.0]
+}
+
+test "the gear can make five voices weaker than four, and grinds where there are none" {
+  gear = Gear { din: 0.6, covers: [1.0, 0.0, 1.0, 0.0, 0.5] }
+  scene = Scene { hum: Chord { voices: [5, 4, 0, 0, 0] }, gear }
+  recording = settled_recording(scene, seconds: 3.0)
+  expect 2.5 < voices_in(recording, :coal) < 3.6
+  expect 5.0 < voices_in(recording, :iron) < 5.8
+  expect peak(settled_recording(Scene { gear }).left) > 2.0 * voice_height(:copper)
+}
+
+test "leaning toward a pitch leaves it as it was, and softens the others" {
+  recording = settled_recording(Scene { hum: Chord { voices: [3, 3, 3, 3, 3] }, lean: :copper })
+  expect voices_in(recording, :copper).round() == 3.0
+  expect 0.2 < voices_in(recording, :iron) < 0.5
+}
+
+test "an empty scene is silent" { expect peak(settled_recording(Scene {}).left) == 0.0 }
+
+test "voices come and go without a click" {
+  var synth = Synth(48_000.0), samples = List<F64>()
+  for count in [0, 8, 0] {
+    synth.set_scene(Scene { hum: Chord { voices: [count, 0, 0, 0, 0] } })
+    samples.extend(record(edit synth, 48_000.0, 0.2).left)
+  }
+
+  for i in 1..samples.size { expect (samples[i] - samples[i - 1]).abs() < 0.025 }
+}

@@ -1,0 +1,55 @@
+// The small parts that every sound here is built from.
+import math { tau }
+import random { Rng }
+
+const table_size = 1024
+
+// One cycle of a wave, with its first sample repeated at the end for the sake of interpolation.
+pub type Wave { samples: List<F64> }
+
+// `harmonics` are the strengths of the fundamental and its overtones.
+pub fn Wave.new(harmonics: [F64]) -> Wave {
+  var samples = List.filled(table_size + 1, 0.0)
+  for i in 0..=table_size {
+    angle = tau * F64(i) / F64(table_size)
+    for below, strength in harmonics { samples[i] += strength * (F64(below + 1) * angle).sin() }
+  }
+
+  Wave { samples }
+}
+
+pub fn Wave.at(self, cycles: F64) -> F64 {
+  position = (cycles - cycles.floor()) * F64(table_size)
+  i = position.to_int_clamped(0, table_size - 1)
+  @samples[i] + (@samples[i + 1] - @samples[i]) * (position - F64(i))
+}
+
+// A level that eases toward its target, since a sudden step would be heard as a click.
+pub data Fader { level: F64 = 0.0, target: F64 = 0.0 }
+
+const fade_seconds = 0.04
+
+// `step` is the time between two samples, in seconds.
+pub fn Fader.next(edit self, step: F64) -> F64 {
+  @level += (@target - @level) * step / fade_seconds
+  if @target == 0.0 and @level < 0.0001 { @level = 0.0 }
+  @level
+}
+
+// Noise in a band around one frequency, which has the power of a sine wave of height 1.
+pub type Band { turn_x: F64, turn_y: F64, drive: F64, x: F64 = 0.0, y: F64 = 0.0 }
+
+pub fn Band.new(hertz: F64, width: F64, step: F64) -> Band {
+  kept = (-tau * width / 2.0 * step).exp()
+  angle = tau * hertz * step
+  drive = (12.0 * (1.0 - kept * kept)).sqrt()
+  Band { turn_x: kept * angle.cos(), turn_y: kept * angle.sin(), drive }
+}
+
+// A point circles the origin at the band's frequency. It spirals inward, and is kicked at random.
+pub fn Band.next(edit self, edit rng: Rng) -> F64 {
+  x = @x * @turn_x - @y * @turn_y + @drive * (rng.float() - 0.5)
+  @y = @x * @turn_y + @y * @turn_x
+  @x = x
+  x
+}
