@@ -12,7 +12,7 @@ const sway_cycles = 0.05
 const vibrato_cycles = 0.035
 
 // The height of one voice's fundamental. The ear favors the higher pitches, so they're softer.
-pub fn voice_height(pitch: Pitch) -> F64 { 0.032 * (Pitch.coal.hertz / pitch.hertz).pow(0.35) }
+pub fn voice_height(pitch: Pitch) -> F64 { 0.028 * (Pitch.coal.hertz / pitch.hertz).pow(0.35) }
 
 pub type Choir { pitch: Pitch, hum: Wave, sine: Wave, voices: [Fader; copies_in_pack] }
 

@@ -1,9 +1,11 @@
-// Turns a scene into samples.
+// Turns a scene, and the tones that are played over it, into samples.
 import random { Rng }
 import ../cards { Chord, Pitch }
 import ../gear { Gear }
 import ./choir { Choir, voice_height }
-import ./waves { Band, Fader }
+import ./tones { Tone }
+import ./waves { Band, Fader, Wave }
+import ./winding { Winding }
 
 // What there is to hear. `lean` is a pitch that you're straining to pick out from the others.
 pub data Scene { hum: Chord = Chord {}, gear: Gear = Gear {}, lean: Pitch? = none }
@@ -41,8 +43,11 @@ fn Section.next(edit self, seconds: F64, step: F64, edit rng: Rng) -> F64 {
 pub type Synth {
   step: F64,
   sections: List<Section>,
+  winding: Winding,
+  sine: Wave,
   rng: Rng,
   scene: Scene = Scene {},
+  tones: List<Tone> = [],
   seconds: F64 = 0.0,
 }
 
@@ -54,20 +59,46 @@ pub fn Synth.new(sample_rate: F64) -> Synth {
     grind: Band(pitch.hertz, grind_width, step),
   })
 
-  Synth { step, sections, rng: random.new(0) }
+  Synth { step, sections, winding: Winding(step), sine: Wave([1.0]), rng: random.new(0) }
 }
 
 pub fn Synth.set_scene(edit self, scene: Scene) { @scene = scene }
+
+pub fn Synth.play(edit self, tones: [Tone]) {
+  for tone in tones { @tones.push(Tone { ..tone, delay: @seconds + tone.delay }) }
+}
 
 // Writes the next samples, with left and right interleaved. The hum is the same in both ears, so
 // nothing in it says who holds which card.
 pub fn Synth.fill(edit self, edit block: [F32]) {
   for edit section in @sections { section.aim(@scene, @seconds) }
+  @winding.set_din(@scene.gear.din)
+
   for frame in 0..block.size / 2 {
-    var middle = 0.0
-    for edit section in @sections { middle += section.next(@seconds, @step, edit @rng) }
-    block[2 * frame] = F32(middle)
-    block[2 * frame + 1] = F32(middle)
+    middle = @next_of_scene()
+    (left, right) = @next_of_tones()
+    block[2 * frame] = F32(middle + left)
+    block[2 * frame + 1] = F32(middle + right)
     @seconds += @step
   }
+
+  now = @seconds
+  @tones.retain(tone => tone.end() > now)
+}
+
+fn Synth.next_of_scene(edit self) -> F64 {
+  var sum = @winding.next(@seconds, @step, edit @rng)
+  for edit section in @sections { sum += section.next(@seconds, @step, edit @rng) }
+  sum
+}
+
+fn Synth.next_of_tones(self) -> (F64, F64) {
+  var left = 0.0, right = 0.0
+  for tone in @tones {
+    sample = tone.sample(@seconds, @sine)
+    left += sample * min(1.0 - tone.pan, 1.0)
+    right += sample * min(1.0 + tone.pan, 1.0)
+  }
+
+  (left, right)
 }

@@ -58,3 +58,9 @@ test "voices come and go without a click" {
 
   for i in 1..samples.size { expect (samples[i] - samples[i - 1]).abs() < 0.025 }
 }
+
+test "the loudest hum that can be dealt doesn't clip, even where the gear masks none of it" {
+  gear = Gear { din: 0.64, covers: [0.0, 0.0, 0.0, 1.0, 1.0] }
+  scene = Scene { hum: Chord { voices: [8, 8, 4, 0, 0] }, gear }
+  expect peak(settled_recording(scene, seconds: 20.0).left) < 1.0
+}
