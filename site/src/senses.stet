@@ -14,7 +14,7 @@ const least_error = 0.35
 pub data Senses { hand: Chord, heard: List<F64>, spread: F64 }
 
 // This is the only way that anything about the cards reaches a rival. `ear_error` is how badly
-// they hear, on top of what the gear masks. They keep their first impression for the whole round.
+// they hear, on top of what the gear masks.
 pub fn sense(round: Round, gear: Gear, miner: Miner, ear_error: F64) -> Senses {
   Senses {
     hand: chord_of(hand_of(round.cards, miner)),
@@ -24,13 +24,21 @@ pub fn sense(round: Round, gear: Gear, miner: Miner, ear_error: F64) -> Senses {
 }
 
 fn mishear(hum: Chord, gear: Gear, miner: Miner, ear_error: F64) -> List<F64> {
-  var rng = random.stream(gear.seed, Int(miner)), heard = List<F64>()
-  for pitch in Pitch.all {
-    strength = F64(hum.on(pitch)) * gear.strength(pitch, 60.0 * rng.float())
-    heard.push(strength * (1.0 + ear_error * rng.normal()) + least_error * rng.normal())
+  // Each rival catches the wheel at some different point in its turning.
+  moment = F64(gear.seed % 1000) / 10.0 + F64(Int(miner))
+  masked = Pitch.all.map(pitch => F64(hum.on(pitch)) * gear.strength(pitch, moment))
+  misjudge(masked, gear, miner, ear_error)
+}
+
+// What a listener makes of the strengths that reach them. Each listener has their own mistakes,
+// which last until the next level.
+pub fn misjudge(strengths: [F64], gear: Gear, listener: Miner, ear_error: F64) -> List<F64> {
+  var rng = random.stream(gear.seed, Int(listener)), judged = List<F64>()
+  for strength in strengths {
+    judged.push(strength * (1.0 + ear_error * rng.normal()) + least_error * rng.normal())
   }
 
-  heard
+  judged
 }
 
 // The chance that a bid is true. By Bayes' rule, each possible count is weighed by how often it's

@@ -1,0 +1,32 @@
+// The optional picture of the sound. It plays the scene on a synthesizer of its own, so it works
+// with no speakers, and it measures the samples and never looks at the counts.
+import ./audio/meter { Meter }
+import ./audio/synth { Scene, Synth }
+import ./senses { misjudge }
+
+// This is high enough for every overtone of the hum, and cheap enough for the page's own thread.
+const sample_rate = 8000.0
+
+pub const frame_time = 50ms
+const samples_in_frame = 400
+
+// A meter is steadier than any ear, so under the gear it's given the mistakes of a good one.
+const eye_error = 0.1
+
+pub type Picture { synth: Synth, meter: Meter }
+
+pub fn Picture.new() -> Picture {
+  Picture { synth: Synth(sample_rate), meter: Meter(sample_rate) }
+}
+
+// Listens for `frame_time`, and returns how many voices each pitch seems to have.
+pub fn Picture.next_frame(edit self, scene: Scene) -> List<F64> {
+  var block = List.filled(2 * samples_in_frame, F32(0.0))
+  @synth.set_scene(scene)
+  @synth.fill(edit block)
+  @meter.hear(block)
+
+  measured = @meter.strengths()
+  if scene.gear.din == 0.0 { return measured }
+  misjudge(measured, scene.gear, :you, eye_error).map(strength => max(strength, 0.0))
+}
