@@ -6,6 +6,8 @@ pub type Count = Int where 1 <= it <= copies_in_pack
 // Says that the four hands hold at least `count` cards of this pitch between them.
 pub data Bid { count: Count, pitch: Pitch }
 
+pub fn Bid.label(self) -> Text { "{@count} {@pitch.label}" }
+
 // A bid's place among all the bids, from 0 for one Coal to 39 for eight Gold.
 pub fn Bid.rank(self) -> Int { (@count - 1) * Pitch.all.size + Int(@pitch) }
 

@@ -1,0 +1,55 @@
+// The sentences that say what's happening.
+import ./miners { Miner }
+import ./ride { Outcome }
+import ./round { Round, Showdown }
+
+pub fn pence(count: Int) -> Text { count.with_noun("penny", "pence") }
+
+// As in "You claim" and "Bryn claims".
+fn does(miner: Miner, verb: Str) -> Text {
+  if miner == :you { "You {verb}" } else { "{miner.label} {verb}s" }
+}
+
+fn object(miner: Miner) -> Str {
+  if miner == :you { "you" } else { miner.label }
+}
+
+pub fn of_bidding(round: Round) -> Text {
+  call = round.calls.last() else {
+    return if round.turn == :you {
+      "You open. Listen, then pick a claim."
+    } else {
+      "{round.turn.label} opens."
+    }
+  }
+
+  said = "{does(call.miner, "claim")} {call.bid.label()}."
+  if round.turn == :you {
+    "{said} Raise or challenge."
+  } else {
+    "{said} Over to {round.turn.label}."
+  }
+}
+
+pub fn of_count(showdown: Showdown) -> Text {
+  found = match showdown.found {
+    0 => "There's no"
+    1 => "There's 1"
+    else => "There are {showdown.found}"
+  }
+
+  verdict = if showdown.bid_stands() { "stands" } else { "falls" }
+  "{found} {showdown.bid.pitch.label}, so the claim of {showdown.bid.count} {verdict}."
+}
+
+pub fn of_payment(outcome: Outcome) -> Text {
+  (loser, winner) = (outcome.showdown.loser(), outcome.showdown.winner())
+  paid = if outcome.paid == 0 {
+    "{loser.label} can't pay {object(winner)} a penny."
+  } else {
+    "{does(loser, "pay")} {object(winner)} {pence(outcome.paid)}."
+  }
+
+  if outcome.pot == 0 { return paid }
+  "{paid} {does(winner, "take")} the hush money too, {pence(outcome.pot)}."
+}

@@ -1,0 +1,32 @@
+// Helpers for the page tests, which play as a person would and know only what the page shows.
+import test_tabs { BrowserTab, becomes_true, css, open_tab }
+
+pub fn start_ride() -> BrowserTab { open_tab("/") }
+
+pub fn narration(tab: BrowserTab) -> Text { tab.texts(css(".narrator p")).join(" ") }
+
+pub fn make_claim(tab: BrowserTab, bid: Str) {
+  tab.click(bid)
+  tab.click("Claim {bid}")
+}
+
+// Waits for your turn, and returns false if the round ends first.
+pub fn comes_round(tab: BrowserTab) -> Bool {
+  expect becomes_true(60s, () => tab.count(css(".narrator.yours, .narrator .aside")) == 1)
+  tab.count(css(".narrator.yours")) == 1
+}
+
+// Opens with the lowest claim, in as many rides as it takes for the turn to come back to you.
+pub fn ride_to_second_turn(meanwhile: Str? = none) -> BrowserTab {
+  loop {
+    tab = start_ride()
+    make_claim(tab, "1 Coal")
+    if meanwhile is some(target) { tab.click(target) }
+    if comes_round(tab) { return tab }
+    tab.close()
+  }
+}
+
+pub fn wait_for_verdict(tab: BrowserTab) {
+  expect becomes_true(30s, () => tab.count(css(".narrator .aside")) == 1)
+}

@@ -1,0 +1,55 @@
+.board {
+  display: grid;
+  grid-template-columns: repeat(5, minmax(0, 1fr));
+  gap: clamp(4px, 0.7vw, 8px);
+  min-height: 0;
+}
+
+.ladder { display: grid; grid-template-rows: 1fr auto; gap: 6px; }
+
+.rungs {
+  position: relative;
+  display: flex;
+  flex-direction: column-reverse;
+  border-radius: 10px;
+  overflow: hidden;
+  background: color-mix(in srgb, var(--pitch) 6%, var(--night));
+  box-shadow: inset 0 0 0 1px color-mix(in srgb, var(--pitch) 16%, transparent);
+}
+
+.rung {
+  position: relative;
+  flex: 1 1 0;
+  display: flex;
+  align-items: center;
+  justify-content: center;
+  gap: 0.35em;
+  min-height: 1.7rem;
+  padding: 0;
+  border-radius: 0;
+  border-top: 1px solid color-mix(in srgb, var(--pitch) 14%, transparent);
+  color: var(--pitch);
+  font: 1.15rem var(--font-heading);
+  text-shadow: 0 0 5px var(--night), 0 0 2px var(--night);
+  outline-offset: -3px;
+  transition: background-color 0.2s, color 0.2s;
+}
+
+.rung:last-child { border-top: 0; }
+.rung:enabled:hover { background: color-mix(in srgb, var(--pitch) 20%, transparent); }
+.rung:disabled { opacity: 1; color: #625d58; background: #07080a66; }
+
+.claimant { font: 600 0.72rem var(--font-sans); color: var(--faint); }
+
+.rung.standing { color: var(--chalk); box-shadow: inset 0 0 0 2px var(--chalk); border-radius: 8px; }
+.standing .claimant { color: inherit; }
+
+.rung[aria-pressed="true"]:enabled {
+  background: var(--pitch);
+  color: var(--night);
+  text-shadow: none;
+  border-radius: 8px;
+  outline-color: var(--night);
+}
+
+.foot { text-align: center; color: var(--pitch); }

@@ -1,0 +1,34 @@
+// The board has a ladder for each pitch, and a rung on it for each claim that could be made.
+import ../bids { Bid }
+import ../cards { Pitch, copies_in_pack }
+import ../game
+
+pub view Board() {
+  <div class="board" role="group" aria-label="Claims">
+    for pitch in Pitch.all {
+      <div class="ladder pitch-{pitch.name}">
+        <div class="rungs">
+          for count in 1..=copies_in_pack { <Rung bid={Bid { count, pitch }}/> }
+        </div>
+        <span class="foot">{pitch.label}</span>
+      </div>
+    }
+  </div>
+}
+
+view Rung(bid: Bid) {
+  live is_chosen = game.choice == bid
+  live call = game.ride.round.calls.first_where(call => call.bid == bid)
+
+  <button
+    class="rung plain"
+    class.standing={game.last_bid == bid}
+    aria-label={bid.label()}
+    aria-pressed={@is_chosen}
+    disabled={not game.is_open(bid)}
+    on.click={game.choose(if @is_chosen { none } else { bid })}
+  >
+    <b>{bid.count}</b>
+    if @call is some(call) { <small class="claimant">{call.miner.label}</small> }
+  </button>
+}

@@ -1,0 +1,17 @@
+.narrator {
+  display: grid;
+  align-content: center;
+  min-height: 3.6em;
+  text-align: center;
+  font: clamp(1rem, 1.7vw, 1.4rem) / 1.25 var(--font-heading);
+  color: var(--faint);
+}
+
+.narrator p { margin: 0; text-wrap: balance; }
+.narrator.yours, .narrator p:not(:only-child) { color: var(--chalk); }
+.narrator p.aside { margin-top: 0.2em; font: 0.72em var(--font-sans); color: var(--lamp); }
+
+.moves { display: flex; gap: 8px; }
+.moves button { flex: 1 1 0; min-height: 3rem; padding-inline: 0.4em; font-size: 1rem; }
+.challenge:enabled { border-color: #e9785f; color: #ffb3a1; background: #2a1310; }
+.challenge:enabled:hover { background: #421b15; }

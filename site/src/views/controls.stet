@@ -1,0 +1,41 @@
+// What's said about the round, and the buttons that play it.
+import ../game
+import ../narration
+
+pub view Narrator() {
+  <div class="narrator" class.yours={game.is_your_turn} role="status">
+    if game.ride.is_humming() {
+      <p>{narration.of_bidding(game.ride.round)}</p>
+    } else if game.ride.outcomes.last() is some(outcome) {
+      <p>{narration.of_count(outcome.showdown)}</p>
+      <p class="aside">{narration.of_payment(outcome)}</p>
+    }
+  </div>
+}
+
+pub view Moves() {
+  <div class="moves">
+    if game.ride.is_humming() {
+      <button
+        class="challenge"
+        disabled={not game.ride.round.allows(:you, :challenge)}
+        on.click={game.challenge()}
+      >
+        if game.last_bid is some(bid) and game.is_your_turn {
+          "Challenge {bid.label()}"
+        } else {
+          "Challenge"
+        }
+      </button>
+      <button
+        class="primary"
+        disabled={game.choice is none or not game.is_your_turn}
+        on.click={game.raise()}
+      >
+        if game.choice is some(bid) { "Claim {bid.label()}" } else { "Pick a claim" }
+      </button>
+    } else {
+      <button class="primary" autofocus on.click={game.ride_on()}>"Ride on"</button>
+    }
+  </div>
+}
