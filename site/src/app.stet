@@ -1,12 +1,14 @@
 // Cards in the Dark, a bluffing game that's played by ear.
 import ./views/board { Board }
-import ./views/controls { Moves, Narrator }
+import ./views/cage { Cage }
+import ./views/controls { Moves }
+import ./views/depth { Depth }
 
 view Page() {
   <div class="page dark">
-    <header class="top"><h1>"Cards in the Dark"</h1></header>
+    <header class="top"><h1>"Cards in the Dark"</h1><Depth/></header>
     <main class="ride">
-      <Narrator/>
+      <Cage/>
       <section class="panel" aria-label="Your play"><Board/><Moves/></section>
     </main>
   </div>

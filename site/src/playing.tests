@@ -30,3 +30,13 @@ pub fn ride_to_second_turn(meanwhile: Str? = none) -> BrowserTab {
 pub fn wait_for_verdict(tab: BrowserTab) {
   expect becomes_true(30s, () => tab.count(css(".narrator .aside")) == 1)
 }
+
+// The cards of this miner's that are face up.
+pub fn hand(tab: BrowserTab, name: Str) -> List<Text> {
+  tab.texts(css(if name == "You" { ".own-place .face" } else { ".rival[aria-label={name}] .face" }))
+}
+
+// Yours, Bryn's, Mags's and Jory's.
+pub fn purses(tab: BrowserTab) -> List<Text> {
+  tab.texts(css(".own-place .purse")) + tab.texts(css(".rival .purse"))
+}

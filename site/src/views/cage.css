@@ -1,0 +1,118 @@
+.cage {
+  --light: 0.2;
+  container-type: size;
+  position: relative;
+  isolation: isolate;
+  display: grid;
+  grid-template: minmax(0, 1fr) auto auto / minmax(0, 1fr);
+  overflow: hidden;
+  padding-bottom: 2.5%;
+  border-radius: 14px;
+  box-shadow: 0 0 0 1px var(--line);
+}
+
+.cage.lit { --light: 1; }
+
+.shaft, .shaft > * { position: absolute; inset: 0; }
+.shaft { z-index: -1; background: #08090c; }
+
+/* The wall slides down by exactly one tile, and then starts again. */
+.rock {
+  top: -480px;
+  background: url(/rock.svg) center top / 640px 480px;
+  opacity: 0.24;
+  animation: slide-by 4.5s linear infinite;
+  transition: opacity 0.9s;
+}
+
+.lit .rock { opacity: 0.9; animation-play-state: paused; }
+
+.glow {
+  background: radial-gradient(75% 62% at 50% 8%, #ffbe6488, #c9701f2e 55%, transparent);
+  opacity: 0;
+  transition: opacity 0.9s;
+}
+
+.lit .glow { opacity: 1; }
+
+.bars {
+  background:
+    linear-gradient(transparent 38%, #07080ae6 58%, var(--night) 72%),
+    radial-gradient(120% 100% at 50% 30%, transparent 45%, #000c),
+    linear-gradient(transparent 7%, #050506 7% 9.5%, transparent 9.5%),
+    linear-gradient(90deg, #050506 8%, #ffffff0d 8% 10%, transparent 10%) 4.6cqw 0 / 10cqw;
+}
+
+@keyframes slide-by { to { translate: 0 480px; } }
+
+.rivals { display: grid; justify-items: center; align-items: end; }
+
+.rival {
+  grid-area: 1 / 1;
+  display: grid;
+  justify-items: center;
+  gap: 1cqh;
+  width: 32.5cqw;
+  transition: translate 0.9s ease-in-out;
+}
+
+.bust {
+  width: min(30cqw, 35cqh);
+  margin-bottom: -2cqh;
+  mask: linear-gradient(black 90%, transparent);
+}
+
+.speech {
+  position: relative;
+  margin: 0 0 -1.5cqh;
+  padding: 0.25em 0.8em;
+  border-radius: 1em;
+  background: var(--pitch, var(--chalk));
+  color: var(--night);
+  font: 600 clamp(0.8rem, 2.5cqw, 1.25rem) var(--font-heading);
+  white-space: nowrap;
+  animation: speak 0.25s ease-out;
+}
+
+.speech::after {
+  content: "";
+  position: absolute;
+  top: calc(100% - 1px);
+  left: calc(50% - 0.35em);
+  width: 0.7em;
+  height: 0.4em;
+  background: inherit;
+  clip-path: polygon(0 0, 100% 0, 50% 100%);
+}
+
+.speech.passed, .speech.thinking { background: #22232a; color: var(--faint); font-weight: 400; }
+
+@keyframes speak { from { scale: 0.6; opacity: 0; } }
+
+.nameplate {
+  position: relative;
+  display: flex;
+  align-items: center;
+  gap: 0.7em;
+  margin: 0;
+  padding: 0.15em 0.75em;
+  border-radius: 1em;
+  font-size: clamp(0.78rem, 2cqw, 1rem);
+  transition: box-shadow 0.3s;
+}
+
+.nameplate b { font: 1.15em var(--font-heading); }
+.nameplate.speaking { box-shadow: 0 0 0 1.5px var(--lamp), 0 0 18px #f5c17140; }
+
+.purse { display: flex; align-items: center; gap: 0.3em; color: var(--lamp); }
+
+.purse::before {
+  content: "";
+  width: 0.85em;
+  height: 0.85em;
+  border-radius: 50%;
+  background: radial-gradient(circle at 35% 30%, #f3c184, #a8622c);
+  box-shadow: inset 0 0 0 1px #6d3c18;
+}
+
+.own-place { display: grid; justify-items: center; gap: 1.6cqh; }

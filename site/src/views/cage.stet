@@ -1,0 +1,74 @@
+// The inside of the cage, with the rivals facing you and the shaft sliding by behind them.
+import ../game
+import ../miners { Miner }
+import ./controls { Narrator }
+import ./hand { Hand }
+import ./portraits { Portrait }
+
+pub view Cage() {
+  <section class="cage" class.lit={not game.ride.is_humming()} aria-label="The cage">
+    <Shaft/>
+    <div class="rivals">
+      for miner in Miner.all {
+        if miner != :you { <Rival miner={miner}/> }
+      }
+    </div>
+    <Narrator/>
+    <div class="own-place">
+      <Nameplate miner={:you}/>
+      <Hand miner={:you}/>
+    </div>
+  </section>
+}
+
+view Shaft() {
+  <div class="shaft" aria-hidden="true">
+    <div class="rock"></div>
+    <div class="glow"></div>
+    <div class="bars"></div>
+  </div>
+}
+
+// From -1 on your left to 1 on your right. You face the middle.
+fn position_of(miner: Miner) -> Int {
+  seating = game.ride.round.seating
+  if miner == seating.left { -1 } else if miner == seating.right { 1 } else { 0 }
+}
+
+view Rival(miner: Miner) {
+  live turn = game.ride.round.turn
+  live gaze = if @turn == :you { 0 } else { (position_of(@turn) - position_of(miner)).clamp(-1, 1) }
+
+  <div
+    class="rival"
+    role="group"
+    aria-label={miner.label}
+    style.translate="{100 * position_of(miner)}%"
+  >
+    <Speech miner={miner}/>
+    <div class="bust"><Portrait miner={miner} gaze={@gaze}/></div>
+    <Nameplate miner={miner}/>
+    <Hand miner={miner}/>
+  </div>
+}
+
+view Speech(miner: Miner) {
+  live round = game.ride.round
+
+  if @round.showdown?.challenger == miner {
+    <p class="speech challenging">"Sing them out!"</p>
+  } else if game.ride.is_humming() and @round.turn == miner {
+    <p class="speech thinking" aria-label="Thinking">"· · ·"</p>
+  } else if @round.calls.last_where(call => call.miner == miner) is some(call) {
+    <p class="speech pitch-{call.bid.pitch.name}" class.passed={call.bid != game.last_bid}>
+      {call.bid.label()}
+    </p>
+  }
+}
+
+view Nameplate(miner: Miner) {
+  <p class="nameplate" class.speaking={game.ride.is_humming() and game.ride.round.turn == miner}>
+    <b>{miner.label}</b>
+    <span class="purse" title="Pence">{game.ride.purse(miner)}</span>
+  </p>
+}

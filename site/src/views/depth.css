@@ -1,0 +1,8 @@
+.depth { display: flex; align-items: center; gap: 12px; white-space: nowrap; }
+.depth p { margin: 0; color: var(--faint); font-size: 0.88rem; }
+.depth b { margin-right: 0.4em; color: var(--chalk); font: 1.05rem var(--font-heading); }
+
+.marks { display: flex; align-items: end; gap: 3px; width: 60px; height: 20px; }
+.marks { clip-path: polygon(0 80%, 100% 0, 100% 100%, 0 100%); }
+.marks i { flex: 1; height: 100%; background: #34302c; transition: background-color 0.8s; }
+.marks .reached { background: var(--lamp); }

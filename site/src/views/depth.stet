@@ -1,0 +1,15 @@
+// How far up the shaft the cage has come.
+import ../game
+import ../levels { Level }
+import ../narration { pence }
+
+pub view Depth() {
+  live level = game.ride.level
+
+  <div class="depth">
+    <div class="marks" role="img" aria-label="Level {Int(@level) + 1} of {Level.all.size}">
+      for mark in Level.all { <i class.reached={Int(mark) <= Int(@level)}></i> }
+    </div>
+    <p><b>{@level.label}</b>" {@level.meters} m down · stake {pence(@level.stake)}"</p>
+  </div>
+}

@@ -1,0 +1,40 @@
+.hand { display: flex; justify-content: center; gap: 0.5cqw; margin: 0; padding: 0; list-style: none; }
+
+.playing-card {
+  --width: 5.6cqw;
+  display: grid;
+  place-content: center;
+  justify-items: center;
+  gap: 0.3em;
+  width: var(--width);
+  height: calc(var(--width) * 1.42);
+  margin: 0;
+  border-radius: calc(var(--width) * 0.12);
+  font: calc(var(--width) * 0.26) var(--font-heading);
+}
+
+.own { gap: 1cqw; }
+.own .playing-card { --width: min(10cqw, 12cqh); font-size: calc(var(--width) * 0.24); }
+
+.back {
+  background: repeating-linear-gradient(45deg, #191a1e 0 3px, #0e0f12 3px 6px);
+  box-shadow: inset 0 0 0 1px #34353b;
+}
+
+.face {
+  color: var(--pitch);
+  background: linear-gradient(color-mix(in srgb, var(--pitch) 22%, #0b0c0e), #0b0c0e);
+  box-shadow: inset 0 0 0 1.5px color-mix(in srgb, var(--pitch) 75%, black), 0 4px 12px #000a;
+  animation: turn-over 0.25s ease-out;
+  transition: translate 0.25s, opacity 0.4s, box-shadow 0.25s;
+}
+
+.ripple {
+  width: 2.7em;
+  fill: none;
+  stroke: currentColor;
+  stroke-width: 2;
+  stroke-linecap: round;
+}
+
+@keyframes turn-over { from { scale: 0 1; } }

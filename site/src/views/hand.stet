@@ -1,0 +1,38 @@
+// A miner's cards.
+import ../cards { Pitch, hand_of }
+import ../game
+import ../miners { Miner }
+
+pub view Hand(miner: Miner) {
+  live is_shown = miner == :you or not game.ride.is_humming()
+
+  <ul
+    class="hand"
+    class.own={miner == :you}
+    aria-label={if miner == :you { "Your hand" } else { "{miner.label}'s hand" }}
+  >
+    for i, card in hand_of(game.ride.round.cards, miner) key i {
+      if @is_shown {
+        <li class="playing-card face pitch-{card.pitch.name}">
+          <Ripple pitch={card.pitch}/>
+          <span>{card.pitch.label}</span>
+        </li>
+      } else {
+        <li class="playing-card back" aria-label="A hidden card"></li>
+      }
+    }
+  </ul>
+}
+
+// A higher pitch has a tighter ripple, so that cards can be told apart without their colors.
+table ripple_of(pitch: Pitch) -> Literal {
+  :coal   => "M2 12q9-18 18 0t18 0"
+  :iron   => "M2 12q6-18 12 0t12 0 12 0"
+  :copper => "M2 12q4.5-18 9 0t9 0 9 0 9 0"
+  :silver => "M2 12q3-18 6 0t6 0 6 0 6 0 6 0 6 0"
+  :gold   => "M2 12q2.25-18 4.5 0t4.5 0 4.5 0 4.5 0 4.5 0 4.5 0 4.5 0 4.5 0"
+}
+
+pub view Ripple(pitch: Pitch) {
+  <svg class="ripple" viewBox="0 0 40 24" aria-hidden="true"><path d={ripple_of(pitch)}/></svg>
+}
