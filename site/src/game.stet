@@ -1,6 +1,7 @@
 // The ride that's under way, and the timing of what happens in it.
 import random
 import ./bids { Bid }
+import ./cards { Card }
 import ./miners { Miner }
 import ./ride { Ride }
 import ./rivals
@@ -12,6 +13,16 @@ pub var ride = first_ride()
 // The rung that you last pressed. A rival's claim may have passed it since.
 var pressed: Bid? = none
 
+// How many cards of this round's showdown have been sung.
+var sung_count = 0
+
+pub live sung: List<Card> = match @ride.stage {
+  :bidding | :hushed => []
+  :singing => @ride.round.song()[..@sung_count].list()
+  :settled | :surfaced => @ride.round.song()
+}
+
+pub live singer: Miner? = if @ride.stage == :singing { @sung.last()?.holder } else { none }
 pub live last_bid = @ride.round.last_bid()
 pub live choice: Bid? = if @pressed is some(bid) and is_open(bid) { bid } else { none }
 pub live is_your_turn = @ride.is_humming() and @ride.round.turn == :you
@@ -33,8 +44,10 @@ pub fn challenge() { play(:you, :challenge) }
 
 fn play(miner: Miner, move: Move) {
   if not @ride.play(miner, move) { return }
-  @ride.settle()
+  @sung_count = 0
 }
+
+pub fn settle() { @ride.settle() }
 
 pub fn ride_on() {
   @ride.climb(edit @rng)
@@ -47,4 +60,18 @@ task let_rival_speak {
 
   await sleep(1600ms + Duration.from_ms(Random.below(900)))
   play(@ride.round.turn, rivals.next_move(@ride, :wakeful, edit @rng))
+}
+
+task sing_showdown {
+  run while @ride.stage == :singing
+
+  await sleep(900ms)
+  for card in @ride.round.song() {
+    if card.holder != @singer { await sleep(500ms) }
+    @sung_count += 1
+    await sleep(380ms)
+  }
+
+  await sleep(500ms)
+  settle()
 }

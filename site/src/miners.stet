@@ -26,6 +26,13 @@ pub fn Seating.after(self, miner: Miner) -> Miner {
   if miner == @across { @right } else { :you }
 }
 
+// How many turns after `from` it is that `miner` speaks.
+pub fn Seating.turns_between(self, from: Miner, miner: Miner) -> Int {
+  if miner == from { return 0 }
+  if miner == @after(from) { return 1 }
+  if @after(miner) == from { 3 } else { 2 }
+}
+
 // Nobody is ever skipped: every miner's turn comes within three turns of anyone else's.
 claim every seating: Seating {
   every from: Miner {

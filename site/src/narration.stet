@@ -31,6 +31,11 @@ pub fn of_bidding(round: Round) -> Text {
   }
 }
 
+pub fn of_challenge(showdown: Showdown) -> Text {
+  whose = if showdown.claimant == :you { "your" } else { "{showdown.claimant.label}'s" }
+  "{does(showdown.challenger, "challenge")} {whose} {showdown.bid.label()}."
+}
+
 pub fn of_count(showdown: Showdown) -> Text {
   found = match showdown.found {
     0 => "There's no"

@@ -90,6 +90,24 @@ pub fn Round.play(edit self, miner: Miner, move: Move) -> Bool {
   true
 }
 
+// The cards in the order that a showdown sings them. It goes round from the challenger, so the
+// claimant's hand comes last.
+pub fn Round.song(self) -> List<Card> {
+  // Every card is sung, once.
+  claim is_permutation(result, @cards)
+
+  // A hand is sung by itself, with nobody else's card in the middle of it.
+  claim every last in 0..result.size {
+    every first in 0..last {
+      if result[first].holder == result[last].holder {
+        every between in first..last { result[between].holder == result[last].holder }
+      }
+    }
+  }
+
+  @cards.sorted_by(card => @seating.turns_between(@turn, card.holder))
+}
+
 // The miner who counted right never loses, and nobody plays against themselves.
 pub proof fn truth_wins(round: Round, showdown: Showdown) {
   require round.showdown == showdown

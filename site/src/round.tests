@@ -35,3 +35,10 @@ test "a move is refused out of turn, if it doesn't rise, or after the showdown" 
   expect round.play(:bryn, :challenge)
   expect not round.play(:bryn, :raise(Bid { count: 3, pitch: :iron }))
 }
+
+test "the showdown is sung from the challenger round to the claimant" {
+  var round = three_iron()
+  _ = round.play(:you, :raise(Bid { count: 1, pitch: :coal }))
+  _ = round.play(:bryn, :challenge)
+  expect round.song().map(card => card.holder) == [:bryn, :mags, :jory, :you]
+}

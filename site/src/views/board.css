@@ -44,6 +44,11 @@
 .rung.standing { color: var(--chalk); box-shadow: inset 0 0 0 2px var(--chalk); border-radius: 8px; }
 .standing .claimant { color: inherit; }
 
+/* At a showdown, each card that's sung fills a rung of its ladder. */
+.rung.counted { background: color-mix(in srgb, var(--pitch) 22%, var(--night)); color: var(--pitch); }
+.rung.counted.at-issue { background: var(--pitch); color: var(--night); text-shadow: none; }
+.counted .claimant { color: inherit; }
+
 .rung[aria-pressed="true"]:enabled {
   background: var(--pitch);
   color: var(--night);

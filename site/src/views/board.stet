@@ -1,6 +1,6 @@
 // The board has a ladder for each pitch, and a rung on it for each claim that could be made.
 import ../bids { Bid }
-import ../cards { Pitch, copies_in_pack }
+import ../cards { Pitch, chord_of, copies_in_pack }
 import ../game
 
 pub view Board() {
@@ -23,6 +23,8 @@ view Rung(bid: Bid) {
   <button
     class="rung plain"
     class.standing={game.last_bid == bid}
+    class.counted={bid.count <= chord_of(game.sung).on(bid.pitch)}
+    class.at-issue={game.last_bid?.pitch == bid.pitch}
     aria-label={bid.label()}
     aria-pressed={@is_chosen}
     disabled={not game.is_open(bid)}

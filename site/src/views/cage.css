@@ -62,6 +62,8 @@
   mask: linear-gradient(black 90%, transparent);
 }
 
+.bust.singing { --mouth: 1; }
+
 .speech {
   position: relative;
   margin: 0 0 -1.5cqh;

@@ -36,7 +36,7 @@ fn position_of(miner: Miner) -> Int {
 }
 
 view Rival(miner: Miner) {
-  live turn = game.ride.round.turn
+  live turn = game.singer else game.ride.round.turn
   live gaze = if @turn == :you { 0 } else { (position_of(@turn) - position_of(miner)).clamp(-1, 1) }
 
   <div
@@ -46,7 +46,9 @@ view Rival(miner: Miner) {
     style.translate="{100 * position_of(miner)}%"
   >
     <Speech miner={miner}/>
-    <div class="bust"><Portrait miner={miner} gaze={@gaze}/></div>
+    <div class="bust" class.singing={game.singer == miner}>
+      <Portrait miner={miner} gaze={@gaze}/>
+    </div>
     <Nameplate miner={miner}/>
     <Hand miner={miner}/>
   </div>

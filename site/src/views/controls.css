@@ -11,6 +11,9 @@
 .narrator.yours, .narrator p:not(:only-child) { color: var(--chalk); }
 .narrator p.aside { margin-top: 0.2em; font: 0.72em var(--font-sans); color: var(--lamp); }
 
+.tools { display: flex; gap: 8px; min-height: 2.5rem; }
+.tools button { flex: 1 1 auto; padding-inline: 0.4em; white-space: nowrap; }
+
 .moves { display: flex; gap: 8px; }
 .moves button { flex: 1 1 0; min-height: 3rem; padding-inline: 0.4em; font-size: 1rem; }
 .challenge:enabled { border-color: #e9785f; color: #ffb3a1; background: #2a1310; }

@@ -6,9 +6,19 @@ pub view Narrator() {
   <div class="narrator" class.yours={game.is_your_turn} role="status">
     if game.ride.is_humming() {
       <p>{narration.of_bidding(game.ride.round)}</p>
+    } else if game.ride.stage == :singing and game.ride.round.showdown is some(showdown) {
+      <p>{narration.of_challenge(showdown)}</p>
     } else if game.ride.outcomes.last() is some(outcome) {
       <p>{narration.of_count(outcome.showdown)}</p>
       <p class="aside">{narration.of_payment(outcome)}</p>
+    }
+  </div>
+}
+
+pub view Tools() {
+  <div class="tools">
+    if game.ride.stage == :singing {
+      <button on.click={game.settle()}>"Skip the singing"</button>
     }
   </div>
 }
@@ -35,7 +45,14 @@ pub view Moves() {
         if game.choice is some(bid) { "Claim {bid.label()}" } else { "Pick a claim" }
       </button>
     } else {
-      <button class="primary" autofocus on.click={game.ride_on()}>"Ride on"</button>
+      <button
+        class="primary"
+        disabled={game.ride.stage != :settled}
+        autofocus={game.ride.stage == :settled}
+        on.click={game.ride_on()}
+      >
+        "Ride on"
+      </button>
     }
   </div>
 }

@@ -29,6 +29,10 @@
   transition: translate 0.25s, opacity 0.4s, box-shadow 0.25s;
 }
 
+.sounding { translate: 0 -10%; }
+.counted { box-shadow: inset 0 0 0 2px var(--pitch), 0 0 16px color-mix(in srgb, var(--pitch) 60%, transparent); }
+.beside-the-point { opacity: 0.5; }
+
 .ripple {
   width: 2.7em;
   fill: none;

@@ -4,7 +4,8 @@ import ../game
 import ../miners { Miner }
 
 pub view Hand(miner: Miner) {
-  live is_shown = miner == :you or not game.ride.is_humming()
+  live sung_count = hand_of(game.sung, miner).size
+  live challenged = game.ride.round.showdown?.bid.pitch
 
   <ul
     class="hand"
@@ -12,8 +13,13 @@ pub view Hand(miner: Miner) {
     aria-label={if miner == :you { "Your hand" } else { "{miner.label}'s hand" }}
   >
     for i, card in hand_of(game.ride.round.cards, miner) key i {
-      if @is_shown {
-        <li class="playing-card face pitch-{card.pitch.name}">
+      if miner == :you or i < @sung_count {
+        <li
+          class="playing-card face pitch-{card.pitch.name}"
+          class.sounding={game.singer == miner and i == @sung_count - 1}
+          class.counted={i < @sung_count and card.pitch == @challenged}
+          class.beside-the-point={game.ride.stage == :settled and card.pitch != @challenged}
+        >
           <Ripple pitch={card.pitch}/>
           <span>{card.pitch.label}</span>
         </li>
