@@ -1,7 +1,7 @@
 // Cards in the Dark, a bluffing game that's played by ear.
 import ./views/board { Board }
 import ./views/cage { Cage }
-import ./views/controls { Moves, Tools }
+import ./views/controls { Hearing, Moves, Tools }
 import ./views/depth { Depth }
 
 view Page() {
@@ -9,7 +9,7 @@ view Page() {
     <header class="top"><h1>"Cards in the Dark"</h1><Depth/></header>
     <main class="ride">
       <Cage/>
-      <section class="panel" aria-label="Your play"><Board/><Tools/><Moves/></section>
+      <section class="panel" aria-label="Your play"><Hearing/><Board/><Tools/><Moves/></section>
     </main>
   </div>
 }

@@ -1,7 +1,9 @@
 // The ride that's under way, and the timing of what happens in it.
 import random
+import ./attention { scene_of }
 import ./bids { Bid }
 import ./cards { Card }
+import ./ear
 import ./miners { Miner }
 import ./ride { Ride }
 import ./rivals
@@ -25,7 +27,11 @@ pub live sung: List<Card> = match @ride.stage {
 pub live singer: Miner? = if @ride.stage == :singing { @sung.last()?.holder } else { none }
 pub live last_bid = @ride.round.last_bid()
 pub live choice: Bid? = if @pressed is some(bid) and is_open(bid) { bid } else { none }
+pub live scene = scene_of(@ride, ear.attention)
 pub live is_your_turn = @ride.is_humming() and @ride.round.turn == :you
+
+// The claim that you're thinking of making, or else the one that stands.
+pub live to_compare: Bid? = if @choice is not none { @choice } else { @last_bid }
 
 fn first_ride() -> Ride {
   var dealer = random.new(Random.bytes(8).load_le64(0))
@@ -36,6 +42,10 @@ pub fn is_open(bid: Bid) -> Bool { @ride.is_humming() and bid.beats(@last_bid) }
 
 pub fn choose(bid: Bid?) { @pressed = bid }
 
+pub fn compare() {
+  if @to_compare is some(bid) { ear.compare(bid) }
+}
+
 pub fn raise() {
   if @choice is some(bid) { play(:you, :raise(bid)) }
 }
@@ -45,6 +55,7 @@ pub fn challenge() { play(:you, :challenge) }
 fn play(miner: Miner, move: Move) {
   if not @ride.play(miner, move) { return }
   @sung_count = 0
+  if miner == :you or move == :challenge { ear.relax() }
 }
 
 pub fn settle() { @ride.settle() }
@@ -52,10 +63,11 @@ pub fn settle() { @ride.settle() }
 pub fn ride_on() {
   @ride.climb(edit @rng)
   @pressed = none
+  if @ride.is_humming() { ear.sweep() }
 }
 
 task let_rival_speak {
-  run while @ride.stage == :bidding and @ride.round.turn != :you
+  run while @ride.stage == :bidding and @ride.round.turn != :you and not ear.is_busy
   restart on @ride.round.turn
 
   await sleep(1600ms + Duration.from_ms(Random.below(900)))

@@ -1,4 +1,5 @@
 // The sentences that say what's happening.
+import ./attention { Attention }
 import ./miners { Miner }
 import ./ride { Outcome }
 import ./round { Round, Showdown }
@@ -12,6 +13,14 @@ fn does(miner: Miner, verb: Str) -> Text {
 
 fn object(miner: Miner) -> Str {
   if miner == :you { "you" } else { miner.label }
+}
+
+pub fn of_attention(attention: Attention) -> Text {
+  match attention {
+    :open => "You hear the whole hum"
+    :leaning(pitch) => "You lean toward {pitch.label}"
+    :imagining(bid) => "You imagine exactly {bid.label()}"
+  }
 }
 
 pub fn of_bidding(round: Round) -> Text {

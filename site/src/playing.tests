@@ -40,3 +40,12 @@ pub fn hand(tab: BrowserTab, name: Str) -> List<Text> {
 pub fn purses(tab: BrowserTab) -> List<Text> {
   tab.texts(css(".own-place .purse")) + tab.texts(css(".rival .purse"))
 }
+
+pub fn hearing(tab: BrowserTab) -> Text { tab.texts(css(".hearing")).join(" ") }
+
+// Loses a round at once with a wild claim, and goes up to the next level, where you open again.
+pub fn throw_round(tab: BrowserTab) {
+  make_claim(tab, "8 Gold")
+  wait_for_verdict(tab)
+  tab.click("Ride on")
+}

@@ -57,4 +57,20 @@
   outline-color: var(--night);
 }
 
-.foot { text-align: center; color: var(--pitch); }
+.attended .rungs { box-shadow: inset 0 0 0 1px var(--pitch), 0 0 22px color-mix(in srgb, var(--pitch) 35%, transparent); }
+
+.foot {
+  display: grid;
+  justify-items: center;
+  gap: 0;
+  padding: 0.35em 0;
+  border: 1px solid color-mix(in srgb, var(--pitch) 45%, transparent);
+  border-radius: 10px;
+  color: var(--pitch);
+  font: 0.95rem/1.1 var(--font-heading);
+  transition: background-color 0.2s, color 0.2s;
+}
+
+.foot:disabled { opacity: 1; border-color: transparent; }
+.foot:enabled:hover { background: color-mix(in srgb, var(--pitch) 20%, transparent); }
+.foot[aria-pressed="true"]:enabled { background: var(--pitch); color: var(--night); }

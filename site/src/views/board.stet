@@ -1,19 +1,34 @@
 // The board has a ladder for each pitch, and a rung on it for each claim that could be made.
 import ../bids { Bid }
 import ../cards { Pitch, chord_of, copies_in_pack }
+import ../ear
 import ../game
+import ./hand { Ripple }
 
 pub view Board() {
   <div class="board" role="group" aria-label="Claims">
     for pitch in Pitch.all {
-      <div class="ladder pitch-{pitch.name}">
+      <div class="ladder pitch-{pitch.name}" class.attended={ear.attention.pitch() == pitch}>
         <div class="rungs">
           for count in 1..=copies_in_pack { <Rung bid={Bid { count, pitch }}/> }
         </div>
-        <span class="foot">{pitch.label}</span>
+        <Lean pitch={pitch}/>
       </div>
     }
   </div>
+}
+
+view Lean(pitch: Pitch) {
+  <button
+    class="foot plain"
+    aria-label="Lean toward {pitch.label}"
+    aria-pressed={ear.attention == :leaning(pitch)}
+    disabled={not game.ride.is_humming()}
+    on.click={ear.toggle_lean(pitch)}
+  >
+    <Ripple pitch={pitch}/>
+    {pitch.label}
+  </button>
 }
 
 view Rung(bid: Bid) {

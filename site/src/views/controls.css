@@ -11,6 +11,8 @@
 .narrator.yours, .narrator p:not(:only-child) { color: var(--chalk); }
 .narrator p.aside { margin-top: 0.2em; font: 0.72em var(--font-sans); color: var(--lamp); }
 
+.hearing { margin: 0; text-align: center; font: italic 1rem var(--font-heading); color: var(--faint); }
+
 .tools { display: flex; gap: 8px; min-height: 2.5rem; }
 .tools button { flex: 1 1 auto; padding-inline: 0.4em; white-space: nowrap; }
 

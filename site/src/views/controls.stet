@@ -1,4 +1,6 @@
 // What's said about the round, and the buttons that play it.
+import icons { Icon }
+import ../ear
 import ../game
 import ../narration
 
@@ -15,9 +17,25 @@ pub view Narrator() {
   </div>
 }
 
+pub view Hearing() {
+  <p class="hearing">
+    if game.ride.is_humming() {
+      {narration.of_attention(ear.attention)}
+    } else {
+      "The hands are sung one by one"
+    }
+  </p>
+}
+
 pub view Tools() {
   <div class="tools">
-    if game.ride.stage == :singing {
+    if game.ride.is_humming() {
+      <button on.click={ear.sweep()}><Icon name={icons.ear}/>"Sweep"</button>
+      <button disabled={game.to_compare is none} on.click={game.compare()}>
+        <Icon name={icons.scale}/>
+        if game.to_compare is some(bid) { "Compare {bid.label()}" } else { "Compare" }
+      </button>
+    } else if game.ride.stage == :singing {
       <button on.click={game.settle()}>"Skip the singing"</button>
     }
   </div>

@@ -1,0 +1,46 @@
+// What you hear of the ride, given where your attention is.
+import ./audio/synth { Scene }
+import ./bids { Bid }
+import ./cards { Chord, Pitch }
+import ./ride { Ride }
+
+// You can take in the whole hum, lean toward one pitch of it, or shut it out and imagine how a
+// claim would sound if it were exactly right.
+pub type Attention = open | leaning(Pitch) | imagining(Bid)
+
+pub fn Attention.pitch(self) -> Pitch? {
+  match self {
+    :open => none
+    :leaning(pitch) => pitch
+    :imagining(bid) => bid.pitch
+  }
+}
+
+pub fn scene_of(ride: Ride, attention: Attention) -> Scene {
+  // Unless you're imagining, the synthesizer is given the true hum, and the gear with it.
+  claim if ride.is_humming() and attention is not :imagining(_) {
+    result.hum == ride.hum() and identical(result.gear, ride.gear)
+  }
+
+  // What you imagine gives away nothing about the cards.
+  claim if ride.is_humming() and attention is :imagining(bid) { identical(result, imagined(bid)) }
+
+  // The hum stops for a showdown.
+  claim if not ride.is_humming() {
+    every pitch: Pitch { result.hum.on(pitch) == 0 }
+  }
+
+  if not ride.is_humming() { return Scene {} }
+  if attention is :imagining(bid) { return imagined(bid) }
+  Scene { hum: ride.hum(), gear: ride.gear, lean: attention.pitch() }
+}
+
+pub fn imagined(bid: Bid) -> Scene {
+  claim every pitch: Pitch {
+    result.hum.on(pitch) == if pitch == bid.pitch { bid.count } else { 0 }
+  }
+
+  var hum = Chord {}
+  hum.voices[Int(bid.pitch)] = bid.count
+  Scene { hum }
+}
