@@ -1,12 +1,25 @@
 // Cards in the Dark, a bluffing game that's played by ear.
+import ./settings
+import ./speaker { Speaker }
 import ./views/board { Board }
 import ./views/cage { Cage }
 import ./views/controls { Hearing, Moves, Tools }
 import ./views/depth { Depth }
+import ./views/sound_controls { SoundControls }
+import ./web_audio { WebAudio }
+
+with Speaker = WebAudio {}
+
+task follow_volume {
+  restart on settings.volume
+
+  // Squaring makes equal steps of the slider sound more nearly equal.
+  Speaker.set_volume((F64(settings.volume) / 100.0).powi(2))
+}
 
 view Page() {
-  <div class="page dark">
-    <header class="top"><h1>"Cards in the Dark"</h1><Depth/></header>
+  <div class="page dark" on.click={Speaker.wake()}>
+    <header class="top"><h1>"Cards in the Dark"</h1><Depth/><SoundControls/></header>
     <main class="ride">
       <Cage/>
       <section class="panel" aria-label="Your play"><Hearing/><Board/><Tools/><Moves/></section>

@@ -1,7 +1,10 @@
 import test_tabs { css, wait }
-import ./playing { make_claim, narration, ride_to_second_turn, start_ride, wait_for_verdict }
+import ./playing {
+  FakeSpeaker, make_claim, narration, ride_to_second_turn, start_ride, wait_for_verdict,
+}
+import ./speaker { Speaker }
 
-with test_tabs
+with test_tabs, Speaker = FakeSpeaker {}
 
 test "you open, and can neither claim nor challenge until there's something to say" {
   tab = start_ride()

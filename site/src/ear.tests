@@ -1,7 +1,10 @@
 import test_tabs { css, wait }
-import ./playing { hearing, make_claim, narration, start_ride, throw_round, wait_for_verdict }
+import ./playing {
+  FakeSpeaker, hearing, make_claim, narration, start_ride, throw_round, wait_for_verdict,
+}
+import ./speaker { Speaker }
 
-with test_tabs
+with test_tabs, Speaker = FakeSpeaker {}
 
 test "each level starts with a sweep from low to high, and then the whole hum" {
   tab = start_ride()

@@ -1,6 +1,7 @@
 // The ride that's under way, and the timing of what happens in it.
 import random
 import ./attention { scene_of }
+import ./audio/cues { Cue }
 import ./bids { Bid }
 import ./cards { Card }
 import ./ear
@@ -8,6 +9,7 @@ import ./miners { Miner }
 import ./ride { Ride }
 import ./rivals
 import ./round { Move }
+import ./speaker { Speaker }
 
 var rng = random.new(Random.bytes(8).load_le64(0))
 pub var ride = first_ride()
@@ -56,14 +58,34 @@ fn play(miner: Miner, move: Move) {
   if not @ride.play(miner, move) { return }
   @sung_count = 0
   if miner == :you or move == :challenge { ear.relax() }
+  match move {
+    :raise(bid) => cue(:knocks(miner, bid))
+    :challenge => cue(:bell)
+  }
 }
 
-pub fn settle() { @ride.settle() }
+pub fn settle() {
+  if @ride.stage != :singing { return }
+  @ride.settle()
+  showdown = @ride.round.showdown else return
+  if showdown.winner() == :you { cue(:won) }
+  if showdown.loser() == :you { cue(:lost) }
+  cue(:penny)
+}
 
 pub fn ride_on() {
+  if @ride.stage != :settled { return }
   @ride.climb(edit @rng)
   @pressed = none
-  if @ride.is_humming() { ear.sweep() }
+  if @ride.is_humming() { ear.sweep() } else { cue(:daylight) }
+}
+
+fn cue(sound: Cue) { Speaker.play(sound.tones(@ride.round.seating)) }
+
+task sound_the_scene {
+  restart on @scene
+
+  Speaker.set_scene(@scene)
 }
 
 task let_rival_speak {
@@ -81,6 +103,7 @@ task sing_showdown {
   for card in @ride.round.song() {
     if card.holder != @singer { await sleep(500ms) }
     @sung_count += 1
+    cue(:sung(card))
     await sleep(380ms)
   }
 

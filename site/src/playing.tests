@@ -1,5 +1,23 @@
 // Helpers for the page tests, which play as a person would and know only what the page shows.
 import test_tabs { BrowserTab, becomes_true, css, open_tab }
+import ./audio/synth { Scene }
+import ./audio/tones { Tone }
+import ./speaker { Speaker }
+
+// Remembers what it's told, in place of making a sound.
+pub data FakeSpeaker {
+  is_awake: Bool = false,
+  scene: Scene = Scene {},
+  volume: F64 = 0.0,
+  played: List<List<Tone>> = [],
+}
+
+pub FakeSpeaker is Speaker {
+  fn wake(edit self) { @is_awake = true }
+  fn set_scene(edit self, scene: Scene) { @scene = scene }
+  fn play(edit self, tones: List<Tone>) { @played.push(tones) }
+  fn set_volume(edit self, level: F64) { @volume = level }
+}
 
 pub fn start_ride() -> BrowserTab { open_tab("/") }
 

@@ -1,9 +1,11 @@
 import test_tabs { BrowserTab, becomes_true, css, wait }
 import ./playing {
-  hand, make_claim, narration, purses, ride_to_second_turn, start_ride, wait_for_verdict,
+  FakeSpeaker, hand, make_claim, narration, purses, ride_to_second_turn, start_ride,
+  wait_for_verdict,
 }
+import ./speaker { Speaker }
 
-with test_tabs
+with test_tabs, Speaker = FakeSpeaker {}
 
 fn face_up(tab: BrowserTab) -> List<Int> {
   ["Bryn", "Mags", "Jory"].map(name => hand(tab, name).size)

@@ -1,9 +1,11 @@
 import test_tabs { css }
 import ../playing {
-  hand, make_claim, narration, purses, ride_to_second_turn, start_ride, wait_for_verdict,
+  FakeSpeaker, hand, make_claim, narration, purses, ride_to_second_turn, start_ride,
+  wait_for_verdict,
 }
+import ../speaker { Speaker }
 
-with test_tabs
+with test_tabs, Speaker = FakeSpeaker {}
 
 test "only your own cards are on the page until the showdown" {
   tab = start_ride()

@@ -1,0 +1,61 @@
+import test_tabs { BrowserTab, css, wait }
+import ./cards { Pitch }
+import ./playing { FakeSpeaker, hand, make_claim, start_ride, throw_round, wait_for_verdict }
+
+with test_tabs, Speaker = FakeSpeaker {}
+
+fn counts_of(cards: [Text]) -> List<Size> {
+  Pitch.all.map(pitch => cards.count(card => card == pitch.label))
+}
+
+fn pitch_at(hertz: F64) -> Text {
+  Pitch.all.first_where(pitch => pitch.hertz == hertz)?.label else ""
+}
+
+test "the hum that's played is the cards that the showdown turns up, and stops for it" {
+  tab = start_ride()
+  for _ in 0..3 {
+    hummed = Speaker.scene.hum.voices.list()
+    expect Speaker.scene.gear.din > 0.4
+    make_claim(tab, "8 Gold")
+    wait_for_verdict(tab)
+    expect hummed == counts_of(tab.texts(css(".face")))
+    expect Speaker.scene == Scene {}
+    tab.click("Ride on")
+  }
+}
+
+test "a round is heard as knocks, the bell, each hand in turn, and the payment" {
+  tab = start_ride()
+  make_claim(tab, "8 Gold")
+  wait_for_verdict(tab)
+  played = copy Speaker.played
+  expect played.size == 12
+  expect played[0].map(tone => pitch_at(tone.hertz / 4.0)) == List.filled(8, "Gold".text())
+  expect played[2..10].map(tones => pitch_at(tones[0].hertz))
+    == ["Bryn", "Mags", "Jory", "You"].flat_map(name => hand(tab, name))
+
+  // You lost, so the chime falls.
+  expect played[10].map(tone => pitch_at(tone.hertz)) == ["Copper", "Iron", "Coal"]
+}
+
+test "leaning and imagining reach the speaker" {
+  tab = start_ride()
+  tab.click("Lean toward Silver")
+  expect Speaker.scene.lean == :silver and Speaker.scene.hum.voices.sum() == 8
+  tab.click("3 Iron")
+  tab.click("Compare 3 Iron")
+  expect Speaker.scene.hum.voices == [0, 3, 0, 0, 0] and Speaker.scene.gear.din == 0.0
+  wait(5s)
+  expect Speaker.scene.lean is none and Speaker.scene.hum.voices.sum() == 8
+}
+
+test "the volume is kept after a reload" {
+  tab = start_ride()
+  tab.click("1 Coal")
+  expect Speaker.is_awake
+  tab.type("Volume", "50")
+  expect Speaker.volume == 0.25
+  tab.reload()
+  expect tab.value("Volume") == "50"
+}

@@ -1,0 +1,4 @@
+.sound-controls { display: flex; align-items: center; gap: 16px; margin-left: auto; }
+.sound-controls label { display: flex; align-items: center; gap: 6px; margin: 0; white-space: nowrap; }
+.sound-controls p { margin: 0; font-size: 0.85rem; }
+.volume input { width: 6rem; }

@@ -1,0 +1,80 @@
+// Runs the synthesizer on the browser's audio thread, and keeps it told of what to play.
+import browser
+import sound
+import ./audio/synth { Scene, Synth }
+import ./audio/tones { Tone }
+import ./speaker { Speaker }
+
+pub var is_unavailable = false
+
+var context: AudioContext? = none
+var scene = Scene {}
+var volume = 0.0
+var waiting_tones: List<Tone> = []
+var is_visible = true
+
+// The hum never ends by itself, so it's silenced while the page is out of sight.
+live gain = if @is_visible { @volume } else { 0.0 }
+
+pub data WebAudio {}
+
+pub WebAudio is Speaker {
+  fn wake(self) { start_context() }
+  fn set_scene(self, next: Scene) { keep_scene(next) }
+  fn play(self, tones: List<Tone>) { keep_tones(tones) }
+  fn set_volume(self, level: F64) { keep_volume(level) }
+}
+
+// This also brings the sound back after an interruption, such as a phone call.
+action start_context() {
+  overlap if running
+
+  if not window.supports("AudioContext") { @is_unavailable = true }
+  if @is_unavailable { return }
+  if @context is none { @context = AudioContext() }
+  if @context is some(context) {
+    await context.resume() catch _ { @is_unavailable = true }
+  }
+}
+
+fn keep_scene(next: Scene) { @scene = next }
+
+fn keep_volume(level: F64) { @volume = level }
+
+fn keep_tones(tones: [Tone]) {
+  if run_synth.running { @waiting_tones.extend(tones) }
+}
+
+task watch_visibility {
+  loop {
+    @is_visible = Window.is_visible()
+    await Window.wait_for(["visibilitychange"])
+  }
+}
+
+task run_synth {
+  run while @context is not none and not @is_unavailable
+
+  audio = @context else return
+  rate = audio.sample_rate
+  var (node, synth) = await sound.keep(audio, () => Synth(rate), Synth.fill, channels: 2) else {
+    @is_unavailable = true
+    return
+  }
+
+  output = GainNode(audio, gain: 0.0)
+  node.connect(output)
+  output.connect(audio.destination)
+
+  loop {
+    (sent_scene, sent_gain) = (@scene, @gain)
+    tones = replace(edit @waiting_tones, [])
+    output.gain.set_target_at_time(sent_gain, audio.current_time, 0.03)
+    await synth.run((edit it) => {
+      it.set_scene(sent_scene)
+      it.play(tones)
+    })
+
+    await until @scene != sent_scene or @gain != sent_gain or not @waiting_tones.is_empty()
+  }
+}
