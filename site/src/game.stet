@@ -11,6 +11,8 @@ import ./rivals
 import ./round { Move }
 import ./speaker { Speaker }
 
+pub const hush_time = 6s
+
 var rng = random.new(Random.bytes(8).load_le64(0))
 pub var ride = first_ride()
 
@@ -54,6 +56,10 @@ pub fn raise() {
 
 pub fn challenge() { play(:you, :challenge) }
 
+pub fn hush() {
+  if @ride.hush() { cue(:penny) }
+}
+
 fn play(miner: Miner, move: Move) {
   if not @ride.play(miner, move) { return }
   @sung_count = 0
@@ -86,6 +92,13 @@ task sound_the_scene {
   restart on @scene
 
   Speaker.set_scene(@scene)
+}
+
+task end_hush {
+  run while @ride.stage == :hushed
+
+  await sleep(hush_time)
+  @ride.resume()
 }
 
 task let_rival_speak {

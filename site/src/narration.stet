@@ -15,9 +15,11 @@ fn object(miner: Miner) -> Str {
   if miner == :you { "you" } else { miner.label }
 }
 
-pub fn of_attention(attention: Attention) -> Text {
+pub fn of_attention(attention: Attention, is_hushed: Bool) -> Text {
   match attention {
+    :open if is_hushed => "You hush, and hear only the others"
     :open => "You hear the whole hum"
+    :leaning(pitch) if is_hushed => "You hush, and lean toward {pitch.label}"
     :leaning(pitch) => "You lean toward {pitch.label}"
     :imagining(bid) => "You imagine exactly {bid.label()}"
   }

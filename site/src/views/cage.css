@@ -118,3 +118,5 @@
 }
 
 .own-place { display: grid; justify-items: center; gap: 1.6cqh; }
+.own-money { display: flex; align-items: center; gap: 1em; }
+.pot { margin: 0; color: var(--faint); font-size: clamp(0.75rem, 1.8cqw, 0.9rem); }

@@ -1,6 +1,7 @@
 // The inside of the cage, with the rivals facing you and the shaft sliding by behind them.
 import ../game
 import ../miners { Miner }
+import ../narration { pence }
 import ./controls { Narrator }
 import ./hand { Hand }
 import ./portraits { Portrait }
@@ -15,7 +16,10 @@ pub view Cage() {
     </div>
     <Narrator/>
     <div class="own-place">
-      <Nameplate miner={:you}/>
+      <div class="own-money">
+        <Nameplate miner={:you}/>
+        if game.ride.pot > 0 { <p class="pot">"{pence(game.ride.pot)} in the pot"</p> }
+      </div>
       <Hand miner={:you}/>
     </div>
   </section>

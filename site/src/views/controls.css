@@ -16,6 +16,20 @@
 .tools { display: flex; gap: 8px; min-height: 2.5rem; }
 .tools button { flex: 1 1 auto; padding-inline: 0.4em; white-space: nowrap; }
 
+.hush { position: relative; overflow: hidden; }
+.hush small { color: var(--lamp); }
+.hush:has(.time-left) { opacity: 1; }
+
+.time-left {
+  position: absolute;
+  inset: 0;
+  background: #f5c17144;
+  transform-origin: left;
+  animation: run-out linear forwards;
+}
+
+@keyframes run-out { to { scale: 0 1; } }
+
 .moves { display: flex; gap: 8px; }
 .moves button { flex: 1 1 0; min-height: 3rem; padding-inline: 0.4em; font-size: 1rem; }
 .challenge:enabled { border-color: #e9785f; color: #ffb3a1; background: #2a1310; }

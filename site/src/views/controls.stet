@@ -3,6 +3,7 @@ import icons { Icon }
 import ../ear
 import ../game
 import ../narration
+import ../ride { hush_price }
 
 pub view Narrator() {
   <div class="narrator" class.yours={game.is_your_turn} role="status">
@@ -20,7 +21,7 @@ pub view Narrator() {
 pub view Hearing() {
   <p class="hearing">
     if game.ride.is_humming() {
-      {narration.of_attention(ear.attention)}
+      {narration.of_attention(ear.attention, game.ride.stage == :hushed)}
     } else {
       "The hands are sung one by one"
     }
@@ -35,10 +36,22 @@ pub view Tools() {
         <Icon name={icons.scale}/>
         if game.to_compare is some(bid) { "Compare {bid.label()}" } else { "Compare" }
       </button>
+      <Hush/>
     } else if game.ride.stage == :singing {
       <button on.click={game.settle()}>"Skip the singing"</button>
     }
   </div>
+}
+
+view Hush() {
+  <button class="hush" disabled={not game.ride.can_hush()} on.click={game.hush()}>
+    if game.ride.stage == :hushed {
+      <i class="time-left" style.animation-duration="{game.hush_time.ms()}ms"></i>
+    }
+    <Icon name={icons.mic_off}/>
+    "Hush "
+    <small>{narration.pence(hush_price)}</small>
+  </button>
 }
 
 pub view Moves() {

@@ -29,6 +29,10 @@
   transition: translate 0.25s, opacity 0.4s, box-shadow 0.25s;
 }
 
+/* A silent card's ripple lies flat. */
+.hushed .face { opacity: 0.55; }
+.hushed .ripple { scale: 1 0.1; }
+
 .sounding { translate: 0 -10%; }
 .counted { box-shadow: inset 0 0 0 2px var(--pitch), 0 0 16px color-mix(in srgb, var(--pitch) 60%, transparent); }
 .beside-the-point { opacity: 0.5; }
@@ -39,6 +43,7 @@
   stroke: currentColor;
   stroke-width: 2;
   stroke-linecap: round;
+  transition: scale 0.3s;
 }
 
 @keyframes turn-over { from { scale: 0 1; } }

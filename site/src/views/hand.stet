@@ -10,6 +10,7 @@ pub view Hand(miner: Miner) {
   <ul
     class="hand"
     class.own={miner == :you}
+    class.hushed={miner == :you and game.ride.stage == :hushed}
     aria-label={if miner == :you { "Your hand" } else { "{miner.label}'s hand" }}
   >
     for i, card in hand_of(game.ride.round.cards, miner) key i {
