@@ -4,11 +4,14 @@ import storage
 
 pub type Percent = Int where 0 <= it <= 100
 
-data Settings { volume: Percent = 85 }
+data Settings { volume: Percent = 85, shows_picture: Bool = false }
 Settings is Json
 
 live saved = storage.slot("settings", Settings {})
 
 pub live volume = @saved.value.volume
+pub live shows_picture = @saved.value.shows_picture
 
 pub fn set_volume(percent: Percent) { @saved.change(it => it.volume = percent) }
+
+pub fn show_picture(is_shown: Bool) { @saved.change(it => it.shows_picture = is_shown) }

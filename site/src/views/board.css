@@ -37,7 +37,7 @@
 
 .rung:last-child { border-top: 0; }
 .rung:enabled:hover { background: color-mix(in srgb, var(--pitch) 20%, transparent); }
-.rung:disabled { opacity: 1; color: #625d58; background: #07080a66; }
+.rung:disabled { opacity: 1; color: #77716a; background: #07080a40; }
 
 .claimant { font: 600 0.72rem var(--font-sans); color: var(--faint); }
 
@@ -74,3 +74,8 @@
 .foot:disabled { opacity: 1; border-color: transparent; }
 .foot:enabled:hover { background: color-mix(in srgb, var(--pitch) 20%, transparent); }
 .foot[aria-pressed="true"]:enabled { background: var(--pitch); color: var(--night); }
+
+/* The numbers have to stay readable against a flame. */
+.rungs:has(:global(.flame)) .rung:enabled:not([aria-pressed="true"]) { color: var(--chalk); }
+.rungs:has(:global(.flame)) .rung:disabled:not(.standing) { background: #07080a66; color: #b5aea4; }
+.rungs:has(:global(.flame)) .claimant { color: var(--chalk); }

@@ -3,6 +3,7 @@ import ../bids { Bid }
 import ../cards { Pitch, chord_of, copies_in_pack }
 import ../ear
 import ../game
+import ./flames { Flame }
 import ./hand { Ripple }
 
 pub view Board() {
@@ -10,6 +11,7 @@ pub view Board() {
     for pitch in Pitch.all {
       <div class="ladder pitch-{pitch.name}" class.attended={ear.attention.pitch() == pitch}>
         <div class="rungs">
+          <Flame pitch={pitch}/>
           for count in 1..=copies_in_pack { <Rung bid={Bid { count, pitch }}/> }
         </div>
         <Lean pitch={pitch}/>

@@ -5,8 +5,17 @@ import ../web_audio
 
 pub view SoundControls() {
   <div class="sound-controls">
+    <label>
+      <input
+        type="checkbox"
+        role="switch"
+        checked={settings.shows_picture}
+        on.change={settings.show_picture(checked)}
+      />
+      "Picture"
+    </label>
     if web_audio.is_unavailable {
-      <p class="warning" role="alert">"This browser can't play the sound."</p>
+      <p class="warning" role="alert">"No sound here. Try the picture."</p>
     } else {
       <label class="volume">
         <Icon name={if settings.volume == 0 { icons.volume_x } else { icons.volume_2 }}/>
