@@ -1,4 +1,5 @@
 // Cards in the Dark, a bluffing game that's played by ear.
+import ./game
 import ./settings
 import ./speaker { Speaker }
 import ./views/board { Board }
@@ -19,10 +20,21 @@ task follow_volume {
 
 view Page() {
   <div class="page dark" on.click={Speaker.wake()}>
-    <header class="top"><h1>"Cards in the Dark"</h1><Depth/><SoundControls/></header>
+    <header class="top">
+      <h1>"Cards in the Dark"</h1>
+      if game.has_started { <Depth/> }
+      <SoundControls/>
+    </header>
     <main class="ride">
       <Cage/>
-      <section class="panel" aria-label="Your play"><Hearing/><Board/><Tools/><Moves/></section>
+      <section class="panel" aria-label="Your play">
+        <Hearing/>
+        <Board/>
+        if game.has_started {
+          <Tools/>
+          <Moves/>
+        }
+      </section>
     </main>
   </div>
 }

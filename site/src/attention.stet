@@ -35,7 +35,12 @@ pub fn scene_of(ride: Ride, attention: Attention) -> Scene {
   Scene { hum: ride.hum(), gear: ride.gear, lean: attention.pitch() }
 }
 
-pub fn imagined(bid: Bid) -> Scene {
+// Before the ride there's no hum, but you can learn what each claim sounds like.
+pub fn scene_before_ride(attention: Attention) -> Scene {
+  if attention is :imagining(bid) { imagined(bid) } else { Scene {} }
+}
+
+fn imagined(bid: Bid) -> Scene {
   claim every pitch: Pitch {
     result.hum.on(pitch) == if pitch == bid.pitch { bid.count } else { 0 }
   }

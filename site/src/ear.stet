@@ -37,3 +37,5 @@ pub fn sweep() {
 pub fn compare(bid: Bid) {
   follow([:imagining(bid), :leaning(bid.pitch), :imagining(bid), :leaning(bid.pitch)], 1s)
 }
+
+pub fn imagine(bid: Bid) { follow([:imagining(bid)], 1600ms) }

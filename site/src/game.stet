@@ -1,20 +1,23 @@
 // The ride that's under way, and the timing of what happens in it.
 import random
-import ./attention { scene_of }
+import ./attention { scene_before_ride, scene_of }
 import ./audio/cues { Cue }
 import ./bids { Bid }
 import ./cards { Card }
 import ./ear
 import ./miners { Miner }
 import ./ride { Ride }
-import ./rivals
+import ./rivals { Crew }
 import ./round { Move }
+import ./settings
 import ./speaker { Speaker }
 
 pub const hush_time = 6s
 
-var rng = random.new(Random.bytes(8).load_le64(0))
-pub var ride = first_ride()
+// Until you start, the cage waits at the pit bottom, and `ride` isn't shown or heard.
+pub var has_started = false
+pub var ride = new_ride()
+pub var crew = Crew.wakeful
 
 // The rung that you last pressed. A rival's claim may have passed it since.
 var pressed: Bid? = none
@@ -31,20 +34,40 @@ pub live sung: List<Card> = match @ride.stage {
 pub live singer: Miner? = if @ride.stage == :singing { @sung.last()?.holder } else { none }
 pub live last_bid = @ride.round.last_bid()
 pub live choice: Bid? = if @pressed is some(bid) and is_open(bid) { bid } else { none }
-pub live scene = scene_of(@ride, ear.attention)
+
+pub live scene = if @has_started {
+  scene_of(@ride, ear.attention)
+} else {
+  scene_before_ride(ear.attention)
+}
+
 pub live is_your_turn = @ride.is_humming() and @ride.round.turn == :you
 
 // The claim that you're thinking of making, or else the one that stands.
 pub live to_compare: Bid? = if @choice is not none { @choice } else { @last_bid }
 
-fn first_ride() -> Ride {
-  var dealer = random.new(Random.bytes(8).load_le64(0))
-  Ride(edit dealer)
+fn new_rng() -> random.Rng { random.new(Random.bytes(8).load_le64(0)) }
+
+fn new_ride() -> Ride {
+  var rng = new_rng()
+  Ride(edit rng)
+}
+
+pub fn start() {
+  @ride = new_ride()
+  @crew = settings.crew
+  @has_started = true
+  @pressed = none
+  ear.sweep()
 }
 
 pub fn is_open(bid: Bid) -> Bool { @ride.is_humming() and bid.beats(@last_bid) }
 
-pub fn choose(bid: Bid?) { @pressed = bid }
+// Picks a claim, or puts it back. Before the ride, it sounds the claim instead.
+pub fn press(bid: Bid) {
+  if not @has_started { return ear.imagine(bid) }
+  @pressed = if @choice == bid { none } else { bid }
+}
 
 pub fn compare() {
   if @to_compare is some(bid) { ear.compare(bid) }
@@ -81,7 +104,8 @@ pub fn settle() {
 
 pub fn ride_on() {
   if @ride.stage != :settled { return }
-  @ride.climb(edit @rng)
+  var rng = new_rng()
+  @ride.climb(edit rng)
   @pressed = none
   if @ride.is_humming() { ear.sweep() } else { cue(:daylight) }
 }
@@ -106,7 +130,8 @@ task let_rival_speak {
   restart on @ride.round.turn
 
   await sleep(1600ms + Duration.from_ms(Random.below(900)))
-  play(@ride.round.turn, rivals.next_move(@ride, :wakeful, edit @rng))
+  var rng = new_rng()
+  play(@ride.round.turn, rivals.next_move(@ride, @crew, edit rng))
 }
 
 task sing_showdown {

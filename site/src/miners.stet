@@ -1,10 +1,10 @@
 // The four miners in the cage, and where they stand.
 
-pub table Miner | label: Str {
-  you           | "You"
-  bryn          | "Bryn"
-  mags          | "Mags"
-  jory          | "Jory"
+pub table Miner | label: Str | reputation: Str {
+  you           | "You"      | ""
+  bryn          | "Bryn"     | "Half deaf, and trusts nobody"
+  mags          | "Mags"     | "The best ear in the pit"
+  jory          | "Jory"     | "Bluffs for the fun of it"
 }
 
 // The rivals shuffle round one place at each landing, so that you challenge, and are challenged

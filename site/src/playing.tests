@@ -1,5 +1,5 @@
 // Helpers for the page tests, which play as a person would and know only what the page shows.
-import test_tabs { BrowserTab, becomes_true, css, open_tab }
+import test_tabs { BrowserTab, becomes_true, css, open_tab, wait }
 import ./audio/synth { Scene }
 import ./audio/tones { Tone }
 import ./speaker { Speaker }
@@ -19,7 +19,13 @@ pub FakeSpeaker is Speaker {
   fn set_volume(edit self, level: F64) { @volume = level }
 }
 
-pub fn start_ride() -> BrowserTab { open_tab("/") }
+// Starts a ride, and lets the opening sweep go by.
+pub fn start_ride() -> BrowserTab {
+  tab = open_tab("/")
+  tab.click("Start the ride")
+  wait(4100ms)
+  tab
+}
 
 pub fn narration(tab: BrowserTab) -> Text { tab.texts(css(".narrator p")).join(" ") }
 

@@ -1,4 +1,5 @@
 // How a rival chooses a move, from nothing but their senses and the claim on the table.
+import json { Json }
 import random { Rng }
 import ./bids { Bid, least_raise }
 import ./cards { Pitch }
@@ -13,6 +14,8 @@ pub table Crew | label: Str | ear_error: F64 {
   wakeful      | "Wakeful"  | 0.3
   sharp        | "Sharp"    | 0.08
 }
+
+pub Crew is Json
 
 // `deafness` multiplies the crew's ear error, `bluffing` is the chance of a bluff on each turn, and
 // `suspicion` tilts a close decision toward a challenge.

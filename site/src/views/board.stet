@@ -25,7 +25,7 @@ view Lean(pitch: Pitch) {
     class="foot plain"
     aria-label="Lean toward {pitch.label}"
     aria-pressed={ear.attention == :leaning(pitch)}
-    disabled={not game.ride.is_humming()}
+    disabled={not (game.has_started and game.ride.is_humming())}
     on.click={ear.toggle_lean(pitch)}
   >
     <Ripple pitch={pitch}/>
@@ -34,7 +34,12 @@ view Lean(pitch: Pitch) {
 }
 
 view Rung(bid: Bid) {
-  live is_chosen = game.choice == bid
+  live is_chosen = if game.has_started {
+    game.choice == bid
+  } else {
+    ear.attention == :imagining(bid)
+  }
+
   live call = game.ride.round.calls.first_where(call => call.bid == bid)
 
   <button
@@ -45,7 +50,7 @@ view Rung(bid: Bid) {
     aria-label={bid.label()}
     aria-pressed={@is_chosen}
     disabled={not game.is_open(bid)}
-    on.click={game.choose(if @is_chosen { none } else { bid })}
+    on.click={game.press(bid)}
   >
     <b>{bid.count}</b>
     if @call is some(call) { <small class="claimant">{call.miner.label}</small> }

@@ -106,6 +106,8 @@
 .nameplate b { font: 1.15em var(--font-heading); }
 .nameplate.speaking { box-shadow: 0 0 0 1.5px var(--lamp), 0 0 18px #f5c17140; }
 
+.reputation { margin: -0.8cqh 0 0; color: var(--faint); font: italic clamp(0.72rem, 1.9cqw, 1rem) / 1.15 var(--font-heading); text-align: center; }
+
 .purse { display: flex; align-items: center; gap: 0.3em; color: var(--lamp); }
 
 .purse::before {

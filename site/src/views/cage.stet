@@ -5,24 +5,37 @@ import ../narration { pence }
 import ./controls { Narrator }
 import ./hand { Hand }
 import ./portraits { Portrait }
+import ./welcome { Welcome }
 
 pub view Cage() {
-  <section class="cage" class.lit={not game.ride.is_humming()} aria-label="The cage">
+  <section
+    class="cage"
+    class.lit={not (game.has_started and game.ride.is_humming())}
+    aria-label="The cage"
+  >
     <Shaft/>
     <div class="rivals">
       for miner in Miner.all {
         if miner != :you { <Rival miner={miner}/> }
       }
     </div>
-    <Narrator/>
-    <div class="own-place">
-      <div class="own-money">
-        <Nameplate miner={:you}/>
-        if game.ride.pot > 0 { <p class="pot">"{pence(game.ride.pot)} in the pot"</p> }
-      </div>
-      <Hand miner={:you}/>
-    </div>
+    if game.has_started {
+      <Narrator/>
+      <OwnPlace/>
+    } else {
+      <Welcome/>
+    }
   </section>
+}
+
+view OwnPlace() {
+  <div class="own-place">
+    <div class="own-money">
+      <Nameplate miner={:you}/>
+      if game.ride.pot > 0 { <p class="pot">"{pence(game.ride.pot)} in the pot"</p> }
+    </div>
+    <Hand miner={:you}/>
+  </div>
 }
 
 view Shaft() {
@@ -54,7 +67,11 @@ view Rival(miner: Miner) {
       <Portrait miner={miner} gaze={@gaze}/>
     </div>
     <Nameplate miner={miner}/>
-    <Hand miner={miner}/>
+    if game.has_started {
+      <Hand miner={miner}/>
+    } else {
+      <p class="reputation">{miner.reputation}</p>
+    }
   </div>
 }
 
@@ -75,6 +92,8 @@ view Speech(miner: Miner) {
 view Nameplate(miner: Miner) {
   <p class="nameplate" class.speaking={game.ride.is_humming() and game.ride.round.turn == miner}>
     <b>{miner.label}</b>
-    <span class="purse" title="Pence">{game.ride.purse(miner)}</span>
+    if game.has_started {
+      <span class="purse" title="Pence">{game.ride.purse(miner)}</span>
+    }
   </p>
 }

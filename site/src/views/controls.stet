@@ -20,10 +20,12 @@ pub view Narrator() {
 
 pub view Hearing() {
   <p class="hearing">
-    if game.ride.is_humming() {
+    if not game.has_started {
+      "Tune your ear: press a number to hear that many voices"
+    } else if game.ride.is_humming() {
       {narration.of_attention(ear.attention, game.ride.stage == :hushed)}
     } else {
-      "The hands are sung one by one"
+      "The cards as they really were"
     }
   </p>
 }

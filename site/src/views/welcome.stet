@@ -1,0 +1,35 @@
+// What you see at the pit bottom, before the ride begins.
+import icons { Icon }
+import ../game
+import ../rivals { Crew }
+import ../settings
+
+pub view Welcome() {
+  <div class="welcome">
+    <h2>"Everyone hums their cards at once."</h2>
+    <p>
+      "It's a long ride up in an unlit cage. The more cards there are of a pitch, the stronger it sounds. "
+      "Claim how many there are, or call someone's bluff, and reach daylight with the most pennies."
+    </p>
+    <div class="start">
+      <CrewPicker/>
+      <button class="primary" autofocus on.click={game.start()}>"Start the ride"</button>
+    </div>
+    <small>
+      <Icon name={icons.headphones}/>"Best with headphones. With no sound, turn on the picture."
+    </small>
+  </div>
+}
+
+view CrewPicker() {
+  <div class="crew">
+    <span id="crew-label">"Rivals' ears"</span>
+    <div class="segmented" role="group" aria-labelledby="crew-label">
+      for crew in Crew.all {
+        <button aria-pressed={settings.crew == crew} on.click={settings.set_crew(crew)}>
+          {crew.label}
+        </button>
+      }
+    </div>
+  </div>
+}

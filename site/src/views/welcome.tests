@@ -1,0 +1,35 @@
+import test_tabs { css, open_tab, wait }
+import ../audio/synth { Scene }
+import ../playing { FakeSpeaker, hearing }
+import ../speaker { Speaker }
+
+with test_tabs, Speaker = FakeSpeaker {}
+
+test "before the ride it's silent, no cards show, and a rung sounds that many voices" {
+  tab = open_tab("/")
+  expect Speaker.scene == Scene {} and tab.count(css(".playing-card")) == 0
+  tab.click("6 Silver")
+  expect Speaker.is_awake and Speaker.scene.hum.voices == [0, 0, 0, 6, 0]
+  wait(1s)
+  tab.click("2 Coal")
+  wait(1s)
+  expect Speaker.scene.hum.voices == [2, 0, 0, 0, 0]
+  wait(1s)
+  expect Speaker.scene == Scene {}
+}
+
+test "starting in the middle of tuning goes to the real hum, with no claim picked" {
+  tab = open_tab("/")
+  tab.click("6 Silver")
+  tab.click("Start the ride")
+  expect hearing(tab) == "You lean toward Coal" and Speaker.scene.hum.voices.sum() == 8
+  expect tab.is_disabled("Pick a claim")
+}
+
+test "the choice of rivals is remembered" {
+  tab = open_tab("/")
+  expect tab.texts(css(".crew [aria-pressed=true]")) == ["Wakeful"]
+  tab.click("Sharp")
+  tab.reload()
+  expect tab.texts(css(".crew [aria-pressed=true]")) == ["Sharp"]
+}
