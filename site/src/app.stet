@@ -7,6 +7,7 @@ import ./views/cage { Cage }
 import ./views/controls { Hearing, Moves, Tools }
 import ./views/depth { Depth }
 import ./views/sound_controls { SoundControls }
+import ./views/surface { Logbook }
 import ./web_audio { WebAudio }
 
 with Speaker = WebAudio {}
@@ -19,7 +20,7 @@ task follow_volume {
 }
 
 view Page() {
-  <div class="page dark" on.click={Speaker.wake()}>
+  <div class="page dark" role="presentation" on.click={Speaker.wake()}>
     <header class="top">
       <h1>"Cards in the Dark"</h1>
       if game.has_started { <Depth/> }
@@ -27,14 +28,18 @@ view Page() {
     </header>
     <main class="ride">
       <Cage/>
-      <section class="panel" aria-label="Your play">
-        <Hearing/>
-        <Board/>
-        if game.has_started {
-          <Tools/>
-          <Moves/>
-        }
-      </section>
+      if game.is_over { <Logbook/> } else { <Panel/> }
     </main>
   </div>
+}
+
+view Panel() {
+  <section class="panel" aria-label="Your play">
+    <Hearing/>
+    <Board/>
+    if game.has_started {
+      <Tools/>
+      <Moves/>
+    }
+  </section>
 }

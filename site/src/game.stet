@@ -6,6 +6,7 @@ import ./bids { Bid }
 import ./cards { Card }
 import ./ear
 import ./miners { Miner }
+import ./record
 import ./ride { Ride }
 import ./rivals { Crew }
 import ./round { Move }
@@ -41,6 +42,7 @@ pub live scene = if @has_started {
   scene_before_ride(ear.attention)
 }
 
+pub live is_over = @ride.stage == :surfaced
 pub live is_your_turn = @ride.is_humming() and @ride.round.turn == :you
 
 // The claim that you're thinking of making, or else the one that stands.
@@ -107,7 +109,9 @@ pub fn ride_on() {
   var rng = new_rng()
   @ride.climb(edit rng)
   @pressed = none
-  if @ride.is_humming() { ear.sweep() } else { cue(:daylight) }
+  if @ride.is_humming() { return ear.sweep() }
+  cue(:daylight)
+  record.add(@ride)
 }
 
 fn cue(sound: Cue) { Speaker.play(sound.tones(@ride.round.seating)) }

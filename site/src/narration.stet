@@ -1,7 +1,7 @@
 // The sentences that say what's happening.
 import ./attention { Attention }
 import ./miners { Miner }
-import ./ride { Outcome }
+import ./ride { Outcome, Ride }
 import ./round { Round, Showdown }
 
 pub fn pence(count: Int) -> Text { count.with_noun("penny", "pence") }
@@ -68,4 +68,21 @@ pub fn of_payment(outcome: Outcome) -> Text {
 
   if outcome.pot == 0 { return paid }
   "{paid} {does(winner, "take")} the hush money too, {pence(outcome.pot)}."
+}
+
+pub table ordinal(place: Int) -> Str {
+  1    => "1st"
+  2    => "2nd"
+  3    => "3rd"
+  else => "4th"
+}
+
+pub fn of_result(ride: Ride) -> Text {
+  of_winners(Miner.all.filter(miner => ride.place(miner) == 1))
+}
+
+fn of_winners(winners: [Miner]) -> Text {
+  if winners is [only] { return "Daylight. {does(only, "win")} the ride." }
+  names = winners.map(miner => miner.label)
+  "Daylight. {names[..names.size - 1].join(", ")} and {names[names.size - 1]} share the win."
 }

@@ -19,3 +19,9 @@ test payment {
   4, 1, 2 => "You pay Mags 1 penny. Mags takes the hush money too, 2 pence."
   2, 0, 1 => "Mags can't pay you a penny. You take the hush money too, 1 penny."
 }
+
+test of_winners {
+  [Miner.you]                         => "Daylight. You win the ride."
+  [Miner.mags]                        => "Daylight. Mags wins the ride."
+  [Miner.you, Miner.bryn, Miner.jory] => "Daylight. You, Bryn and Jory share the win."
+}

@@ -16,6 +16,13 @@ pub type Stage = bidding | hushed | singing | settled | surfaced
 // The loser paid `paid`, and the winner also took `pot`, which is what you had spent on hushing.
 pub data Outcome { level: Level, showdown: Showdown, paid: Size, pot: Size }
 
+// How much richer a round left this miner, counting any hushes that they paid for.
+pub fn Outcome.gain_of(self, miner: Miner) -> Int {
+  won = if miner == @showdown.winner() { @paid + @pot } else { 0 }
+  lost = if miner == @showdown.loser() { @paid } else { 0 }
+  won - lost - if miner == :you { @pot } else { 0 }
+}
+
 pub type Ride {
   pub readonly level: Level,
   pub readonly round: Round,
@@ -27,6 +34,8 @@ pub type Ride {
 }
   // No penny is ever made or lost, and since a purse is a Size, nobody is ever in debt.
   claim @purses[0] + @purses[1] + @purses[2] + @purses[3] + @pot == 4 * starting_purse
+  // The outcomes account for every penny that you've won or lost.
+  claim @purses[0] + @pot == starting_purse + @outcomes.sum(outcome => outcome.gain_of(:you))
   // Your voice is never silent for free.
   claim if @stage == :hushed { @pot >= hush_price }
   // No pennies are left lying in the pot after a showdown.

@@ -35,10 +35,20 @@
 
 .lit .glow { opacity: 1; }
 
-.bars {
+.daylight { bottom: 30%; background: url(/pithead.svg) center top / cover; animation: dawn 1.8s ease-out; }
+
+@keyframes dawn { from { opacity: 0; } }
+
+.gloom {
   background:
     linear-gradient(transparent 38%, #07080ae6 58%, var(--night) 72%),
-    radial-gradient(120% 100% at 50% 30%, transparent 45%, #000c),
+    radial-gradient(120% 100% at 50% 30%, transparent 45%, #000c);
+}
+
+.bars.open { translate: 0 -100%; transition: translate 2s 0.6s ease-in; }
+
+.bars {
+  background:
     linear-gradient(transparent 7%, #050506 7% 9.5%, transparent 9.5%),
     linear-gradient(90deg, #050506 8%, #ffffff0d 8% 10%, transparent 10%) 4.6cqw 0 / 10cqw;
 }

@@ -5,6 +5,7 @@ import ../narration { pence }
 import ./controls { Narrator }
 import ./hand { Hand }
 import ./portraits { Portrait }
+import ./surface { Results }
 import ./welcome { Welcome }
 
 pub view Cage() {
@@ -19,7 +20,9 @@ pub view Cage() {
         if miner != :you { <Rival miner={miner}/> }
       }
     </div>
-    if game.has_started {
+    if game.is_over {
+      <Results/>
+    } else if game.has_started {
       <Narrator/>
       <OwnPlace/>
     } else {
@@ -42,7 +45,9 @@ view Shaft() {
   <div class="shaft" aria-hidden="true">
     <div class="rock"></div>
     <div class="glow"></div>
-    <div class="bars"></div>
+    if game.is_over { <div class="daylight"></div> }
+    <div class="bars" class.open={game.is_over}></div>
+    <div class="gloom"></div>
   </div>
 }
 
@@ -62,15 +67,15 @@ view Rival(miner: Miner) {
     aria-label={miner.label}
     style.translate="{100 * position_of(miner)}%"
   >
-    <Speech miner={miner}/>
+    if not game.is_over { <Speech miner={miner}/> }
     <div class="bust" class.singing={game.singer == miner}>
       <Portrait miner={miner} gaze={@gaze}/>
     </div>
     <Nameplate miner={miner}/>
-    if game.has_started {
-      <Hand miner={miner}/>
-    } else {
+    if not game.has_started {
       <p class="reputation">{miner.reputation}</p>
+    } else if not game.is_over {
+      <Hand miner={miner}/>
     }
   </div>
 }

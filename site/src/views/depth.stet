@@ -10,6 +10,10 @@ pub view Depth() {
     <div class="marks" role="img" aria-label="Level {Int(@level) + 1} of {Level.all.size}">
       for mark in Level.all { <i class.reached={Int(mark) <= Int(@level)}></i> }
     </div>
-    <p><b>{@level.label}</b>" {@level.meters} m down · stake {pence(@level.stake)}"</p>
+    if game.is_over {
+      <p><b>"The Surface"</b></p>
+    } else {
+      <p><b>{@level.label}</b>" {@level.meters} m down · stake {pence(@level.stake)}"</p>
+    }
   </div>
 }

@@ -11,13 +11,19 @@ pub view Welcome() {
       "It's a long ride up in an unlit cage. The more cards there are of a pitch, the stronger it sounds. "
       "Claim how many there are, or call someone's bluff, and reach daylight with the most pennies."
     </p>
-    <div class="start">
-      <CrewPicker/>
-      <button class="primary" autofocus on.click={game.start()}>"Start the ride"</button>
-    </div>
+    <Start label="Start the ride"/>
     <small>
       <Icon name={icons.headphones}/>"Best with headphones. With no sound, turn on the picture."
     </small>
+  </div>
+}
+
+pub view Start(label: Str) {
+  <div class="start">
+    <CrewPicker/>
+    <button class="primary" autofocus={not game.has_started} on.click={game.start()}>
+      {label}
+    </button>
   </div>
 }
 

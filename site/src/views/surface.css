@@ -1,0 +1,18 @@
+.results { display: grid; justify-items: center; gap: 1rem; padding: 1rem 1rem 0; text-align: center; }
+.results h2 { margin: 0; font: clamp(1.4rem, 4.6cqw, 2.4rem) / 1.1 var(--font-heading); outline: none; }
+
+.standings { display: flex; gap: 8px; width: min(100%, 34rem); margin: 0; padding: 0; list-style: none; }
+.standings li { flex: 1; display: grid; margin: 0; padding: 0.5em 0; border: 1px solid var(--line); border-radius: 10px; }
+.standings .first { border-color: var(--lamp); background: #f5c1711a; }
+.standings small { color: var(--faint); }
+.standings b { font: 1.3rem var(--font-heading); }
+.standings span { color: var(--lamp); }
+
+.logbook { display: flex; flex-direction: column; justify-content: center; gap: 1rem; min-width: 0; }
+.logbook h2 { margin: 0; font: italic 1.25rem var(--font-heading); text-align: center; }
+.logbook :global(:is(td, th)) { padding-inline: 0.5em; white-space: nowrap; }
+
+.record { display: flex; justify-content: space-evenly; margin: 0; text-align: center; }
+.record div { display: block; }
+.record dt { color: var(--faint); font-size: 0.85rem; }
+.record dd { margin: 0; color: var(--lamp); font: 1.8rem var(--font-heading); }

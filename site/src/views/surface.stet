@@ -1,0 +1,62 @@
+// The end of the ride: who won, and how each showdown went.
+import fields { Fields }
+import extra/data_table
+import ../game
+import ../narration { pence }
+import ../record
+import ../ride { Outcome }
+import ./welcome { Start }
+
+pub view Results() {
+  <div class="results">
+    <h2 tabindex="-1" autofocus>{narration.of_result(game.ride)}</h2>
+    <ol class="standings" aria-label="Standings">
+      for miner in game.ride.standings() {
+        <li class.first={game.ride.place(miner) == 1}>
+          <small>"{narration.ordinal(game.ride.place(miner))} "</small>
+          <b>"{miner.label} "</b>
+          <span>{pence(game.ride.purse(miner))}</span>
+        </li>
+      }
+    </ol>
+    <Start label="Ride again"/>
+  </div>
+}
+
+data Line { depth: Text, said: Text, challenger: Text, count: Int, yours: Text }
+Line is Fields
+
+fn line_of(outcome: Outcome) -> Line {
+  showdown = outcome.showdown
+  gain = outcome.gain_of(:you)
+  Line {
+    depth: "{outcome.level.meters} m",
+    said: "{showdown.claimant.label}: {showdown.bid.label()}",
+    challenger: showdown.challenger.label,
+    count: showdown.found,
+    yours: if gain > 0 { "+{gain}" } else if gain < 0 { "−{-gain}" } else { "0" },
+  }
+}
+
+pub view Logbook() {
+  live columns = [
+    data_table.column("depth", "Depth", sortable: false, width: 58),
+    data_table.column("said", "Claim", sortable: false, width: 116),
+    data_table.column("challenger", "Called by", sortable: false, width: 72),
+    data_table.column("count", "Count", sortable: false, width: 52, numeric: true),
+    data_table.column("yours", "You", sortable: false, width: 48, numeric: true),
+  ]
+
+  live lines = game.ride.outcomes.map(line_of)
+  live table = data_table.table(@lines, line => line.depth, @columns, is_paged: false)
+
+  <section class="logbook" aria-label="The ride">
+    <h2>"The nine showdowns"</h2>
+    <data_table.Table table={@table} label="Showdowns" cards={false}/>
+    <dl class="record">
+      <div><dt>"Rides"</dt><dd>{record.so_far.rides}</dd></div>
+      <div><dt>"Wins"</dt><dd>{record.so_far.wins}</dd></div>
+      <div><dt>"Best purse"</dt><dd>{record.so_far.best_purse}</dd></div>
+    </dl>
+  </section>
+}
