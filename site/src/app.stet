@@ -1,11 +1,13 @@
 // Cards in the Dark, a bluffing game that's played by ear.
 import ./game
+import ./keys
 import ./settings
 import ./speaker { Speaker }
 import ./views/board { Board }
 import ./views/cage { Cage }
 import ./views/controls { Hearing, Moves, Tools }
 import ./views/depth { Depth }
+import ./views/help { Help }
 import ./views/sound_controls { SoundControls }
 import ./views/surface { Logbook }
 import ./web_audio { WebAudio }
@@ -20,11 +22,20 @@ task follow_volume {
 }
 
 view Page() {
-  <div class="page dark" role="presentation" on.click={Speaker.wake()}>
+  <div
+    class="page dark"
+    role="presentation"
+    on.click={Speaker.wake()}
+    on.keydown={
+      Speaker.wake()
+      keys.press(event)
+    }
+  >
     <header class="top">
       <h1>"Cards in the Dark"</h1>
       if game.has_started { <Depth/> }
       <SoundControls/>
+      <Help/>
     </header>
     <main class="ride">
       <Cage/>

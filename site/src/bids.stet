@@ -37,6 +37,21 @@ pub fn least_raise(pitch: Pitch, last: Bid?) -> Bid? {
   Bid { count: try Count.of(count), pitch }
 }
 
+pub fn lowest_raise(last: Bid?) -> Bid? {
+  Pitch.all.filter_map(pitch => least_raise(pitch, last)).min_by(bid => bid.rank())
+}
+
+// Moves a pick across the pitches or up and down the counts, and keeps it among the bids that beat
+// `last`. With nothing picked yet, it starts from the lowest of them.
+pub fn step(picked: Bid?, across: Int, up: Int, last: Bid?) -> Bid? {
+  claim if result is some(bid) { bid.beats(last) }
+
+  from = picked else return lowest_raise(last)
+  pitch = try Pitch.all.get(Int(from.pitch) + across)
+  least = try least_raise(pitch, last)
+  Bid { count: try Count.of(max(from.count + up, least.count)), pitch }
+}
+
 test "a raise has more cards, or as many of a higher pitch" {
   last = Bid { count: 3, pitch: :copper }
   expect Pitch.all.map(pitch => least_raise(pitch, last)?.count else 0) == [4, 4, 4, 3, 3]
@@ -46,4 +61,14 @@ test "a raise has more cards, or as many of a higher pitch" {
 
 test "nothing beats eight Gold" (pitch: Pitch) {
   expect least_raise(pitch, Bid { count: 8, pitch: :gold }) is none
+}
+
+test "a pick stays on the board, and climbs over the bids that have been passed" {
+  last = Bid { count: 3, pitch: :copper }
+  three_silver = Bid { count: 3, pitch: :silver }
+  expect step(none, 0, 1, last) == three_silver
+  expect step(three_silver, -1, 0, last) == Bid { count: 4, pitch: :copper }
+  expect step(three_silver, 0, -1, last) == three_silver
+  expect step(Bid { count: 8, pitch: :coal }, 0, 1, last) is none
+  expect step(Bid { count: 8, pitch: :coal }, -1, 0, last) is none
 }

@@ -18,7 +18,10 @@ pub const hush_time = 6s
 // Until you start, the cage waits at the pit bottom, and `ride` isn't shown or heard.
 pub var has_started = false
 pub var ride = new_ride()
-pub var crew = Crew.wakeful
+var crew = Crew.wakeful
+
+// The rivals wait while you read the rules.
+pub var is_paused = false
 
 // The rung that you last pressed. A rival's claim may have passed it since.
 var pressed: Bid? = none
@@ -43,7 +46,8 @@ pub live scene = if @has_started {
 }
 
 pub live is_over = @ride.stage == :surfaced
-pub live is_your_turn = @ride.is_humming() and @ride.round.turn == :you
+pub live is_humming = @has_started and @ride.is_humming()
+pub live is_your_turn = @is_humming and @ride.round.turn == :you
 
 // The claim that you're thinking of making, or else the one that stands.
 pub live to_compare: Bid? = if @choice is not none { @choice } else { @last_bid }
@@ -63,12 +67,14 @@ pub fn start() {
   ear.sweep()
 }
 
+pub fn pause(should_pause: Bool) { @is_paused = should_pause }
+
 pub fn is_open(bid: Bid) -> Bool { @ride.is_humming() and bid.beats(@last_bid) }
 
 // Picks a claim, or puts it back. Before the ride, it sounds the claim instead.
 pub fn press(bid: Bid) {
-  if not @has_started { return ear.imagine(bid) }
-  @pressed = if @choice == bid { none } else { bid }
+  @pressed = if @has_started and @choice == bid { none } else { bid }
+  if not @has_started { ear.imagine(bid) }
 }
 
 pub fn compare() {
@@ -130,7 +136,10 @@ task end_hush {
 }
 
 task let_rival_speak {
-  run while @ride.stage == :bidding and @ride.round.turn != :you and not ear.is_busy
+  run while @ride.stage == :bidding
+    and @ride.round.turn != :you
+    and not ear.is_busy
+    and not @is_paused
   restart on @ride.round.turn
 
   await sleep(1600ms + Duration.from_ms(Random.below(900)))

@@ -1,10 +1,13 @@
 // The board has a ladder for each pitch, and a rung on it for each claim that could be made.
-import ../bids { Bid }
+import ../bids { Bid, lowest_raise }
 import ../cards { Pitch, chord_of, copies_in_pack }
 import ../ear
 import ../game
 import ./flames { Flame }
 import ./hand { Ripple }
+
+// The Tab key stops at just one rung, and the arrow keys go on from there.
+live tab_stop = if game.choice is not none { game.choice } else { lowest_raise(game.last_bid) }
 
 pub view Board() {
   <div class="board" role="group" aria-label="Claims">
@@ -25,7 +28,7 @@ view Lean(pitch: Pitch) {
     class="foot plain"
     aria-label="Lean toward {pitch.label}"
     aria-pressed={ear.attention == :leaning(pitch)}
-    disabled={not (game.has_started and game.ride.is_humming())}
+    disabled={not game.is_humming}
     on.click={ear.toggle_lean(pitch)}
   >
     <Ripple pitch={pitch}/>
@@ -43,10 +46,12 @@ view Rung(bid: Bid) {
   live call = game.ride.round.calls.first_where(call => call.bid == bid)
 
   <button
+    id="rung-{bid.rank()}"
     class="rung plain"
     class.standing={game.last_bid == bid}
     class.counted={bid.count <= chord_of(game.sung).on(bid.pitch)}
     class.at-issue={game.last_bid?.pitch == bid.pitch}
+    tabindex={if bid == @tab_stop { 0 } else { -1 }}
     aria-label={bid.label()}
     aria-pressed={@is_chosen}
     disabled={not game.is_open(bid)}

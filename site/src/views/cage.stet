@@ -9,11 +9,7 @@ import ./surface { Results }
 import ./welcome { Welcome }
 
 pub view Cage() {
-  <section
-    class="cage"
-    class.lit={not (game.has_started and game.ride.is_humming())}
-    aria-label="The cage"
-  >
+  <section class="cage" class.lit={not game.is_humming} aria-label="The cage">
     <Shaft/>
     <div class="rivals">
       for miner in Miner.all {

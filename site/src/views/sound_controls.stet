@@ -24,6 +24,7 @@ pub view SoundControls() {
           aria-label="Volume"
           min="0"
           max="100"
+          on.keydown={if event.key.starts_with("Arrow") { event.stop_propagation() }}
           value={settings.volume}
           on.input={settings.set_volume(value)}
         />

@@ -41,7 +41,7 @@ fn line_of(outcome: Outcome) -> Line {
 pub view Logbook() {
   live columns = [
     data_table.column("depth", "Depth", sortable: false, width: 58),
-    data_table.column("said", "Claim", sortable: false, width: 116),
+    data_table.column("said", "Claim", sortable: false),
     data_table.column("challenger", "Called by", sortable: false, width: 72),
     data_table.column("count", "Count", sortable: false, width: 52, numeric: true),
     data_table.column("yours", "You", sortable: false, width: 48, numeric: true),

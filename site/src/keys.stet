@@ -1,0 +1,72 @@
+// Playing from the keyboard.
+import widgets/shortcuts { Command }
+import ./bids { Bid, step }
+import ./cards { Pitch }
+import ./ear
+import ./game
+import ./settings
+
+pub type Key =
+  | lean(Pitch)
+  | pick(across: Int, up: Int)
+  | raise
+  | challenge
+  | sweep
+  | compare
+  | hush
+  | next
+  | picture
+
+pub const commands: List<Command<Key>> = [
+  Command { id: :pick(0, 1), keys: "up", label: "Pick more cards" },
+  Command { id: :pick(0, -1), keys: "down", label: "Pick fewer cards" },
+  Command { id: :pick(-1, 0), keys: "left", label: "Pick a lower pitch" },
+  Command { id: :pick(1, 0), keys: "right", label: "Pick a higher pitch" },
+  Command { id: :raise, keys: "r", label: "Raise to the claim you picked" },
+  Command { id: :challenge, keys: "x", label: "Challenge" },
+  Command { id: :next, keys: "n", label: "Skip the singing, or ride on" },
+  Command { id: :picture, keys: "p", label: "Show or hide the picture" },
+  Command { id: :lean(:coal), keys: "1", label: "Lean toward Coal" },
+  Command { id: :lean(:iron), keys: "2", label: "Lean toward Iron" },
+  Command { id: :lean(:copper), keys: "3", label: "Lean toward Copper" },
+  Command { id: :lean(:silver), keys: "4", label: "Lean toward Silver" },
+  Command { id: :lean(:gold), keys: "5", label: "Lean toward Gold" },
+  Command { id: :sweep, keys: "s", label: "Sweep" },
+  Command { id: :compare, keys: "c", label: "Compare" },
+  Command { id: :hush, keys: "h", label: "Hush" },
+]
+
+var listener = shortcuts.Listener()
+
+pub fn press(event: KeyEvent) {
+  key = @listener.press(event, commands) else return
+
+  // A key that's held down mustn't spend a second penny, or skip past a verdict.
+  if event.repeat and key is not :pick(_, _) { return }
+  match key {
+    :picture => settings.show_picture(not settings.shows_picture)
+    :pick(across, up) => pick(across, up)
+    :next => if game.ride.stage == :singing { game.settle() } else { game.ride_on() }
+    else => if game.is_humming { play(key) }
+  }
+}
+
+fn play(key: Key) {
+  match key {
+    :lean(pitch) => ear.toggle_lean(pitch)
+    :raise => game.raise()
+    :challenge => game.challenge()
+    :sweep => ear.sweep()
+    :compare => game.compare()
+    :hush => game.hush()
+    else => {}
+  }
+}
+
+// The focus goes along too, so that a screen reader says which claim it is.
+fn pick(across: Int, up: Int) {
+  bid = step(game.choice, across, up, game.last_bid) else return
+  if not game.is_open(bid) or bid == game.choice { return }
+  game.press(bid)
+  Window.focus("rung-{bid.rank()}")
+}

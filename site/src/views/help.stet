@@ -1,0 +1,71 @@
+// The rules of the game.
+import icons { Icon }
+import widgets/dialog
+import widgets/shortcuts
+import ../game
+import ../keys
+
+pub view Help() {
+  <button
+    class="ghost"
+    aria-label="How to play"
+    on.click={game.pause(true)}
+  >
+    <Icon name={icons.circle_question_mark}/>
+    <span class="wide-only">"How to play"</span>
+  </button>
+  if game.is_paused {
+    <dialog.Dialog class="help" aria-labelledby="help-title" on.close={game.pause(false)}>
+      <header>
+        <h2 id="help-title">"How to play"</h2>
+        <button autofocus on.click={game.pause(false)}>"Close"</button>
+      </header>
+      <div class="parts"><Rules/><Listening/></div>
+      <section class="wide-only">
+        <h3>"Keys"</h3>
+        <shortcuts.Sheet class="keys" commands={keys.commands}/>
+      </section>
+    </dialog.Dialog>
+  }
+}
+
+view Rules() {
+  <section>
+    <h3>"The game"</h3>
+    <p>
+      "The pack has eight cards of each pitch. From low to high they're Coal, Iron, Copper, Silver and Gold. "
+      "Everyone hums their whole hand at once, with one voice for each card."
+    </p>
+    <p>
+      <b>"Claim"</b>
+      " that all four hands hold at least so many of a pitch. Each claim has to beat the last, with more cards, or as many of a higher pitch."
+    </p>
+    <p>
+      "Or "
+      <b>"challenge"</b>
+      " the last claim. The hands are sung and counted, and whoever was wrong pays the other the stake, and opens the next round."
+    </p>
+    <p>"After nine rounds the cage reaches daylight, and the fullest purse wins."</p>
+  </section>
+}
+
+view Listening() {
+  <section>
+    <h3>"Listening"</h3>
+    <p>
+      "A common pitch sounds stronger, but the winding gear masks a different share of each. "
+      "Where it grinds loudest, it hides the most. Your rivals are guessing too."
+    </p>
+    <p>
+      <b>"Lean"</b>" toward a pitch by pressing its name, or "<b>"sweep"</b>" through all five."
+    </p>
+    <p><b>"Compare"</b>" goes back and forth between an exact claim and the real hum."</p>
+    <p>
+      <b>"Hush"</b>
+      " takes your own cards out of the hum for six seconds. Its penny goes to whoever wins the showdown."
+    </p>
+    <p>
+      "The "<b>"picture"</b>" is measured from the same sound, and is no surer than a good ear."
+    </p>
+  </section>
+}
