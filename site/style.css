@@ -32,9 +32,27 @@ body { background: var(--night); color: var(--chalk); }
   background: none;
 }
 
-.top { display: flex; align-items: center; gap: 24px; }
+.top { display: flex; flex-wrap: wrap; align-items: center; gap: 0 24px; }
 .top h1 { margin: 0; font-size: 1.4rem; font-weight: 400; font-style: italic; white-space: nowrap; }
 
 .ride { display: grid; grid-template-columns: minmax(0, 1fr) clamp(21rem, 36%, 30rem); gap: 24px; }
 .panel { display: flex; flex-direction: column; gap: 10px; }
 .panel .board { flex: 1; }
+
+@media (prefers-reduced-motion: reduce) {
+  .cage, .cage * { animation: none !important; transition: none !important; }
+}
+
+/* On a phone, or a tablet that's upright, a round fits the screen and the other screens scroll. */
+@media (max-width: 760px), (max-width: 1100px) and (orientation: portrait) {
+  .page { gap: 4px; height: auto; max-height: none; padding: 4px 8px 10px; }
+  .top { gap: 0; }
+  .top h1 { font-size: 1.1rem; }
+
+  .ride { grid-template: max(34rem, 60dvh) auto / minmax(0, 1fr); gap: 16px; }
+  .panel { gap: 6px; min-height: 25rem; }
+
+  .page.playing { height: 100dvh; min-height: 41rem; }
+  .playing .ride { grid-template-rows: minmax(14rem, 4fr) minmax(min-content, 5fr); gap: 4px; }
+  .playing .panel { min-height: auto; }
+}

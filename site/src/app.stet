@@ -24,6 +24,7 @@ task follow_volume {
 view Page() {
   <div
     class="page dark"
+    class.playing={game.has_started and not game.is_over}
     role="presentation"
     on.click={Speaker.wake()}
     on.keydown={

@@ -55,3 +55,9 @@ test "a wild claim is challenged and paid for, and the loser opens on the next l
   expect narration(tab) == "You open. Listen, then pick a claim."
   expect tab.is_enabled("1 Coal") and tab.is_disabled("Pick a claim")
 }
+
+test "nothing that a person might press breaks the page" {
+  set_time_limit(120s)
+  tab = start_ride()
+  tab.run_random_steps(150)
+}

@@ -79,3 +79,8 @@
 .rungs:has(:global(.flame)) .rung:enabled:not([aria-pressed="true"]) { color: var(--chalk); }
 .rungs:has(:global(.flame)) .rung:disabled:not(.standing) { background: #07080a66; color: #b5aea4; }
 .rungs:has(:global(.flame)) .claimant { color: var(--chalk); }
+
+@media (max-width: 760px) {
+  .rung { min-height: 1.55rem; font-size: 1rem; }
+  .foot { min-height: 2.3rem; padding: 0.15em 0; font-size: 0.8rem; }
+}

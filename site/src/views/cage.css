@@ -14,7 +14,7 @@
 .cage.lit { --light: 1; }
 
 .shaft, .shaft > * { position: absolute; inset: 0; }
-.shaft { z-index: -1; background: #08090c; }
+.shaft { grid-area: 1 / 1 / 2 / 2; z-index: -1; overflow: hidden; background: #08090c; }
 
 /* The wall slides down by exactly one tile, and then starts again. */
 .rock {
@@ -28,55 +28,58 @@
 .lit .rock { opacity: 0.9; animation-play-state: paused; }
 
 .glow {
-  background: radial-gradient(75% 62% at 50% 8%, #ffbe6488, #c9701f2e 55%, transparent);
+  background: radial-gradient(75% 95% at 50% 12%, #ffbe6488, #c9701f2e 55%, transparent);
   opacity: 0;
   transition: opacity 0.9s;
 }
 
 .lit .glow { opacity: 1; }
 
-.daylight { bottom: 30%; background: url(/pithead.svg) center top / cover; animation: dawn 1.8s ease-out; }
+.daylight { background: url(/pithead.svg) center top / cover; animation: dawn 1.8s ease-out; }
 
 @keyframes dawn { from { opacity: 0; } }
 
 .gloom {
   background:
-    linear-gradient(transparent 38%, #07080ae6 58%, var(--night) 72%),
-    radial-gradient(120% 100% at 50% 30%, transparent 45%, #000c);
+    linear-gradient(transparent 52%, #07080ae0 84%, var(--night)),
+    radial-gradient(120% 150% at 50% 45%, transparent 45%, #000c);
 }
 
 .bars.open { translate: 0 -100%; transition: translate 2s 0.6s ease-in; }
 
 .bars {
   background:
-    linear-gradient(transparent 7%, #050506 7% 9.5%, transparent 9.5%),
+    linear-gradient(transparent 8%, #050506 8% 11.5%, transparent 11.5%),
     linear-gradient(90deg, #050506 8%, #ffffff0d 8% 10%, transparent 10%) 4.6cqw 0 / 10cqw;
 }
 
 @keyframes slide-by { to { translate: 0 480px; } }
 
-.rivals { display: grid; justify-items: center; align-items: end; }
+.rivals { display: grid; grid-template-rows: minmax(0, 1fr); justify-items: center; }
 
 .rival {
   grid-area: 1 / 1;
-  display: grid;
-  justify-items: center;
+  display: flex;
+  flex-direction: column;
+  justify-content: end;
+  align-items: center;
   gap: 1cqh;
   width: 32.5cqw;
+  padding-top: 2.6rem;
   transition: translate 0.9s ease-in-out;
 }
 
-.bust {
-  width: min(30cqw, 35cqh);
-  margin-bottom: -2cqh;
-  mask: linear-gradient(black 90%, transparent);
-}
+/* This is the part that shrinks when the cage is low. */
+.bust { position: relative; flex: 0 1 34cqw; width: 100%; min-height: 0; margin-bottom: -2cqh; }
 
 .bust.singing { --mouth: 1; }
 
 .speech {
-  position: relative;
-  margin: 0 0 -1.5cqh;
+  position: absolute;
+  bottom: 97%;
+  left: 50%;
+  translate: -50%;
+  margin: 0;
   padding: 0.25em 0.8em;
   border-radius: 1em;
   background: var(--pitch, var(--chalk));
@@ -132,3 +135,13 @@
 .own-place { display: grid; justify-items: center; gap: 1.6cqh; }
 .own-money { display: flex; align-items: center; gap: 1em; }
 .pot { margin: 0; color: var(--faint); font-size: clamp(0.75rem, 1.8cqw, 0.9rem); }
+
+/* A phone has your purse beside your hand, and the speech over the helmets. */
+@media (max-width: 760px) {
+  .rival { padding-top: 0.9rem; }
+  .bust { flex-basis: 31cqw; margin-bottom: -0.7rem; }
+  .speech { bottom: calc(100% - 0.85rem); }
+  .reputation { height: 2.3em; max-width: 8em; }
+  .own-place { display: flex; justify-content: center; align-items: center; gap: 12px; }
+  .own-money { flex-direction: column; gap: 0.2em; }
+}

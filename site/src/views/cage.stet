@@ -63,9 +63,9 @@ view Rival(miner: Miner) {
     aria-label={miner.label}
     style.translate="{100 * position_of(miner)}%"
   >
-    if not game.is_over { <Speech miner={miner}/> }
     <div class="bust" class.singing={game.singer == miner}>
       <Portrait miner={miner} gaze={@gaze}/>
+      if not game.is_over { <Speech miner={miner}/> }
     </div>
     <Nameplate miner={miner}/>
     if not game.has_started {

@@ -34,3 +34,11 @@
 .moves button { flex: 1 1 0; min-height: 3rem; padding-inline: 0.4em; font-size: 1rem; }
 .challenge:enabled { border-color: #e9785f; color: #ffb3a1; background: #2a1310; }
 .challenge:enabled:hover { background: #421b15; }
+
+@media (max-width: 760px) {
+  .narrator { min-height: 3em; padding-inline: 6px; font-size: 0.95rem; line-height: 1.1; }
+  .hearing { font-size: 0.85rem; }
+  .tools { gap: 5px; }
+  .tools button { gap: 0.3em; min-height: 2.5rem; font-size: 0.8rem; }
+  .moves button { min-height: 2.75rem; font-size: 0.92rem; }
+}

@@ -6,3 +6,9 @@
 .marks { clip-path: polygon(0 80%, 100% 0, 100% 100%, 0 100%); }
 .marks i { flex: 1; height: 100%; background: #34302c; transition: background-color 0.8s; }
 .marks .reached { background: var(--lamp); }
+
+@media (max-width: 1000px) {
+  .depth { order: 1; justify-content: center; width: 100%; }
+  .depth p { font-size: 0.8rem; }
+  .marks { height: 14px; }
+}

@@ -1,7 +1,7 @@
 .hand { display: flex; justify-content: center; gap: 0.5cqw; margin: 0; padding: 0; list-style: none; }
 
 .playing-card {
-  --width: 5.6cqw;
+  --width: min(5.6cqw, 9cqh);
   display: grid;
   place-content: center;
   justify-items: center;
@@ -30,8 +30,8 @@
 }
 
 /* A silent card's ripple lies flat. */
-.hushed .face { opacity: 0.55; }
-.hushed .ripple { scale: 1 0.1; }
+.hushed .face { opacity: 0.75; }
+.hushed .ripple path { scale: 1 0.05; }
 
 .sounding { translate: 0 -10%; }
 .counted { box-shadow: inset 0 0 0 2px var(--pitch), 0 0 16px color-mix(in srgb, var(--pitch) 60%, transparent); }
@@ -41,9 +41,17 @@
   width: 2.7em;
   fill: none;
   stroke: currentColor;
-  stroke-width: 2;
+  stroke-width: max(1px, 0.12em);
   stroke-linecap: round;
-  transition: scale 0.3s;
 }
 
+.ripple path { transform-origin: center; vector-effect: non-scaling-stroke; transition: scale 0.3s; }
+
 @keyframes turn-over { from { scale: 0 1; } }
+
+/* On a phone, a rival's card is known by its ripple and its color alone. */
+@media (max-width: 760px) {
+  .hand:not(.own) { gap: 1px; }
+  .hand:not(.own) span { position: absolute; clip-path: inset(50%); }
+  .own .playing-card { --width: 11cqw; font-size: calc(var(--width) * 0.27); }
+}

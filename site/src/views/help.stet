@@ -6,11 +6,7 @@ import ../game
 import ../keys
 
 pub view Help() {
-  <button
-    class="ghost"
-    aria-label="How to play"
-    on.click={game.pause(true)}
-  >
+  <button class="ghost" aria-label="How to play" on.click={game.pause(true)}>
     <Icon name={icons.circle_question_mark}/>
     <span class="wide-only">"How to play"</span>
   </button>

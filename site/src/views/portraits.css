@@ -1,4 +1,4 @@
-.portrait { display: block; width: 100%; overflow: visible; }
+.portrait { position: absolute; width: 100%; height: 100%; mask: linear-gradient(black 90%, transparent); }
 
 .bryn { --skin: #cf9a78; --hair: #e4ddd0; --coat: #4a4238; --scarf: #c9c0ab; --helmet: #3d332a; --blink: 6.1s; }
 .mags { --skin: #dba588; --hair: #9c4322; --coat: #2f4a4a; --scarf: #b8402f; --helmet: #6b5a34; --blink: 4.7s; }

@@ -2,3 +2,8 @@
 .sound-controls label { display: flex; align-items: center; gap: 6px; margin: 0; white-space: nowrap; }
 .sound-controls p { margin: 0; font-size: 0.85rem; }
 .volume input { width: 6rem; }
+
+@media (max-width: 760px) {
+  .sound-controls { gap: 8px; font-size: 0.8rem; }
+  .volume input { width: 3.2rem; }
+}

@@ -13,7 +13,7 @@ pub view Welcome() {
     </p>
     <Start label="Start the ride"/>
     <small>
-      <Icon name={icons.headphones}/>"Best with headphones. With no sound, turn on the picture."
+      <Icon name={icons.headphones}/>"Use headphones, or turn on the picture."
     </small>
   </div>
 }
