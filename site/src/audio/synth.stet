@@ -1,10 +1,9 @@
 // Turns a scene, and the tones that are played over it, into samples.
-import random { Rng }
 import ../cards { Chord, Pitch }
 import ../gear { Gear }
 import ./choir { Choir, voice_height }
 import ./tones { Tone }
-import ./waves { Band, Fader, Wave }
+import ./waves { Band, Fader, Noise, Wave }
 import ./winding { Winding }
 
 // What there is to hear. `lean` is a pitch that you're straining to pick out from the others.
@@ -35,9 +34,9 @@ fn Section.aim(edit self, scene: Scene, seconds: F64) {
   @grind_fader.target = height * grind_in_voices * scene.gear.masking(@pitch, seconds)
 }
 
-fn Section.next(edit self, seconds: F64, step: F64, edit rng: Rng) -> F64 {
+fn Section.next(edit self, seconds: F64, step: F64, edit noise: Noise) -> F64 {
   voices = @choir_fader.next(step) * @choir.next(seconds, step)
-  voices + @grind_fader.next(step) * @grind.next(edit rng)
+  voices + @grind_fader.next(step) * @grind.next(edit noise)
 }
 
 pub type Synth {
@@ -45,7 +44,7 @@ pub type Synth {
   sections: List<Section>,
   winding: Winding,
   sine: Wave,
-  rng: Rng,
+  noise: Noise,
   scene: Scene = Scene {},
   tones: List<Tone> = [],
   seconds: F64 = 0.0,
@@ -59,7 +58,7 @@ pub fn Synth.new(sample_rate: F64) -> Synth {
     grind: Band(pitch.hertz, grind_width, step),
   })
 
-  Synth { step, sections, winding: Winding(step), sine: Wave([1.0]), rng: random.new(0) }
+  Synth { step, sections, winding: Winding(step), sine: Wave([1.0]), noise: Noise() }
 }
 
 pub fn Synth.set_scene(edit self, scene: Scene) { @scene = scene }
@@ -87,8 +86,8 @@ pub fn Synth.fill(edit self, edit block: [F32]) {
 }
 
 fn Synth.next_of_scene(edit self) -> F64 {
-  var sum = @winding.next(@seconds, @step, edit @rng)
-  for edit section in @sections { sum += section.next(@seconds, @step, edit @rng) }
+  var sum = @winding.next(@seconds, @step, edit @noise)
+  for edit section in @sections { sum += section.next(@seconds, @step, edit @noise) }
   sum
 }
 

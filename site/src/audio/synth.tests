@@ -1,3 +1,4 @@
+import random
 import ../cards { chord_of, deal }
 import ../levels { Level }
 import ./listening { Recording, height_at, peak, record }

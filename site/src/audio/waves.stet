@@ -1,6 +1,5 @@
 // The small parts that every sound here is built from.
 import math { tau }
-import random { Rng }
 
 const table_size = 1024
 
@@ -36,6 +35,19 @@ pub fn Fader.next(edit self, step: F64) -> F64 {
   @level
 }
 
+// White noise from -0.5 to 0.5. It's a 32-bit xorshift, because the usual generator's 64-bit
+// arithmetic is slow in a browser, and this runs eight times for every sample.
+pub type Noise { bits: u32 }
+
+pub fn Noise.new() -> Noise { Noise { bits: 2_463_534_242 } }
+
+pub fn Noise.next(edit self) -> F64 {
+  @bits ^= @bits <<% 13
+  @bits ^= @bits >> 17
+  @bits ^= @bits <<% 5
+  F64(@bits) / 4_294_967_296.0 - 0.5
+}
+
 // Noise in a band around one frequency, which has the power of a sine wave of height 1.
 pub type Band { turn_x: F64, turn_y: F64, drive: F64, x: F64 = 0.0, y: F64 = 0.0 }
 
@@ -47,8 +59,8 @@ pub fn Band.new(hertz: F64, width: F64, step: F64) -> Band {
 }
 
 // A point circles the origin at the band's frequency. It spirals inward, and is kicked at random.
-pub fn Band.next(edit self, edit rng: Rng) -> F64 {
-  x = @x * @turn_x - @y * @turn_y + @drive * (rng.float() - 0.5)
+pub fn Band.next(edit self, edit noise: Noise) -> F64 {
+  x = @x * @turn_x - @y * @turn_y + @drive * noise.next()
   @y = @x * @turn_y + @y * @turn_x
   @x = x
   x

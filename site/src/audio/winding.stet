@@ -1,7 +1,6 @@
 // The sound of the ride itself: the rumble of the cage, the rush of air, and the clank of the
 // chain. It sets the scene, and keeps clear of the five pitches.
-import random { Rng }
-import ./waves { Band, Fader }
+import ./waves { Band, Fader, Noise }
 
 const seconds_between_clanks = 0.62
 
@@ -17,12 +16,12 @@ pub fn Winding.new(step: F64) -> Winding {
 
 pub fn Winding.set_din(edit self, din: F64) { @fader.target = din }
 
-pub fn Winding.next(edit self, seconds: F64, step: F64, edit rng: Rng) -> F64 {
+pub fn Winding.next(edit self, seconds: F64, step: F64, edit noise: Noise) -> F64 {
   turn = seconds / seconds_between_clanks
   ringing = (1.0 - (turn - turn.floor())).powi(12)
-  sum = 0.05 * @rumble.next(edit rng)
-    + 0.005 * @air.next(edit rng)
-    + 0.022 * ringing * @clank.next(edit rng)
+  sum = 0.05 * @rumble.next(edit noise)
+    + 0.005 * @air.next(edit noise)
+    + 0.022 * ringing * @clank.next(edit noise)
 
   @fader.next(step) * sum
 }
