@@ -35,6 +35,9 @@ pub fn deal(hand_size: HandSize, edit rng: Rng) -> List<Card> {
 }
 
 pub fn hand_of(cards: [Card], miner: Miner) -> List<Card> {
+  claim every card in result { card.holder == miner }
+  claim result.size == cards.count(card => card.holder == miner)
+
   cards.filter(card => card.holder == miner)
 }
 

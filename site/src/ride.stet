@@ -4,7 +4,7 @@ import ./cards { Chord, Pitch, chord_of, deal }
 import ./gear { Gear }
 import ./levels { Level }
 import ./miners { Miner }
-import ./round { Move, Round, Showdown }
+import ./round { Call, Move, Round, Showdown }
 
 pub const starting_purse = 20
 pub const hush_price = 1
@@ -93,6 +93,9 @@ pub fn Ride.hush(edit self) -> Bool {
 }
 
 pub fn Ride.resume(edit self) {
+  claim identical(self, Ride { ..old self, stage: @stage })
+  claim @stage == if old @stage == :hushed { Stage.bidding } else { old @stage }
+
   if @stage == :hushed { @stage = :bidding }
 }
 
@@ -100,6 +103,13 @@ pub fn Ride.resume(edit self) {
 pub fn Ride.play(edit self, miner: Miner, move: Move) -> Bool {
   claim result == old @round.allows(miner, move)
   claim if not result { identical(self, old self) }
+  claim if result {
+    match move {
+      :raise(bid) => @stage == :bidding and @round.calls == old @round.calls + [Call { miner, bid }]
+      :challenge => @stage == :singing and @round.calls == old @round.calls
+    }
+  }
+
   claim @round.cards == old @round.cards and @purses == old @purses
 
   if not @round.play(miner, move) { return false }
@@ -111,6 +121,7 @@ pub fn Ride.play(edit self, miner: Miner, move: Move) -> Bool {
 // winner takes the pot too.
 pub fn Ride.settle(edit self) {
   claim if old @stage != :singing { identical(self, old self) }
+  claim identical(@round, old @round) and @level == old @level
   claim if old @stage == :singing and @round.showdown is some(showdown) {
     owed = min(@level.stake, old @purse(showdown.loser()))
     @stage == :settled and every miner: Miner {

@@ -23,6 +23,14 @@ pub fn sense(round: Round, gear: Gear, miner: Miner, ear_error: F64) -> Senses {
   }
 }
 
+// Two deals that give a rival the same hand and the same hum seem just the same to them, so they
+// can't know who holds what.
+pub proof fn sees_no_other_hand(a: Round, b: Round, gear: Gear, miner: Miner, ear_error: F64) {
+  require chord_of(hand_of(a.cards, miner)) == chord_of(hand_of(b.cards, miner))
+  require chord_of(a.cards) == chord_of(b.cards)
+  claim identical(sense(a, gear, miner, ear_error), sense(b, gear, miner, ear_error))
+}
+
 fn mishear(hum: Chord, gear: Gear, miner: Miner, ear_error: F64) -> List<F64> {
   // Each rival catches the wheel at some different point in its turning.
   moment = F64(gear.seed % 1000) / 10.0 + F64(Int(miner))
