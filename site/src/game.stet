@@ -8,7 +8,7 @@ import ./ear
 import ./miners { Miner }
 import ./record
 import ./ride { Ride }
-import ./rivals { Crew }
+import ./rivals
 import ./round { Move }
 import ./settings
 import ./speaker { Speaker }
@@ -18,7 +18,6 @@ pub const hush_time = 6s
 // Until you start, the cage waits at the pit bottom, and `ride` isn't shown or heard.
 pub var has_started = false
 pub var ride = new_ride()
-var crew = Crew.wakeful
 
 // The rivals wait while you read the rules.
 pub var is_paused = false
@@ -61,7 +60,6 @@ fn new_ride() -> Ride {
 
 pub fn start() {
   @ride = new_ride()
-  @crew = settings.crew
   @has_started = true
   @pressed = none
   ear.sweep()
@@ -144,7 +142,7 @@ task let_rival_speak {
 
   await sleep(1600ms + Duration.from_ms(Random.below(900)))
   var rng = new_rng()
-  play(@ride.round.turn, rivals.next_move(@ride, @crew, edit rng))
+  play(@ride.round.turn, rivals.next_move(@ride, settings.crew, edit rng))
 }
 
 task sing_showdown {

@@ -32,8 +32,10 @@ action start_context() {
   if not window.supports("AudioContext") { @is_unavailable = true }
   if @is_unavailable { return }
   if @context is none { @context = AudioContext() }
+
+  // A refusal lasts only as long as the interruption, and the next press tries again.
   if @context is some(context) {
-    await context.resume() catch _ { @is_unavailable = true }
+    await context.resume() catch _ {}
   }
 }
 
