@@ -29,6 +29,8 @@ test "a claim closes the rungs up to it" {
 test "each rival answers in turn, and then it's for you to raise or challenge" {
   tab = ride_to_second_turn()
   expect tab.texts(css(".claimant")).sorted() == ["Bryn", "Jory", "Mags", "You"]
+  expect tab.texts(css("[aria-label='1 Coal'] .claimant")) == ["You"]
+  expect tab.texts(css(".standing .claimant")) == ["Jory"]
   standing = tab.name_of(css(".rung.standing"))
   expect narration(tab) == "Jory claims {standing}. Raise or challenge."
   expect tab.is_enabled("Challenge {standing}")

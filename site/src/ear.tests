@@ -57,3 +57,11 @@ test "the rivals wait while you compare, and a showdown ends any leaning" {
   wait_for_verdict(tab)
   expect tab.count(css(".attended")) == 0 and tab.is_disabled("Lean toward Iron")
 }
+
+test "a claim that you've picked is compared in place of the standing one" {
+  tab = start_ride()
+  make_claim(tab, "1 Coal")
+  expect tab.is_enabled("Compare 1 Coal")
+  tab.click("4 Gold")
+  expect tab.is_enabled("Compare 4 Gold")
+}

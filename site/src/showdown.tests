@@ -61,6 +61,7 @@ test "your challenge is settled by the cards that are turned up, and the ladders
     stands = found >= (count.to_int() else panic("a count is a number"))
     expect purses(tab) == if stands { ["17", "20", "20", "23"] } else { ["23", "20", "20", "17"] }
     expect tab.texts(css(".face.counted")) == List.filled(found, pitch.text())
+    expect tab.count(css(".rung.counted.at-issue")) == found
     for name in ["Coal", "Iron", "Copper", "Silver", "Gold"] {
       filled = tab.count(css(".ladder.pitch-{name.lower_ascii()} .counted"))
       expect filled == cards.count(card => card == name)

@@ -1,6 +1,6 @@
 import test_tabs { css }
 import ../playing {
-  FakeSpeaker, hand, make_claim, narration, purses, ride_to_second_turn, start_ride,
+  FakeSpeaker, hand, make_claim, narration, purses, ride_to_second_turn, start_ride, throw_round,
   wait_for_verdict,
 }
 import ../speaker { Speaker }
@@ -37,4 +37,12 @@ test "on the next level the hands are larger, and the rivals have shuffled round
   expect (tab.attribute(css(".rival[aria-label=Mags]"), "style") else "").contains("-100%")
   make_claim(tab, "1 Coal")
   expect narration(tab) == "You claim 1 Coal. Over to Mags."
+}
+
+test "the stake that's shown is the one that's paid, as it rises" {
+  tab = start_ride()
+  for _ in 0..3 { throw_round(tab) }
+  expect tab.texts(css(".depth p")) == ["Nine Feet Seam 600 m down · stake 4 pence"]
+  throw_round(tab)
+  expect purses(tab) == ["7", "27", "23", "23"]
 }

@@ -1,6 +1,6 @@
 import test_tabs { css, open_tab, wait }
 import ../audio/synth { Scene }
-import ../playing { FakeSpeaker, hearing }
+import ../playing { FakeSpeaker, hearing, make_claim }
 import ../speaker { Speaker }
 
 with test_tabs, Speaker = FakeSpeaker {}
@@ -32,4 +32,36 @@ test "the choice of rivals is remembered" {
   tab.click("Sharp")
   tab.reload()
   expect tab.texts(css(".crew [aria-pressed=true]")) == ["Sharp"]
+}
+
+// Gives the same numbers until its seed is changed, so that two rides can have the same deal.
+type LoadedDice { seed: u8 = 0 }
+
+LoadedDice is Random {
+  fn bytes(self, count: Int) -> List<u8> { List.filled(count, @seed) }
+  fn below(self, _limit: Int) -> Int { 0 }
+}
+
+fn claims_of(crew: Str) -> List<Text> {
+  tab = open_tab("/")
+  tab.click(crew)
+  tab.click("Start the ride")
+  make_claim(tab, "2 Coal")
+  wait(10s)
+  said = tab.texts(css(".speech"))
+  tab.close()
+  said
+}
+
+test "on the same deals, sharp rivals play differently from weary ones"
+    with Random = LoadedDice {} {
+  var differences = 0
+  for seed in 0..4 {
+    Random.seed = u8(seed)
+    weary = claims_of("Weary")
+    expect claims_of("Weary") == weary
+    if claims_of("Sharp") != weary { differences += 1 }
+  }
+
+  expect differences > 0
 }
