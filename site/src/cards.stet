@@ -23,15 +23,54 @@ pub data Chord { voices: [Size; 5] = [0; 5] }
 
 pub fn Chord.on(self, pitch: Pitch) -> Size { @voices[Int(pitch)] }
 
+// These cards could all have come from one pack.
+pub spec fn fits_pack(cards: [Card]) -> Bool {
+  every pitch: Pitch { cards.count(card => card.pitch == pitch) <= copies_in_pack }
+}
+
+pub spec fn has_hands_of(cards: [Card], hand_size: Int) -> Bool {
+  every miner: Miner { cards.count(card => card.holder == miner) == hand_size }
+}
+
 // Deals each miner a hand from a freshly shuffled pack, and sorts it from low to high.
 pub fn deal(hand_size: HandSize, edit rng: Rng) -> List<Card> {
-  var pack = List<Pitch>()
-  for pitch in Pitch.all { pack.grow_by(copies_in_pack, pitch) }
-  rng.shuffle(edit pack)
+  claim has_hands_of(result, hand_size) and fits_pack(result)
+  claim every i in 1..result.size { Int(result[i - 1].pitch) <= Int(result[i].pitch) }
 
-  var cards = List.filled_by(4 * hand_size, i => Card { holder: Miner.all[i % 4], pitch: pack[i] })
+  pack = shuffled_pack(edit rng)
+  var cards = List<Card>()
+  for i in 0..4 * hand_size {
+    invariant every miner: Miner {
+      cards.count(card => card.holder == miner) == (i + 3 - Int(miner)) / 4
+    }
+
+    invariant every pitch: Pitch {
+      cards.count(card => card.pitch == pitch) == pack[..i].count(it => it == pitch)
+    }
+
+    cards.push(Card { holder: Miner.all[i % 4], pitch: pack[i] })
+  }
+
   cards.sort_by(card => Int(card.pitch))
   cards
+}
+
+fn shuffled_pack(edit rng: Rng) -> List<Pitch> {
+  claim result.size == 40
+  claim every pitch: Pitch { result.count(it => it == pitch) == 8 }
+
+  var pack = List<Pitch>()
+  for i, pitch in Pitch.all {
+    invariant pack.size == i * copies_in_pack
+    invariant every other: Pitch {
+      pack.count(it => it == other) == if Int(other) < i { copies_in_pack } else { 0 }
+    }
+
+    pack.grow_by(copies_in_pack, pitch)
+  }
+
+  rng.shuffle(edit pack)
+  pack
 }
 
 pub fn hand_of(cards: [Card], miner: Miner) -> List<Card> {

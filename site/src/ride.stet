@@ -1,6 +1,6 @@
 // A whole game: nine rounds on the way up the shaft, and the pennies that change hands in them.
 import random { Rng }
-import ./cards { Chord, Pitch, chord_of, deal }
+import ./cards { Chord, Pitch, chord_of, deal, has_hands_of }
 import ./gear { Gear }
 import ./levels { Level }
 import ./miners { Miner }
@@ -41,6 +41,9 @@ pub type Ride {
   // No pennies are left lying in the pot after a showdown.
   claim if @stage is :settled | :surfaced { @pot == 0 }
   claim (@round.showdown is none) == (@stage is :bidding | :hushed)
+  // The hands, the seating and the gear's noise are always the level's own.
+  claim has_hands_of(@round.cards, @level.hand_size)
+  claim @round.seating == @level.seating() and @gear.din == @level.din
 
 fn deal_round(level: Level, opener: Miner, edit rng: Rng) -> Round {
   Round(deal(level.hand_size, edit rng), level.seating(), opener)

@@ -1,6 +1,6 @@
 // One round: a deal, the rising claims that are made about it, and the showdown that ends it.
 import ./bids { Bid }
-import ./cards { Card }
+import ./cards { Card, fits_pack }
 import ./miners { Miner, Seating }
 
 pub data Call { miner: Miner, bid: Bid }
@@ -30,6 +30,7 @@ pub type Round {
   pub readonly calls: List<Call> = [],
   pub readonly showdown: Showdown? = none,
 }
+  claim fits_pack(@cards)
   // Every claim is higher than the one before it.
   claim every i in 1..@calls.size { @calls[i].bid.beats(@calls[i - 1].bid) }
   // Each claim is answered by the next miner round.
@@ -42,6 +43,8 @@ pub type Round {
   }
 
 pub fn Round.new(take cards: List<Card>, seating: Seating, opener: Miner) -> Round {
+  proved require fits_pack(cards)
+
   Round { cards, seating, turn: opener }
 }
 
