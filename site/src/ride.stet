@@ -34,8 +34,11 @@ pub type Ride {
 }
   // No penny is ever made or lost, and since a purse is a Size, nobody is ever in debt.
   claim @purses[0] + @purses[1] + @purses[2] + @purses[3] + @pot == 4 * starting_purse
-  // The outcomes account for every penny that you've won or lost.
-  claim @purses[0] + @pot == starting_purse + @outcomes.sum(outcome => outcome.gain_of(:you))
+  // The outcomes account for every penny that each miner has won or lost. The pot came from you.
+  claim every miner: Miner {
+    @purses[Int(miner)] + (if miner == :you { @pot } else { 0 })
+      == starting_purse + @outcomes.sum(outcome => outcome.gain_of(miner))
+  }
   // Your voice is never silent for free.
   claim if @stage == :hushed { @pot >= hush_price }
   // No pennies are left lying in the pot after a showdown.
@@ -44,12 +47,22 @@ pub type Ride {
   // The hands, the seating and the gear's noise are always the level's own.
   claim has_hands_of(@round.cards, @level.hand_size)
   claim @round.seating == @level.seating() and @gear.din == @level.din
+  // Each level is played once, from the bottom up, and the ride only ends after all nine.
+  claim @outcomes.size == Int(@level) + if @stage is :settled | :surfaced { 1 } else { 0 }
+  claim every i, outcome in @outcomes { Int(outcome.level) == i }
+  claim if @stage == :surfaced { @outcomes.size == 9 }
+  // The verdict that's announced is about this round's showdown.
+  claim if @stage is :settled | :surfaced { @outcomes.last()?.showdown == @round.showdown }
 
 fn deal_round(level: Level, opener: Miner, edit rng: Rng) -> Round {
   Round(deal(level.hand_size, edit rng), level.seating(), opener)
 }
 
 pub fn Ride.new(edit rng: Rng) -> Ride {
+  claim result.level == :sump and result.stage == :bidding
+  claim result.round.turn == :you and result.round.calls.is_empty()
+  claim every miner: Miner { result.purse(miner) == 20 }
+
   Ride {
     level: :sump,
     round: deal_round(:sump, :you, edit rng),
@@ -86,7 +99,7 @@ pub fn Ride.hush(edit self) -> Bool {
   claim if not result { identical(self, old self) }
   claim if result { @stage == :hushed and @purse(:you) == old @purse(:you) - 1 }
   claim every miner: Miner { miner == :you or @purse(miner) == old @purse(miner) }
-  claim identical(@round, old @round)
+  claim identical(self, Ride { ..old self, stage: @stage, pot: @pot, purses: @purses })
 
   if not @can_hush() { return false }
   @purses[Int(Miner.you)] -= hush_price
@@ -113,7 +126,8 @@ pub fn Ride.play(edit self, miner: Miner, move: Move) -> Bool {
     }
   }
 
-  claim @round.cards == old @round.cards and @purses == old @purses
+  claim @round.cards == old @round.cards
+  claim identical(self, Ride { ..old self, round: @round, stage: @stage })
 
   if not @round.play(miner, move) { return false }
   @stage = if move == :challenge { :singing } else { :bidding }
@@ -152,7 +166,19 @@ pub fn Ride.settle(edit self) {
 // Goes up from a settled round to the next level, where its loser opens, or else to the surface.
 pub fn Ride.climb(edit self, edit rng: Rng) {
   claim if old @stage != :settled { identical(self, old self) }
-  claim @purses == old @purses
+  claim @purses == old @purses and @outcomes == old @outcomes
+  claim if old @stage == :settled and @outcomes.size == 9 { @stage == :surfaced }
+  claim if old @stage == :settled and @outcomes.size < 9 {
+    @stage == :bidding
+      and Int(@level) == Int(old @level) + 1
+      and @round.calls.is_empty()
+      and @round.turn == old @round.showdown?.loser()
+  }
+
+  // The cards and the masking are both drawn afresh.
+  claim if @level != old @level { last deal(_, _) returned cards and @round.cards == cards }
+
+  claim if @level != old @level { last Gear.new(_, _) returned gear and identical(@gear, gear) }
 
   if @stage != :settled { return }
   showdown = @round.showdown else panic("a settled round has had its showdown")
@@ -173,4 +199,14 @@ pub fn Ride.place(self, miner: Miner) -> Int {
   1 + Miner.all.count(other => @purse(other) > @purse(miner))
 }
 
-pub fn Ride.standings(self) -> List<Miner> { Miner.all.sorted_by(miner => @place(miner)) }
+// A fuller purse always has a better place, and an equal one has the same.
+pub proof fn places_follow_purses(ride: Ride, a: Miner, b: Miner) {
+  claim (ride.place(a) < ride.place(b)) == (ride.purse(a) > ride.purse(b))
+}
+
+pub fn Ride.standings(self) -> List<Miner> {
+  claim is_permutation(result, Miner.all)
+  claim every i in 1..result.size { @purse(result[i - 1]) >= @purse(result[i]) }
+
+  Miner.all.sorted_by(miner => @place(miner))
+}

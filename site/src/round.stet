@@ -75,7 +75,7 @@ pub fn Round.play(edit self, miner: Miner, move: Move) -> Bool {
   }
 
   // Nobody's cards change once they're dealt.
-  claim @cards == old @cards
+  claim @cards == old @cards and @seating == old @seating
 
   if not @allows(miner, move) { return false }
   match move {

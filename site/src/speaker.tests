@@ -25,6 +25,24 @@ test "the hum that's played is the cards that the showdown turns up, and stops f
   }
 }
 
+test "each level, and each ride, has a new deal and a new masking" {
+  var hums = Set<List<Size>>(), seeds = Set<u64>()
+  for _ in 0..2 {
+    tab = start_ride()
+
+    // These three levels have hands of the same size.
+    for _ in 0..3 {
+      throw_round(tab)
+      hums.add(Speaker.scene.hum.voices.list())
+      seeds.add(Speaker.scene.gear.seed)
+    }
+
+    tab.close()
+  }
+
+  expect hums.size == 6 and seeds.size == 6
+}
+
 test "a round is heard as knocks, the bell, each hand in turn, and the payment" {
   tab = start_ride()
   make_claim(tab, "8 Gold")
