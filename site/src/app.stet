@@ -1,6 +1,8 @@
 // Cards in the Dark, a bluffing game that's played by ear.
 import ./game
 import ./keys
+import ./ride { Ride }
+import ./rivals
 import ./settings
 import ./speaker { Speaker }
 import ./views/board { Board }
@@ -13,6 +15,13 @@ import ./views/surface { Logbook }
 import ./web_audio { WebAudio }
 
 with Speaker = WebAudio {}
+
+// Whichever handler or task moves for a rival, `next_move` chose that move, in that very position.
+claim before Ride.play(position, miner, move) {
+  miner == :you or any rivals.next_move(asked, _, _) returned chosen {
+    identical(asked, position) and chosen == move
+  }
+}
 
 task follow_volume {
   restart on settings.volume

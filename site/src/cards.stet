@@ -76,6 +76,10 @@ fn shuffled_pack(edit rng: Rng) -> List<Pitch> {
 pub fn hand_of(cards: [Card], miner: Miner) -> List<Card> {
   claim every card in result { card.holder == miner }
   claim result.size == cards.count(card => card.holder == miner)
+  claim every pitch: Pitch {
+    result.count(card => card.pitch == pitch)
+      == cards.count(card => card.holder == miner and card.pitch == pitch)
+  }
 
   cards.filter(card => card.holder == miner)
 }

@@ -17,7 +17,8 @@ pub type Key =
   | next
   | picture
 
-pub const commands: List<Command<Key>> = [
+// This is live, and not a const, since the claim in app.stet gets stuck on a constant of shortcuts.
+pub live commands: List<Command<Key>> = [
   Command { id: :pick(0, 1), keys: "up", label: "Pick more cards" },
   Command { id: :pick(0, -1), keys: "down", label: "Pick fewer cards" },
   Command { id: :pick(-1, 0), keys: "left", label: "Pick a lower pitch" },
@@ -39,7 +40,7 @@ pub const commands: List<Command<Key>> = [
 var listener = shortcuts.Listener()
 
 pub fn press(event: KeyEvent) {
-  key = @listener.press(event, commands) else return
+  key = @listener.press(event, @commands) else return
 
   // A key that's held down mustn't spend a second penny, or skip past a verdict.
   if event.repeat and key is not :pick(_, _) { return }

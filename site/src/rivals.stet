@@ -2,7 +2,7 @@
 import json { Json }
 import random { Rng }
 import ./bids { Bid, least_raise }
-import ./cards { Pitch }
+import ./cards { Pitch, chord_of, hand_of }
 import ./miners { Miner }
 import ./ride { Ride }
 import ./round { Move }
@@ -28,6 +28,23 @@ table temper_of(miner: Miner) -> Temper {
   :you  => Temper { deafness: 1.0, bluffing: 0.0, suspicion: 0.0 }
 }
 
+// How badly this rival hears, on top of what the gear masks.
+pub fn ear_error_of(miner: Miner, crew: Crew) -> F64 {
+  // Nobody's ear is perfect.
+  claim result >= 0.04
+
+  crew.ear_error * temper_of(miner).deafness
+}
+
+// The ears are as the first screen describes them: Mags has the best, and Bryn the worst.
+claim every crew: Crew {
+  ear_error_of(:mags, crew) < ear_error_of(:jory, crew) < ear_error_of(:bryn, crew)
+}
+
+claim every miner: Miner {
+  ear_error_of(miner, :sharp) < ear_error_of(miner, :wakeful) < ear_error_of(miner, :weary)
+}
+
 // Even a bluff has to have this much chance of being true.
 const barely_credible = 0.15
 
@@ -39,9 +56,49 @@ pub fn next_move(ride: Ride, crew: Crew, edit rng: Rng) -> Move {
   // A rival never gets stuck on a move that the rules refuse.
   claim if ride.is_humming() { ride.round.allows(ride.round.turn, result) }
 
-  temper = temper_of(ride.round.turn)
-  senses = sense(ride.round, ride.gear, ride.round.turn, crew.ear_error * temper.deafness)
-  decide(senses, ride.round.last_bid(), temper, edit rng)
+  // They listen with their own ear, and play in their own way.
+  claim before sense(_, _, listener, ear_error) {
+    listener == ride.round.turn and ear_error == ear_error_of(listener, crew)
+  }
+
+  claim before decide(_, _, temper, _) { identical(temper, temper_of(ride.round.turn)) }
+
+  miner = ride.round.turn
+  senses = sense(ride.round, ride.gear, miner, ear_error_of(miner, crew))
+  decide(senses, ride.round.last_bid(), temper_of(miner), edit rng)
+}
+
+// A claim can't make a call that edits the generator, so this rolls a copy of it.
+fn move_by(ride: Ride, crew: Crew, rng: Rng) -> Move {
+  var spare = copy rng
+  next_move(ride, crew, edit spare)
+}
+
+// `next_move` is handed the whole ride, but it uses only the claim on the table and what this
+// rival senses. So it can't look at the true counts.
+pub proof fn moves_by_senses_alone(a: Ride, b: Ride, miner: Miner, crew: Crew, rng: Rng) {
+  require a.round.turn == miner, b.round.turn == miner, a.round.last_bid() == b.round.last_bid()
+  require identical(
+    sense(a.round, a.gear, miner, ear_error_of(miner, crew)),
+    sense(b.round, b.gear, miner, ear_error_of(miner, crew)),
+  )
+
+  claim move_by(a, crew, rng) == move_by(b, crew, rng)
+}
+
+// However the other three trade cards among themselves, a rival makes the same move.
+pub proof fn moves_alike_whoever_holds_the_rest(
+  a: Ride,
+  b: Ride,
+  miner: Miner,
+  crew: Crew,
+  rng: Rng,
+) {
+  require a.round.turn == miner, b.round.turn == miner, a.round.last_bid() == b.round.last_bid()
+  require identical(a.gear, b.gear), chord_of(a.round.cards) == chord_of(b.round.cards)
+  require chord_of(hand_of(a.round.cards, miner)) == chord_of(hand_of(b.round.cards, miner))
+
+  claim move_by(a, crew, rng) == move_by(b, crew, rng)
 }
 
 fn decide(senses: Senses, last: Bid?, temper: Temper, edit rng: Rng) -> Move {

@@ -16,6 +16,10 @@ pub data Senses { hand: Chord, heard: List<F64>, spread: F64 }
 // This is the only way that anything about the cards reaches a rival. `ear_error` is how badly
 // they hear, on top of what the gear masks.
 pub fn sense(round: Round, gear: Gear, miner: Miner, ear_error: F64) -> Senses {
+  claim every pitch: Pitch {
+    result.hand.on(pitch) == round.cards.count(card => card.holder == miner and card.pitch == pitch)
+  }
+
   Senses {
     hand: chord_of(hand_of(round.cards, miner)),
     heard: mishear(chord_of(round.cards), gear, miner, ear_error),

@@ -1,6 +1,7 @@
 import ./bids { Count }
 import ./cards { Card, deal }
 import ./levels { Level }
+import ./rivals { Crew, ear_error_of }
 
 fn deal_at(level: Level, seed: Int) -> (Round, Gear) {
   var rng = random.new(seed)
@@ -38,11 +39,59 @@ test "a rival is sure of their own hand, and less sure the higher a claim is" (
   }
 }
 
+fn error_on_copper(round: Round, gear: Gear, miner: Miner, crew: Crew) -> F64 {
+  heard = sense(round, gear, miner, ear_error_of(miner, crew)).heard[Int(Pitch.copper)]
+  heard - F64(round.cards.count(card => card.pitch == :copper))
+}
+
+// How a rival errs on each of a thousand deals. The gear is stopped, so it's all their own doing.
+fn own_errors(miner: Miner, crew: Crew) -> List<F64> {
+  List.filled_by(1000, seed => {
+    (round, gear) = deal_at(:red_vein, seed)
+    error_on_copper(round, Gear { seed: gear.seed }, miner, crew)
+  })
+}
+
+test "each rival makes mistakes of their own" {
+  (one, other) = each((Miner.bryn, Miner.mags), (Miner.mags, Miner.jory), (Miner.jory, Miner.bryn))
+  (errors, other_errors) = (own_errors(one, :wakeful), own_errors(other, :wakeful))
+  var same_way = 0
+  for i, error in errors {
+    if error * other_errors[i] > 0.0 { same_way += 1 }
+  }
+
+  expect 440 < same_way < 560
+}
+
+test "Mags is out by the least, and Bryn by the most" {
+  crew = each(Crew.weary, Crew.wakeful, Crew.sharp)
+  totals = [Miner.mags, :jory, :bryn].map(miner => own_errors(miner, crew).sum(it => it.abs()))
+  expect totals[0] < totals[1] < totals[2]
+}
+
+test "the gear fools a rival as it fools you, so that five cards can seem fewer than four" {
+  cards = List.filled_by(9, i => Card {
+    holder: Miner.all[i % 4],
+    pitch: if i < 5 { :coal } else { :iron },
+  })
+
+  var coal = 0.0, iron = 0.0
+  for seed in 0..200 {
+    gear = Gear { din: 0.6, covers: [1.0, 0.0, 1.0, 0.0, 0.5], seed: u64(seed) }
+    heard = sense(Round(cards, :first, :you), gear, :mags, ear_error_of(:mags, :sharp)).heard
+    coal += heard[0] / 200.0
+    iron += heard[1] / 200.0
+  }
+
+  // The synthesizer's tests measure the same scene. On average, it leaves 0.64 and 1.36 of a voice.
+  expect (coal - 3.18).abs() < 0.15 and (iron - 5.46).abs() < 0.15
+}
+
 test "even the sharpest rival hears the wrong count quite often, but is close on average" {
   var wrong = 0, drift = 0.0
   for seed in 0..1000 {
     (round, gear) = deal_at(:red_vein, seed)
-    error = sense(round, gear, :mags, 0.05).heard[2] - F64(chord_of(round.cards).on(:copper))
+    error = error_on_copper(round, gear, :mags, :sharp)
     if error.abs() > 0.5 { wrong += 1 }
     drift += error / 1000.0
   }
