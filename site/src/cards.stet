@@ -18,10 +18,13 @@ pub const pack_size = 5 * copies_in_pack
 pub type HandSize = Int where 2 <= it <= 5
 pub data Card { holder: Miner, pitch: Pitch }
 
-// How many voices there are on each pitch.
-pub data Chord { voices: [Size; 5] = [0; 5] }
+// A choir has one voice for each copy in the pack, so it couldn't sing any more than this.
+pub type Voices = Int where 0 <= it <= copies_in_pack
 
-pub fn Chord.on(self, pitch: Pitch) -> Size { @voices[Int(pitch)] }
+// How many voices there are on each pitch.
+pub data Chord { voices: [Voices; 5] = [0; 5] }
+
+pub fn Chord.on(self, pitch: Pitch) -> Voices { @voices[Int(pitch)] }
 
 // These cards could all have come from one pack.
 pub spec fn fits_pack(cards: [Card]) -> Bool {
@@ -86,6 +89,7 @@ pub fn hand_of(cards: [Card], miner: Miner) -> List<Card> {
 
 // Gives each card one voice, on its own pitch.
 pub fn chord_of(cards: [Card]) -> Chord {
+  proved require fits_pack(cards)
   claim every pitch: Pitch { result.on(pitch) == cards.count(card => card.pitch == pitch) }
 
   var chord = Chord {}

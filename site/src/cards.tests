@@ -15,7 +15,7 @@ test "every miner is dealt every pitch about as often" {
   for _ in 0..1000 { dealt.extend(deal(5, edit rng)) }
   for miner in Miner.all {
     for pitch in Pitch.all {
-      expect 900 < chord_of(hand_of(dealt, miner)).on(pitch) < 1100
+      expect 900 < dealt.count(card => card == Card { holder: miner, pitch }) < 1100
     }
   }
 }

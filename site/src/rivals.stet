@@ -83,7 +83,7 @@ pub proof fn moves_by_senses_alone(a: Ride, b: Ride, miner: Miner, crew: Crew, r
     sense(b.round, b.gear, miner, ear_error_of(miner, crew)),
   )
 
-  claim move_by(a, crew, rng) == move_by(b, crew, rng)
+  claim if move_by(a, crew, rng) returns move { move_by(b, crew, rng) == move }
 }
 
 // However the other three trade cards among themselves, a rival makes the same move.
@@ -98,7 +98,7 @@ pub proof fn moves_alike_whoever_holds_the_rest(
   require identical(a.gear, b.gear), chord_of(a.round.cards) == chord_of(b.round.cards)
   require chord_of(hand_of(a.round.cards, miner)) == chord_of(hand_of(b.round.cards, miner))
 
-  claim move_by(a, crew, rng) == move_by(b, crew, rng)
+  claim if move_by(a, crew, rng) returns move { move_by(b, crew, rng) == move }
 }
 
 fn decide(senses: Senses, last: Bid?, temper: Temper, edit rng: Rng) -> Move {

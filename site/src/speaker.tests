@@ -1,5 +1,5 @@
 import test_tabs { BrowserTab, css, wait }
-import ./cards { Pitch }
+import ./cards { Chord, Pitch }
 import ./playing { FakeSpeaker, hand, make_claim, start_ride, throw_round, wait_for_verdict }
 
 with test_tabs, Speaker = FakeSpeaker {}
@@ -26,14 +26,14 @@ test "the hum that's played is the cards that the showdown turns up, and stops f
 }
 
 test "each level, and each ride, has a new deal and a new masking" {
-  var hums = Set<List<Size>>(), seeds = Set<u64>()
+  var hums = Set<Chord>(), seeds = Set<u64>()
   for _ in 0..2 {
     tab = start_ride()
 
     // These three levels have hands of the same size.
     for _ in 0..3 {
       throw_round(tab)
-      hums.add(Speaker.scene.hum.voices.list())
+      hums.add(Speaker.scene.hum)
       seeds.add(Speaker.scene.gear.seed)
     }
 

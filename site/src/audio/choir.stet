@@ -1,5 +1,5 @@
 // The voices that hum one pitch, with an oscillator for each card.
-import ../cards { Pitch, copies_in_pack }
+import ../cards { Pitch, Voices, copies_in_pack }
 import ./waves { Fader, Wave }
 
 // A closed mouth leaves a strong fundamental and little else.
@@ -14,13 +14,23 @@ const vibrato_cycles = 0.035
 // The height of one voice's fundamental. The ear favors the higher pitches, so they're softer.
 pub fn voice_height(pitch: Pitch) -> F64 { 0.028 * (Pitch.coal.hertz / pitch.hertz).pow(0.35) }
 
-pub type Choir { pitch: Pitch, hum: Wave, sine: Wave, voices: [Fader; copies_in_pack] }
+pub type Choir { pub readonly pitch: Pitch, hum: Wave, sine: Wave, voices: [Fader; copies_in_pack] }
 
 pub fn Choir.new(pitch: Pitch) -> Choir {
   Choir { pitch, hum: Wave(hum_harmonics), sine: Wave([1.0]), voices: [Fader {}; copies_in_pack] }
 }
 
-pub fn Choir.set_voices(edit self, count: Size) {
+// Just `count` of the voices are singing, each at full strength, and the rest are told to be
+// silent.
+pub spec fn Choir.sings(self, count: Int) -> Bool {
+  0 <= count <= @voices.size and every i, voice in @voices {
+    voice.target == if i < count { 1.0 } else { 0.0 }
+  }
+}
+
+pub fn Choir.set_voices(edit self, count: Voices) {
+  claim @sings(count) and @pitch == old @pitch
+
   for i in 0..copies_in_pack {
     @voices[i].target = if i < count { 1.0 } else { 0.0 }
   }
@@ -28,6 +38,12 @@ pub fn Choir.set_voices(edit self, count: Size) {
 
 // The next sample, in which each voice has a height of 1.
 pub fn Choir.next(edit self, seconds: F64, step: F64) -> F64 {
+  claim every count: Voices {
+    if old @sings(count) { @sings(count) }
+  }
+
+  claim @pitch == old @pitch
+
   // Each pitch has a vibrato of its own, which helps the ear to pick it out of the chord.
   section = F64(Int(@pitch))
   cycles = seconds * @pitch.hertz + vibrato_cycles * @sine.at(seconds * (4.3 + 0.4 * section))

@@ -25,6 +25,7 @@ type Section {
   choir_fader: Fader = Fader {},
   grind_fader: Fader = Fader {},
 }
+  claim @choir.pitch == @pitch
 
 fn Section.aim(edit self, scene: Scene, seconds: F64) {
   is_attended = scene.lean is none or scene.lean == @pitch
@@ -49,6 +50,8 @@ pub type Synth {
   tones: List<Tone> = [],
   seconds: F64 = 0.0,
 }
+  // Each pitch has just one section.
+  claim @sections.size == 5 and every i, section in @sections { Int(section.pitch) == i }
 
 pub fn Synth.new(sample_rate: F64) -> Synth {
   step = 1.0 / sample_rate
@@ -61,7 +64,11 @@ pub fn Synth.new(sample_rate: F64) -> Synth {
   Synth { step, sections, winding: Winding(step), sine: Wave([1.0]), noise: Noise() }
 }
 
-pub fn Synth.set_scene(edit self, scene: Scene) { @scene = scene }
+pub fn Synth.set_scene(edit self, scene: Scene) {
+  claim identical(@scene, scene)
+
+  @scene = scene
+}
 
 pub fn Synth.play(edit self, tones: [Tone]) {
   for tone in tones { @tones.push(Tone { ..tone, delay: @seconds + tone.delay }) }
@@ -70,6 +77,10 @@ pub fn Synth.play(edit self, tones: [Tone]) {
 // Writes the next samples, with left and right interleaved. The hum is the same in both ears, so
 // nothing in it says who holds which card.
 pub fn Synth.fill(edit self, edit block: [F32]) {
+  // Each pitch's choir has exactly as many voices switched on as the hum has.
+  claim every section in @sections { section.choir.sings(@scene.hum.on(section.pitch)) }
+  claim @scene.hum == old @scene.hum
+
   for edit section in @sections { section.aim(@scene, @seconds) }
   @winding.set_din(@scene.gear.din)
 

@@ -27,6 +27,20 @@ test "with the gear stopped, the count of every pitch can be read back from the 
   }
 }
 
+// A deal seldom has seven or eight of a pitch, so this goes through them all, up and back down.
+test "every count of every pitch can be read back, as voices join and leave" {
+  pitch = Pitch.all[each(0..5)]
+  var synth = Synth(8000.0)
+  for count in [0, 1, 2, 3, 4, 5, 6, 7, 8, 5, 1, 0] {
+    var hum = Chord { voices: [3; 5] }
+    hum.voices[Int(pitch)] = count
+    synth.set_scene(Scene { hum })
+    _ = record(edit synth, 8000.0, 0.4)
+    recording = record(edit synth, 8000.0, 0.5)
+    expect Pitch.all.map(it => voices_in(recording, it).round()) == hum.voices.map(it => F64(it))
+  }
+}
+
 test "the pitches and their strengths are the same at any sample rate" {
   scene = Scene { hum: Chord { voices: [8, 0, 1, 7, 4] } }
   recording = settled_recording(scene, rate: each(44_100.0, 48_000.0))

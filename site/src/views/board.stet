@@ -1,6 +1,6 @@
 // The board has a ladder for each pitch, and a rung on it for each claim that could be made.
 import ../bids { Bid, lowest_raise }
-import ../cards { Pitch, chord_of, copies_in_pack }
+import ../cards { Pitch, copies_in_pack }
 import ../ear
 import ../game
 import ./flames { Flame }
@@ -49,7 +49,7 @@ view Rung(bid: Bid) {
     id="rung-{bid.rank()}"
     class="rung plain"
     class.standing={game.last_bid == bid}
-    class.counted={bid.count <= chord_of(game.sung).on(bid.pitch)}
+    class.counted={bid.count <= game.sung.count(card => card.pitch == bid.pitch)}
     class.at-issue={game.last_bid?.pitch == bid.pitch}
     tabindex={if bid == @tab_stop { 0 } else { -1 }}
     aria-label={bid.label()}
