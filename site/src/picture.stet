@@ -2,6 +2,7 @@
 // with no speakers, and it measures the samples and never looks at the counts.
 import ./audio/meter { Meter }
 import ./audio/synth { Scene, Synth }
+import ./cards { Pitch }
 import ./senses { misjudge }
 
 // This is high enough for every overtone of the hum, and cheap enough for the page's own thread.
@@ -28,5 +29,9 @@ pub fn Picture.next_frame(edit self, scene: Scene) -> List<F64> {
 
   measured = @meter.strengths()
   if scene.gear.din == 0.0 { return measured }
-  misjudge(measured, scene.gear, :you, eye_error).map(strength => max(strength, 0.0))
+
+  // A flame's mistake has to fade with it when you lean away, or it could be seen and subtracted.
+  in_full = Pitch.all.map(pitch => measured[Int(pitch)] / scene.share_of(pitch))
+  judged = misjudge(in_full, scene.gear, :you, eye_error)
+  Pitch.all.map(pitch => max(judged[Int(pitch)], 0.0) * scene.share_of(pitch))
 }

@@ -12,6 +12,11 @@ pub data Scene { hum: Chord = Chord {}, gear: Gear = Gear {}, lean: Pitch? = non
 // Leaning toward one pitch leaves this much of the others.
 const overheard = 0.12
 
+// How much of a pitch your attention lets through.
+pub fn Scene.share_of(self, pitch: Pitch) -> F64 {
+  if @lean is none or @lean == pitch { 1.0 } else { overheard }
+}
+
 // Where the gear masks a pitch, it grinds there. Masking all of it would be as loud as this many
 // voices.
 const grind_in_voices = 3.0
@@ -28,8 +33,7 @@ type Section {
   claim @choir.pitch == @pitch
 
 fn Section.aim(edit self, scene: Scene, seconds: F64) {
-  is_attended = scene.lean is none or scene.lean == @pitch
-  height = voice_height(@pitch) * if is_attended { 1.0 } else { overheard }
+  height = voice_height(@pitch) * scene.share_of(@pitch)
   @choir.set_voices(scene.hum.on(@pitch))
   @choir_fader.target = height * scene.gear.strength(@pitch, seconds)
   @grind_fader.target = height * grind_in_voices * scene.gear.masking(@pitch, seconds)

@@ -58,6 +58,18 @@ test "the flames sink by about your two cards while you hush" {
   expect 0.8 < before - average_heights(tab).sum() < 3.0
 }
 
+test "leaning keeps that pitch's flame, and sinks the others" {
+  tab = start_ride()
+  tab.click("Picture")
+  wait(5s)
+  before = average_heights(tab)
+  tallest = Pitch.all.max_by(pitch => before[Int(pitch)]) else panic("there are five pitches")
+  tab.click("Lean toward {tallest.label}")
+  for i, height in average_heights(tab) {
+    expect (height - before[i] * if i == Int(tallest) { 1.0 } else { 0.12 }).abs() < 0.3
+  }
+}
+
 test "an imagined claim stands exactly as tall as its rung" {
   tab = start_ride()
   tab.click("Picture")
