@@ -25,7 +25,11 @@ fn long_look(ride: Ride, attention: Attention) -> List<F64> {
 fn ride_up_to(level: Level, edit rng: Rng) -> Ride {
   var ride = Ride(edit rng)
   while ride.level != level {
-    expect ride.play(ride.round.turn, :raise(Bid { count: 1, pitch: ride.round.cards[0].pitch }))
+    expect ride.play(ride.round.turn, :raise(Bid {
+      count: 1,
+      pitch: ride.round.all_cards()[0].pitch,
+    }))
+
     expect ride.play(ride.round.turn, :challenge)
     ride.settle()
     ride.climb(edit rng)
@@ -38,7 +42,7 @@ fn ride_up_to(level: Level, edit rng: Rng) -> Ride {
 fn sharpest_hearing(ride: Ride) -> List<F64> {
   ears = Crew.all.flat_map(crew => Miner.all[1..].map(miner => (miner, ear_error_of(miner, crew))))
   (miner, ear_error) = ears.min_by(ear => ear.1) else panic("there are rivals")
-  humming = ride.round.cards.filter(card => ride.stage != :hushed or card.holder != :you)
+  humming = ride.round.all_cards().filter(card => ride.stage != :hushed or card.holder != :you)
   sense(Round(humming, :first, :you), ride.gear, miner, ear_error).heard
 }
 

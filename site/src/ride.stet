@@ -45,7 +45,7 @@ pub type Ride {
   claim if @stage is :settled | :surfaced { @pot == 0 }
   claim (@round.showdown is none) == (@stage is :bidding | :hushed)
   // The hands, the seating and the gear's noise are always the level's own.
-  claim has_hands_of(@round.cards, @level.hand_size)
+  claim has_hands_of(@round.all_cards(), @level.hand_size)
   claim @round.seating == @level.seating() and @gear.din == @level.din
   // Each level is played once, from the bottom up, and the ride only ends after all nine.
   claim @outcomes.size == Int(@level) + if @stage is :settled | :surfaced { 1 } else { 0 }
@@ -78,15 +78,15 @@ pub fn Ride.is_humming(self) -> Bool { @stage is :bidding | :hushed }
 pub fn Ride.hum(self) -> Chord {
   claim every pitch: Pitch {
     result.on(pitch) == match @stage {
-      :bidding => @round.cards.count(card => card.pitch == pitch)
-      :hushed => @round.cards.count(card => card.pitch == pitch and card.holder != :you)
+      :bidding => @round.all_cards().count(card => card.pitch == pitch)
+      :hushed => @round.all_cards().count(card => card.pitch == pitch and card.holder != :you)
       else => 0
     }
   }
 
   match @stage {
-    :bidding => chord_of(@round.cards)
-    :hushed => chord_of(@round.cards.filter(card => card.holder != :you))
+    :bidding => chord_of(@round.all_cards())
+    :hushed => chord_of(@round.all_cards().filter(card => card.holder != :you))
     else => Chord {}
   }
 }
@@ -126,7 +126,7 @@ pub fn Ride.play(edit self, miner: Miner, move: Move) -> Bool {
     }
   }
 
-  claim @round.cards == old @round.cards
+  claim @round.all_cards() == old @round.all_cards()
   claim identical(self, Ride { ..old self, round: @round, stage: @stage })
 
   if not @round.play(miner, move) { return false }
@@ -176,7 +176,9 @@ pub fn Ride.climb(edit self, edit rng: Rng) {
   }
 
   // The cards and the masking are both drawn afresh.
-  claim if @level != old @level { last deal(_, _) returned cards and @round.cards == cards }
+  claim if @level != old @level {
+    last deal(_, _) returned cards and @round.all_cards() == cards
+  }
 
   claim if @level != old @level { last Gear.new(_, _) returned gear and identical(@gear, gear) }
 

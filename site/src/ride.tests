@@ -37,7 +37,7 @@ test "the loser opens each round, pays no more than they have, and surfaces afte
   var rng = random.new(1), ride = Ride(edit rng)
   for level in Level.all {
     expect ride.level == level and ride.round.turn == :you
-    expect ride.round.cards.size == 4 * level.hand_size
+    expect ride.round.all_cards().size == 4 * level.hand_size
     expect ride.can_hush() == (level.meters >= 400)
     overreach(edit ride)
     ride.climb(edit rng)

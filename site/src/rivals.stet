@@ -95,8 +95,9 @@ pub proof fn moves_alike_whoever_holds_the_rest(
   rng: Rng,
 ) {
   require a.round.turn == miner, b.round.turn == miner, a.round.last_bid() == b.round.last_bid()
-  require identical(a.gear, b.gear), chord_of(a.round.cards) == chord_of(b.round.cards)
-  require chord_of(hand_of(a.round.cards, miner)) == chord_of(hand_of(b.round.cards, miner))
+  require identical(a.gear, b.gear), chord_of(a.round.all_cards()) == chord_of(b.round.all_cards())
+  require chord_of(hand_of(a.round.all_cards(), miner))
+    == chord_of(hand_of(b.round.all_cards(), miner))
 
   claim if move_by(a, crew, rng) returns move { move_by(b, crew, rng) == move }
 }

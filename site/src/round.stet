@@ -1,6 +1,6 @@
 // One round: a deal, the rising claims that are made about it, and the showdown that ends it.
 import ./bids { Bid }
-import ./cards { Card, fits_pack }
+import ./cards { Card, fits_pack, hand_of }
 import ./miners { Miner, Seating }
 
 pub data Call { miner: Miner, bid: Bid }
@@ -24,7 +24,7 @@ pub fn Showdown.loser(self) -> Miner {
 }
 
 pub type Round {
-  pub readonly cards: List<Card>,
+  cards: List<Card>,
   pub readonly seating: Seating,
   pub readonly turn: Miner,
   pub readonly calls: List<Call> = [],
@@ -46,6 +46,15 @@ pub fn Round.new(take cards: List<Card>, seating: Seating, opener: Miner) -> Rou
   proved require fits_pack(cards)
 
   Round { cards, seating, turn: opener }
+}
+
+// package.stet keeps this to the rules and the rivals' ears, so nothing that's drawn can peek.
+pub fn Round.all_cards(self) -> [Card] { @cards }
+
+pub fn Round.your_hand(self) -> List<Card> {
+  claim result == @cards.filter(card => card.holder == :you)
+
+  hand_of(@cards, :you)
 }
 
 pub fn Round.last_bid(self) -> Bid? { @calls.last()?.bid }
@@ -96,8 +105,8 @@ pub fn Round.play(edit self, miner: Miner, move: Move) -> Bool {
 // The cards in the order that a showdown sings them. It goes round from the challenger, so the
 // claimant's hand comes last.
 pub fn Round.song(self) -> List<Card> {
-  // Every card is sung, once.
-  claim is_permutation(result, @cards)
+  // Nothing is given away before a challenge, and then every card is sung, once.
+  claim if @showdown is none { result.is_empty() } else { is_permutation(result, @cards) }
 
   // A hand is sung by itself, with nobody else's card in the middle of it.
   claim every last in 0..result.size {
@@ -108,6 +117,7 @@ pub fn Round.song(self) -> List<Card> {
     }
   }
 
+  if @showdown is none { return [] }
   @cards.sorted_by(card => @seating.turns_between(@turn, card.holder))
 }
 

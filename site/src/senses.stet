@@ -17,12 +17,13 @@ pub data Senses { hand: Chord, heard: List<F64>, spread: F64 }
 // they hear, on top of what the gear masks.
 pub fn sense(round: Round, gear: Gear, miner: Miner, ear_error: F64) -> Senses {
   claim every pitch: Pitch {
-    result.hand.on(pitch) == round.cards.count(card => card.holder == miner and card.pitch == pitch)
+    result.hand.on(pitch)
+      == round.all_cards().count(card => card.holder == miner and card.pitch == pitch)
   }
 
   Senses {
-    hand: chord_of(hand_of(round.cards, miner)),
-    heard: mishear(chord_of(round.cards), gear, miner, ear_error),
+    hand: chord_of(hand_of(round.all_cards(), miner)),
+    heard: mishear(chord_of(round.all_cards()), gear, miner, ear_error),
     spread: spread(gear.din).hypot(ear_error),
   }
 }
@@ -30,8 +31,8 @@ pub fn sense(round: Round, gear: Gear, miner: Miner, ear_error: F64) -> Senses {
 // Two deals that give a rival the same hand and the same hum seem just the same to them, so they
 // can't know who holds what.
 pub proof fn sees_no_other_hand(a: Round, b: Round, gear: Gear, miner: Miner, ear_error: F64) {
-  require chord_of(hand_of(a.cards, miner)) == chord_of(hand_of(b.cards, miner))
-  require chord_of(a.cards) == chord_of(b.cards)
+  require chord_of(hand_of(a.all_cards(), miner)) == chord_of(hand_of(b.all_cards(), miner))
+  require chord_of(a.all_cards()) == chord_of(b.all_cards())
   claim identical(sense(a, gear, miner, ear_error), sense(b, gear, miner, ear_error))
 }
 

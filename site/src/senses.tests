@@ -10,7 +10,7 @@ fn deal_at(level: Level, seed: Int) -> (Round, Gear) {
 
 test "a rival can't tell who holds the cards that aren't theirs" (level: Level, seed: Int) {
   (round, gear) = deal_at(level, seed)
-  passed_on = round.cards.map(card => Card {
+  passed_on = round.all_cards().map(card => Card {
     pitch: card.pitch,
     holder: match card.holder {
       :you => :bryn
@@ -41,7 +41,7 @@ test "a rival is sure of their own hand, and less sure the higher a claim is" (
 
 fn error_on_copper(round: Round, gear: Gear, miner: Miner, crew: Crew) -> F64 {
   heard = sense(round, gear, miner, ear_error_of(miner, crew)).heard[Int(Pitch.copper)]
-  heard - F64(round.cards.count(card => card.pitch == :copper))
+  heard - F64(round.all_cards().count(card => card.pitch == :copper))
 }
 
 // How a rival errs on each of a thousand deals. The gear is stopped, so it's all their own doing.
@@ -107,7 +107,7 @@ test "claims that a rival rates at about some chance come true about that often"
     (round, gear) = deal_at(Level.all[seed % 9], seed)
     senses = sense(round, gear, :jory, 0.2)
     for count in 1..=8 {
-      is_true = chord_of(round.cards).on(:gold) >= count
+      is_true = chord_of(round.all_cards()).on(:gold) >= count
       judged.push((senses.chance_of(Bid { count, pitch: :gold }), is_true))
     }
   }

@@ -5,6 +5,7 @@ import ../miners { Miner }
 
 pub view Hand(miner: Miner) {
   live sung_count = hand_of(game.sung, miner).size
+  live face_up = if miner == :you { game.ride.round.your_hand() } else { hand_of(game.sung, miner) }
   live challenged = game.ride.round.showdown?.bid.pitch
 
   <ul
@@ -13,8 +14,8 @@ pub view Hand(miner: Miner) {
     class.hushed={miner == :you and game.ride.stage == :hushed}
     aria-label={if miner == :you { "Your hand" } else { "{miner.label}'s hand" }}
   >
-    for i, card in hand_of(game.ride.round.cards, miner) key i {
-      if miner == :you or i < @sung_count {
+    for i in 0..game.ride.level.hand_size {
+      if @face_up.get(i) is some(card) {
         <li
           class="playing-card face pitch-{card.pitch.name}"
           class.sounding={game.singer == miner and i == @sung_count - 1}
