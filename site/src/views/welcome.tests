@@ -34,12 +34,13 @@ test "the choice of rivals is remembered" {
   expect tab.texts(css(".crew [aria-pressed=true]")) == ["Sharp"]
 }
 
-// Gives the same numbers until its seed is changed, so that two rides can have the same deal.
+// A tab seeds its own generator from one call of `below`, so tabs that open with the same seed here
+// have the same deal.
 type LoadedDice { seed: u8 = 0 }
 
 LoadedDice is Random {
   fn bytes(self, count: Int) -> List<u8> { List.filled(count, @seed) }
-  fn below(self, _limit: Int) -> Int { 0 }
+  fn below(self, limit: Int) -> Int { Int(@seed) % limit }
 }
 
 fn claims_of(crew: Str) -> List<Text> {
@@ -55,13 +56,14 @@ fn claims_of(crew: Str) -> List<Text> {
 
 test "on the same deals, sharp rivals play differently from weary ones"
     with Random = LoadedDice {} {
-  var differences = 0
+  var differences = 0, games = Set<List<Text>>()
   for seed in 0..4 {
     Random.seed = u8(seed)
     weary = claims_of("Weary")
     expect claims_of("Weary") == weary
     if claims_of("Sharp") != weary { differences += 1 }
+    games.add(weary)
   }
 
-  expect differences > 0
+  expect differences > 0 and games.size > 1
 }
