@@ -1,0 +1,141 @@
+// Plays the built site in Chromium, for the scripts beside this file.
+import assert from "node:assert";
+import { spawn } from "node:child_process";
+import { existsSync, mkdtempSync, readFileSync, rmSync, writeFileSync } from "node:fs";
+import { createServer } from "node:http";
+import { tmpdir } from "node:os";
+import { extname, join } from "node:path";
+
+const types = { ".html": "text/html", ".js": "text/javascript", ".svg": "image/svg+xml" };
+
+function serveSite() {
+  const server = createServer((request, response) => {
+    const path = new URL(request.url, "http://site").pathname;
+    const file = join(process.env.SITE, path === "/" ? "index.html" : path);
+    if (!existsSync(file)) return response.writeHead(404).end();
+    response.writeHead(200, { "content-type": types[extname(file)] ?? "text/plain" });
+    response.end(readFileSync(file));
+  });
+  return new Promise((done) => server.listen(0, "127.0.0.1", () => done(server)));
+}
+
+function findChromium() {
+  const onPath = process.env.PATH.split(":").map((folder) => join(folder, "chromium"));
+  return process.env.CHROME_PATH ?? onPath.find(existsSync);
+}
+
+// Returns a function that sends Chromium one DevTools command, and waits for its answer.
+function connect(chromium) {
+  const waiting = new Map();
+  let unread = "";
+  chromium.stdio[4].on("data", (chunk) => {
+    const messages = (unread + chunk).split("\0");
+    unread = messages.pop();
+    for (const message of messages.map((text) => JSON.parse(text))) waiting.get(message.id)?.(message);
+  });
+  return (method, params, sessionId) =>
+    new Promise((resolve, reject) => {
+      const id = waiting.size + 1;
+      waiting.set(id, ({ result, error }) => (error ? reject(Error(error.message)) : resolve(result)));
+      chromium.stdio[3].write(JSON.stringify({ id, method, params, sessionId }) + "\0");
+    });
+}
+
+// This runs in the page, before the page's own code. It loads the dice, so that every generator
+// that the game makes is `random.new(seed)`. It also stops the page's clock, which then moves only
+// when a script says so. A slow machine therefore only makes a script slower.
+function takeOver(seed) {
+  // A seed is asked for as bytes. The other numbers only time the rivals' pauses, and never vary.
+  crypto.getRandomValues = (array) => {
+    if (array instanceof Uint8Array) new DataView(array.buffer).setBigUint64(0, BigInt(seed), true);
+    else array.forEach((_, i) => (array[i] = Math.imul(i + 1, 0x9e3779b9)));
+    return array;
+  };
+
+  const realSetTimeout = setTimeout.bind(window);
+  const timers = new Map();
+  let now = 0;
+  let lastId = 0;
+  performance.now = () => now;
+  window.clearTimeout = (id) => timers.delete(id);
+  window.setTimeout = (run, delay = 0) => {
+    timers.set(++lastId, { id: lastId, run, due: now + delay });
+    return lastId;
+  };
+
+  const drawn = () => new Promise((done) => requestAnimationFrame(() => realSetTimeout(done)));
+  const until = async (condition) => {
+    const deadline = Date.now() + 60_000;
+    while (!condition()) {
+      if (Date.now() > deadline) throw Error(`gave up waiting for ${condition}, at:\n${document.body.innerText}`);
+      await new Promise((done) => realSetTimeout(done, 10));
+    }
+  };
+
+  window.player = {
+    until,
+    find: (selector) => document.querySelector(selector),
+    texts: (selector) => [...document.querySelectorAll(selector)].map((it) => it.textContent),
+
+    async press(label) {
+      const controls = () => [...document.querySelectorAll("button:enabled, label")];
+      const find = () => controls().find((it) => (it.ariaLabel ?? it.textContent) === label);
+      await until(find);
+      find().click();
+      await drawn();
+    },
+
+    // Moves the clock on to the page's next timer.
+    async tick() {
+      const [timer] = [...timers.values()].sort((a, b) => a.due - b.due);
+      if (!timer) throw Error("the page has nothing left to wait for");
+      timers.delete(timer.id);
+      now = timer.due;
+      timer.run();
+      await drawn();
+    },
+
+    async tickUntil(condition) {
+      while (!condition()) await player.tick();
+    },
+  };
+}
+
+// Gives `script` a function that opens the site in a new window, runs `play` there, and returns its
+// result.
+export async function withChromium(script) {
+  const program = findChromium();
+  if (!program) return writeFileSync(process.env.SKIP_FILE, "Chromium isn't on the PATH.");
+
+  const server = await serveSite();
+  const profile = mkdtempSync(join(tmpdir(), "cards-in-the-dark-"));
+  const flags = ["--headless", "--no-sandbox", "--mute-audio", "--remote-debugging-pipe"];
+  const chromium = spawn(program, [...flags, `--user-data-dir=${profile}`], {
+    stdio: ["ignore", "ignore", "ignore", "pipe", "pipe"],
+    timeout: 240_000,
+  });
+  const closed = new Promise((done) => chromium.on("close", done));
+  const send = connect(chromium);
+
+  async function visit(play, { seed }) {
+    const { targetId } = await send("Target.createTarget", { url: "about:blank", newWindow: true });
+    const { sessionId } = await send("Target.attachToTarget", { targetId, flatten: true });
+    await send("Page.enable", {}, sessionId);
+    await send("Page.addScriptToEvaluateOnNewDocument", { source: `(${takeOver})(${seed})` }, sessionId);
+    await send("Page.navigate", { url: `http://127.0.0.1:${server.address().port}/` }, sessionId);
+    const request = { expression: `(${play})(player)`, awaitPromise: true, returnByValue: true, userGesture: true };
+    const { result, exceptionDetails } = await send("Runtime.evaluate", request, sessionId);
+    assert(!exceptionDetails, exceptionDetails?.exception?.description);
+    await send("Target.closeTarget", { targetId });
+    return result.value;
+  }
+
+  try {
+    await Promise.race([script(visit), closed.then(() => assert.fail("Chromium ended before the script did"))]);
+  } finally {
+    chromium.kill();
+    await closed;
+    server.close();
+    rmSync(profile, { recursive: true, force: true, maxRetries: 5 });
+  }
+}
