@@ -11,7 +11,10 @@ const types = { ".html": "text/html", ".js": "text/javascript", ".svg": "image/s
 function serveSite() {
   const server = createServer((request, response) => {
     const path = new URL(request.url, "http://site").pathname;
-    const file = join(process.env.SITE, path === "/" ? "index.html" : path);
+
+    // The page's content policy only lets it load scripts from its own site.
+    const folder = path === "/recorder.js" ? import.meta.dirname : process.env.SITE;
+    const file = join(folder, path === "/" ? "index.html" : path);
     if (!existsSync(file)) return response.writeHead(404).end();
     response.writeHead(200, { "content-type": types[extname(file)] ?? "text/plain" });
     response.end(readFileSync(file));
@@ -28,8 +31,10 @@ function findChromium() {
 function connect(chromium) {
   const waiting = new Map();
   let unread = "";
-  chromium.stdio[4].on("data", (chunk) => {
-    const messages = (unread + chunk).split("\0");
+  chromium.stdio[4].setEncoding("utf8").on("data", (chunk) => {
+    unread += chunk;
+    if (!chunk.includes("\0")) return;
+    const messages = unread.split("\0");
     unread = messages.pop();
     for (const message of messages.map((text) => JSON.parse(text))) waiting.get(message.id)?.(message);
   });

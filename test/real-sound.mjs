@@ -1,91 +1,46 @@
 #!/usr/bin/env node
 // The page tests use a fake speaker. This plays the built site in Chromium, records what reaches
-// the real one, and checks it against the cards.
+// the real one, and reads the cards back from it exactly.
 import assert from "node:assert";
-import { spawn } from "node:child_process";
-import { existsSync, mkdtempSync, readFileSync, rmSync, writeFileSync } from "node:fs";
-import { createServer } from "node:http";
-import { tmpdir } from "node:os";
-import { extname, join } from "node:path";
+import { withChromium } from "./chromium.mjs";
 
-const types = { ".html": "text/html", ".js": "text/javascript", ".svg": "image/svg+xml" };
+// The dice are loaded, so the masking is known and can be allowed for. `covers` is how heavily the
+// gear lies on each pitch at every level, which site/src/loaded_dice.tests works out from the seed.
+const seed = 2713;
+const covers = [0.605, 0.209, 0.042, 0.716, 0.525];
 
-function serveSite() {
-  const server = createServer((request, response) => {
-    const path = new URL(request.url, "http://site").pathname;
-    const file = join(process.env.SITE, path === "/" ? "index.html" : path);
-    if (!existsSync(file)) return response.writeHead(404).end();
-    response.writeHead(200, { "content-type": types[extname(file)] ?? "text/plain" });
-    response.end(readFileSync(file));
-  });
-  return new Promise((done) => server.listen(0, "127.0.0.1", () => done(server)));
-}
+const pitches = ["Coal", "Iron", "Copper", "Silver", "Gold"];
+const hertz = [220, 261.63, 329.63, 392, 493.88];
 
-function findChromium() {
-  const onPath = process.env.PATH.split(":").map((folder) => join(folder, "chromium"));
-  return process.env.CHROME_PATH ?? onPath.find(existsSync);
-}
+// How many seconds it takes for each pitch's masking to drift down and up again.
+const periods = [3.1, 3.8, 4.5, 5.2, 5.9];
 
-// Returns a function that sends Chromium one DevTools command, and waits for its answer.
-function connect(chromium) {
-  const waiting = new Map();
-  let unread = "";
-  chromium.stdio[4].on("data", (chunk) => {
-    const messages = (unread + chunk).split("\0");
-    unread = messages.pop();
-    for (const message of messages.map((text) => JSON.parse(text))) waiting.get(message.id)?.(message);
-  });
-  return (method, params, sessionId) =>
-    new Promise((resolve, reject) => {
-      const id = waiting.size + 1;
-      waiting.set(id, ({ result, error }) => (error ? reject(Error(error.message)) : resolve(result)));
-      chromium.stdio[3].write(JSON.stringify({ id, method, params, sessionId }) + "\0");
-    });
-}
-
-// This runs in the page. Its waits go by the audio clock, so a slow machine only makes it slower.
-async function playAndListen() {
-  const hertz = { Coal: 220, Iron: 261.63, Copper: 329.63, Silver: 392, Gold: 493.88 };
-  const until = async (condition) => {
-    while (!condition()) await new Promise((done) => setTimeout(done, 20));
-  };
-  const press = async (label) => {
-    const find = () =>
-      [...document.querySelectorAll("button:enabled")].find((it) => (it.ariaLabel ?? it.textContent) === label);
-    await until(find);
-    find().click();
-  };
-
-  let analyser;
+// This runs in the page, where it records whatever is connected to the loudspeakers.
+async function playAndRecord({ find, press, texts, tick, tickUntil, until }) {
+  const [left, right] = [[], []];
+  let rate;
   const connectNode = AudioNode.prototype.connect;
   AudioNode.prototype.connect = function (target) {
     if (target instanceof AudioDestinationNode) {
-      analyser = new AnalyserNode(this.context, { fftSize: 32768 });
-      connectNode.call(this, analyser);
+      rate = this.context.sampleRate;
+      this.context.audioWorklet.addModule("/recorder.js").then(() => {
+        const node = new AudioWorkletNode(this.context, "recorder", { numberOfOutputs: 0, channelCountMode: "explicit" });
+        node.port.onmessage = ({ data }) => [left, right].forEach((side, i) => side.push(...data[i]));
+        connectNode.call(this, node);
+      });
     }
     return connectNode.call(this, target);
   };
 
-  // The height of each pitch in voices, at the default volume, over about three seconds.
-  const listen = async () => {
-    const voices = {};
-    const samples = new Float32Array(analyser.fftSize);
-    for (const seconds of [1.5, 0.75, 0.75, 0.75]) {
-      const end = analyser.context.currentTime + seconds;
-      await until(() => analyser.context.currentTime >= end);
-      analyser.getFloatTimeDomainData(samples);
-      for (const [name, frequency] of Object.entries(hertz)) {
-        let x = 0, y = 0;
-        samples.forEach((sample, i) => {
-          const angle = (2 * Math.PI * frequency * i) / analyser.context.sampleRate;
-          x += sample * Math.cos(angle);
-          y += sample * Math.sin(angle);
-        });
-        const oneVoice = 0.028 * (220 / frequency) ** 0.35 * 0.85 ** 2;
-        voices[name] = (voices[name] ?? 0) + (2 * Math.hypot(x, y)) / samples.length / oneVoice / 4;
-      }
-    }
-    return voices;
+  const cut = (from, to) => ({ rate, left: left.slice(from, to), right: right.slice(from, to) });
+  const isSound = (sample) => Math.abs(sample) > 1e-6;
+  const silence = () => until(() => !left.slice(-0.05 * rate).some(isSound));
+
+  // It first allows a second for the last change to arrive and fade in.
+  const record = async (seconds) => {
+    const from = left.length + rate;
+    await until(() => left.length >= from + seconds * rate);
+    return cut(from, from + seconds * rate);
   };
   const setVisibility = (state) => {
     Object.defineProperty(document, "visibilityState", { value: state, configurable: true });
@@ -93,66 +48,115 @@ async function playAndListen() {
     document.dispatchEvent(new Event("visibilitychange", { bubbles: true }));
   };
 
+  // The page's clock stands still during each note, so that it's recorded from silence to silence.
+  const recordSinging = async () => {
+    const notes = [];
+    await tickUntil(() => find(".challenging"));
+    await record(0); // This waits for the bell to begin.
+    while (!find(".aside")) {
+      await silence();
+      const [from, last] = [left.length, find(".sounding")];
+      await tick();
+      if ([null, last].includes(find(".sounding"))) continue;
+      await until(() => left.slice(from).some(isSound));
+      await silence();
+      const start = from + left.slice(from).findIndex(isSound);
+      notes.push({ cuedAt: performance.now() / 1000, ...cut(start, left.findLastIndex(isSound)) });
+    }
+    return notes;
+  };
+
   await press("Start the ride");
-  await until(() => analyser && document.querySelector(".hearing").textContent.includes("whole hum"));
+  await until(() => left.some(isSound));
   setVisibility("hidden");
-  const hidden = await listen();
+  const hidden = await record(0.5);
   setVisibility("visible");
-  const hum = await listen();
 
-  await press("8 Gold");
-  await press("Claim 8 Gold");
-  await until(() => document.querySelector(".sounding"));
-  const singing = await listen();
-  await until(() => document.querySelector(".aside"));
-  const cards = [...document.querySelectorAll(".face")].map((card) => card.textContent);
-  return { hidden, hum, singing, cards };
-}
+  // A wild claim loses each round at once, so you open the next one too.
+  const levels = {};
+  const hearsWholeHum = () => texts(".hearing")[0] === "You hear the whole hum";
+  for (let number = 1; number <= 9; number++) {
+    const level = (levels[number] = {});
+    await tickUntil(hearsWholeHum);
+    if (number === 5) {
+      await press("Hush 1 penny");
+      level.hushed = await record(6.2);
+      await tickUntil(hearsWholeHum);
+    }
 
-function check({ hidden, hum, singing, cards }) {
-  assert.equal(cards.length, 8);
-  for (const [pitch, voices] of Object.entries(hum)) {
-    const count = cards.filter((card) => card === pitch).length;
-    console.log(`${pitch}: ${count} in play, heard as ${voices.toFixed(2)}`);
-
-    // On the first level the gear changes a pitch by up to a third, and grinds faintly on top.
-    assert(Math.abs(voices - count) < count / 3 + 0.45, `${pitch} doesn't match its cards`);
-    assert(hidden[pitch] < 0.01, "a hidden tab should be silent");
+    if ([1, 5, 9].includes(number)) level.hum = await record(6.2);
+    await press("8 Gold");
+    await press("Claim 8 Gold");
+    if (number === 9) level.notes = await recordSinging();
+    await tickUntil(() => find(".aside"));
+    level.hands = { You: texts(".own .face") };
+    for (const name of ["Bryn", "Mags", "Jory"]) level.hands[name] = texts(`[aria-label=${name}] .face`);
+    await press("Ride on");
   }
-  assert(Math.max(...Object.values(singing)) > 0.1, "the showdown should be heard");
+  return { hidden, levels };
 }
 
-const program = findChromium();
-if (!program) {
-  writeFileSync(process.env.SKIP_FILE, "Chromium isn't on the PATH.");
-  process.exit(0);
+const peak = (samples) => samples.reduce((most, sample) => Math.max(most, Math.abs(sample)), 0);
+
+// The height of the sine wave at this frequency, by a Fourier sum.
+function heightAt(samples, rate, frequency) {
+  let [x, y] = [0, 0];
+  samples.forEach((sample, i) => {
+    x += sample * Math.cos((2 * Math.PI * frequency * i) / rate);
+    y += sample * Math.sin((2 * Math.PI * frequency * i) / rate);
+  });
+  return (2 * Math.hypot(x, y)) / samples.length;
 }
 
-const server = await serveSite();
-const profile = mkdtempSync(join(tmpdir(), "real-sound-"));
-const flags = ["--headless", "--no-sandbox", "--mute-audio", "--remote-debugging-pipe"];
-const chromium = spawn(program, [...flags, `--user-data-dir=${profile}`], {
-  stdio: ["ignore", "ignore", "ignore", "pipe", "pipe"],
-  timeout: 120_000,
+// Each pitch is measured over whole periods, so that its drift averages out.
+function voicesIn({ rate, left }, din) {
+  return periods.map((period, i) => {
+    const seconds = period * Math.floor((left.length / rate + 0.01) / period);
+    const strength = (1 - din * (0.85 * covers[i] + 0.15 / 2)) / (1 - din / 2);
+
+    // The singers' sway and vibrato leave 0.963 of a voice on its pitch, and the volume is at 85%.
+    const oneVoice = 0.028 * (220 / hertz[i]) ** 0.35 * 0.963 * 0.85 ** 2;
+    return heightAt(left.slice(0, seconds * rate), rate, hertz[i]) / (oneVoice * strength);
+  });
+}
+
+function checkHum(name, recording, din, cards) {
+  const counts = pitches.map((pitch) => cards.filter((card) => card === pitch).length);
+  const voices = voicesIn(recording, din);
+  console.log(`${name}: ${counts.join(" ")} in play, heard as ${voices.map((it) => it.toFixed(2)).join(" ")}`);
+  assert.deepEqual(voices.map(Math.round), counts, `${name} doesn't match its cards`);
+  assert(recording.left.every((sample, i) => sample === recording.right[i]), `${name} isn't the same in both ears`);
+}
+
+function describeNote({ rate, left, right }) {
+  const heights = hertz.map((frequency) => heightAt(left, rate, frequency));
+  const sounding = pitches.filter((_, i) => heights[i] > 0.05 * Math.max(...heights));
+  const tilt = peak(right) / peak(left);
+  return `${sounding.join(" and ")} from ${tilt < 0.5 ? "the left" : tilt > 2 ? "the right" : "the middle"}`;
+}
+
+// On the top level Jory is on your left, so he challenges, and sings first.
+function checkSinging({ notes, hands }) {
+  const places = { Jory: "the left", Bryn: "the middle", Mags: "the right", You: "the middle" };
+  const cards = Object.entries(places).flatMap(([name, place]) => hands[name].map((card) => `${card} from ${place}`));
+  assert.equal(cards.length, 20);
+  assert.deepEqual(notes.map(describeNote), cards, "the showdown should sing each card alone, hand by hand");
+
+  for (let i = 1; i < notes.length; i++) {
+    const rest = notes[i].cuedAt - notes[i - 1].cuedAt - notes[i - 1].left.length / notes[i - 1].rate;
+    assert(rest > 0, "a note should end before the next begins");
+    assert.equal(rest > 0.4, i % 5 === 0, "there should be a pause between hands, and only there");
+  }
+}
+
+await withChromium(async (visit) => {
+  const { hidden, levels } = await visit(playAndRecord, { seed });
+  const inPlay = (number) => Object.values(levels[number].hands).flat();
+  assert(peak(hidden.left) < 1e-4, "a hidden tab should be silent");
+  checkHum("The first level", levels[1].hum, 0.48, inPlay(1));
+  const { Bryn, Mags, Jory } = levels[5].hands;
+  checkHum("A hush on the fifth level", levels[5].hushed, 0.56, [...Bryn, ...Mags, ...Jory]);
+  checkHum("The hum after that hush", levels[5].hum, 0.56, inPlay(5));
+  checkHum("The top level", levels[9].hum, 0.64, inPlay(9));
+  checkSinging(levels[9]);
 });
-const closed = new Promise((done) => chromium.on("close", done));
-const send = connect(chromium);
-
-async function run() {
-  const { targetId } = await send("Target.createTarget", { url: "about:blank" });
-  const { sessionId } = await send("Target.attachToTarget", { targetId, flatten: true });
-  await send("Page.navigate", { url: `http://127.0.0.1:${server.address().port}/` }, sessionId);
-  const request = { expression: `(${playAndListen})()`, awaitPromise: true, returnByValue: true, userGesture: true };
-  const { result, exceptionDetails } = await send("Runtime.evaluate", request, sessionId);
-  assert(!exceptionDetails, result.description);
-  check(result.value);
-}
-
-try {
-  await Promise.race([run(), closed.then(() => assert.fail("Chromium ended before the round did"))]);
-} finally {
-  chromium.kill();
-  await closed;
-  server.close();
-  rmSync(profile, { recursive: true, force: true, maxRetries: 5 });
-}

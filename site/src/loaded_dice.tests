@@ -3,6 +3,7 @@
 import random
 import ./bids { Bid }
 import ./cards { Pitch }
+import ./levels { Level }
 import ./ride { Ride }
 import ./rivals { next_move }
 
@@ -46,4 +47,19 @@ fn lookalike_seeds() -> List<u64> {
 
 test "test/hidden-cards.mjs has deals that look alike" {
   expect lookalike_seeds() == [114, 1409, 2109, 2142, 5162, 7095, 13_837]
+}
+
+test "test/real-sound.mjs knows the masking, and hears from no voices up to eight" {
+  var rng = random.new(2713), ride = Ride(edit rng)
+  expect ride.hum().voices == [5, 0, 1, 0, 2]
+  for level in Level.all {
+    expect ride.gear.covers.map(it => it.to_fixed(3))
+      == ["0.605", "0.209", "0.042", "0.716", "0.525"]
+    if level == :under_wheel { expect ride.hum().voices == [8, 3, 2, 2, 5] }
+    expect ride.play(:you, :raise(Bid { count: 8, pitch: :gold }))
+    expect ride.play(ride.round.turn, :challenge)
+    ride.settle()
+    rng = random.new(2713)
+    ride.climb(edit rng)
+  }
 }

@@ -1,0 +1,10 @@
+// Runs on the audio thread for real-sound.mjs, and hands the page every block that it's given.
+registerProcessor(
+  "recorder",
+  class extends AudioWorkletProcessor {
+    process([channels]) {
+      this.port.postMessage(channels);
+      return true;
+    }
+  },
+);
