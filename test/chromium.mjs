@@ -8,6 +8,9 @@ import { extname, join } from "node:path";
 
 const types = { ".html": "text/html", ".js": "text/javascript", ".svg": "image/svg+xml" };
 
+// A made-up name for the loopback address. Chromium treats it as any site that has no https.
+export const insecureHost = "insecure.test";
+
 function serveSite() {
   const server = createServer((request, response) => {
     const path = new URL(request.url, "http://site").pathname;
@@ -106,8 +109,8 @@ function takeOver(seed) {
   };
 }
 
-// Gives `script` a function that opens the site in a new window, runs `play` there, and returns its
-// result.
+// Gives `script` a function that opens the site with empty storage, runs `play` there, and returns
+// its result. `prelude` is code that runs before the page's own.
 export async function withChromium(script) {
   const program = findChromium();
   if (!program) return writeFileSync(process.env.SKIP_FILE, "Chromium isn't on the PATH.");
@@ -115,6 +118,7 @@ export async function withChromium(script) {
   const server = await serveSite();
   const profile = mkdtempSync(join(tmpdir(), "cards-in-the-dark-"));
   const flags = ["--headless", "--no-sandbox", "--mute-audio", "--remote-debugging-pipe"];
+  flags.push(`--host-resolver-rules=MAP ${insecureHost} 127.0.0.1`);
   const chromium = spawn(program, [...flags, `--user-data-dir=${profile}`], {
     stdio: ["ignore", "ignore", "ignore", "pipe", "pipe"],
     timeout: 240_000,
@@ -122,16 +126,18 @@ export async function withChromium(script) {
   const closed = new Promise((done) => chromium.on("close", done));
   const send = connect(chromium);
 
-  async function visit(play, { seed }) {
-    const { targetId } = await send("Target.createTarget", { url: "about:blank", newWindow: true });
+  async function visit(play, { seed, host = "127.0.0.1", prelude = "" }) {
+    const { browserContextId } = await send("Target.createBrowserContext");
+    const { targetId } = await send("Target.createTarget", { url: "about:blank", browserContextId });
     const { sessionId } = await send("Target.attachToTarget", { targetId, flatten: true });
     await send("Page.enable", {}, sessionId);
-    await send("Page.addScriptToEvaluateOnNewDocument", { source: `(${takeOver})(${seed})` }, sessionId);
-    await send("Page.navigate", { url: `http://127.0.0.1:${server.address().port}/` }, sessionId);
+    const source = `(${takeOver})(${seed}); ${prelude}`;
+    await send("Page.addScriptToEvaluateOnNewDocument", { source }, sessionId);
+    await send("Page.navigate", { url: `http://${host}:${server.address().port}/` }, sessionId);
     const request = { expression: `(${play})(player)`, awaitPromise: true, returnByValue: true, userGesture: true };
     const { result, exceptionDetails } = await send("Runtime.evaluate", request, sessionId);
     assert(!exceptionDetails, exceptionDetails?.exception?.description);
-    await send("Target.closeTarget", { targetId });
+    await send("Target.disposeBrowserContext", { browserContextId });
     return result.value;
   }
 

@@ -93,7 +93,7 @@ async function playAndRecord({ find, press, texts, tick, tickUntil, until }) {
     for (const name of ["Bryn", "Mags", "Jory"]) level.hands[name] = texts(`[aria-label=${name}] .face`);
     await press("Ride on");
   }
-  return { hidden, levels };
+  return { hidden, levels, alerts: texts("[role=alert]") };
 }
 
 const peak = (samples) => samples.reduce((most, sample) => Math.max(most, Math.abs(sample)), 0);
@@ -150,8 +150,9 @@ function checkSinging({ notes, hands }) {
 }
 
 await withChromium(async (visit) => {
-  const { hidden, levels } = await visit(playAndRecord, { seed });
+  const { hidden, levels, alerts } = await visit(playAndRecord, { seed });
   const inPlay = (number) => Object.values(levels[number].hands).flat();
+  assert.deepEqual(alerts, [], "the page shouldn't say that it has no sound");
   assert(peak(hidden.left) < 1e-4, "a hidden tab should be silent");
   checkHum("The first level", levels[1].hum, 0.48, inPlay(1));
   const { Bryn, Mags, Jory } = levels[5].hands;

@@ -1,0 +1,39 @@
+#!/usr/bin/env node
+// Where the browser won't give the page sound, it has to say so, and be playable by its picture.
+import assert from "node:assert";
+import { insecureHost, withChromium } from "./chromium.mjs";
+
+// This runs in the page.
+async function playByPicture({ find, press, texts, tickUntil, until }) {
+  await press("Start the ride");
+  await until(() => find(".warning"));
+  await press("Picture");
+  await tickUntil(() => performance.now() > 5000);
+  const flames = [...document.querySelectorAll(".flame .halo")].map((it) => Number(it.getAttribute("ry")));
+
+  await press("8 Gold");
+  await press("Claim 8 Gold");
+  await tickUntil(() => find(".aside"));
+  return { flames, alerts: texts("[role=alert]"), hasVolume: !!find(".volume"), said: texts(".narrator p") };
+}
+
+const browsers = {
+  "on a site with no https": { host: insecureHost },
+  "with no Web Audio": { prelude: "delete window.AudioContext" },
+  "when the audio thread's script can't be loaded": {
+    prelude: `AudioWorklet.prototype.addModule = async () => { throw new DOMException("", "AbortError"); }`,
+  },
+};
+
+await withChromium(async (visit) => {
+  for (const [name, browser] of Object.entries(browsers)) {
+    // This seed deals five Coal, a Copper and two Gold.
+    const { flames, alerts, hasVolume, said } = await visit(playByPicture, { seed: 2713, ...browser });
+    console.log(`Played ${name}, with flames of ${flames.map((it) => it.toFixed(1)).join(" ")}`);
+    assert.deepEqual(alerts, ["No sound here. Try the picture."]);
+    assert(!hasVolume, "the notice should take the volume's place");
+    assert.equal(flames.length, 5);
+    assert(flames[0] > flames[4] && flames[4] > flames[1], "the flames should follow the cards");
+    assert.deepEqual(said, ["There are 2 Gold, so the claim of 8 falls.", "You pay Bryn 3 pence."]);
+  }
+});
