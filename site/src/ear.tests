@@ -58,6 +58,15 @@ test "the rivals wait while you compare, and a showdown ends any leaning" {
   expect tab.count(css(".attended")) == 0 and tab.is_disabled("Lean toward Iron")
 }
 
+test "the rivals wait while you sweep" {
+  tab = start_ride()
+  make_claim(tab, "8 Gold")
+  tab.click("Sweep")
+  wait(3900ms)
+  expect narration(tab) == "You claim 8 Gold. Over to Bryn."
+  wait_for_verdict(tab)
+}
+
 test "a claim that you've picked is compared in place of the standing one" {
   tab = start_ride()
   make_claim(tab, "1 Coal")

@@ -36,6 +36,22 @@ test "X challenges, and holding N skips the singing but not the verdict" {
   expect tab.is_enabled("Ride on")
 }
 
+test "S sweeps, P shows and hides the picture, and holding H spends just one penny" {
+  tab = start_ride()
+  tab.press("s")
+  expect hearing(tab) == "You lean toward Coal"
+  tab.press("p")
+  expect tab.is_checked("Picture")
+  tab.press("p")
+  expect not tab.is_checked("Picture")
+
+  tab.key_down("h")
+  expect purses(tab)[0] == "19"
+  wait(7s)
+  tab.key_repeat("h")
+  expect purses(tab)[0] == "19" and hearing(tab) == "You hear the whole hum"
+}
+
 test "keys for playing do nothing before the ride, out of turn, or at a showdown" {
   tab = open_tab("/")
   for key in ["up", "h", "r", "x", "n"] { tab.press(key) }

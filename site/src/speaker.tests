@@ -1,6 +1,8 @@
 import test_tabs { BrowserTab, css, wait }
 import ./cards { Chord, Pitch }
-import ./playing { FakeSpeaker, hand, make_claim, start_ride, throw_round, wait_for_verdict }
+import ./playing {
+  FakeSpeaker, comes_round, hand, hearing, make_claim, start_ride, throw_round, wait_for_verdict,
+}
 
 with test_tabs, Speaker = FakeSpeaker {}
 
@@ -66,6 +68,55 @@ test "leaning and imagining reach the speaker" {
   expect Speaker.scene.hum.voices == [0, 3, 0, 0, 0] and Speaker.scene.gear.din == 0.0
   wait(5s)
   expect Speaker.scene.lean is none and Speaker.scene.hum.voices.sum() == 8
+}
+
+// The keys do nothing when they don't apply, so these can be taken in any order.
+type Step = hush | sweep | compare | lean(Pitch) | raise | rules | pause(Tenths)
+type Tenths = Int where 1 <= it <= 70
+type Steps = List<Step> where it.size <= 16
+
+fn take_step(tab: BrowserTab, step: Step) {
+  match step {
+    :hush => tab.press("h")
+    :sweep => tab.press("s")
+    :compare => tab.press("c")
+    :lean(pitch) => tab.press("{Int(pitch) + 1}")
+    :raise => for key in ["up", "r"] { tab.press(key) }
+    :rules => {
+      tab.click("How to play")
+      wait(2s)
+      tab.click("Close")
+    }
+    :pause(tenths) => wait(100ms * tenths)
+  }
+}
+
+// What should be sounding, going by the page's own caption and the cards that it turned up.
+fn counts_for(caption: Str, yours: [Text], others: [Text]) -> List<Size> {
+  if caption == "The cards as they really were" { return counts_of([]) }
+  if caption.starts_with("You hush") { return counts_of(others) }
+  imagined = caption.strip_prefix("You imagine exactly ") else return counts_of(yours + others)
+  [count, pitch] = imagined.words().list() else panic("a claim is a count and a pitch")
+  counts_of(List.filled(count.to_int() else panic("a count is a number"), pitch.text()))
+}
+
+test "the hum is the cards in play, however your listening and the rivals' turns overlap" (
+  steps: Steps,
+) {
+  set_time_limit(120s)
+  tab = start_ride()
+  var heard = [(hearing(tab), Speaker.scene.hum)].list()
+  for step in steps {
+    take_step(tab, step)
+    heard.push((hearing(tab), Speaker.scene.hum))
+  }
+
+  while comes_round(tab) {
+    if tab.is_enabled(css(".challenge")) { tab.press("x") } else { make_claim(tab, "8 Gold") }
+  }
+
+  (yours, others) = (hand(tab, "You"), tab.texts(css(".rival .face")))
+  for (caption, hum) in heard { expect hum.voices == counts_for(caption, yours, others) }
 }
 
 test "the volume is kept after a reload" {
