@@ -64,7 +64,6 @@ fn shuffled_pack(edit rng: Rng) -> List<Pitch> {
 
   var pack = List<Pitch>()
   for i, pitch in Pitch.all {
-    invariant pack.size == i * copies_in_pack
     invariant every other: Pitch {
       pack.count(it => it == other) == if Int(other) < i { copies_in_pack } else { 0 }
     }
