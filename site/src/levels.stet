@@ -20,9 +20,10 @@ pub fn Level.above(self) -> Level? { Level.all.get(Int(self) + 1) }
 
 // Nothing gets easier on the way up, and the gear is never quiet enough to leave the counts plain.
 claim every level: Level {
-  level.din >= 0.4 and if level.above() is some(next) {
-    next.hand_size >= level.hand_size and next.stake >= level.stake and next.din > level.din
-  }
+  level.din >= 0.4
+    and if level.above() is some(next) {
+      next.hand_size >= level.hand_size and next.stake >= level.stake and next.din > level.din
+    }
 }
 
 pub fn Level.seating(self) -> Seating { Seating.all[Int(self) % Seating.all.size] }
