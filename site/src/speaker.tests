@@ -1,4 +1,7 @@
 import test_tabs { BrowserTab, css, wait }
+import ./audio/choir { voice_height }
+import ./audio/listening { height_at, record }
+import ./audio/synth { Synth }
 import ./cards { Chord, Pitch }
 import ./playing {
   FakeSpeaker, comes_round, hand, hearing, make_claim, start_ride, throw_round, wait_for_verdict,
@@ -57,6 +60,25 @@ test "a round is heard as knocks, the bell, each hand in turn, and the payment" 
 
   // You lost, so the chime falls.
   expect played[10].map(tone => pitch_at(tone.hertz)) == ["Copper", "Iron", "Coal"]
+}
+
+// How many voices each pitch seems to have in a scene's first half second, if these tones were cued
+// a quarter of a second before it.
+fn voices_after(tones: [Tone], scene: Scene) -> List<F64> {
+  rate = 32_000.0
+  var synth = Synth(rate)
+  synth.play(tones)
+  _ = record(edit synth, rate, 0.25)
+  synth.set_scene(scene)
+  samples = record(edit synth, rate, 0.5).left
+  Pitch.all.map(pitch => (height_at(samples, rate, pitch.hertz) / voice_height(pitch)).round())
+}
+
+test "if you ride on as soon as you've lost, the chime adds no voices to the next hum" {
+  tab = start_ride()
+  throw_round(tab)
+  [.., chime, penny] = copy Speaker.played else panic("a lost round ends with two cues")
+  expect voices_after(chime + penny, Speaker.scene) == voices_after([], Speaker.scene)
 }
 
 test "leaning and imagining reach the speaker" {
