@@ -73,8 +73,9 @@ task run_synth {
     tones = replace(edit @waiting_tones, [])
     output.gain.set_target_at_time(sent_gain, audio.current_time, 0.03)
     await synth.run((edit it) => {
-      it.set_scene(sent_scene)
+      // The tones go first, so that a new hum damps them too.
       it.play(tones)
+      it.set_scene(sent_scene)
     })
 
     await until @scene != sent_scene or @gain != sent_gain or not @waiting_tones.is_empty()

@@ -71,6 +71,12 @@ pub fn Synth.new(sample_rate: F64) -> Synth {
 pub fn Synth.set_scene(edit self, scene: Scene) {
   claim identical(@scene, scene)
 
+  // The chimes and the singing are on the hum's own pitches, so they'd be taken for cards if they
+  // rang on into a new hum.
+  if @scene.hum == Chord {} and scene.hum != Chord {} {
+    for edit tone in @tones { tone.damp(@seconds) }
+  }
+
   @scene = scene
 }
 
