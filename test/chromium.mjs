@@ -11,6 +11,8 @@ const types = { ".html": "text/html", ".js": "text/javascript", ".svg": "image/s
 // A made-up name for the loopback address. Chromium treats it as any site that has no https.
 export const insecureHost = "insecure.test";
 
+export const peak = (samples) => samples.reduce((most, sample) => Math.max(most, Math.abs(sample)), 0);
+
 function serveSite() {
   const server = createServer((request, response) => {
     const path = new URL(request.url, "http://site").pathname;
@@ -109,6 +111,37 @@ function takeOver(seed) {
   };
 }
 
+// This runs in the page, as `player.listen`. It records whatever is later connected to the
+// loudspeakers.
+function listen() {
+  const [left, right] = [[], []];
+  let rate;
+  const connectNode = AudioNode.prototype.connect;
+  AudioNode.prototype.connect = function (target) {
+    if (target instanceof AudioDestinationNode) {
+      rate = this.context.sampleRate;
+      this.context.audioWorklet.addModule("/recorder.js").then(() => {
+        const node = new AudioWorkletNode(this.context, "recorder", { numberOfOutputs: 0, channelCountMode: "explicit" });
+        node.port.onmessage = ({ data }) => [left, right].forEach((side, i) => side.push(...data[i]));
+        connectNode.call(this, node);
+      });
+    }
+    return connectNode.call(this, target);
+  };
+
+  const cut = (from, to) => ({ rate, left: left.slice(from, to), right: right.slice(from, to) });
+  const isSound = (sample) => Math.abs(sample) > 1e-6;
+  const silence = () => player.until(() => !left.slice(-0.05 * rate).some(isSound));
+
+  // It first allows a second for the last change to arrive and fade in.
+  const record = async (seconds) => {
+    const from = left.length + rate;
+    await player.until(() => left.length >= from + seconds * rate);
+    return cut(from, from + seconds * rate);
+  };
+  return { left, cut, isSound, record, silence };
+}
+
 // Gives `script` a function that opens the site with empty storage, runs `play` there, and returns
 // its result. `prelude` is code that runs before the page's own.
 export async function withChromium(script) {
@@ -131,7 +164,7 @@ export async function withChromium(script) {
     const { targetId } = await send("Target.createTarget", { url: "about:blank", browserContextId });
     const { sessionId } = await send("Target.attachToTarget", { targetId, flatten: true });
     await send("Page.enable", {}, sessionId);
-    const source = `(${takeOver})(${seed}); ${prelude}`;
+    const source = `(${takeOver})(${seed}); player.listen = ${listen}; ${prelude}`;
     await send("Page.addScriptToEvaluateOnNewDocument", { source }, sessionId);
     await send("Page.navigate", { url: `http://${host}:${server.address().port}/` }, sessionId);
     const request = { expression: `(${play})(player)`, awaitPromise: true, returnByValue: true, userGesture: true };

@@ -2,7 +2,7 @@
 // The page tests use a fake speaker. This plays the built site in Chromium, records what reaches
 // the real one, and reads the cards back from it exactly.
 import assert from "node:assert";
-import { withChromium } from "./chromium.mjs";
+import { peak, withChromium } from "./chromium.mjs";
 
 // The dice are loaded, so the masking is known and can be allowed for. `covers` is how heavily the
 // gear lies on each pitch at every level, which site/src/loaded_dice.tests works out from the seed.
@@ -15,33 +15,9 @@ const hertz = [220, 261.63, 329.63, 392, 493.88];
 // How many seconds it takes for each pitch's masking to drift down and up again.
 const periods = [3.1, 3.8, 4.5, 5.2, 5.9];
 
-// This runs in the page, where it records whatever is connected to the loudspeakers.
-async function playAndRecord({ find, press, texts, tick, tickUntil, until }) {
-  const [left, right] = [[], []];
-  let rate;
-  const connectNode = AudioNode.prototype.connect;
-  AudioNode.prototype.connect = function (target) {
-    if (target instanceof AudioDestinationNode) {
-      rate = this.context.sampleRate;
-      this.context.audioWorklet.addModule("/recorder.js").then(() => {
-        const node = new AudioWorkletNode(this.context, "recorder", { numberOfOutputs: 0, channelCountMode: "explicit" });
-        node.port.onmessage = ({ data }) => [left, right].forEach((side, i) => side.push(...data[i]));
-        connectNode.call(this, node);
-      });
-    }
-    return connectNode.call(this, target);
-  };
-
-  const cut = (from, to) => ({ rate, left: left.slice(from, to), right: right.slice(from, to) });
-  const isSound = (sample) => Math.abs(sample) > 1e-6;
-  const silence = () => until(() => !left.slice(-0.05 * rate).some(isSound));
-
-  // It first allows a second for the last change to arrive and fade in.
-  const record = async (seconds) => {
-    const from = left.length + rate;
-    await until(() => left.length >= from + seconds * rate);
-    return cut(from, from + seconds * rate);
-  };
+// This runs in the page.
+async function playAndRecord({ find, listen, press, texts, tick, tickUntil, until }) {
+  const { left, cut, isSound, record, silence } = listen();
   const setVisibility = (state) => {
     Object.defineProperty(document, "visibilityState", { value: state, configurable: true });
     Object.defineProperty(document, "hidden", { value: state === "hidden", configurable: true });
@@ -95,8 +71,6 @@ async function playAndRecord({ find, press, texts, tick, tickUntil, until }) {
   }
   return { hidden, levels, alerts: texts("[role=alert]") };
 }
-
-const peak = (samples) => samples.reduce((most, sample) => Math.max(most, Math.abs(sample)), 0);
 
 // The height of the sine wave at this frequency, by a Fourier sum.
 function heightAt(samples, rate, frequency) {
