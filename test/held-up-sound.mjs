@@ -19,26 +19,52 @@ async function interrupt({ press, until }, left) {
   return () => (AudioContext.prototype.resume = resume);
 }
 
-// This runs in the page.
+// This runs in the page. It keeps the audio thread's script from loading, and returns what lets it.
+async function delayLoading({ press, until }) {
+  let release;
+  const addModule = AudioWorklet.prototype.addModule;
+  AudioWorklet.prototype.addModule = async function (...args) {
+    AudioWorklet.prototype.addModule = addModule;
+    await new Promise((done) => (release = done));
+    return addModule.apply(this, args);
+  };
+  await press("Wakeful");
+  await until(() => release);
+  return release;
+}
+
+// This runs in the page. Its clock stands still while the sound comes back, so nothing new is cued.
 async function missShowdown({ find, listen, press, tickUntil, until }) {
   const { left, isSound, record } = listen();
   const release = await holdUp(player, left);
   for (const label of ["Start the ride", "Hush 1 penny", "8 Gold", "Claim 8 Gold"]) await press(label);
-  await tickUntil(() => find(".aside"));
+  await tickUntil(() => find(moment));
 
   // Any press asks for the sound again.
   release();
-  await press("Picture");
+  await press("How to play");
+  await press("Close");
   await until(() => left.length > 0);
   await record(0);
   const onReturn = [...left];
 
-  await press("Ride on");
+  // Whatever comes next has to be heard.
+  await press(find(".aside") ? "Ride on" : "Skip the singing");
   await until(() => left.slice(onReturn.length).some(isSound));
   return onReturn;
 }
 
+const holdUps = { "an interruption": interrupt, "a slow download": delayLoading };
+const moments = { "the challenge": ".challenging", "your own hand": ".own .sounding", "the verdict": ".aside" };
+
 await withChromium(async (visit) => {
-  const onReturn = await visit(missShowdown, { seed: 2713, prelude: `holdUp = ${interrupt}` });
-  assert.equal(peak(onReturn), 0, "what was missed in an interruption was played late");
+  const late = [];
+  for (const [cause, holdUp] of Object.entries(holdUps)) {
+    for (const [name, moment] of Object.entries(moments)) {
+      const prelude = `holdUp = ${holdUp}; moment = "${moment}"`;
+      const loudest = peak(await visit(missShowdown, { seed: 2713, prelude }));
+      if (loudest > 0) late.push(`${cause} until ${name}: a peak of ${loudest.toFixed(2)}`);
+    }
+  }
+  assert.deepEqual(late, [], "what was missed was played late");
 });
