@@ -8,6 +8,7 @@ import ./speaker { Speaker }
 pub var is_unavailable = false
 
 var context: AudioContext? = none
+var is_connected = false
 var scene = Scene {}
 var volume = 0.0
 var waiting_tones: List<Tone> = []
@@ -43,8 +44,9 @@ fn keep_scene(next: Scene) { @scene = next }
 
 fn keep_volume(level: F64) { @volume = level }
 
+// A tone that can't sound now is dropped. Otherwise they'd pile up, and all sound at once later.
 fn keep_tones(tones: [Tone]) {
-  if run_synth.running { @waiting_tones.extend(tones) }
+  if @is_connected and @context?.state == :running { @waiting_tones.extend(tones) }
 }
 
 task watch_visibility {
@@ -67,6 +69,7 @@ task run_synth {
   output = GainNode(audio, gain: 0.0)
   node.connect(output)
   output.connect(audio.destination)
+  @is_connected = true
 
   loop {
     (sent_scene, sent_gain) = (@scene, @gain)
