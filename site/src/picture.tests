@@ -92,3 +92,21 @@ test "leaning shows nothing new, but only shrinks the other flames, mistakes and
   // The grinding on one pitch spills into the next, which leaves a few hundredths of a voice.
   expect change < 0.07
 }
+
+fn misread(estimates: [F64], ride: Ride) -> Int {
+  Pitch.all.count(pitch => max(estimates[Int(pitch)], 0.0).round() != F64(ride.hum().on(pitch)))
+}
+
+test "the flames' first flicker can't be subtracted to count better than the sharpest rival" {
+  set_time_limit(180s)
+  var by_picture = 0, by_ear = 0, rng = random.new(3)
+  for _ in 0..300 {
+    ride = Ride(edit rng)
+    var picture = Picture()
+    (first, settled) = (picture.next_frame(scene_of(ride, :open)), long_look(ride, :open))
+    by_picture += misread(List.filled_by(5, i => settled[i] - first[i]), ride)
+    by_ear += misread(sharpest_hearing(ride), ride)
+  }
+
+  expect F64(by_picture) > 0.8 * F64(by_ear)
+}
