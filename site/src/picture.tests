@@ -10,8 +10,7 @@ import ./round { Round }
 import ./senses { sense }
 
 // The average of two seconds of frames, which is about the best that a patient eye could do.
-fn long_look(ride: Ride, attention: Attention) -> List<F64> {
-  scene = scene_of(ride, attention)
+fn long_look_at(scene: Scene) -> List<F64> {
   var picture = Picture(), average = List.filled(5, 0.0)
   for _ in 0..12 { _ = picture.next_frame(scene) }
   for _ in 0..40 {
@@ -19,6 +18,10 @@ fn long_look(ride: Ride, attention: Attention) -> List<F64> {
   }
 
   average
+}
+
+fn long_look(ride: Ride, attention: Attention) -> List<F64> {
+  long_look_at(scene_of(ride, attention))
 }
 
 // Each round's claim is true, so the losses go round the cage, and you can still afford a hush.
@@ -109,4 +112,48 @@ test "the flames' first flicker can't be subtracted to count better than the sha
   }
 
   expect F64(by_picture) > 0.8 * F64(by_ear)
+}
+
+data Look { attention: Attention, is_hushed: Bool }
+
+// The gear is all but stopped here, so the flames keep their mistakes and lose their flicker.
+fn steady_scene(level: Level, seed: Int, look: Look) -> Scene {
+  var rng = random.new(seed), ride = ride_up_to(level, edit rng)
+  if look.is_hushed { expect ride.hush() }
+  var scene = scene_of(ride, look.attention)
+  scene.gear.din /= 1000.0
+  scene
+}
+
+// Every frame is then a blend of two settled pictures, so it tells you nothing that they don't.
+// With no `first` look, the picture has just been switched on.
+test "after any change, all the flames go straight to their new heights, in step" (
+  level: Level,
+  seed: Int,
+  first: Look?,
+  second: Look,
+) {
+  set_time_limit(180s)
+  var picture = Picture(), from = List.filled(5, 0.0)
+  if first is some(look) {
+    earlier = steady_scene(level, seed, look)
+    for _ in 0..20 { from = picture.next_frame(earlier) }
+  }
+
+  scene = steady_scene(level, seed, second)
+  to = long_look_at(scene)
+  furthest =
+    [0, 1, 2, 3, 4].max_by(i => (to[i] - from[i]).abs()) else panic("there are five flames")
+
+  // The singers' sway moves a flame by a few hundredths of its height.
+  slack = List.filled_by(5, i => 0.05 + 0.05 * max(from[i], to[i]))
+  for frame in 1..=12 {
+    flames = picture.next_frame(scene)
+    progress =
+      ((flames[furthest] - from[furthest]) / (to[furthest] - from[furthest])).clamp(0.0, 1.0)
+    for i, flame in flames {
+      expect (flame - (from[i] + progress * (to[i] - from[i]))).abs() < slack[i]
+      if frame == 12 { expect (flame - to[i]).abs() < slack[i] }
+    }
+  }
 }
