@@ -14,7 +14,18 @@ const samples_in_frame = 400
 // A meter is steadier than any ear, so under the gear it's given the mistakes of a good one.
 const eye_error = 0.1
 
-pub type Picture { synth: Synth, meter: Meter }
+// It takes this many frames for a new scene to fade in, and for the meter to catch up.
+const frames_to_settle = 10
+
+// In each frame, the flames go this much of the way to their latest reading.
+const easing = 0.4
+
+pub type Picture {
+  synth: Synth,
+  meter: Meter,
+  scene: Scene = Scene {},
+  heights: [F64; 5] = [0.0; 5],
+}
 
 pub fn Picture.new() -> Picture {
   Picture { synth: Synth(sample_rate), meter: Meter(sample_rate) }
@@ -22,12 +33,23 @@ pub fn Picture.new() -> Picture {
 
 // Listens for `frame_time`, and returns how many voices each pitch seems to have.
 pub fn Picture.next_frame(edit self, scene: Scene) -> List<F64> {
-  var block = List.filled(2 * samples_in_frame, F32(0.0))
+  // A new scene is only read once it has settled. Until then, a flame's mistake could be seen apart
+  // from its voices, and subtracted.
+  frames = if scene == @scene { 1 } else { frames_to_settle }
+  var block = List.filled(2 * frames * samples_in_frame, F32(0.0))
+  @scene = scene
   @synth.set_scene(scene)
   @synth.fill(edit block)
   @meter.hear(block)
 
-  measured = @meter.strengths()
+  for i, reading in judge(@meter.strengths(), scene) {
+    @heights[i] += easing * (reading - @heights[i])
+  }
+
+  @heights.list()
+}
+
+fn judge(measured: List<F64>, scene: Scene) -> List<F64> {
   if scene.gear.din == 0.0 { return measured }
 
   // A flame's mistake has to fade with it when you lean away, or it could be seen and subtracted.
