@@ -22,6 +22,12 @@ pub fn scene_of(ride: Ride, attention: Attention) -> Scene {
     result.hum == ride.hum() and identical(result.gear, ride.gear)
   }
 
+  // No pitch is softened unless you've leaned toward another.
+  claim match attention {
+    :leaning(pitch) if ride.is_humming() => result.lean == pitch
+    else => result.lean is none
+  }
+
   // What you imagine gives away nothing about the cards.
   claim if ride.is_humming() and attention is :imagining(bid) { identical(result, imagined(bid)) }
 

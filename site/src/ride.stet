@@ -72,7 +72,12 @@ pub fn Ride.new(edit rng: Rng) -> Ride {
 
 pub fn Ride.purse(self, miner: Miner) -> Size { @purses[Int(miner)] }
 
-pub fn Ride.is_humming(self) -> Bool { @stage is :bidding | :hushed }
+pub fn Ride.is_humming(self) -> Bool {
+  // Nothing but a challenge stops the hum.
+  claim result == (@round.showdown is none)
+
+  @stage is :bidding | :hushed
+}
 
 // The hum has one voice for each card in play, apart from your own while you're hushed.
 pub fn Ride.hum(self) -> Chord {

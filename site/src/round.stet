@@ -71,7 +71,7 @@ pub fn Round.allows(self, miner: Miner, move: Move) -> Bool {
 pub fn Round.play(edit self, miner: Miner, move: Move) -> Bool {
   claim result
     == (old @showdown is none and miner == old @turn and match move {
-      :raise(bid) => bid.beats(old @last_bid())
+      :raise(bid) => bid.beats(old @calls.last()?.bid)
       :challenge => old @calls.size > 0
     })
 
