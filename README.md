@@ -35,7 +35,8 @@ Where the brief was silent, these were decided:
 - The pennies spent on hushing go to whoever wins that round's showdown. Only you can hush.
 - A miner who can't cover the stake pays what they have, and plays on. Equal purses share a place.
 - The rivals shuffle round at each level. They wait while you sweep, compare, hush or read the rules.
-- The sound is off while the tab is hidden.
+- The sound is off while the tab is hidden. What's missed then, or in a phone call, isn't played later.
+- A new hum cuts short any chime that's still ringing.
 - Your settings and your record are kept in the browser. A reload gives up the ride that's under way.
 
 ## The rules that it keeps
@@ -43,34 +44,35 @@ Where the brief was silent, these were decided:
 | Rule | Proved, for any cards | Only tested |
 |-|-|-|
 | The deal comes from the pack | Every hand has its level's size, and there are never more than eight cards of a pitch. | That the shuffle is fair. |
-| The hum is exactly the cards in play | The hum that's worked out for the synthesizer has one voice for each card, less just your own while you hush, and none at a showdown. The synthesizer switches on exactly the voices that it's given. A claim that you imagine doesn't depend on the cards. | That the page sends that hum, however your listening and the rivals' turns overlap, and that every count from none to eight can be read back from the samples. |
+| The hum is exactly the cards in play | The hum that's worked out for the synthesizer has one voice for each card, less just your own while you hush, and none at a showdown. It leans only where you do. The synthesizer switches on exactly the voices that it's given. A claim that you imagine doesn't depend on the cards. | That the page sends that hum, however your listening and the rivals' turns overlap, that every count from none to eight can be read back from the samples, and that no knock, chime or sung card adds to one. |
 | Claims rise | A move is accepted if and only if it's that miner's turn in an open round, and it beats the last claim or challenges one. A refused move changes nothing, and no move changes a card. | That the board offers the right claims. |
 | Challenges are settled by exact counts | The count is of all four hands, and the claimant loses if and only if it's below their claim. | That the page shows that count and that verdict. |
-| A showdown sings the hands separately | The order of singing has every card once, and never mixes two hands. | That they're sung in that order, each on its own pitch and from its singer's side, with a pause between hands. |
-| Silence is paid for | A hush takes exactly one penny from you, and is refused only if you have none, are hushed already, or the bidding is over. | That it ends after six seconds. |
+| A showdown sings the hands separately | The order of singing has every card once, and never mixes two hands. | That they're sung in that order, each on its own pitch and from its singer's side, with a pause between hands, and that notes missed in an interruption aren't played late. |
+| Silence is paid for | A hush takes exactly one penny from you, and is refused only if you have none, are hushed already, or the bidding is over. | That it starts only when you ask, and ends after six seconds. |
 | Pennies are neither made nor lost | The purses and the pot always come to 80, and nobody is in debt. The loser pays the stake or all that they have, and the other two miners' purses don't change. Each miner's gains in the rounds account for their purse. | The logbook and your record. |
-| A ride is nine rounds | You open the first, and everyone has 20 pence. Riding on from a settled round goes up exactly one level, with a new deal and a new masking, and the loser opens. After the ninth it ends the ride, and nothing ends it sooner. Hands, stakes and the gear's noise never fall. A fuller purse has a better place, and equal ones share. | That the page rolls new dice for each deal, and shows those standings. |
-| Rivals have only their hand and a noisy hum | Given the same dice, a rival's move depends only on the standing claim and what they sense with their own ear. That's the same whoever holds the other cards. The move is always legal, and the page never makes any other move for a rival. | That what they sense is noisy: it's often wrong but unbiased, the gear fools it, and each rival's mistakes are their own. That their odds come true about as often as they say, and that what they hear and the crew you chose change what they do. |
+| A ride is nine rounds | You open the first, and everyone has 20 pence. Riding on from a settled round goes up exactly one level, with a new deal and a new masking, and the loser opens. After the ninth it ends the ride, and nothing ends it sooner. Hands, stakes and the gear's noise never fall. A fuller purse has a better place, and equal ones share. | That the page rolls new dice for each deal, that the masking varies, and that the page shows those standings. |
+| Rivals have only their hand and a noisy hum | Given the same dice, a rival's move depends only on the standing claim and what they sense with their own ear. That's the same whoever holds the other cards. The move is always legal, and the page never makes any other move for a rival. | That what they sense is noisy: it's often wrong but unbiased, the gear fools it, and each rival's mistakes are their own. That their odds come true about as often as they say, and that what they hear and the crew you chose change what they do. That the page takes a rival's first answer, whatever the cards are. |
 | The other hands are hidden | The hand that's worked out for you has just your cards, and there's nothing to sing until a challenge. | That with the picture off, the whole page is the same on seven deals that look alike to you, until the first card is sung. |
-| The picture is just as uncertain | Nothing. | Its average error is within a fifth of the sharpest rival's, on the whole hum, while you lean and while you hush, at the bottom, middle and top of the shaft. Leaning shows nothing new. |
+| The picture is just as uncertain | Nothing. | Its average error is within a fifth of the sharpest rival's, on the whole hum, while you lean and while you hush, at the bottom, middle and top of the shaft. Leaning shows nothing new, and nor do the flames as they light or change. |
 
 The proofs are about calls that return, and stop short of what's drawn, the samples' values and the
 page's timing. The one about the page's moves trusts Stet's experimental model of a page. The
-compiler also holds the page to package.stet, which keeps the hidden cards, the hum and the rivals'
-senses from every view, except that the flames are given the scene to measure.
+compiler also holds the page to package.stet, so no view can ask for the hidden cards, the hum or the
+rivals' senses, except that the flames are given the scene to measure. That no other code passes them
+on to a view is only tested.
 
 The picture is measured from the samples of a second copy of the synthesizer, which plays the same
 scene under the same masking. A bare meter turned out surer than any rival, so its readings also get the
-mistakes of a good ear. Comparing a flame before and during a hush hints at how much the gear masks
-a pitch that you hold, just as listening does. That's what the penny buys, so no test limits it.
+mistakes of a good ear.
 
-Page tests play whole rides, and read back what's shown and what's sent to a fake speaker. Three
+Page tests play whole rides, and read back what's shown and what's sent to a fake speaker. Four
 scripts play the built page in Chromium, with loaded dice and a clock that they step by hand:
 
 - test/real-sound.mjs records the real output. It reads every count back exactly on the first, fifth
   and ninth levels and during a hush, and checks the ninth showdown note by note.
 - test/hidden-cards.mjs compares the whole document across the deals that look alike.
 - test/no-sound.mjs takes the sound away in three ways, and checks the notice and the picture.
+- test/held-up-sound.mjs interrupts or delays the sound, and checks what's heard when it comes back.
 
 Their seeds are worked out in site/src/loaded_dice.tests, which fails with the new values if the deal
 or the rivals change. Nobody has yet listened to the game, so the balance of the sounds was set by

@@ -39,7 +39,7 @@ pub type Ride {
     @purses[Int(miner)] + (if miner == :you { @pot } else { 0 })
       == starting_purse + @outcomes.sum(outcome => outcome.gain_of(miner))
   }
-  // Your voice is never silent for free.
+  // There's always a penny in the pot while you're silent.
   claim if @stage == :hushed { @pot >= hush_price }
   // No pennies are left lying in the pot after a showdown.
   claim if @stage is :settled | :surfaced { @pot == 0 }
