@@ -14,6 +14,28 @@ It's written in Stet, whose pages are experimental. It has only been tried in Ch
 Browsers only give a page an audio thread on https or on localhost. Anywhere else the page says that
 it has no sound, and can be played by its picture.
 
+## Questions for the owner
+
+The first two are about whether the picture is "just as uncertain", so settle them before a release.
+The figures are the share of counts that are misread, over 300 deals on each level.
+
+1. **Should a hush let the picture see through the gear?** How far a flame sinks shows how tall one
+   card is. On the top level, for the pitches that you hold, measuring that misreads 25%, where the
+   sharpest rival misreads 64%. An ear can try the same trick, but has no rungs to measure by. No
+   test limits this. The flames could go out in a hush, but then it's useless to a deaf player.
+2. **Which rival should the picture match?** It matches the sharpest, whichever crew you choose. On
+   the first level it misreads 28%, against 31 to 46% for the default crew and 45 to 65% for the
+   weary one. It could follow the crew, but then an easier crew would bring a worse picture.
+3. **Should a hush always cost something?** You get its penny back if you win the round. With no
+   more than the stake in your purse, it costs nothing if you lose either. It could go to the rivals.
+4. **Should a ride survive a reload?** It's lost with no warning, and isn't in your record, even at
+   the ninth verdict. It could be saved after each round.
+5. **Should the game wait while the tab is hidden?** The rivals play on unheard, and a hush that
+   you've paid for runs out.
+6. **Should the crew be fixed for a ride?** Choosing one in another tab changes the ride in this one.
+7. **Do equal counts sound equally strong?** By A-weighting, one Gold is as strong as 1.4 Coal.
+   Someone has to listen before `voice_height` is changed.
+
 ## How to play
 
 The pack has eight cards each of Coal, Iron, Copper, Silver and Gold, from low to high. On your
