@@ -157,3 +157,47 @@ test "after any change, all the flames go straight to their new heights, in step
     }
   }
 }
+
+// A pitch of which you hold `held` cards, out of `count`. Its settled flame is `before` tall, and
+// `during` tall in a hush. The sharpest rival would make it `heard`, in the whole hum.
+data Sinking { held: F64, count: F64, before: F64, during: F64, heard: F64 }
+
+fn sinkings_on(level: Level) -> List<Sinking> {
+  var sinkings = List<Sinking>(), rng = random.new(5)
+  for _ in 0..300 {
+    var ride = ride_up_to(level, edit rng)
+    (whole, before, heard) = (ride.hum(), long_look(ride, :open), sharpest_hearing(ride))
+    expect ride.hush()
+    during = long_look(ride, :open)
+    for i, pitch in Pitch.all {
+      sinkings.push(Sinking {
+        held: F64(ride.round.your_hand().count(card => card.pitch == pitch)),
+        count: F64(whole.on(pitch)),
+        before: before[i],
+        during: during[i],
+        heard: heard[i],
+      })
+    }
+  }
+
+  sinkings
+}
+
+// An estimate is rounded, and kept between the cards that you hold and all that the pack has.
+fn misread_by(sinkings: [Sinking], estimate: fn(Sinking) -> F64) -> F64 {
+  F64(sinkings.count(it => estimate(it).round().clamp(it.held, 8.0) != it.count))
+}
+
+fn count_by_sinking(it: Sinking) -> F64 {
+  if it.during < it.before { it.held * it.before / (it.before - it.during) } else { 8.0 }
+}
+
+test "a hush helps, but how far a flame sinks doesn't let you see through the gear" {
+  set_time_limit(300s)
+  level = each(Level.sump, Level.old_workings, Level.under_wheel)
+  held = sinkings_on(level).filter(it => it.held >= 1.0)
+  expect held.count(it => (it.during + it.held).round() != it.count)
+    < held.count(it => it.before.round() != it.count)
+
+  expect misread_by(held, count_by_sinking) >= 0.8 * misread_by(held, it => it.heard)
+}

@@ -1,5 +1,5 @@
 import test_tabs { BrowserTab, css, wait }
-import ../playing { FakeSpeaker, make_claim, start_ride, wait_for_verdict }
+import ../playing { FakeSpeaker, make_claim, purses, start_ride, wait_for_verdict }
 import ../speaker { Speaker }
 
 with test_tabs, Speaker = FakeSpeaker {}
@@ -77,4 +77,17 @@ test "an imagined claim stands exactly as tall as its rung" {
   tab.click("Compare 5 Copper")
   wait(900ms)
   expect heights(tab).map(height => height.round()) == [0.0, 0.0, 5.0, 0.0, 0.0]
+}
+
+test "hushing again in the same round costs another penny, and shows nothing new" {
+  tab = start_ride()
+  tab.click("Picture")
+  tab.click("Hush 1 penny")
+  first = average_heights(tab)
+  wait(3s)
+  tab.click("Hush 1 penny")
+  expect purses(tab)[0] == "18"
+
+  // Even over four seconds, the flicker and the drift leave a little difference.
+  for i, height in average_heights(tab) { expect (height - first[i]).abs() < 0.1 + 0.05 * height }
 }
