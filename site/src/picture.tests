@@ -159,8 +159,8 @@ test "after any change, all the flames go straight to their new heights, in step
 }
 
 // A pitch of which you hold `held` cards, out of `count`. Its settled flame is `before` tall, and
-// `during` tall in a hush. The sharpest rival would make it `heard`, in the whole hum.
-data Sinking { held: F64, count: F64, before: F64, during: F64, heard: F64 }
+// `during` tall in a hush. The sharpest rival's ear makes it `heard`, and then `heard_hushed`.
+data Sinking { held: F64, count: F64, before: F64, during: F64, heard: F64, heard_hushed: F64 }
 
 fn sinkings_on(level: Level) -> List<Sinking> {
   var sinkings = List<Sinking>(), rng = random.new(5)
@@ -168,7 +168,7 @@ fn sinkings_on(level: Level) -> List<Sinking> {
     var ride = ride_up_to(level, edit rng)
     (whole, before, heard) = (ride.hum(), long_look(ride, :open), sharpest_hearing(ride))
     expect ride.hush()
-    during = long_look(ride, :open)
+    (during, heard_hushed) = (long_look(ride, :open), sharpest_hearing(ride))
     for i, pitch in Pitch.all {
       sinkings.push(Sinking {
         held: F64(ride.round.your_hand().count(card => card.pitch == pitch)),
@@ -176,6 +176,7 @@ fn sinkings_on(level: Level) -> List<Sinking> {
         before: before[i],
         during: during[i],
         heard: heard[i],
+        heard_hushed: heard_hushed[i],
       })
     }
   }
@@ -200,4 +201,49 @@ test "a hush helps, but how far a flame sinks doesn't let you see through the ge
     < held.count(it => it.before.round() != it.count)
 
   expect misread_by(held, count_by_sinking) >= 0.8 * misread_by(held, it => it.heard)
+}
+
+// Takes a card to be one rung tall, or as tall as the sinking makes it, or `trust` of the way from
+// one to the other. It counts both flames by that, and gives the hushed one `weight` of the say.
+fn count_by_both(it: Sinking, trust: F64, weight: F64) -> F64 {
+  sunk = if it.held == 0.0 { 1.0 } else { (it.before - it.during) / it.held }
+  card = max(1.0 + trust * (sunk - 1.0), 0.1)
+  weight * (it.held + it.during / card) + (1.0 - weight) * it.before / card
+}
+
+// This covers the pitches that you don't hold too, where two looks could be averaged.
+test "however you weigh the flames before and during a hush, a good ear in it does about as well" {
+  set_time_limit(300s)
+  level = each(Level.sump, Level.old_workings, Level.under_wheel)
+  sinkings = sinkings_on(level)
+  for is_held in [true, false] {
+    pitches = sinkings.filter(it => (it.held >= 1.0) == is_held)
+    by_ear = misread_by(pitches, it => it.held + it.heard_hushed)
+    for trust in [0.0, 0.25, 0.5, 0.75, 1.0] {
+      for weight in [0.0, 0.25, 0.5, 0.75, 1.0, 1.5, 2.0] {
+        expect misread_by(pitches, it => count_by_both(it, trust, weight)) >= 0.8 * by_ear
+      }
+    }
+  }
+}
+
+// Any flame that came out differently would be a second opinion, to average with the first.
+test "in a round, the same voices always make the same flame, whatever you've done in between" (
+  level: Level,
+  seed: Int,
+  between: List<Look>,
+) {
+  set_time_limit(180s)
+  var picture = Picture(), heights = Map<(Pitch, Int), F64>()
+  (whole, hushed) =
+    (Look { attention: :open, is_hushed: false }, Look { attention: :open, is_hushed: true })
+  for look in [whole, hushed] + between + [whole, hushed] {
+    var scene = steady_scene(level, seed, look), flames = List<F64>()
+    for _ in 0..12 { flames = picture.next_frame(scene) }
+    if look.attention != :open { continue }
+    for i, pitch in Pitch.all {
+      first = heights.get_or_insert((pitch, scene.hum.on(pitch)), flames[i])
+      expect (flames[i] - first).abs() < 0.05 + 0.05 * first
+    }
+  }
 }
