@@ -19,10 +19,6 @@ it has no sound, and can be played by its picture.
 The first two are about whether the picture is "just as uncertain", so settle them before a release.
 The figures are the share of counts that are misread, over 300 deals on each level.
 
-1. **Should a hush let the picture see through the gear?** How far a flame sinks shows how tall one
-   card is. On the top level, for the pitches that you hold, measuring that misreads 25%, where the
-   sharpest rival misreads 64%. An ear can try the same trick, but has no rungs to measure by. No
-   test limits this. The flames could go out in a hush, but then it's useless to a deaf player.
 2. **Which rival should the picture match?** It matches the sharpest, whichever crew you choose. On
    the first level it misreads 28%, against 31 to 46% for the default crew and 45 to 65% for the
    weary one. It could follow the crew, but then an easier crew would bring a worse picture.
@@ -58,6 +54,8 @@ Where the brief was silent, these were decided:
 - A miner who can't cover the stake pays what they have, and plays on. Equal purses share a place.
 - The rivals shuffle round at each level. They wait while you sweep, compare, hush or read the rules.
 - The sound is off while the tab is hidden. What's missed then, or in a phone call, isn't played later.
+- In a hush the flames stay lit, and are about as sure as the sharpest rival's ear would be on the
+  hushed hum. How far they sink doesn't see through the gear, and hushing again shows nothing new.
 - A new hum cuts short any chime that's still ringing.
 - Your settings and your record are kept in the browser. A reload gives up the ride that's under way.
 
@@ -75,7 +73,7 @@ Where the brief was silent, these were decided:
 | A ride is nine rounds | You open the first, and everyone has 20 pence. Riding on from a settled round goes up exactly one level, with a new deal and a new masking, and the loser opens. After the ninth it ends the ride, and nothing ends it sooner. Hands, stakes and the gear's noise never fall. A fuller purse has a better place, and equal ones share. | That the page rolls new dice for each deal, that the masking varies, and that the page shows those standings. |
 | Rivals have only their hand and a noisy hum | Given the same dice, a rival's move depends only on the standing claim and what they sense with their own ear. That's the same whoever holds the other cards. The move is always legal, and the page never makes any other move for a rival. | That what they sense is noisy: it's often wrong but unbiased, the gear fools it, and each rival's mistakes are their own. That their odds come true about as often as they say, and that what they hear and the crew you chose change what they do. That the page takes a rival's first answer, whatever the cards are. |
 | The other hands are hidden | The hand that's worked out for you has just your cards, and there's nothing to sing until a challenge. | That with the picture off, the whole page is the same on seven deals that look alike to you, until the first card is sung. |
-| The picture is just as uncertain | Nothing. | Its average error is within a fifth of the sharpest rival's, on the whole hum, while you lean and while you hush, at the bottom, middle and top of the shaft. Leaning shows nothing new, and nor do the flames as they light or change. |
+| The picture is just as uncertain | Nothing. | Its average error is within a fifth of the sharpest rival's, on the whole hum, while you lean and while you hush, at the bottom, middle and top of the shaft. Leaning shows nothing new, and nor do the flames as they light or change. On those three levels, counting by how far a flame sinks is wrong at least four fifths as often as that rival is in the whole hum, and 35 ways to weigh the flames before and during a hush do about as well as that ear would in it, or worse. The same voices make the same flame all through a round. |
 
 The proofs are about calls that return, and stop short of what's drawn, the samples' values and the
 page's timing. The one about the page's moves trusts Stet's experimental model of a page. The
@@ -85,7 +83,8 @@ on to a view is only tested.
 
 The picture is measured from the samples of a second copy of the synthesizer, which plays the same
 scene under the same masking. A bare meter turned out surer than any rival, so its readings also get the
-mistakes of a good ear.
+mistakes of a good ear. Part of each mistake is drawn apart for each number of voices, so it doesn't
+cancel when a hushed flame is compared with a whole one.
 
 Page tests play whole rides, and read back what's shown and what's sent to a fake speaker. Four
 scripts play the built page in Chromium, with loaded dice and a clock that they step by hand:

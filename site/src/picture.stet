@@ -1,8 +1,10 @@
 // The optional picture of the sound. It plays the scene on a synthesizer of its own, so it works
-// with no speakers, and it measures the samples and never looks at the counts.
+// with no speakers, and it measures the samples. The counts only choose which mistakes it makes.
+import random
 import ./audio/meter { Meter }
 import ./audio/synth { Scene, Synth }
 import ./cards { Pitch }
+import ./miners { Miner }
 import ./senses { misjudge }
 
 // This is high enough for every overtone of the hum, and cheap enough for the page's own thread.
@@ -54,6 +56,19 @@ fn judge(measured: List<F64>, scene: Scene) -> List<F64> {
 
   // A flame's mistake has to fade with it when you lean away, or it could be seen and subtracted.
   in_full = Pitch.all.map(pitch => measured[Int(pitch)] / scene.share_of(pitch))
-  judged = misjudge(in_full, scene.gear, :you, eye_error)
+  scaled = Pitch.all.map(pitch => in_full[Int(pitch)] * misjudged_scale(scene, pitch))
+
+  // That leaves the mistake that any ear makes even on a silent pitch, which a hush doesn't change.
+  judged = misjudge(scaled, scene.gear, :you, 0.0)
   Pitch.all.map(pitch => max(judged[Int(pitch)], 0.0) * scene.share_of(pitch))
+}
+
+// How much too tall or too short a flame is, in proportion. Each number of voices has a mistake of
+// its own, or the drop in a hush would show how tall one card is. That mistake lasts for the whole
+// level, or two looks at the same voices could be averaged.
+fn misjudged_scale(scene: Scene, pitch: Pitch) -> F64 {
+  // The first streams are the miners' ears.
+  stream = Miner.all.size + Pitch.all.size * scene.hum.on(pitch) + Int(pitch)
+  var rng = random.stream(scene.gear.seed, stream)
+  1.0 + eye_error * rng.normal()
 }
