@@ -2,6 +2,7 @@
 import test_tabs { BrowserTab, becomes_true, css, open_tab, wait }
 import ./audio/synth { Scene }
 import ./audio/tones { Tone }
+import ./cards { Pitch }
 import ./speaker { Speaker }
 
 // Remembers what it's told, in place of making a sound.
@@ -17,6 +18,10 @@ pub FakeSpeaker is Speaker {
   fn set_scene(edit self, scene: Scene) { @scene = scene }
   fn play(edit self, tones: List<Tone>) { @played.push(tones) }
   fn set_volume(edit self, level: F64) { @volume = level }
+}
+
+pub fn pitch_at(hertz: F64) -> Text {
+  Pitch.all.first_where(pitch => pitch.hertz == hertz)?.label else ""
 }
 
 // Starts a ride, and lets the opening sweep go by.

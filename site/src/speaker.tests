@@ -4,17 +4,14 @@ import ./audio/listening { height_at, record }
 import ./audio/synth { Synth }
 import ./cards { Chord, Pitch }
 import ./playing {
-  FakeSpeaker, comes_round, hand, hearing, make_claim, start_ride, throw_round, wait_for_verdict,
+  FakeSpeaker, comes_round, hand, hearing, make_claim, pitch_at, start_ride, throw_round,
+  wait_for_verdict,
 }
 
 with test_tabs, Speaker = FakeSpeaker {}
 
 fn counts_of(cards: [Text]) -> List<Size> {
   Pitch.all.map(pitch => cards.count(card => card == pitch.label))
-}
-
-fn pitch_at(hertz: F64) -> Text {
-  Pitch.all.first_where(pitch => pitch.hertz == hertz)?.label else ""
 }
 
 test "the hum that's played is the cards that the showdown turns up, and stops for it" {
