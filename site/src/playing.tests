@@ -20,6 +20,15 @@ pub FakeSpeaker is Speaker {
   fn set_volume(edit self, level: F64) { @volume = level }
 }
 
+// A tab seeds its own generator from one call of `below`, so tabs that open with the same seed here
+// have the same deal.
+pub data LoadedDice { seed: u8 = 0 }
+
+pub LoadedDice is Random {
+  fn bytes(self, count: Int) -> List<u8> { List.filled(count, @seed) }
+  fn below(self, limit: Int) -> Int { Int(@seed) % limit }
+}
+
 pub fn pitch_at(hertz: F64) -> Text {
   Pitch.all.first_where(pitch => pitch.hertz == hertz)?.label else ""
 }

@@ -1,6 +1,6 @@
 import test_tabs { css, open_tab, wait }
 import ../audio/synth { Scene }
-import ../playing { FakeSpeaker, hearing, make_claim }
+import ../playing { FakeSpeaker, LoadedDice, hearing, make_claim }
 import ../speaker { Speaker }
 
 with test_tabs, Speaker = FakeSpeaker {}
@@ -32,15 +32,6 @@ test "the choice of rivals is remembered" {
   tab.click("Sharp")
   tab.reload()
   expect tab.texts(css(".crew [aria-pressed=true]")) == ["Sharp"]
-}
-
-// A tab seeds its own generator from one call of `below`, so tabs that open with the same seed here
-// have the same deal.
-type LoadedDice { seed: u8 = 0 }
-
-LoadedDice is Random {
-  fn bytes(self, count: Int) -> List<u8> { List.filled(count, @seed) }
-  fn below(self, limit: Int) -> Int { Int(@seed) % limit }
 }
 
 fn claims_of(crew: Str) -> List<Text> {
