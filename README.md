@@ -26,8 +26,6 @@ The figures are the share of counts that are misread, over 300 deals on each lev
    more than the stake in your purse, it costs nothing if you lose either. It could go to the rivals.
 4. **Should a ride survive a reload?** It's lost with no warning, and isn't in your record, even at
    the ninth verdict. It could be saved after each round.
-5. **Should the game wait while the tab is hidden?** The rivals play on unheard, and a hush that
-   you've paid for runs out.
 6. **Should the crew be fixed for a ride?** Choosing one in another tab changes the ride in this one.
 7. **Do equal counts sound equally strong?** By A-weighting, one Gold is as strong as 1.4 Coal.
    Someone has to listen before `voice_height` is changed.
@@ -53,7 +51,10 @@ Where the brief was silent, these were decided:
 - The pennies spent on hushing go to whoever wins that round's showdown. Only you can hush.
 - A miner who can't cover the stake pays what they have, and plays on. Equal purses share a place.
 - The rivals shuffle round at each level. They wait while you sweep, compare, hush or read the rules.
-- The sound is off while the tab is hidden. What's missed then, or in a phone call, isn't played later.
+- While the tab is hidden, the sound is off, no rival moves, no card is sung, no verdict is given and
+  a hush's time doesn't run. Each goes on from where it was when you come back. A sweep, a comparison
+  or a sound that had already begun simply runs out.
+- The game goes on if the sound is lost in sight, as in a phone call. What's missed isn't played later.
 - In a hush the flames stay lit, and are about as sure as the sharpest rival's ear would be on the
   hushed hum. How far they sink doesn't see through the gear, and hushing again shows nothing new.
 - A new hum cuts short any chime that's still ringing.
@@ -68,11 +69,12 @@ Where the brief was silent, these were decided:
 | Claims rise | A move is accepted if and only if it's that miner's turn in an open round, and it beats the last claim or challenges one. A refused move changes nothing, and no move changes a card. | That the board offers the right claims. |
 | Challenges are settled by exact counts | The count is of all four hands, and the claimant loses if and only if it's below their claim. | That the page shows that count and that verdict. |
 | A showdown sings the hands separately | The order of singing has every card once, and never mixes two hands. | That they're sung in that order, each on its own pitch and from its singer's side, with a pause between hands, and that notes missed in an interruption aren't played late. |
-| Silence is paid for | A hush takes exactly one penny from you, and is refused only if you have none, are hushed already, or the bidding is over. | That it starts only when you ask, and ends after six seconds. |
+| Silence is paid for | A hush takes exactly one penny from you, and is refused only if you have none, are hushed already, or the bidding is over. | That it starts only when you ask, and ends after six seconds in sight, and that its bar shows the time that's left. |
 | Pennies are neither made nor lost | The purses and the pot always come to 80, and nobody is in debt. The loser pays the stake or all that they have, and the other two miners' purses don't change. Each miner's gains in the rounds account for their purse. | The logbook and your record. |
 | A ride is nine rounds | You open the first, and everyone has 20 pence. Riding on from a settled round goes up exactly one level, with a new deal and a new masking, and the loser opens. After the ninth it ends the ride, and nothing ends it sooner. Hands, stakes and the gear's noise never fall. A fuller purse has a better place, and equal ones share. | That the page rolls new dice for each deal, that the masking varies, and that the page shows those standings. |
 | Rivals have only their hand and a noisy hum | Given the same dice, a rival's move depends only on the standing claim and what they sense with their own ear. That's the same whoever holds the other cards. The move is always legal, and the page never makes any other move for a rival. | That what they sense is noisy: it's often wrong but unbiased, the gear fools it, and each rival's mistakes are their own. That their odds come true about as often as they say, and that what they hear and the crew you chose change what they do. That the page takes a rival's first answer, whatever the cards are. |
 | The other hands are hidden | The hand that's worked out for you has just your cards, and there's nothing to sing until a challenge. | That with the picture off, the whole page is the same on seven deals that look alike to you, until the first card is sung. |
+| The game waits for a hidden tab | Nothing. | That whenever you leave, and for however long, all that's shown, hummed and cued is as if you had stayed, so long as no sweep or comparison is under way. |
 | The picture is just as uncertain | Nothing. | Its average error is within a fifth of the sharpest rival's, on the whole hum, while you lean and while you hush, at the bottom, middle and top of the shaft. Leaning shows nothing new, and nor do the flames as they light or change. On those three levels, counting by how far a flame sinks is wrong at least four fifths as often as that rival is in the whole hum, and 35 ways to weigh the flames before and during a hush do about as well as that ear would in it, or worse. The same voices make the same flame all through a round. |
 
 The proofs are about calls that return, and stop short of what's drawn, the samples' values and the
@@ -106,7 +108,7 @@ measurement alone, and how a person's ear compares with the rivals' isn't known.
 | cards, bids, miners, levels, round, ride | The rules, and their claims |
 | gear, senses, rivals | The masking, what a rival makes of the hum, and how they play |
 | audio/, attention, picture | The synthesizer, what it's asked to play, and the picture's measurements |
-| game, ear, keys, settings, record | The page's state and timing |
+| game, sight, ear, keys, settings, record | The page's state and timing |
 | speaker, web_audio | The port that all sound goes through, and the browser's side of it |
 | app, views/, narration | What's drawn and said |
 

@@ -1,4 +1,5 @@
-// The ride that's under way, and the timing of what happens in it.
+// The ride that's under way, and the timing of what happens in it. Every wait here is a
+// `sight.wait`, so that nothing happens while the tab is hidden.
 import random
 import ./attention { scene_before_ride, scene_of }
 import ./audio/cues { Cue }
@@ -11,9 +12,10 @@ import ./ride { Ride }
 import ./rivals
 import ./round { Move }
 import ./settings
+import ./sight
 import ./speaker { Speaker }
 
-pub const hush_time = 6s
+const hush_time = 6s
 
 // Until you start, the cage waits at the pit bottom, and `ride` isn't shown or heard.
 pub var has_started = false
@@ -27,6 +29,9 @@ var pressed: Bid? = none
 
 // How many cards of this round's showdown have been sung.
 var sung_count = 0
+
+// When your latest hush began, by `sight.elapsed`.
+var hushed_at = 0s
 
 pub live sung: List<Card> = match @ride.stage {
   :bidding | :hushed => []
@@ -86,7 +91,14 @@ pub fn raise() {
 pub fn challenge() { play(:you, :challenge) }
 
 pub fn hush() {
-  if @ride.hush() { cue(:penny) }
+  if not @ride.hush() { return }
+  @hushed_at = sight.elapsed()
+  cue(:penny)
+}
+
+// How much of the hush is still to come, from 1 down to 0.
+pub fn share_of_hush_left() -> F64 {
+  max(1.0 - (sight.elapsed() - @hushed_at).float_seconds() / hush_time.float_seconds(), 0.0)
 }
 
 fn play(miner: Miner, move: Move) {
@@ -129,7 +141,7 @@ task sound_the_scene {
 task end_hush {
   run while @ride.stage == :hushed
 
-  await sleep(hush_time)
+  await sight.wait(hush_time)
   @ride.resume()
 }
 
@@ -140,7 +152,7 @@ task let_rival_speak {
     and not @is_paused
   restart on @ride.round.turn
 
-  await sleep(1600ms + Duration.from_ms(Random.below(900)))
+  await sight.wait(1600ms + Duration.from_ms(Random.below(900)))
   var rng = new_rng()
   play(@ride.round.turn, rivals.next_move(@ride, settings.crew, edit rng))
 }
@@ -148,14 +160,14 @@ task let_rival_speak {
 task sing_showdown {
   run while @ride.stage == :singing
 
-  await sleep(900ms)
+  await sight.wait(900ms)
   for card in @ride.round.song() {
-    if card.holder != @singer { await sleep(500ms) }
+    if card.holder != @singer { await sight.wait(500ms) }
     @sung_count += 1
     cue(:sung(card))
-    await sleep(380ms)
+    await sight.wait(380ms)
   }
 
-  await sleep(500ms)
+  await sight.wait(500ms)
   settle()
 }

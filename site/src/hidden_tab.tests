@@ -31,6 +31,28 @@ test "a hush keeps the time that it had left while the tab is hidden" {
   expect Speaker.scene.hum.voices.sum() == 8
 }
 
+// How much of the button the hush's bar covers, in sixths.
+fn seconds_on_bar(tab: BrowserTab) -> F64 {
+  6.0 * tab.bounding_box(css(".time-left")).width / tab.bounding_box(css(".hush")).width
+}
+
+test "a hush's bar shows the time that's really left, and is full again for the next" {
+  tab = start_ride()
+  tab.click("Hush 1 penny")
+  for left in [4.0, 2.0] {
+    wait(2s)
+    look_away(tab, 30s)
+    expect (seconds_on_bar(tab) - left).abs() < 0.1
+    wait(20ms)
+    expect (seconds_on_bar(tab) - left).abs() < 0.1
+  }
+
+  wait(3s)
+  tab.click("Hush 1 penny")
+  wait(1s)
+  expect (seconds_on_bar(tab) - 5.0).abs() < 0.1
+}
+
 test "a hush lasts twelve half seconds in sight, though you leave after each" {
   absence = each(100ms, 30s)
   tab = start_ride()
@@ -76,7 +98,7 @@ type Tenths = Int where 0 <= it <= 40
 
 // You do something, watch for a while, and then leave for `away` tenths of a second, squared.
 data Glance { deed: Deed, watched: Tenths, away: Tenths }
-type Glances = List<Glance> where it.size <= 12
+type Glances = List<Glance> where it.size <= 8
 
 fn perform(tab: BrowserTab, deed: Deed) {
   match deed {

@@ -3,6 +3,7 @@ import browser
 import sound
 import ./audio/synth { Scene, Synth }
 import ./audio/tones { Tone }
+import ./sight
 import ./speaker { Speaker }
 
 pub var is_unavailable = false
@@ -12,10 +13,9 @@ var is_connected = false
 var scene = Scene {}
 var volume = 0.0
 var waiting_tones: List<Tone> = []
-var is_visible = true
 
 // The hum never ends by itself, so it's silenced while the page is out of sight.
-live gain = if @is_visible { @volume } else { 0.0 }
+live gain = if sight.is_visible { @volume } else { 0.0 }
 
 pub data WebAudio {}
 
@@ -47,13 +47,6 @@ fn keep_volume(level: F64) { @volume = level }
 // A tone that can't sound now is dropped. Otherwise they'd pile up, and all sound at once later.
 fn keep_tones(tones: [Tone]) {
   if @is_connected and @context?.state == :running { @waiting_tones.extend(tones) }
-}
-
-task watch_visibility {
-  loop {
-    @is_visible = Window.is_visible()
-    await Window.wait_for(["visibilitychange"])
-  }
 }
 
 task run_synth {

@@ -25,10 +25,7 @@
   inset: 0;
   background: #f5c17144;
   transform-origin: left;
-  animation: run-out linear forwards;
 }
-
-@keyframes run-out { to { scale: 0 1; } }
 
 .moves { display: flex; gap: 8px; }
 .moves button { flex: 1 1 0; min-height: 3rem; padding-inline: 0.4em; font-size: 1rem; }

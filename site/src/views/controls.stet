@@ -47,13 +47,25 @@ pub view Tools() {
 
 view Hush() {
   <button class="hush" disabled={not game.ride.can_hush()} on.click={game.hush()}>
-    if game.ride.stage == :hushed {
-      <i class="time-left" style.animation-duration="{game.hush_time.ms()}ms"></i>
-    }
+    if game.ride.stage == :hushed { <TimeLeft/> }
     <Icon name={icons.mic_off}/>
     "Hush "
     <small>{narration.pence(hush_price)}</small>
   </button>
+}
+
+// This follows the game's clock, since a CSS animation would run on in a hidden tab.
+view TimeLeft() {
+  var share = 1.0
+
+  task shrink {
+    loop {
+      _ = await Window.next_frame()
+      @share = game.share_of_hush_left()
+    }
+  }
+
+  <i class="time-left" style.scale="{@share} 1"></i>
 }
 
 pub view Moves() {
