@@ -1,6 +1,6 @@
-import test_tabs { BrowserTab, css, wait }
+import test_tabs { BrowserTab, css, open_tab, wait }
 import ./audio/choir { voice_height }
-import ./audio/listening { height_at, record }
+import ./audio/listening { a_weighted_strength, height_at, record }
 import ./audio/synth { Synth }
 import ./cards { Chord, Pitch }
 import ./playing {
@@ -87,6 +87,19 @@ test "leaning and imagining reach the speaker" {
   expect Speaker.scene.hum.voices == [0, 3, 0, 0, 0] and Speaker.scene.gear.din == 0.0
   wait(5s)
   expect Speaker.scene.lean is none and Speaker.scene.hum.voices.sum() == 8
+}
+
+fn strength_on_first_screen(bid: Str) -> F64 {
+  tab = open_tab("/")
+  tab.click(bid)
+  var synth = Synth(32_000.0)
+  synth.set_scene(Speaker.scene)
+  tab.close()
+  a_weighted_strength(record(edit synth, 32_000.0, 1.6))
+}
+
+test "four Coal sound stronger than three Gold" {
+  expect strength_on_first_screen("4 Coal") > strength_on_first_screen("3 Gold")
 }
 
 // The keys do nothing when they don't apply, so these can be taken in any order.
