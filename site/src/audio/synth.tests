@@ -1,7 +1,9 @@
 import random
-import ../cards { chord_of, deal }
+import ../bids { Bid }
+import ../cards { Voices, chord_of, deal }
 import ../levels { Level }
-import ./listening { Recording, height_at, peak, record }
+import ./cues { Cue }
+import ./listening { Recording, a_weighted_strength, height_at, peak, record }
 
 fn settled_recording(scene: Scene, rate: F64 = 8000.0, seconds: F64 = 1.0) -> Recording {
   var synth = Synth(rate)
@@ -47,6 +49,24 @@ test "the pitches and their strengths are the same at any sample rate" {
   expect Pitch.all.map(pitch => voices_in(recording, pitch).round()) == [8.0, 0.0, 1.0, 7.0, 4.0]
 }
 
+fn strength_of(count: Voices, pitch: Pitch, rate: F64) -> F64 {
+  var hum = Chord {}
+  hum.voices[Int(pitch)] = count
+  a_weighted_strength(settled_recording(Scene { hum }, rate: rate))
+}
+
+test "with the gear stopped, equal counts are equally strong, and more voices are stronger" {
+  set_time_limit(120s)
+  rate = each(44_100.0, 48_000.0)
+  var strongest_of_fewer = 0.0
+  for count in 1..=8 {
+    strengths = Pitch.all.map(pitch => strength_of(count, pitch, rate)).sorted()
+    (weakest, strongest) = (strengths[0], strengths[4])
+    expect strongest <= 1.1 * weakest and weakest > strongest_of_fewer
+    strongest_of_fewer = strongest
+  }
+}
+
 test "the gear can make five voices weaker than four, and grinds where there are none" {
   gear = Gear { din: 0.6, covers: [1.0, 0.0, 1.0, 0.0, 0.5] }
   scene = Scene { hum: Chord { voices: [5, 4, 0, 0, 0] }, gear }
@@ -78,4 +98,28 @@ test "the loudest hum that can be dealt doesn't clip, even where the gear masks 
   gear = Gear { din: 0.64, covers: [0.0, 0.0, 0.0, 1.0, 1.0] }
   scene = Scene { hum: Chord { voices: [8, 8, 4, 0, 0] }, gear }
   expect peak(settled_recording(scene, seconds: 20.0).left) < 1.0
+}
+
+test "no twenty cards clip, where the gear masks none of them and cues are played over them" {
+  set_time_limit(120s)
+  (first, second, third) = (each(0..5), each(0..5), each(0..5))
+  if first >= second or third == first or third == second { return }
+  var scene = Scene { gear: Gear { din: 0.64, covers: [1.0; 5] } }, synth = Synth(8000.0)
+  for (i, count) in [(first, 8), (second, 8), (third, 4)] {
+    scene.hum.voices[i] = count
+    scene.gear.covers[i] = 0.0
+  }
+
+  synth.set_scene(scene)
+  for _ in 0..20 {
+    synth.play(Cue.knocks(:you, Bid { count: 6, pitch: :coal }).tones(:first))
+    synth.play(Cue.penny.tones(:first))
+    expect peak(record(edit synth, 8000.0, 1.0).left) < 1.0
+  }
+}
+
+// The cues and the gear are set against this loudness, so a change of balance has to keep it.
+test "four voices on each pitch have an A-weighted strength of 0.12, to within a tenth" {
+  recording = settled_recording(Scene { hum: Chord { voices: [4; 5] } }, rate: 48_000.0)
+  expect (a_weighted_strength(recording) / 0.12 - 1.0).abs() < 0.1
 }
