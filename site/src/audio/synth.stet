@@ -3,7 +3,7 @@ import ../cards { Chord, Pitch }
 import ../gear { Gear }
 import ./choir { Choir, voice_height }
 import ./tones { Tone }
-import ./waves { Band, Fader, Noise, Wave }
+import ./waves { Band, Fader, Noise, Wave, limit }
 import ./winding { Winding }
 
 // What there is to hear. `lean` is a pitch that you're straining to pick out from the others.
@@ -97,8 +97,8 @@ pub fn Synth.fill(edit self, edit block: [F32]) {
   for frame in 0..block.size / 2 {
     middle = @next_of_scene()
     (left, right) = @next_of_tones()
-    block[2 * frame] = F32(middle + left)
-    block[2 * frame + 1] = F32(middle + right)
+    block[2 * frame] = F32(limit(middle + left))
+    block[2 * frame + 1] = F32(limit(middle + right))
     @seconds += @step
   }
 

@@ -118,6 +118,16 @@ test "no twenty cards clip, where the gear masks none of them and cues are playe
   }
 }
 
+test "the loudest hum's peaks are eased without changing its counts" {
+  gear = Gear { din: 0.64, covers: [0.0, 0.0, 0.0, 1.0, 1.0] }
+  scene = Scene { hum: Chord { voices: [8, 8, 4, 0, 0] }, gear }
+  recording = settled_recording(scene, seconds: 20.0)
+
+  // On average, the gear leaves 1.4 of each of these voices, and the sway leaves 0.963 of that.
+  expect Pitch.all.map(pitch => (voices_in(recording, pitch) / (1.4 * 0.963)).round())
+    == [8.0, 8.0, 4.0, 0.0, 0.0]
+}
+
 // The cues and the gear are set against this loudness, so a change of balance has to keep it.
 test "four voices on each pitch have an A-weighted strength of 0.12, to within a tenth" {
   recording = settled_recording(Scene { hum: Chord { voices: [4; 5] } }, rate: 48_000.0)

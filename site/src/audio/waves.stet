@@ -35,6 +35,18 @@ pub fn Fader.next(edit self, step: F64) -> F64 {
   @level
 }
 
+// Few deals ever reach this, and only for an instant.
+const highest_plain_sample = 0.85
+
+// Leaves a sample as it is, unless it's so high that it has to be eased to stay short of clipping.
+pub fn limit(sample: F64) -> F64 {
+  excess = sample.abs() - highest_plain_sample
+  if excess <= 0.0 { return sample }
+  room = 1.0 - highest_plain_sample
+  eased = highest_plain_sample + room * excess / (room + excess)
+  if sample < 0.0 { -eased } else { eased }
+}
+
 // White noise from -0.5 to 0.5. It's a 32-bit xorshift, because the usual generator's 64-bit
 // arithmetic is slow in a browser, and this runs eight times for every sample.
 pub type Noise { bits: u32 }
