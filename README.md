@@ -27,8 +27,6 @@ The figures are the share of counts that are misread, over 300 deals on each lev
 4. **Should a ride survive a reload?** It's lost with no warning, and isn't in your record, even at
    the ninth verdict. It could be saved after each round.
 6. **Should the crew be fixed for a ride?** Choosing one in another tab changes the ride in this one.
-7. **Do equal counts sound equally strong?** By A-weighting, one Gold is as strong as 1.4 Coal.
-   Someone has to listen before `voice_height` is changed.
 
 ## How to play
 
@@ -57,6 +55,8 @@ Where the brief was silent, these were decided:
 - The game goes on if the sound is lost in sight, as in a phone call. What's missed isn't played later.
 - In a hush the flames stay lit, and are about as sure as the sharpest rival's ear would be on the
   hushed hum. How far they sink doesn't see through the gear, and hushing again shows nothing new.
+- With no gear, equal counts have the same A-weighted strength, overtones included, to within a tenth.
+  The balance was set by that calculation, and not by ear.
 - A new hum cuts short any chime that's still ringing.
 - Your settings and your record are kept in the browser. A reload gives up the ride that's under way.
 
@@ -66,6 +66,7 @@ Where the brief was silent, these were decided:
 |-|-|-|
 | The deal comes from the pack | Every hand has its level's size, and there are never more than eight cards of a pitch. | That the shuffle is fair. |
 | The hum is exactly the cards in play | The hum that's worked out for the synthesizer has one voice for each card, less just your own while you hush, and none at a showdown. It leans only where you do. The synthesizer switches on exactly the voices that it's given. A claim that you imagine doesn't depend on the cards. | That the page sends that hum, however your listening and the rivals' turns overlap, that every count from none to eight can be read back from the samples, and that no knock, chime or sung card adds to one. |
+| With no gear, more voices are stronger than fewer | Nothing. | That through an A filter, each count is equally strong on all five pitches, within a tenth, and stronger than any lower count. That the loudest hums don't clip under the cues, since their highest peaks are eased. |
 | Claims rise | A move is accepted if and only if it's that miner's turn in an open round, and it beats the last claim or challenges one. A refused move changes nothing, and no move changes a card. | That the board offers the right claims. |
 | Challenges are settled by exact counts | The count is of all four hands, and the claimant loses if and only if it's below their claim. | That the page shows that count and that verdict. |
 | A showdown sings the hands separately | The order of singing has every card once, and never mixes two hands. | That they're sung in that order, each on its own pitch and from its singer's side, with a pause between hands, and that notes missed in an interruption aren't played late. |
@@ -99,7 +100,7 @@ scripts play the built page in Chromium, with loaded dice and a clock that they 
 
 Their seeds are worked out in site/src/loaded_dice.tests, which fails with the new values if the deal
 or the rivals change. Nobody has yet listened to the game, so the balance of the sounds was set by
-measurement alone, and how a person's ear compares with the rivals' isn't known.
+calculation and measurement alone, and how a person's ear compares with the rivals' isn't known.
 
 ## The code
 

@@ -12,6 +12,9 @@ const covers = [0.605, 0.209, 0.042, 0.716, 0.525];
 const pitches = ["Coal", "Iron", "Copper", "Silver", "Gold"];
 const hertz = [220, 261.63, 329.63, 392, 493.88];
 
+// The height of one voice's fundamental, which gives every pitch the same A-weighted strength.
+const voiceHeights = [0.03327, 0.02839, 0.0234, 0.02053, 0.01758];
+
 // How many seconds it takes for each pitch's masking to drift down and up again.
 const periods = [3.1, 3.8, 4.5, 5.2, 5.9];
 
@@ -89,7 +92,7 @@ function voicesIn({ rate, left }, din) {
     const strength = (1 - din * (0.85 * covers[i] + 0.15 / 2)) / (1 - din / 2);
 
     // The singers' sway and vibrato leave 0.963 of a voice on its pitch, and the volume is at 85%.
-    const oneVoice = 0.028 * (220 / hertz[i]) ** 0.35 * 0.963 * 0.85 ** 2;
+    const oneVoice = voiceHeights[i] * 0.963 * 0.85 ** 2;
     return heightAt(left.slice(0, seconds * rate), rate, hertz[i]) / (oneVoice * strength);
   });
 }

@@ -11,8 +11,28 @@ const hum_harmonics = [1.0, 0.36, 0.16, 0.07, 0.04, 0.02]
 const sway_cycles = 0.05
 const vibrato_cycles = 0.035
 
+// By A-weighting, a voice on any pitch is as strong as a 1000 Hz sine wave of this height.
+const voice_strength = 0.014
+const voice_heights = Pitch.all.map(pitch => voice_strength / a_weighted_hum(pitch))
+
 // The height of one voice's fundamental. The ear favors the higher pitches, so they're softer.
-pub fn voice_height(pitch: Pitch) -> F64 { 0.028 * (Pitch.coal.hertz / pitch.hertz).pow(0.35) }
+pub fn voice_height(pitch: Pitch) -> F64 { voice_heights[Int(pitch)] }
+
+// How strong a voice is with its overtones, if its fundamental has a height of 1.
+fn a_weighted_hum(pitch: Pitch) -> F64 {
+  var power = 0.0
+  for below, height in hum_harmonics {
+    power += (height * a_weight(F64(below + 1) * pitch.hertz)).powi(2)
+  }
+
+  power.sqrt()
+}
+
+// The A curve of IEC 61672, as an amplitude that's 1 at 1000 Hz.
+fn a_weight(hertz: F64) -> F64 {
+  lows = hertz.hypot(20.6).powi(2) * hertz.hypot(107.7) * hertz.hypot(737.9)
+  1.259 * hertz.powi(4) / lows * (12_194.0 / hertz.hypot(12_194.0)).powi(2)
+}
 
 pub type Choir { pub readonly pitch: Pitch, hum: Wave, sine: Wave, voices: [Fader; copies_in_pack] }
 
