@@ -1,0 +1,58 @@
+import test_tabs { BrowserTab, css, open_tab, wait }
+import ./playing { FakeSpeaker, LoadedDice, make_claim, narration }
+import ./speaker { Speaker }
+
+with test_tabs, Speaker = FakeSpeaker {}, Random = LoadedDice {}
+
+fn start_against(crew: Str) -> BrowserTab {
+  tab = open_tab("/")
+  tab.click(crew)
+  tab.click("Start the ride")
+  tab
+}
+
+// You open with 1 Coal, and challenge whatever comes back to you. Returns every claim on the board,
+// and how the round ended.
+fn play_round(tab: BrowserTab) -> Text {
+  while tab.count(css(".narrator .aside")) == 0 {
+    if tab.count(css(".narrator.yours")) == 0 {
+      wait(10s)
+    } else if tab.is_enabled("1 Coal") {
+      make_claim(tab, "1 Coal")
+    } else {
+      tab.press("x")
+    }
+  }
+
+  played = "{tab.texts(css(".rung")).join(" ")} {narration(tab)}"
+  tab.click("Ride on")
+  played
+}
+
+fn play_rounds(tab: BrowserTab, count: Int) -> List<Text> {
+  List.filled_by(count, _ => play_round(tab))
+}
+
+// Rides against Weary, chooses `next` at the surface, and plays three rounds of another ride.
+fn two_rides_alone(next: Str) -> (List<Text>, List<Text>) {
+  tab = start_against("Weary")
+  first = play_rounds(tab, 9)
+  tab.click(next)
+  tab.click("Ride again")
+  second = play_rounds(tab, 3)
+  tab.close()
+  (first, second)
+}
+
+test "a crew that's chosen in another tab leaves this ride alone, and plays the next" {
+  set_time_limit(180s)
+  (against_weary, then_against_sharp) = two_rides_alone("Sharp")
+  expect two_rides_alone("Weary").1 != then_against_sharp
+
+  tab = start_against("Weary")
+  open_tab("/").click("Sharp")
+  expect play_rounds(tab, 9) == against_weary
+  expect tab.texts(css(".crew [aria-pressed=true]")) == ["Sharp"]
+  tab.click("Ride again")
+  expect play_rounds(tab, 3) == then_against_sharp
+}
