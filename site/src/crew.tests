@@ -1,5 +1,6 @@
 import test_tabs { BrowserTab, css, open_tab, wait }
 import ./playing { FakeSpeaker, LoadedDice, make_claim, narration }
+import ./rivals { Crew }
 import ./speaker { Speaker }
 
 with test_tabs, Speaker = FakeSpeaker {}, Random = LoadedDice {}
@@ -55,4 +56,46 @@ test "a crew that's chosen in another tab leaves this ride alone, and plays the 
   expect tab.texts(css(".crew [aria-pressed=true]")) == ["Sharp"]
   tab.click("Ride again")
   expect play_rounds(tab, 3) == then_against_sharp
+}
+
+// What another tab can do to the settings that all tabs share.
+type Meddling = choose(Crew) | mute | clear | damage
+
+fn meddle(tab: BrowserTab, meddling: Meddling) {
+  other = open_tab("/")
+  match meddling {
+    :choose(crew) => other.click(crew.label)
+    :mute => other.type("Volume", "0")
+    :clear => tab.store(:local, "settings", none)
+    :damage => tab.store(:local, "settings", "[")
+  }
+
+  other.close()
+}
+
+type Round = Int where 0 <= it <= 2
+type Seconds = Int where 0 <= it <= 12
+
+// The meddling comes `seconds` into that round, in which you open if it's your turn to.
+fn three_rounds(crew: Crew, round: Round, seconds: Seconds, meddling: Meddling?) -> List<Text> {
+  tab = start_against(crew.label)
+  earlier = play_rounds(tab, round)
+  if tab.count(css(".narrator.yours")) == 1 { make_claim(tab, "1 Coal") }
+  wait(1s * seconds)
+  if meddling is some(it) { meddle(tab, it) }
+  later = play_rounds(tab, 3 - round)
+  tab.close()
+  earlier + later
+}
+
+test "whatever happens to the saved settings during a ride, its rivals make the same moves" (
+  seed: u8,
+  crew: Crew,
+  round: Round,
+  seconds: Seconds,
+  meddling: Meddling,
+) {
+  set_time_limit(120s)
+  Random.seed = seed
+  expect three_rounds(crew, round, seconds, meddling) == three_rounds(crew, round, seconds, none)
 }
