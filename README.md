@@ -26,7 +26,6 @@ The figures are the share of counts that are misread, over 300 deals on each lev
    more than the stake in your purse, it costs nothing if you lose either. It could go to the rivals.
 4. **Should a ride survive a reload?** It's lost with no warning, and isn't in your record, even at
    the ninth verdict. It could be saved after each round.
-6. **Should the crew be fixed for a ride?** Choosing one in another tab changes the ride in this one.
 
 ## How to play
 
@@ -58,6 +57,7 @@ Where the brief was silent, these were decided:
 - With no gear, equal counts have the same A-weighted strength, overtones included, to within a tenth.
   The balance was set by that calculation, and not by ear.
 - A new hum cuts short any chime that's still ringing.
+- A ride keeps the crew that was chosen when it started. A choice in another tab applies to the next.
 - Your settings and your record are kept in the browser. A reload gives up the ride that's under way.
 
 ## The rules that it keeps
@@ -73,7 +73,7 @@ Where the brief was silent, these were decided:
 | Silence is paid for | A hush takes exactly one penny from you, and is refused only if you have none, are hushed already, or the bidding is over. | That it starts only when you ask, and ends after six seconds in sight, and that its bar shows the time that's left. |
 | Pennies are neither made nor lost | The purses and the pot always come to 80, and nobody is in debt. The loser pays the stake or all that they have, and the other two miners' purses don't change. Each miner's gains in the rounds account for their purse. | The logbook and your record. |
 | A ride is nine rounds | You open the first, and everyone has 20 pence. Riding on from a settled round goes up exactly one level, with a new deal and a new masking, and the loser opens. After the ninth it ends the ride, and nothing ends it sooner. Hands, stakes and the gear's noise never fall. A fuller purse has a better place, and equal ones share. | That the page rolls new dice for each deal, that the masking varies, and that the page shows those standings. |
-| Rivals have only their hand and a noisy hum | Given the same dice, a rival's move depends only on the standing claim and what they sense with their own ear. That's the same whoever holds the other cards. The move is always legal, and the page never makes any other move for a rival. | That what they sense is noisy: it's often wrong but unbiased, the gear fools it, and each rival's mistakes are their own. That their odds come true about as often as they say, and that what they hear and the crew you chose change what they do. That the page takes a rival's first answer, whatever the cards are. |
+| Rivals have only their hand and a noisy hum | Given the same dice, a rival's move depends only on the standing claim and what they sense with their own ear. That's the same whoever holds the other cards. The move is always legal, and the page never makes any other move for a rival. | That what they sense is noisy: it's often wrong but unbiased, the gear fools it, and each rival's mistakes are their own. That their odds come true about as often as they say, and that what they hear and the crew you chose change what they do. That nothing done to the settings during a ride does. That the page takes a rival's first answer, whatever the cards are. |
 | The other hands are hidden | The hand that's worked out for you has just your cards, and there's nothing to sing until a challenge. | That with the picture off, the whole page is the same on seven deals that look alike to you, until the first card is sung. |
 | The game waits for a hidden tab | Nothing. | That whenever you leave, and for however long, all that's shown, hummed and cued is as if you had stayed, so long as no sweep or comparison is under way. |
 | The picture is just as uncertain | Nothing. | Its average error is within a fifth of the sharpest rival's, on the whole hum, while you lean and while you hush, at the bottom, middle and top of the shaft. Leaning shows nothing new, and nor do the flames as they light or change. On those three levels, counting by how far a flame sinks is wrong at least four fifths as often as that rival is in the whole hum, and 35 ways to weigh the flames before and during a hush do about as well as that ear would in it, or worse. The same voices make the same flame all through a round. |

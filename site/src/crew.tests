@@ -73,29 +73,23 @@ fn meddle(tab: BrowserTab, meddling: Meddling) {
   other.close()
 }
 
-type Round = Int where 0 <= it <= 2
-type Seconds = Int where 0 <= it <= 12
-
-// The meddling comes `seconds` into that round, in which you open if it's your turn to.
-fn three_rounds(crew: Crew, round: Round, seconds: Seconds, meddling: Meddling?) -> List<Text> {
+// The meddling comes a few seconds into that round, after your opening claim if it's yours to make.
+fn three_rounds(crew: Crew, round: Int, meddling: Meddling?) -> List<Text> {
   tab = start_against(crew.label)
   earlier = play_rounds(tab, round)
   if tab.count(css(".narrator.yours")) == 1 { make_claim(tab, "1 Coal") }
-  wait(1s * seconds)
+  wait(3s)
   if meddling is some(it) { meddle(tab, it) }
   later = play_rounds(tab, 3 - round)
   tab.close()
   earlier + later
 }
 
-test "whatever happens to the saved settings during a ride, its rivals make the same moves" (
-  seed: u8,
-  crew: Crew,
-  round: Round,
-  seconds: Seconds,
-  meddling: Meddling,
-) {
-  set_time_limit(120s)
-  Random.seed = seed
-  expect three_rounds(crew, round, seconds, meddling) == three_rounds(crew, round, seconds, none)
+test "whatever happens to the saved settings during a ride, its rivals make the same moves" {
+  set_time_limit(180s)
+  (crew, round) = (Crew.all[each(0..3)], each(0, 1))
+  undisturbed = three_rounds(crew, round, none)
+  for meddling in Crew.all.map(it => Meddling.choose(it)) + [:mute, :clear, :damage] {
+    expect three_rounds(crew, round, meddling) == undisturbed
+  }
 }

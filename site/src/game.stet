@@ -21,6 +21,9 @@ const hush_time = 6s
 pub var has_started = false
 pub var ride = new_ride()
 
+// The crew that was chosen when this ride started. Another tab may have changed the setting since.
+var crew = settings.crew
+
 // The rivals wait while you read the rules.
 pub var is_paused = false
 
@@ -65,6 +68,7 @@ fn new_ride() -> Ride {
 
 pub fn start() {
   @ride = new_ride()
+  @crew = settings.crew
   @has_started = true
   @pressed = none
   ear.sweep()
@@ -154,7 +158,7 @@ task let_rival_speak {
 
   await sight.wait(1600ms + Duration.from_ms(Random.below(900)))
   var rng = new_rng()
-  play(@ride.round.turn, rivals.next_move(@ride, settings.crew, edit rng))
+  play(@ride.round.turn, rivals.next_move(@ride, @crew, edit rng))
 }
 
 task sing_showdown {
