@@ -153,9 +153,12 @@ export async function withChromium(script) {
   const flags = ["--headless", "--no-sandbox", "--mute-audio", "--remote-debugging-pipe"];
   flags.push(`--host-resolver-rules=MAP ${insecureHost} 127.0.0.1`);
   const chromium = spawn(program, [...flags, `--user-data-dir=${profile}`], {
-    stdio: ["ignore", "ignore", "ignore", "pipe", "pipe"],
+    stdio: ["ignore", "ignore", "pipe", "pipe", "pipe"],
     timeout: 240_000,
   });
+
+  // Chromium's helpers share its standard error, so that only closes once they've left the profile.
+  chromium.stderr.resume();
   const closed = new Promise((done) => chromium.on("close", done));
   const send = connect(chromium);
 
