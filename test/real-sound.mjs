@@ -18,7 +18,7 @@ const voiceHeights = [0.03327, 0.02839, 0.0234, 0.02053, 0.01758];
 // How many seconds it takes for each pitch's masking to drift down and up again.
 const periods = [3.1, 3.8, 4.5, 5.2, 5.9];
 
-// This runs in the page.
+// This runs in the page. It rides up to `level`, and records the `parts` that it's asked for there.
 async function playAndRecord({ find, listen, press, texts, tick, tickUntil, until }) {
   const { left, cut, isSound, record, silence } = listen();
   const setVisibility = (state) => {
@@ -30,7 +30,6 @@ async function playAndRecord({ find, listen, press, texts, tick, tickUntil, unti
   // The page's clock stands still during each note, so that it's recorded from silence to silence.
   const recordSinging = async () => {
     const notes = [];
-    await tickUntil(() => find(".challenging"));
     await record(0); // This waits for the bell to begin.
     while (!find(".aside")) {
       await silence();
@@ -45,34 +44,48 @@ async function playAndRecord({ find, listen, press, texts, tick, tickUntil, unti
     return notes;
   };
 
-  await press("Start the ride");
-  await until(() => left.some(isSound));
-  setVisibility("hidden");
-  const hidden = await record(0.5);
-  setVisibility("visible");
+  const hearsWholeHum = () => texts(".hearing")[0] === "You hear the whole hum";
 
   // A wild claim loses each round at once, so you open the next one too.
-  const levels = {};
-  const hearsWholeHum = () => texts(".hearing")[0] === "You hear the whole hum";
-  for (let number = 1; number <= 9; number++) {
-    const level = (levels[number] = {});
-    await tickUntil(hearsWholeHum);
-    if (number === 5) {
-      await press("Hush 1 penny");
-      level.hushed = await record(6.2);
-      await tickUntil(hearsWholeHum);
-    }
-
-    if ([1, 5, 9].includes(number)) level.hum = await record(6.2);
+  const overreach = async () => {
     await press("8 Gold");
     await press("Claim 8 Gold");
-    if (number === 9) level.notes = await recordSinging();
-    await tickUntil(() => find(".aside"));
-    level.hands = { You: texts(".own .face") };
-    for (const name of ["Bryn", "Mags", "Jory"]) level.hands[name] = texts(`[aria-label=${name}] .face`);
+    await tickUntil(() => find(".challenging"));
+  };
+
+  const heard = {};
+  await press("Start the ride");
+
+  // Nobody looks at these pages, and painting them would take most of a slow machine's time.
+  document.body.style.display = "none";
+  await until(() => left.some(isSound));
+  if (parts.includes("hidden")) {
+    setVisibility("hidden");
+    heard.hidden = await record(0.5);
+    setVisibility("visible");
+  }
+
+  for (let below = 1; below < level; below++) {
+    await overreach();
+    await press("Skip the singing");
     await press("Ride on");
   }
-  return { hidden, levels, alerts: texts("[role=alert]") };
+
+  await tickUntil(hearsWholeHum);
+  if (parts.includes("hushed")) {
+    await press("Hush 1 penny");
+    heard.hushed = await record(6.2);
+    await tickUntil(hearsWholeHum);
+  }
+
+  if (parts.includes("hum")) heard.hum = await record(6.2);
+  await overreach();
+  if (parts.includes("notes")) heard.notes = await recordSinging();
+  await tickUntil(() => find(".aside"));
+  const hands = { You: texts(".own .face") };
+  for (const name of ["Bryn", "Mags", "Jory"]) hands[name] = texts(`[aria-label=${name}] .face`);
+  await press("Ride on");
+  return { ...heard, hands, alerts: texts("[role=alert]") };
 }
 
 // The height of the sine wave at this frequency, by a Fourier sum.
@@ -127,14 +140,17 @@ function checkSinging({ notes, hands }) {
 }
 
 await withChromium(async (visit) => {
-  const { hidden, levels, alerts } = await visit(playAndRecord, { seed });
-  const inPlay = (number) => Object.values(levels[number].hands).flat();
-  assert.deepEqual(alerts, [], "the page shouldn't say that it has no sound");
-  assert(peak(hidden.left) < 1e-4, "a hidden tab should be silent");
-  checkHum("The first level", levels[1].hum, 0.48, inPlay(1));
-  const { Bryn, Mags, Jory } = levels[5].hands;
-  checkHum("A hush on the fifth level", levels[5].hushed, 0.56, [...Bryn, ...Mags, ...Jory]);
-  checkHum("The hum after that hush", levels[5].hum, 0.56, inPlay(5));
-  checkHum("The top level", levels[9].hum, 0.64, inPlay(9));
-  checkSinging(levels[9]);
+  // Sound can only be recorded as fast as it plays, so the rides are made side by side.
+  const ride = (level, parts) => visit(playAndRecord, { seed, prelude: `level = ${level}; parts = ${JSON.stringify(parts)}` });
+  const rides = await Promise.all([ride(1, ["hidden", "hum"]), ride(5, ["hushed", "hum"]), ride(9, ["hum"]), ride(9, ["notes"])]);
+  const [first, fifth, top, singing] = rides;
+  const inPlay = ({ hands }) => Object.values(hands).flat();
+  assert.deepEqual(rides.flatMap((it) => it.alerts), [], "the page shouldn't say that it has no sound");
+  assert(peak(first.hidden.left) < 1e-4, "a hidden tab should be silent");
+  checkHum("The first level", first.hum, 0.48, inPlay(first));
+  const { Bryn, Mags, Jory } = fifth.hands;
+  checkHum("A hush on the fifth level", fifth.hushed, 0.56, [...Bryn, ...Mags, ...Jory]);
+  checkHum("The hum after that hush", fifth.hum, 0.56, inPlay(fifth));
+  checkHum("The top level", top.hum, 0.64, inPlay(top));
+  checkSinging(singing);
 });
