@@ -14,19 +14,6 @@ It's written in Stet, whose pages are experimental. It has only been tried in Ch
 Browsers only give a page an audio thread on https or on localhost. Anywhere else the page says that
 it has no sound, and can be played by its picture.
 
-## Questions for the owner
-
-The first two are about whether the picture is "just as uncertain", so settle them before a release.
-The figures are the share of counts that are misread, over 300 deals on each level.
-
-2. **Which rival should the picture match?** It matches the sharpest, whichever crew you choose. On
-   the first level it misreads 28%, against 31 to 46% for the default crew and 45 to 65% for the
-   weary one. It could follow the crew, but then an easier crew would bring a worse picture.
-3. **Should a hush always cost something?** You get its penny back if you win the round. With no
-   more than the stake in your purse, it costs nothing if you lose either. It could go to the rivals.
-4. **Should a ride survive a reload?** It's lost with no warning, and isn't in your record, even at
-   the ninth verdict. It could be saved after each round.
-
 ## How to play
 
 The pack has eight cards each of Coal, Iron, Copper, Silver and Gold, from low to high. On your
@@ -37,21 +24,22 @@ Everyone starts with 20 pence, and the fullest purse after nine rounds wins.
 
 - **Lean** toward a pitch by pressing its name, or **sweep** through all five.
 - **Compare** goes back and forth between an exact claim, as you imagine it, and the real hum.
-- **Hush** costs a penny, and takes your own cards out of the hum for six seconds.
+- **Hush** costs a penny, and takes your own cards out of the hum for six seconds in sight.
 - **Picture** shows a flame for each pitch. It's fooled by the gear, just as you are.
 
 The first screen lets you hear what each count sounds like, and "How to play" lists the keys.
 
-Where the brief was silent, these were decided:
+Where the brief was silent, these have been decided:
 
 - Hands grow from two cards to five, stakes from 3 pence to 6, and the gear gets louder.
-- The pennies spent on hushing go to whoever wins that round's showdown. Only you can hush.
+- Only you can hush. Its penny is a wager, and goes to whoever wins that round's showdown, even you.
 - A miner who can't cover the stake pays what they have, and plays on. Equal purses share a place.
 - The rivals shuffle round at each level. They wait while you sweep, compare, hush or read the rules.
 - While the tab is hidden, the sound is off, no rival moves, no card is sung, no verdict is given and
   a hush's time doesn't run. Each goes on from where it was when you come back. A sweep, a comparison
   or a sound that had already begun simply runs out.
 - The game goes on if the sound is lost in sight, as in a phone call. What's missed isn't played later.
+- The picture matches the sharpest rival, whichever crew you choose.
 - In a hush the flames stay lit, and are about as sure as the sharpest rival's ear would be on the
   hushed hum. How far they sink doesn't see through the gear, and hushing again shows nothing new.
 - With no gear, equal counts have the same A-weighted strength, overtones included, to within a tenth.
@@ -73,10 +61,10 @@ Where the brief was silent, these were decided:
 | Silence is paid for | A hush takes exactly one penny from you, and is refused only if you have none, are hushed already, or the bidding is over. | That it starts only when you ask, and ends after six seconds in sight, and that its bar shows the time that's left. |
 | Pennies are neither made nor lost | The purses and the pot always come to 80, and nobody is in debt. The loser pays the stake or all that they have, and the other two miners' purses don't change. Each miner's gains in the rounds account for their purse. | The logbook and your record. |
 | A ride is nine rounds | You open the first, and everyone has 20 pence. Riding on from a settled round goes up exactly one level, with a new deal and a new masking, and the loser opens. After the ninth it ends the ride, and nothing ends it sooner. Hands, stakes and the gear's noise never fall. A fuller purse has a better place, and equal ones share. | That the page rolls new dice for each deal, that the masking varies, and that the page shows those standings. |
-| Rivals have only their hand and a noisy hum | Given the same dice, a rival's move depends only on the standing claim and what they sense with their own ear. That's the same whoever holds the other cards. The move is always legal, and the page never makes any other move for a rival. | That what they sense is noisy: it's often wrong but unbiased, the gear fools it, and each rival's mistakes are their own. That their odds come true about as often as they say, and that what they hear and the crew you chose change what they do. That nothing done to the settings during a ride does. That the page takes a rival's first answer, whatever the cards are. |
+| Rivals have only their hand and a noisy hum | Given the same dice, a rival's move depends only on the standing claim and what they sense with their own ear. That's the same whoever holds the other cards. The move is always legal, and the page never makes any other move for a rival. | That what they sense is noisy: it's often wrong but unbiased, the gear fools it, and each rival's mistakes are their own. That their odds come true about as often as they say, and that what they hear and the crew you chose change what they do. That changing, clearing or damaging the saved settings during a ride changes none of their moves. That the page takes a rival's first answer, whatever the cards are. |
 | The other hands are hidden | The hand that's worked out for you has just your cards, and there's nothing to sing until a challenge. | That with the picture off, the whole page is the same on seven deals that look alike to you, until the first card is sung. |
 | The game waits for a hidden tab | Nothing. | That whenever you leave, and for however long, all that's shown, hummed and cued is as if you had stayed, so long as no sweep or comparison is under way. |
-| The picture is just as uncertain | Nothing. | Its average error is within a fifth of the sharpest rival's, on the whole hum, while you lean and while you hush, at the bottom, middle and top of the shaft. Leaning shows nothing new, and nor do the flames as they light or change. On those three levels, counting by how far a flame sinks is wrong at least four fifths as often as that rival is in the whole hum, and 35 ways to weigh the flames before and during a hush do about as well as that ear would in it, or worse. The same voices make the same flame all through a round. |
+| The picture is just as uncertain | Nothing. | Its average error is within a fifth of the sharpest rival's, on the whole hum, while you lean and while you hush, at the bottom, middle and top of the shaft. Leaning shows nothing new, and nor do the flames as they light or change. On those three levels, counting by how far a flame sinks is wrong at least four fifths as often as that rival is in the whole hum, and 35 ways to weigh the flames before and during a hush do about as well as that ear would in it, or worse. Apart from its flicker and the wheel's drift, the same voices make the same flame all through a round. |
 
 The proofs are about calls that return, and stop short of what's drawn, the samples' values and the
 page's timing. The one about the page's moves trusts Stet's experimental model of a page. The
@@ -86,14 +74,14 @@ on to a view is only tested.
 
 The picture is measured from the samples of a second copy of the synthesizer, which plays the same
 scene under the same masking. A bare meter turned out surer than any rival, so its readings also get the
-mistakes of a good ear. Part of each mistake is drawn apart for each number of voices, so it doesn't
+mistakes of a good ear. Part of each mistake is different for each number of voices, so it doesn't
 cancel when a hushed flame is compared with a whole one.
 
 Page tests play whole rides, and read back what's shown and what's sent to a fake speaker. Four
 scripts play the built page in Chromium, with loaded dice and a clock that they step by hand:
 
-- test/real-sound.mjs records the real output. It reads every count back exactly on the first, fifth
-  and ninth levels and during a hush, and checks the ninth showdown note by note.
+- test/real-sound.mjs records the real output of four rides at once. It reads every count back exactly
+  on the first, fifth and ninth levels and during a hush, and checks the ninth showdown note by note.
 - test/hidden-cards.mjs compares the whole document across the deals that look alike.
 - test/no-sound.mjs takes the sound away in three ways, and checks the notice and the picture.
 - test/held-up-sound.mjs interrupts or delays the sound, and checks what's heard when it comes back.
