@@ -29,6 +29,25 @@ Everyone starts with 20 pence, and the fullest purse after nine rounds wins.
 
 The first screen lets you hear what each count sounds like, and "How to play" lists the keys.
 
+### Training your ear
+
+- **Practice** is five deals on any level, from the first screen or the surface, with no claims or
+  pennies and a free hush. You guess how many there are of each pitch, from the number that you hold
+  up to 8, and your answer is final. Each rival guesses the count that they think likeliest, or the
+  lower of two that tie. A miner's misses are how far out their five guesses are, added up, and the
+  fewest in all five deals wins. Equal totals share a place.
+- **Listen again** turns a round's whole hum back on, for free, once its verdict or its result is in.
+  **Stop the gear** then takes away the masking and the grinding, and any number sounds that many
+  clean voices. Going on ends it.
+- **My ear** tallies your guesses on each pitch as exact, too high or too low, as soon as you answer.
+  A deal goes under "With the picture" if that was on at any time between the deal and your answer,
+  and otherwise under "By ear". Every tab adds to the tallies, and you can clear them.
+
+The gear can be stopped only while every card is face up. Each answer is scored once, against the
+cards that were hummed. None of this changes a ride's course, its pennies or your record of rides.
+
+### Decisions
+
 Where the brief was silent, these have been decided:
 
 - Hands grow from two cards to five, stakes from 3 pence to 6, and the gear gets louder.
@@ -47,6 +66,13 @@ Where the brief was silent, these have been decided:
 - A new hum cuts short any chime that's still ringing.
 - A ride keeps the crew that was chosen when it started. A choice in another tab applies to the next.
 - Your settings and your record are kept in the browser. A reload gives up the ride that's under way.
+- Leaving a practice goes back to the screen that it was started from, and a reload to the first screen.
+- The picture is one setting for all tabs, so turning it on in another tab counts for this tab's deal.
+- The gear runs again each time that you start to listen again. There's no Compare then, since any
+  number can be pressed.
+- Damaged tallies start again from nothing.
+- A round, or a deal of practice, fits a phone either way up. The other screens may scroll.
+- When the control that has the focus goes or is disabled, the focus moves to what you'd use next.
 
 ## The rules that it keeps
 
