@@ -52,7 +52,24 @@ body { background: var(--night); color: var(--chalk); }
   .ride { grid-template: max(34rem, 60dvh) auto / minmax(0, 1fr); gap: 16px; }
   .panel { gap: 6px; min-height: 25rem; }
 
-  .page.playing { height: 100dvh; min-height: 41rem; }
+  .page.playing { height: 100dvh; min-height: 39rem; }
   .playing .ride { grid-template-rows: minmax(14rem, 4fr) minmax(min-content, 5fr); gap: 4px; }
   .playing .panel { min-height: auto; }
+}
+
+/* A phone that's on its side has the cage, the board and the buttons in a row. */
+@media (orientation: landscape) and (max-height: 607px) {
+  .page.playing { gap: 2px; height: 100dvh; min-height: 20rem; padding: 0 10px 8px; }
+  .playing .top { gap: 0 12px; }
+  .playing .top h1 { font-size: 1.1rem; }
+
+  .playing .ride { grid-template: minmax(0, 1fr) / minmax(0, 5fr) minmax(0, 6fr); gap: 10px; }
+  .playing .panel { display: grid; grid-template: auto auto minmax(0, 1fr) / minmax(0, 1fr) 9rem; gap: 4px 8px; }
+  .playing .hearing { grid-column: 1 / 3; }
+  .playing .board { grid-row: 2 / 4; }
+}
+
+/* The narrowest of those has no room for the title. */
+@media (orientation: landscape) and (max-height: 607px) and (max-width: 800px) {
+  .playing .top h1 { position: absolute; clip-path: inset(50%); }
 }

@@ -1,5 +1,5 @@
-import test_tabs { BrowserTab, css, open_tab, wait }
-import ./playing { FakeSpeaker, make_claim, wait_for_verdict }
+import test_tabs { BrowserTab, becomes_true, css, open_blank_tab, open_tab, wait }
+import ./playing { FakeSpeaker, make_claim, throw_round, wait_for_verdict }
 import ./speaker { Speaker }
 
 with test_tabs, Speaker = FakeSpeaker {}
@@ -28,4 +28,50 @@ test "a round fits on the screen, with no scrolling" {
   wait(1s)
   expect_to_fit(tab, height)
   expect tab.bounding_box(css(".speech")).y >= tab.bounding_box(css(".cage")).y
+}
+
+// A phone's buttons are larger than a mouse's, so these tests have a touch screen.
+fn open_phone(width: Int, height: Int) -> BrowserTab {
+  tab = open_blank_tab()
+  tab.add_touch_screen()
+  tab.resize(width, height)
+  tab.visit("/")
+  tab
+}
+
+// The page has nothing to scroll to, and the cage cuts off none of what's in it.
+fn expect_to_fit_phone(tab: BrowserTab, height: Int) {
+  expect_to_fit(tab, height)
+  page = tab.bounding_box(css(".page"))
+  expect page.y == 0.0 and page.height <= F64(height)
+
+  cage = tab.bounding_box(css(".cage"))
+  for box in tab.bounding_boxes(css(".playing-card, .nameplate, .narrator")) {
+    expect box.y >= cage.y and box.y + box.height <= cage.y + cage.height
+    expect box.x >= cage.x and box.x + box.width <= cage.x + cage.width
+  }
+
+  board = tab.bounding_box(css(".board"))
+  for box in tab.bounding_boxes(css(".tools button, .moves button")) {
+    expect not box.overlaps(board) and not box.overlaps(cage)
+  }
+
+  expect not tab.overflows_horizontally(css(".tools button, .moves button, .foot, .depth"))
+}
+
+test "the top level of a ride fits a phone, either way up" {
+  set_time_limit(180s)
+  (width, height) = each((375, 667), (844, 390))
+  tab = open_phone(width, height)
+  tab.click("Start the ride")
+  for _ in 0..8 { throw_round(tab) }
+  wait(1s)
+  tab.click("8 Copper")
+  expect_to_fit_phone(tab, height)
+  make_claim(tab, "8 Gold")
+  expect becomes_true(10s, () => tab.is_visible("Skip the singing"))
+  expect_to_fit_phone(tab, height)
+  wait_for_verdict(tab)
+  wait(1s)
+  expect_to_fit_phone(tab, height)
 }

@@ -80,7 +80,8 @@
 .rungs:has(:global(.flame)) .rung:disabled:not(.standing) { background: #07080a66; color: #b5aea4; }
 .rungs:has(:global(.flame)) .claimant { color: var(--chalk); }
 
-@media (max-width: 760px) {
-  .rung { min-height: 1.55rem; font-size: 1rem; }
+@media (max-width: 760px), (orientation: landscape) and (max-height: 607px) {
+  .ladder { gap: 4px; }
+  .rung { min-height: 1.4rem; font-size: 1rem; line-height: 1; }
   .foot { min-height: 2.3rem; padding: 0.15em 0; font-size: 0.8rem; }
 }

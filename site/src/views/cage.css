@@ -137,7 +137,7 @@
 .pot { margin: 0; color: var(--faint); font-size: clamp(0.75rem, 1.8cqw, 0.9rem); }
 
 /* A phone has your purse beside your hand, and the speech over the helmets. */
-@media (max-width: 760px) {
+@media (max-width: 760px), (orientation: landscape) and (max-height: 607px) {
   .rival { padding-top: 0.9rem; }
   .bust { flex-basis: 31cqw; margin-bottom: -0.7rem; }
   .speech { bottom: calc(100% - 0.85rem); }

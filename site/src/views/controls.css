@@ -32,10 +32,18 @@
 .challenge:enabled { border-color: #e9785f; color: #ffb3a1; background: #2a1310; }
 .challenge:enabled:hover { background: #421b15; }
 
-@media (max-width: 760px) {
+@media (max-width: 760px), (orientation: landscape) and (max-height: 607px) {
   .narrator { min-height: 3em; padding-inline: 6px; font-size: 0.95rem; line-height: 1.1; }
   .hearing { font-size: 0.85rem; }
   .tools { gap: 5px; }
   .tools button { gap: 0.3em; min-height: 2.5rem; font-size: 0.8rem; }
-  .moves button { min-height: 2.75rem; font-size: 0.92rem; }
+  .moves { gap: 5px; }
+  .moves button { min-height: 2.5rem; font-size: 0.92rem; }
+}
+
+/* On a phone that's on its side, the buttons stand in a column beside the board. */
+@media (orientation: landscape) and (max-height: 607px) {
+  .tools, .moves { flex-direction: column; }
+  .tools button, .moves button { flex: none; min-height: 2.75rem; white-space: normal; }
+  .moves { justify-content: end; }
 }

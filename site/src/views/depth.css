@@ -12,3 +12,14 @@
   .depth p { font-size: 0.8rem; }
   .marks { height: 14px; }
 }
+
+@media (max-width: 760px) {
+  .depth { gap: 8px; }
+  .depth b { font-size: 0.95rem; }
+  .depth p { font-size: 0.75rem; }
+  .marks { width: 44px; }
+}
+
+@media (orientation: landscape) and (max-height: 607px) {
+  .depth { order: 0; width: auto; }
+}
