@@ -1,4 +1,5 @@
 // Cards in the Dark, a bluffing game that's played by ear.
+import ./focus
 import ./game
 import ./keys
 import ./ride { Ride }

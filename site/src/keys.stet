@@ -40,6 +40,9 @@ pub live commands: List<Command<Key>> = [
 var listener = shortcuts.Listener()
 
 pub fn press(event: KeyEvent) {
+  // The focus moves on from a button that has done its job, and a held Enter mustn't press the
+  // next.
+  if event.repeat and event.key == "Enter" { event.prevent_default() }
   key = @listener.press(event, @commands) else return
 
   // A key that's held down mustn't spend a second penny, or skip past a verdict.

@@ -33,14 +33,14 @@ pub view Hearing() {
 pub view Tools() {
   <div class="tools">
     if game.ride.is_humming() {
-      <button on.click={ear.sweep()}><Icon name={icons.ear}/>"Sweep"</button>
+      <button class="sweep" on.click={ear.sweep()}><Icon name={icons.ear}/>"Sweep"</button>
       <button disabled={game.to_compare is none} on.click={game.compare()}>
         <Icon name={icons.scale}/>
         if game.to_compare is some(bid) { "Compare {bid.label()}" } else { "Compare" }
       </button>
       <Hush/>
     } else if game.ride.stage == :singing {
-      <button on.click={game.settle()}>"Skip the singing"</button>
+      <button class="skip" on.click={game.settle()}>"Skip the singing"</button>
     }
   </div>
 }
@@ -91,7 +91,7 @@ pub view Moves() {
       </button>
     } else {
       <button
-        class="primary"
+        class="primary go-on"
         disabled={game.ride.stage != :settled}
         autofocus={game.ride.stage == :settled}
         on.click={game.ride_on()}

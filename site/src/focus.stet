@@ -1,0 +1,32 @@
+// Finds the focus a new place when its control has vanished or been disabled.
+import ./game
+import ./web_audio
+
+// Where the focus may go, best first. None of these costs or stakes anything, since the next key
+// may already be on its way down.
+live places: List<Text> = if game.is_over {
+  [".results h2"]
+} else if not game.has_started {
+  [".start .primary"]
+} else if game.is_your_turn {
+  [".rung[tabindex='0']", ".sweep"]
+} else {
+  [".sweep", ".skip", ".go-on"]
+}
+
+task keep_focus {
+  // Between them, these decide which controls there are, and which of them are enabled.
+  restart on game.has_started,
+    game.ride.stage,
+    game.last_bid,
+    game.choice,
+    game.is_paused,
+    web_audio.is_unavailable
+
+  await next_draw()
+  if Window.find(".page :not(:disabled)", "id").any(((_, has_focus)) => has_focus) { return }
+  for place in @places {
+    usable = "{place}:not(:disabled)"
+    if not Window.find(usable, "id").is_empty() { return Window.focus_match(usable, 0) }
+  }
+}

@@ -1,0 +1,82 @@
+import test_tabs { BrowserTab, becomes_true, css, open_tab, wait }
+import ./playing { FakeSpeaker, comes_round, narration, start_ride, wait_for_verdict }
+import ./speaker { Speaker }
+
+with test_tabs, Speaker = FakeSpeaker {}
+
+test "the focus goes to the board after a start, a hush and riding on" {
+  tab = open_tab("/")
+  tab.press_in("Start the ride", "enter")
+  expect tab.is_focused("1 Coal")
+  tab.press_in("Hush 1 penny", "enter")
+  expect tab.is_focused("1 Coal")
+
+  tab.click("8 Gold")
+  tab.press_in("Claim 8 Gold", "enter")
+  expect tab.is_focused("Sweep")
+  expect becomes_true(10s, () => tab.is_focused("Skip the singing"))
+  tab.press("enter")
+  expect tab.is_focused("Ride on")
+  tab.press("enter")
+  expect tab.is_focused("1 Coal")
+}
+
+test "a rival's claim takes the focus off a rung that it has passed" {
+  tab = start_ride()
+  for key in ["up", "r", "up"] { tab.press(key) }
+  expect tab.is_focused("1 Iron")
+  expect becomes_true(10s, () => tab.is_disabled("1 Iron"))
+  expect tab.is_focused("Sweep")
+}
+
+test "the focus stays on a control that's still there" {
+  tab = start_ride()
+  for key in ["up", "r"] { tab.press(key) }
+  tab.focus("Picture")
+  wait(3s)
+  expect tab.count(css(".claimant")) == 2 and tab.is_focused("Picture")
+}
+
+test "holding Enter follows the focus no further than the verdict" {
+  tab = start_ride()
+  tab.click("8 Gold")
+  tab.press("r")
+  expect becomes_true(10s, () => tab.is_focused("Skip the singing"))
+  tab.key_down("enter")
+  tab.key_repeat("enter")
+  expect tab.is_focused("Ride on")
+}
+
+table Deed | key: Str {
+  up       | "up"
+  left     | "left"
+  right    | "right"
+  raise    | "r"
+  doubt    | "x"
+  hush     | "h"
+  next     | "n"
+  press    | "enter"
+}
+
+// You press a key, on one of the buttons that are enabled or else where the focus is, and wait.
+data Step { button: u8?, deed: Deed, seconds: Seconds }
+type Seconds = Int where 0 <= it <= 4
+type Steps = List<Step> where it.size <= 8
+
+fn has_useful_focus(tab: BrowserTab) -> Bool {
+  tab.count(css(":is(button:enabled, input, select, h2):focus")) == 1
+}
+
+test "whatever you press, and whatever the rivals do, a control has the focus" (steps: Steps) {
+  set_time_limit(120s)
+  tab = open_tab("/")
+  tab.press("enter")
+  for step in steps {
+    buttons = tab.texts(css(".tools button:enabled, .moves button:enabled"))
+    if step.button is some(number) { tab.focus(buttons[Int(number) % buttons.size]) }
+    tab.press(step.deed.key)
+    expect has_useful_focus(tab)
+    wait(1s * step.seconds)
+    expect has_useful_focus(tab)
+  }
+}
