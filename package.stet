@@ -5,7 +5,7 @@ limits site
   may connect to self
 
   // The hidden cards reach you only as sound, or as the picture that's measured from it.
-  only site/src/ride, site/src/senses, site/src/rivals may use site/src/round.Round.all_cards
+  only site/src/ride, site/src/rivals may use site/src/round.Round.all_cards
   only site/src/attention may use site/src/ride.Ride.hum
   only site/src/game may use site/src/attention.scene_of
   only site/src/views/flames may use site/src/game.scene

@@ -6,7 +6,6 @@ import ./levels { Level }
 import ./miners { Miner }
 import ./ride { Ride }
 import ./rivals { Crew, ear_error_of }
-import ./round { Round }
 import ./senses { sense }
 
 // The average of two seconds of frames, which is about the best that a patient eye could do.
@@ -46,7 +45,7 @@ fn sharpest_hearing(ride: Ride) -> List<F64> {
   ears = Crew.all.flat_map(crew => Miner.all[1..].map(miner => (miner, ear_error_of(miner, crew))))
   (miner, ear_error) = ears.min_by(ear => ear.1) else panic("there are rivals")
   humming = ride.round.all_cards().filter(card => ride.stage != :hushed or card.holder != :you)
-  sense(Round(humming, :first, :you), ride.gear, miner, ear_error).heard
+  sense(humming, ride.gear, miner, ear_error).heard
 }
 
 fn total_error(estimates: [F64], ride: Ride) -> F64 {

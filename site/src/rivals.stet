@@ -1,8 +1,9 @@
-// How a rival chooses a move, from nothing but their senses and the claim on the table.
+// How a rival chooses a move or a guess, from nothing but their senses and the claim on the table.
 import json { Json }
 import random { Rng }
 import ./bids { Bid, least_raise }
-import ./cards { Pitch, chord_of, hand_of }
+import ./cards { Card, Chord, Pitch, chord_of, fits_pack, hand_of }
+import ./gear { Gear }
 import ./miners { Miner }
 import ./ride { Ride }
 import ./round { Move }
@@ -64,7 +65,7 @@ pub fn next_move(ride: Ride, crew: Crew, edit rng: Rng) -> Move {
   claim before decide(_, _, temper, _) { identical(temper, temper_of(ride.round.turn)) }
 
   miner = ride.round.turn
-  senses = sense(ride.round, ride.gear, miner, ear_error_of(miner, crew))
+  senses = sense(ride.round.all_cards(), ride.gear, miner, ear_error_of(miner, crew))
   decide(senses, ride.round.last_bid(), temper_of(miner), edit rng)
 }
 
@@ -79,8 +80,8 @@ fn move_by(ride: Ride, crew: Crew, rng: Rng) -> Move {
 pub proof fn moves_by_senses_alone(a: Ride, b: Ride, miner: Miner, crew: Crew, rng: Rng) {
   require a.round.turn == miner, b.round.turn == miner, a.round.last_bid() == b.round.last_bid()
   require identical(
-    sense(a.round, a.gear, miner, ear_error_of(miner, crew)),
-    sense(b.round, b.gear, miner, ear_error_of(miner, crew)),
+    sense(a.round.all_cards(), a.gear, miner, ear_error_of(miner, crew)),
+    sense(b.round.all_cards(), b.gear, miner, ear_error_of(miner, crew)),
   )
 
   claim if move_by(a, crew, rng) returns move { move_by(b, crew, rng) == move }
@@ -129,4 +130,48 @@ fn prefers_challenge(senses: Senses, last: Bid, raise: Bid, temper: Temper) -> B
   from_challenge = 1.0 - 2.0 * senses.chance_of(last)
   from_raise = chance_of_challenge * (2.0 * senses.chance_of(raise) - 1.0)
   from_challenge + temper.suspicion > from_raise
+}
+
+// How many cards of each pitch a rival guesses that there are, in a practice.
+pub fn guess(cards: [Card], gear: Gear, miner: Miner, crew: Crew) -> Chord {
+  proved require fits_pack(cards)
+
+  // Nobody guesses fewer than they hold.
+  claim every pitch: Pitch {
+    result.on(pitch) >= cards.count(card => card.holder == miner and card.pitch == pitch)
+  }
+
+  // They listen with their own ear.
+  claim before sense(_, _, listener, ear_error) {
+    listener == miner and ear_error == ear_error_of(miner, crew)
+  }
+
+  senses = sense(cards, gear, miner, ear_error_of(miner, crew))
+  var guessed = Chord {}
+  for pitch in Pitch.all { guessed.voices[Int(pitch)] = senses.likeliest(pitch) }
+  guessed
+}
+
+// `guess` is handed all the cards, but it uses only what this rival senses.
+pub proof fn guesses_by_senses_alone(a: [Card], b: [Card], gear: Gear, miner: Miner, crew: Crew) {
+  require fits_pack(a), fits_pack(b)
+  require identical(
+    sense(a, gear, miner, ear_error_of(miner, crew)),
+    sense(b, gear, miner, ear_error_of(miner, crew)),
+  )
+
+  claim if guess(a, gear, miner, crew) returns guessed { guess(b, gear, miner, crew) == guessed }
+}
+
+// However the other three trade cards among themselves, a rival makes the same guesses.
+pub proof fn guesses_alike_whoever_holds_the_rest(
+  a: [Card],
+  b: [Card],
+  gear: Gear,
+  miner: Miner,
+  crew: Crew,
+) {
+  require fits_pack(a), fits_pack(b), chord_of(a) == chord_of(b)
+  require chord_of(hand_of(a, miner)) == chord_of(hand_of(b, miner))
+  claim if guess(a, gear, miner, crew) returns guessed { guess(b, gear, miner, crew) == guessed }
 }

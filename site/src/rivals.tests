@@ -1,5 +1,6 @@
 import random
-import ./cards { Chord }
+import ./cards { deal }
+import ./levels { Level }
 
 // Holds two Iron and a Coal, and hears Iron loudest.
 fn hearing_iron(iron: F64) -> Senses {
@@ -64,4 +65,39 @@ test "listening well pays, and a sharper crew is harder to beat" {
   set_time_limit(120s)
   expect your_average_purse(:wakeful, :sharp) > your_average_purse(:wakeful, :weary) + 2.0
   expect your_average_purse(:weary, :wakeful) > your_average_purse(:sharp, :wakeful) + 2.0
+}
+
+fn average_misses(level: Level, miner: Miner, crew: Crew) -> F64 {
+  var misses = 0, rng = random.new(1)
+  for _ in 0..300 {
+    (cards, gear) = (deal(level.hand_size, edit rng), Gear(level.din, edit rng))
+    guessed = guess(cards, gear, miner, crew)
+    for pitch in Pitch.all {
+      expect guessed.on(pitch) >= hand_of(cards, miner).count(card => card.pitch == pitch)
+      misses += (guessed.on(pitch) - cards.count(card => card.pitch == pitch)).abs()
+    }
+  }
+
+  F64(misses) / 300.0
+}
+
+test "a sharp rival guesses better than a weary one, but still misses" {
+  level = each(Level.sump, Level.old_workings, Level.under_wheel)
+  miner = each(Miner.bryn, Miner.mags, Miner.jory)
+  expect 0.5 < average_misses(level, miner, :sharp) < average_misses(level, miner, :weary)
+}
+
+test "a rival guesses the same, however the other three trade cards" (level: Level, seed: Int) {
+  var rng = random.new(seed)
+  (cards, gear) = (deal(level.hand_size, edit rng), Gear(level.din, edit rng))
+  var holders = cards.map(card => card.holder).filter(holder => holder != :bryn)
+  rng.shuffle(edit holders)
+  var traded = copy cards
+  for edit card in traded {
+    if card.holder != :bryn {
+      card.holder = holders.pop() else panic("each card has a holder")
+    }
+  }
+
+  expect guess(traded, gear, :bryn, :wakeful) == guess(cards, gear, :bryn, :wakeful)
 }

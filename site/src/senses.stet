@@ -1,10 +1,11 @@
 // All that a rival knows about a deal, and the odds that they work out from it.
 import random
 import ./bids { Bid }
-import ./cards { Chord, Pitch, chord_of, copies_in_pack, hand_of, pack_size }
+import ./cards {
+  Card, Chord, Pitch, Voices, chord_of, copies_in_pack, fits_pack, hand_of, pack_size,
+}
 import ./gear { Gear, spread }
 import ./miners { Miner }
-import ./round { Round }
 
 // Any ear is out by about this many voices, even on a pitch that's silent.
 const least_error = 0.35
@@ -15,24 +16,25 @@ pub data Senses { hand: Chord, heard: List<F64>, spread: F64 }
 
 // This is the only way that anything about the cards reaches a rival. `ear_error` is how badly
 // they hear, on top of what the gear masks.
-pub fn sense(round: Round, gear: Gear, miner: Miner, ear_error: F64) -> Senses {
+pub fn sense(cards: [Card], gear: Gear, miner: Miner, ear_error: F64) -> Senses {
+  proved require fits_pack(cards)
   claim every pitch: Pitch {
-    result.hand.on(pitch)
-      == round.all_cards().count(card => card.holder == miner and card.pitch == pitch)
+    result.hand.on(pitch) == cards.count(card => card.holder == miner and card.pitch == pitch)
   }
 
   Senses {
-    hand: chord_of(hand_of(round.all_cards(), miner)),
-    heard: mishear(chord_of(round.all_cards()), gear, miner, ear_error),
+    hand: chord_of(hand_of(cards, miner)),
+    heard: mishear(chord_of(cards), gear, miner, ear_error),
     spread: spread(gear.din).hypot(ear_error),
   }
 }
 
 // Two deals that give a rival the same hand and the same hum seem just the same to them, so they
 // can't know who holds what.
-pub proof fn sees_no_other_hand(a: Round, b: Round, gear: Gear, miner: Miner, ear_error: F64) {
-  require chord_of(hand_of(a.all_cards(), miner)) == chord_of(hand_of(b.all_cards(), miner))
-  require chord_of(a.all_cards()) == chord_of(b.all_cards())
+pub proof fn sees_no_other_hand(a: [Card], b: [Card], gear: Gear, miner: Miner, ear_error: F64) {
+  require fits_pack(a), fits_pack(b)
+  require chord_of(hand_of(a, miner)) == chord_of(hand_of(b, miner))
+  require chord_of(a) == chord_of(b)
   claim identical(sense(a, gear, miner, ear_error), sense(b, gear, miner, ear_error))
 }
 
@@ -54,17 +56,46 @@ pub fn misjudge(strengths: [F64], gear: Gear, listener: Miner, ear_error: F64) -
   judged
 }
 
-// The chance that a bid is true. By Bayes' rule, each possible count is weighed by how often it's
-// dealt, and by how well it explains what was heard.
+// The chance that a bid is true.
 pub fn Senses.chance_of(self, bid: Bid) -> F64 {
   var enough = 0.0, all = 0.0
   for total in @hand.on(bid.pitch)..=copies_in_pack {
-    weight = @ways_to_deal(bid.pitch, total) * @likelihood(bid.pitch, total)
+    weight = @weight(bid.pitch, total)
     all += weight
     if total >= bid.count { enough += weight }
   }
 
   enough / all
+}
+
+// The count that seems likeliest, or the lower of two that seem equally likely.
+pub fn Senses.likeliest(self, pitch: Pitch) -> Voices {
+  claim result >= @hand.on(pitch) and @is_likeliest(pitch, result, copies_in_pack + 1)
+
+  var best = @hand.on(pitch)
+  for total in @hand.on(pitch)..=copies_in_pack {
+    invariant best >= @hand.on(pitch) and best <= total and @is_likeliest(pitch, best, total)
+
+    if @weight(pitch, total) > @weight(pitch, best) { best = total }
+  }
+
+  best
+}
+
+// Of the counts below `end`, none outweighs `count`, and no lower one even weighs as much.
+spec fn Senses.is_likeliest(self, pitch: Pitch, count: Voices, end: Int) -> Bool {
+  every other: Voices {
+    if @hand.on(pitch) <= other < end {
+      not (@weight(pitch, other) > @weight(pitch, count))
+        and not (other < count and @weight(pitch, other) == @weight(pitch, count))
+    }
+  }
+}
+
+// By Bayes' rule, each possible count is weighed by how often it's dealt, and by how well it
+// explains what was heard.
+fn Senses.weight(self, pitch: Pitch, total: Int) -> F64 {
+  @ways_to_deal(pitch, total) * @likelihood(pitch, total)
 }
 
 // How many ways the other three hands could bring this pitch up to `total`.

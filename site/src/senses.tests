@@ -1,16 +1,16 @@
 import ./bids { Count }
-import ./cards { Card, deal }
+import ./cards { deal }
 import ./levels { Level }
 import ./rivals { Crew, ear_error_of }
 
-fn deal_at(level: Level, seed: Int) -> (Round, Gear) {
+fn deal_at(level: Level, seed: Int) -> (List<Card>, Gear) {
   var rng = random.new(seed)
-  (Round(deal(level.hand_size, edit rng), :first, :you), Gear(level.din, edit rng))
+  (deal(level.hand_size, edit rng), Gear(level.din, edit rng))
 }
 
 test "a rival can't tell who holds the cards that aren't theirs" (level: Level, seed: Int) {
-  (round, gear) = deal_at(level, seed)
-  passed_on = round.all_cards().map(card => Card {
+  (cards, gear) = deal_at(level, seed)
+  passed_on = cards.map(card => Card {
     pitch: card.pitch,
     holder: match card.holder {
       :you => :bryn
@@ -20,7 +20,7 @@ test "a rival can't tell who holds the cards that aren't theirs" (level: Level, 
     },
   })
 
-  expect sense(Round(passed_on, :first, :you), gear, :mags, 0.1) == sense(round, gear, :mags, 0.1)
+  expect sense(passed_on, gear, :mags, 0.1) == sense(cards, gear, :mags, 0.1)
 }
 
 test "a rival is sure of their own hand, and less sure the higher a claim is" (
@@ -28,8 +28,8 @@ test "a rival is sure of their own hand, and less sure the higher a claim is" (
   seed: Int,
   pitch: Pitch,
 ) {
-  (round, gear) = deal_at(level, seed)
-  senses = sense(round, gear, :bryn, 0.3)
+  (cards, gear) = deal_at(level, seed)
+  senses = sense(cards, gear, :bryn, 0.3)
   var chance_of_fewer = 1.0
   for count in 1..=8 {
     chance = senses.chance_of(Bid { count, pitch })
@@ -39,16 +39,16 @@ test "a rival is sure of their own hand, and less sure the higher a claim is" (
   }
 }
 
-fn error_on_copper(round: Round, gear: Gear, miner: Miner, crew: Crew) -> F64 {
-  heard = sense(round, gear, miner, ear_error_of(miner, crew)).heard[Int(Pitch.copper)]
-  heard - F64(round.all_cards().count(card => card.pitch == :copper))
+fn error_on_copper(cards: [Card], gear: Gear, miner: Miner, crew: Crew) -> F64 {
+  heard = sense(cards, gear, miner, ear_error_of(miner, crew)).heard[Int(Pitch.copper)]
+  heard - F64(cards.count(card => card.pitch == :copper))
 }
 
 // How a rival errs on each of a thousand deals. The gear is stopped, so it's all their own doing.
 fn own_errors(miner: Miner, crew: Crew) -> List<F64> {
   List.filled_by(1000, seed => {
-    (round, gear) = deal_at(:red_vein, seed)
-    error_on_copper(round, Gear { seed: gear.seed }, miner, crew)
+    (cards, gear) = deal_at(:red_vein, seed)
+    error_on_copper(cards, Gear { seed: gear.seed }, miner, crew)
   })
 }
 
@@ -78,7 +78,7 @@ test "the gear fools a rival as it fools you, so that five cards can seem fewer 
   var coal = 0.0, iron = 0.0
   for seed in 0..200 {
     gear = Gear { din: 0.6, covers: [1.0, 0.0, 1.0, 0.0, 0.5], seed: u64(seed) }
-    heard = sense(Round(cards, :first, :you), gear, :mags, ear_error_of(:mags, :sharp)).heard
+    heard = sense(cards, gear, :mags, ear_error_of(:mags, :sharp)).heard
     coal += heard[0] / 200.0
     iron += heard[1] / 200.0
   }
@@ -90,8 +90,8 @@ test "the gear fools a rival as it fools you, so that five cards can seem fewer 
 test "even the sharpest rival hears the wrong count quite often, but is close on average" {
   var wrong = 0, drift = 0.0
   for seed in 0..1000 {
-    (round, gear) = deal_at(:red_vein, seed)
-    error = error_on_copper(round, gear, :mags, :sharp)
+    (cards, gear) = deal_at(:red_vein, seed)
+    error = error_on_copper(cards, gear, :mags, :sharp)
     if error.abs() > 0.5 { wrong += 1 }
     drift += error / 1000.0
   }
@@ -104,10 +104,10 @@ test "even the sharpest rival hears the wrong count quite often, but is close on
 test "claims that a rival rates at about some chance come true about that often" {
   var judged = List<(F64, Bool)>()
   for seed in 0..1500 {
-    (round, gear) = deal_at(Level.all[seed % 9], seed)
-    senses = sense(round, gear, :jory, 0.2)
+    (cards, gear) = deal_at(Level.all[seed % 9], seed)
+    senses = sense(cards, gear, :jory, 0.2)
     for count in 1..=8 {
-      is_true = chord_of(round.all_cards()).on(:gold) >= count
+      is_true = chord_of(cards).on(:gold) >= count
       judged.push((senses.chance_of(Bid { count, pitch: :gold }), is_true))
     }
   }
@@ -116,4 +116,16 @@ test "claims that a rival rates at about some chance come true about that often"
     near = judged.filter(((chance, _)) => (chance - rating).abs() < 0.05)
     expect (F64(near.count(((_, is_true)) => is_true)) / F64(near.size) - rating).abs() < 0.08
   }
+}
+
+test "no count is likelier than the likeliest, going by the rival's odds on each claim" (
+  level: Level,
+  seed: Int,
+  pitch: Pitch,
+) {
+  (cards, gear) = deal_at(level, seed)
+  senses = sense(cards, gear, :jory, 0.3)
+  at_least = [1.0] + List.filled_by(8, i => senses.chance_of(Bid { count: i + 1, pitch })) + [0.0]
+  exactly = List.filled_by(9, count => at_least[count] - at_least[count + 1])
+  expect exactly.all(chance => chance <= exactly[senses.likeliest(pitch)] + 1e-12)
 }
