@@ -35,6 +35,17 @@ pub spec fn has_hands_of(cards: [Card], hand_size: Int) -> Bool {
   every miner: Miner { cards.count(card => card.holder == miner) == hand_size }
 }
 
+// Each hand comes by itself, with nobody else's card in the middle of it.
+pub spec fn is_hand_by_hand(cards: [Card]) -> Bool {
+  every last in 0..cards.size {
+    every first in 0..last {
+      if cards[first].holder == cards[last].holder {
+        every between in first..last { cards[between].holder == cards[last].holder }
+      }
+    }
+  }
+}
+
 // Deals each miner a hand from a freshly shuffled pack, and sorts it from low to high.
 pub fn deal(hand_size: HandSize, edit rng: Rng) -> List<Card> {
   claim has_hands_of(result, hand_size) and fits_pack(result)

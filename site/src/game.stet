@@ -37,9 +37,9 @@ var sung_count = 0
 var hushed_at = 0s
 
 pub live sung: List<Card> = match @ride.stage {
-  :bidding | :hushed => []
+  :open | :hushed => []
   :singing => @ride.round.song()[..@sung_count].list()
-  :settled | :surfaced => @ride.round.song()
+  :settled | :over => @ride.round.song()
 }
 
 pub live singer: Miner? = if @ride.stage == :singing { @sung.last()?.holder } else { none }
@@ -52,7 +52,7 @@ pub live scene = if @has_started {
   scene_before_ride(ear.attention)
 }
 
-pub live is_over = @ride.stage == :surfaced
+pub live is_over = @ride.stage == :over
 pub live is_humming = @has_started and @ride.is_humming()
 pub live is_your_turn = @is_humming and @ride.round.turn == :you
 
@@ -150,10 +150,7 @@ task end_hush {
 }
 
 task let_rival_speak {
-  run while @ride.stage == :bidding
-    and @ride.round.turn != :you
-    and not ear.is_busy
-    and not @is_paused
+  run while @ride.stage == :open and @ride.round.turn != :you and not ear.is_busy and not @is_paused
   restart on @ride.round.turn
 
   await sight.wait(1600ms + Duration.from_ms(Random.below(900)))

@@ -5,13 +5,10 @@ import ./gear { Gear }
 import ./levels { Level }
 import ./miners { Miner }
 import ./round { Call, Move, Round, Showdown }
+import ./stages { Stage }
 
 pub const starting_purse = 20
 pub const hush_price = 1
-
-// A round goes from `bidding`, which a hush may interrupt, to `singing` once there's a challenge.
-// It's `settled` when the loser has paid.
-pub type Stage = bidding | hushed | singing | settled | surfaced
 
 // The loser paid `paid`, and the winner also took `pot`, which is what you had spent on hushing.
 pub data Outcome { level: Level, showdown: Showdown, paid: Size, pot: Size }
@@ -27,7 +24,7 @@ pub type Ride {
   pub readonly level: Level,
   pub readonly round: Round,
   pub readonly gear: Gear,
-  pub readonly stage: Stage = :bidding,
+  pub readonly stage: Stage = :open,
   pub readonly pot: Size = 0,
   pub readonly outcomes: List<Outcome> = [],
   purses: [Size; 4] = [starting_purse; 4],
@@ -42,24 +39,24 @@ pub type Ride {
   // There's always a penny in the pot while you're silent.
   claim if @stage == :hushed { @pot >= hush_price }
   // No pennies are left lying in the pot after a showdown.
-  claim if @stage is :settled | :surfaced { @pot == 0 }
-  claim (@round.showdown is none) == (@stage is :bidding | :hushed)
+  claim if @stage is :settled | :over { @pot == 0 }
+  claim (@round.showdown is none) == (@stage is :open | :hushed)
   // The hands, the seating and the gear's noise are always the level's own.
   claim has_hands_of(@round.all_cards(), @level.hand_size)
   claim @round.seating == @level.seating() and @gear.din == @level.din
   // Each level is played once, from the bottom up, and the ride only ends after all nine.
-  claim @outcomes.size == Int(@level) + if @stage is :settled | :surfaced { 1 } else { 0 }
+  claim @outcomes.size == Int(@level) + if @stage is :settled | :over { 1 } else { 0 }
   claim every i, outcome in @outcomes { Int(outcome.level) == i }
-  claim if @stage == :surfaced { @outcomes.size == 9 }
+  claim if @stage == :over { @outcomes.size == 9 }
   // The verdict that's announced is about this round's showdown.
-  claim if @stage is :settled | :surfaced { @outcomes.last()?.showdown == @round.showdown }
+  claim if @stage is :settled | :over { @outcomes.last()?.showdown == @round.showdown }
 
 fn deal_round(level: Level, opener: Miner, edit rng: Rng) -> Round {
   Round(deal(level.hand_size, edit rng), level.seating(), opener)
 }
 
 pub fn Ride.new(edit rng: Rng) -> Ride {
-  claim result.level == :sump and result.stage == :bidding
+  claim result.level == :sump and result.stage == :open
   claim result.round.turn == :you and result.round.calls.is_empty()
   claim every miner: Miner { result.purse(miner) == 20 }
 
@@ -76,31 +73,31 @@ pub fn Ride.is_humming(self) -> Bool {
   // Nothing but a challenge stops the hum.
   claim result == (@round.showdown is none)
 
-  @stage is :bidding | :hushed
+  @stage.is_humming()
 }
 
 // The hum has one voice for each card in play, apart from your own while you're hushed.
 pub fn Ride.hum(self) -> Chord {
   claim every pitch: Pitch {
     result.on(pitch) == match @stage {
-      :bidding => @round.all_cards().count(card => card.pitch == pitch)
+      :open => @round.all_cards().count(card => card.pitch == pitch)
       :hushed => @round.all_cards().count(card => card.pitch == pitch and card.holder != :you)
       else => 0
     }
   }
 
   match @stage {
-    :bidding => chord_of(@round.all_cards())
+    :open => chord_of(@round.all_cards())
     :hushed => chord_of(@round.all_cards().filter(card => card.holder != :you))
     else => Chord {}
   }
 }
 
-pub fn Ride.can_hush(self) -> Bool { @stage == :bidding and @purse(:you) >= hush_price }
+pub fn Ride.can_hush(self) -> Bool { @stage == :open and @purse(:you) >= hush_price }
 
 // Puts your penny in the pot, and silences your voice until `resume` or the next move.
 pub fn Ride.hush(edit self) -> Bool {
-  claim result == (old @stage == :bidding and old @purse(:you) >= 1)
+  claim result == (old @stage == :open and old @purse(:you) >= 1)
   claim if not result { identical(self, old self) }
   claim if result { @stage == :hushed and @purse(:you) == old @purse(:you) - 1 }
   claim every miner: Miner { miner == :you or @purse(miner) == old @purse(miner) }
@@ -115,9 +112,9 @@ pub fn Ride.hush(edit self) -> Bool {
 
 pub fn Ride.resume(edit self) {
   claim identical(self, Ride { ..old self, stage: @stage })
-  claim @stage == if old @stage == :hushed { Stage.bidding } else { old @stage }
+  claim @stage == if old @stage == :hushed { Stage.open } else { old @stage }
 
-  if @stage == :hushed { @stage = :bidding }
+  if @stage == :hushed { @stage = :open }
 }
 
 // Returns false, and changes nothing, if the round doesn't allow the move.
@@ -126,7 +123,7 @@ pub fn Ride.play(edit self, miner: Miner, move: Move) -> Bool {
   claim if not result { identical(self, old self) }
   claim if result {
     match move {
-      :raise(bid) => @stage == :bidding and @round.calls == old @round.calls + [Call { miner, bid }]
+      :raise(bid) => @stage == :open and @round.calls == old @round.calls + [Call { miner, bid }]
       :challenge => @stage == :singing and @round.calls == old @round.calls
     }
   }
@@ -135,7 +132,7 @@ pub fn Ride.play(edit self, miner: Miner, move: Move) -> Bool {
   claim identical(self, Ride { ..old self, round: @round, stage: @stage })
 
   if not @round.play(miner, move) { return false }
-  @stage = if move == :challenge { :singing } else { :bidding }
+  @stage = if move == :challenge { :singing } else { :open }
   true
 }
 
@@ -172,9 +169,9 @@ pub fn Ride.settle(edit self) {
 pub fn Ride.climb(edit self, edit rng: Rng) {
   claim if old @stage != :settled { identical(self, old self) }
   claim @purses == old @purses and @outcomes == old @outcomes
-  claim if old @stage == :settled and @outcomes.size == 9 { @stage == :surfaced }
+  claim if old @stage == :settled and @outcomes.size == 9 { @stage == :over }
   claim if old @stage == :settled and @outcomes.size < 9 {
-    @stage == :bidding
+    @stage == :open
       and Int(@level) == Int(old @level) + 1
       and @round.calls.is_empty()
       and @round.turn == old @round.showdown?.loser()
@@ -193,9 +190,9 @@ pub fn Ride.climb(edit self, edit rng: Rng) {
     @level = level
     @round = deal_round(level, showdown.loser(), edit rng)
     @gear = Gear(level.din, edit rng)
-    @stage = :bidding
+    @stage = :open
   } else {
-    @stage = :surfaced
+    @stage = :over
   }
 }
 

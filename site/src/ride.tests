@@ -43,7 +43,7 @@ test "the loser opens each round, pays no more than they have, and surfaces afte
     ride.climb(edit rng)
   }
 
-  expect ride.stage == :surfaced
+  expect ride.stage == :over
   expect ride.outcomes.map(outcome => outcome.paid) == [3, 3, 3, 4, 4, 3, 0, 0, 0]
   expect purses(ride) == [0, 27, 27, 26]
   expect ride.standings() == [:bryn, :mags, :jory, :you]

@@ -45,7 +45,7 @@ test "Jory bluffs most, and Bryn hardly ever" {
 // Plays a whole ride, in which you hear as well as a member of `your_crew` would.
 fn play_out(crew: Crew, your_crew: Crew, seed: Int) -> Ride {
   var rng = random.new(seed), ride = Ride(edit rng)
-  while ride.stage != :surfaced {
+  while ride.stage != :over {
     miner = ride.round.turn
     expect ride.play(miner, next_move(ride, if miner == :you { your_crew } else { crew }, edit rng))
     ride.settle()

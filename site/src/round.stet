@@ -1,6 +1,6 @@
 // One round: a deal, the rising claims that are made about it, and the showdown that ends it.
 import ./bids { Bid }
-import ./cards { Card, fits_pack, hand_of }
+import ./cards { Card, fits_pack, hand_of, is_hand_by_hand }
 import ./miners { Miner, Seating }
 
 pub data Call { miner: Miner, bid: Bid }
@@ -107,15 +107,7 @@ pub fn Round.play(edit self, miner: Miner, move: Move) -> Bool {
 pub fn Round.song(self) -> List<Card> {
   // Nothing is given away before a challenge, and then every card is sung, once.
   claim if @showdown is none { result.is_empty() } else { is_permutation(result, @cards) }
-
-  // A hand is sung by itself, with nobody else's card in the middle of it.
-  claim every last in 0..result.size {
-    every first in 0..last {
-      if result[first].holder == result[last].holder {
-        every between in first..last { result[between].holder == result[last].holder }
-      }
-    }
-  }
+  claim is_hand_by_hand(result)
 
   if @showdown is none { return [] }
   @cards.sorted_by(card => @seating.turns_between(@turn, card.holder))
