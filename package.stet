@@ -10,9 +10,10 @@ limits site
   only site/src/game may use site/src/attention.scene_of
   only site/src/views/flames may use site/src/game.scene
 
-  // What a rival senses reaches you only as the moves that they make.
+  // What a rival senses reaches you only as the moves and the guesses that they make.
   only site/src/rivals may use site/src/senses.sense
   only site/src/game may use site/src/rivals.next_move
+  only site/src/practice may use site/src/rivals.guess
 
   // Only the game can play a round on, so nothing else can try a challenge on a copy of it.
   only site/src/ride may use site/src/round.Round.play
