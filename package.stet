@@ -6,9 +6,10 @@ limits site
 
   // The hidden cards reach you only as sound, or as the picture that's measured from it.
   only site/src/ride, site/src/rivals may use site/src/round.Round.all_cards
-  only site/src/attention may use site/src/ride.Ride.hum
-  only site/src/game may use site/src/attention.scene_of
-  only site/src/views/flames may use site/src/game.scene
+  only site/src/session may use site/src/ride.Ride.hum, site/src/practice.Practice.hum
+  only site/src/attention may use site/src/session.Session.hum
+  only site/src/current may use site/src/attention.scene_of
+  only site/src/views/flames may use site/src/current.scene
 
   // What a rival senses reaches you only as the moves and the guesses that they make.
   only site/src/rivals may use site/src/senses.sense

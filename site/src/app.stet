@@ -1,6 +1,6 @@
 // Cards in the Dark, a bluffing game that's played by ear.
+import ./current
 import ./focus
-import ./game
 import ./keys
 import ./ride { Ride }
 import ./rivals
@@ -34,7 +34,7 @@ task follow_volume {
 view Page() {
   <div
     class="page dark"
-    class.playing={game.has_started and not game.is_over}
+    class.playing={current.has_started and not current.is_over}
     role="presentation"
     on.click={Speaker.wake()}
     on.keydown={
@@ -44,13 +44,13 @@ view Page() {
   >
     <header class="top">
       <h1>"Cards in the Dark"</h1>
-      if game.has_started { <Depth/> }
+      if current.has_started { <Depth/> }
       <SoundControls/>
       <Help/>
     </header>
     <main class="ride">
       <Cage/>
-      if game.is_over { <Logbook/> } else { <Panel/> }
+      if current.is_over { <Logbook/> } else { <Panel/> }
     </main>
   </div>
 }
@@ -59,7 +59,7 @@ view Panel() {
   <section class="panel" aria-label="Your play">
     <Hearing/>
     <Board/>
-    if game.has_started {
+    if current.has_started {
       <Tools/>
       <Moves/>
     }

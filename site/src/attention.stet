@@ -1,8 +1,8 @@
-// What you hear of the ride, given where your attention is.
+// What you hear of a ride or a practice, given where your attention is.
 import ./audio/synth { Scene }
 import ./bids { Bid }
 import ./cards { Chord, Pitch }
-import ./ride { Ride }
+import ./session { Session }
 
 // You can take in the whole hum, lean toward one pitch of it, or shut it out and imagine how a
 // claim would sound if it were exactly right.
@@ -16,29 +16,31 @@ pub fn Attention.pitch(self) -> Pitch? {
   }
 }
 
-pub fn scene_of(ride: Ride, attention: Attention) -> Scene {
+pub fn scene_of(session: Session, attention: Attention) -> Scene {
   // Unless you're imagining, the synthesizer is given the true hum, and the gear with it.
-  claim if ride.is_humming() and attention is not :imagining(_) {
-    result.hum == ride.hum() and identical(result.gear, ride.gear)
+  claim if session.stage().is_humming() and attention is not :imagining(_) {
+    result.hum == session.hum() and identical(result.gear, session.gear())
   }
 
   // No pitch is softened unless you've leaned toward another.
   claim match attention {
-    :leaning(pitch) if ride.is_humming() => result.lean == pitch
+    :leaning(pitch) if session.stage().is_humming() => result.lean == pitch
     else => result.lean is none
   }
 
   // What you imagine gives away nothing about the cards.
-  claim if ride.is_humming() and attention is :imagining(bid) { identical(result, imagined(bid)) }
+  claim if session.stage().is_humming() and attention is :imagining(bid) {
+    identical(result, imagined(bid))
+  }
 
-  // The hum stops for a showdown.
-  claim if not ride.is_humming() {
+  // The hum stops for the singing.
+  claim if not session.stage().is_humming() {
     every pitch: Pitch { result.hum.on(pitch) == 0 }
   }
 
-  if not ride.is_humming() { return Scene {} }
+  if not session.stage().is_humming() { return Scene {} }
   if attention is :imagining(bid) { return imagined(bid) }
-  Scene { hum: ride.hum(), gear: ride.gear, lean: attention.pitch() }
+  Scene { hum: session.hum(), gear: session.gear(), lean: attention.pitch() }
 }
 
 // Before the ride there's no hum, but you can learn what each claim sounds like.

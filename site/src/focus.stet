@@ -1,12 +1,13 @@
 // Finds the focus a new place when its control has vanished or been disabled.
+import ./current
 import ./game
 import ./web_audio
 
 // Where the focus may go, best first. None of these costs or stakes anything, since the next key
 // may already be on its way down.
-live places: List<Text> = if game.is_over {
+live places: List<Text> = if current.is_over {
   [".results h2"]
-} else if not game.has_started {
+} else if not current.has_started {
   [".start .primary"]
 } else if game.is_your_turn {
   [".rung[tabindex='0']", ".sweep"]
@@ -16,8 +17,8 @@ live places: List<Text> = if game.is_over {
 
 task keep_focus {
   // Between them, these decide which controls there are, and which of them are enabled.
-  restart on game.has_started,
-    game.ride.stage,
+  restart on current.has_started,
+    current.stage,
     game.last_bid,
     game.choice,
     game.is_paused,

@@ -1,10 +1,8 @@
-// The ride that's under way, and the timing of what happens in it. Every wait here is a
-// `sight.wait`, so that nothing happens while the tab is hidden.
+// The ride that's under way, and the timing of the rivals' turns. Their wait is a `sight.wait`, so
+// that nobody moves while the tab is hidden.
 import random
-import ./attention { scene_before_ride, scene_of }
-import ./audio/cues { Cue }
 import ./bids { Bid }
-import ./cards { Card }
+import ./current { cue }
 import ./ear
 import ./miners { Miner }
 import ./record
@@ -13,9 +11,6 @@ import ./rivals
 import ./round { Move }
 import ./settings
 import ./sight
-import ./speaker { Speaker }
-
-const hush_time = 6s
 
 // Until you start, the cage waits at the pit bottom, and `ride` isn't shown or heard.
 pub var has_started = false
@@ -30,31 +25,9 @@ pub var is_paused = false
 // The rung that you last pressed. A rival's claim may have passed it since.
 var pressed: Bid? = none
 
-// How many cards of this round's showdown have been sung.
-var sung_count = 0
-
-// When your latest hush began, by `sight.elapsed`.
-var hushed_at = 0s
-
-pub live sung: List<Card> = match @ride.stage {
-  :open | :hushed => []
-  :singing => @ride.round.song()[..@sung_count].list()
-  :settled | :over => @ride.round.song()
-}
-
-pub live singer: Miner? = if @ride.stage == :singing { @sung.last()?.holder } else { none }
 pub live last_bid = @ride.round.last_bid()
 pub live choice: Bid? = if @pressed is some(bid) and is_open(bid) { bid } else { none }
-
-pub live scene = if @has_started {
-  scene_of(@ride, ear.attention)
-} else {
-  scene_before_ride(ear.attention)
-}
-
-pub live is_over = @ride.stage == :over
-pub live is_humming = @has_started and @ride.is_humming()
-pub live is_your_turn = @is_humming and @ride.round.turn == :you
+pub live is_your_turn = @has_started and @ride.is_humming() and @ride.round.turn == :you
 
 // The claim that you're thinking of making, or else the one that stands.
 pub live to_compare: Bid? = if @choice is not none { @choice } else { @last_bid }
@@ -71,7 +44,6 @@ pub fn start() {
   @crew = settings.crew
   @has_started = true
   @pressed = none
-  ear.sweep()
 }
 
 pub fn pause(should_pause: Bool) { @is_paused = should_pause }
@@ -94,20 +66,16 @@ pub fn raise() {
 
 pub fn challenge() { play(:you, :challenge) }
 
-pub fn hush() {
-  if not @ride.hush() { return }
-  @hushed_at = sight.elapsed()
+pub fn hush() -> Bool {
+  if not @ride.hush() { return false }
   cue(:penny)
+  true
 }
 
-// How much of the hush is still to come, from 1 down to 0.
-pub fn share_of_hush_left() -> F64 {
-  max(1.0 - (sight.elapsed() - @hushed_at).float_seconds() / hush_time.float_seconds(), 0.0)
-}
+pub fn resume() { @ride.resume() }
 
 fn play(miner: Miner, move: Move) {
   if not @ride.play(miner, move) { return }
-  @sung_count = 0
   if miner == :you or move == :challenge { ear.relax() }
   match move {
     :raise(bid) => cue(:knocks(miner, bid))
@@ -129,24 +97,9 @@ pub fn ride_on() {
   var rng = new_rng()
   @ride.climb(edit rng)
   @pressed = none
-  if @ride.is_humming() { return ear.sweep() }
+  if @ride.is_humming() { return }
   cue(:daylight)
   record.add(@ride)
-}
-
-fn cue(sound: Cue) { Speaker.play(sound.tones(@ride.round.seating)) }
-
-task sound_the_scene {
-  restart on @scene
-
-  Speaker.set_scene(@scene)
-}
-
-task end_hush {
-  run while @ride.stage == :hushed
-
-  await sight.wait(hush_time)
-  @ride.resume()
 }
 
 task let_rival_speak {
@@ -156,19 +109,4 @@ task let_rival_speak {
   await sight.wait(1600ms + Duration.from_ms(Random.below(900)))
   var rng = new_rng()
   play(@ride.round.turn, rivals.next_move(@ride, @crew, edit rng))
-}
-
-task sing_showdown {
-  run while @ride.stage == :singing
-
-  await sight.wait(900ms)
-  for card in @ride.round.song() {
-    if card.holder != @singer { await sight.wait(500ms) }
-    @sung_count += 1
-    cue(:sung(card))
-    await sight.wait(380ms)
-  }
-
-  await sight.wait(500ms)
-  settle()
 }

@@ -2,6 +2,7 @@
 import widgets/shortcuts { Command }
 import ./bids { Bid, step }
 import ./cards { Pitch }
+import ./current
 import ./ear
 import ./game
 import ./settings
@@ -50,8 +51,8 @@ pub fn press(event: KeyEvent) {
   match key {
     :picture => settings.show_picture(not settings.shows_picture)
     :pick(across, up) => pick(across, up)
-    :next => if game.ride.stage == :singing { game.settle() } else { game.ride_on() }
-    else => if game.is_humming { play(key) }
+    :next => if current.stage == :singing { current.end_singing() } else { current.go_on() }
+    else => if current.is_humming { play(key) }
   }
 }
 
@@ -62,7 +63,7 @@ fn play(key: Key) {
     :challenge => game.challenge()
     :sweep => ear.sweep()
     :compare => game.compare()
-    :hush => game.hush()
+    :hush => current.hush()
     else => {}
   }
 }

@@ -20,7 +20,7 @@ fn long_look_at(scene: Scene) -> List<F64> {
 }
 
 fn long_look(ride: Ride, attention: Attention) -> List<F64> {
-  long_look_at(scene_of(ride, attention))
+  long_look_at(scene_of(:ride(ride), attention))
 }
 
 // Each round's claim is true, so the losses go round the cage, and you can still afford a hush.
@@ -105,7 +105,7 @@ test "the flames' first flicker can't be subtracted to count better than the sha
   for _ in 0..300 {
     ride = Ride(edit rng)
     var picture = Picture()
-    (first, settled) = (picture.next_frame(scene_of(ride, :open)), long_look(ride, :open))
+    (first, settled) = (picture.next_frame(scene_of(:ride(ride), :open)), long_look(ride, :open))
     by_picture += misread(List.filled_by(5, i => settled[i] - first[i]), ride)
     by_ear += misread(sharpest_hearing(ride), ride)
   }
@@ -119,7 +119,7 @@ data Look { attention: Attention, is_hushed: Bool }
 fn steady_scene(level: Level, seed: Int, look: Look) -> Scene {
   var rng = random.new(seed), ride = ride_up_to(level, edit rng)
   if look.is_hushed { expect ride.hush() }
-  var scene = scene_of(ride, look.attention)
+  var scene = scene_of(:ride(ride), look.attention)
   scene.gear.din /= 1000.0
   scene
 }

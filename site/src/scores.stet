@@ -9,7 +9,8 @@ pub fn Score.guess_of(self, miner: Miner) -> Chord { @guesses[Int(miner)] }
 
 // How far out a miner's five guesses are, added up.
 pub fn Score.misses(self, miner: Miner) -> Int {
-  // Only a perfect answer has no misses, so too many of one pitch never makes up for too few of another.
+  // Only a perfect answer has no misses, so too many of one pitch never makes up for too few of
+  // another.
   claim result >= 0
   claim (result == 0) == every pitch: Pitch { @guess_of(miner).on(pitch) == @counts.on(pitch) }
 

@@ -1,6 +1,7 @@
 // The board has a ladder for each pitch, and a rung on it for each claim that could be made.
 import ../bids { Bid, lowest_raise }
 import ../cards { Pitch, copies_in_pack }
+import ../current
 import ../ear
 import ../game
 import ./flames { Flame }
@@ -28,7 +29,7 @@ view Lean(pitch: Pitch) {
     class="foot plain"
     aria-label="Lean toward {pitch.label}"
     aria-pressed={ear.attention == :leaning(pitch)}
-    disabled={not game.is_humming}
+    disabled={not current.is_humming}
     on.click={ear.toggle_lean(pitch)}
   >
     <Ripple pitch={pitch}/>
@@ -37,7 +38,7 @@ view Lean(pitch: Pitch) {
 }
 
 view Rung(bid: Bid) {
-  live is_chosen = if game.has_started {
+  live is_chosen = if current.has_started {
     game.choice == bid
   } else {
     ear.attention == :imagining(bid)
@@ -49,7 +50,7 @@ view Rung(bid: Bid) {
     id="rung-{bid.rank()}"
     class="rung plain"
     class.standing={game.last_bid == bid}
-    class.counted={bid.count <= game.sung.count(card => card.pitch == bid.pitch)}
+    class.counted={bid.count <= current.sung.count(card => card.pitch == bid.pitch)}
     class.at-issue={game.last_bid?.pitch == bid.pitch}
     tabindex={if bid == @tab_stop { 0 } else { -1 }}
     aria-label={bid.label()}

@@ -1,4 +1,5 @@
 // The inside of the cage, with the rivals facing you and the shaft sliding by behind them.
+import ../current
 import ../game
 import ../miners { Miner }
 import ../narration { pence }
@@ -9,16 +10,16 @@ import ./surface { Results }
 import ./welcome { Welcome }
 
 pub view Cage() {
-  <section class="cage" class.lit={not game.is_humming} aria-label="The cage">
+  <section class="cage" class.lit={not current.is_humming} aria-label="The cage">
     <Shaft/>
     <div class="rivals">
       for miner in Miner.all {
         if miner != :you { <Rival miner={miner}/> }
       }
     </div>
-    if game.is_over {
+    if current.is_over {
       <Results/>
-    } else if game.has_started {
+    } else if current.has_started {
       <Narrator/>
       <OwnPlace/>
     } else {
@@ -41,20 +42,20 @@ view Shaft() {
   <div class="shaft" aria-hidden="true">
     <div class="rock"></div>
     <div class="glow"></div>
-    if game.is_over { <div class="daylight"></div> }
-    <div class="bars" class.open={game.is_over}></div>
+    if current.is_over { <div class="daylight"></div> }
+    <div class="bars" class.open={current.is_over}></div>
     <div class="gloom"></div>
   </div>
 }
 
 // From -1 on your left to 1 on your right. You face the middle.
 fn position_of(miner: Miner) -> Int {
-  seating = game.ride.round.seating
+  seating = current.level.seating()
   if miner == seating.left { -1 } else if miner == seating.right { 1 } else { 0 }
 }
 
 view Rival(miner: Miner) {
-  live turn = game.singer else game.ride.round.turn
+  live turn = current.singer else game.ride.round.turn
   live gaze = if @turn == :you { 0 } else { (position_of(@turn) - position_of(miner)).clamp(-1, 1) }
 
   <div
@@ -63,14 +64,14 @@ view Rival(miner: Miner) {
     aria-label={miner.label}
     style.translate="{100 * position_of(miner)}%"
   >
-    <div class="bust" class.singing={game.singer == miner}>
+    <div class="bust" class.singing={current.singer == miner}>
       <Portrait miner={miner} gaze={@gaze}/>
-      if not game.is_over { <Speech miner={miner}/> }
+      if not current.is_over { <Speech miner={miner}/> }
     </div>
     <Nameplate miner={miner}/>
-    if not game.has_started {
+    if not current.has_started {
       <p class="reputation">{miner.reputation}</p>
-    } else if not game.is_over {
+    } else if not current.is_over {
       <Hand miner={miner}/>
     }
   </div>
@@ -81,7 +82,7 @@ view Speech(miner: Miner) {
 
   if @round.showdown?.challenger == miner {
     <p class="speech challenging">"Sing them out!"</p>
-  } else if game.ride.is_humming() and @round.turn == miner {
+  } else if current.stage.is_humming() and @round.turn == miner {
     <p class="speech thinking" aria-label="Thinking">"· · ·"</p>
   } else if @round.calls.last_where(call => call.miner == miner) is some(call) {
     <p class="speech pitch-{call.bid.pitch.name}" class.passed={call.bid != game.last_bid}>
@@ -91,9 +92,12 @@ view Speech(miner: Miner) {
 }
 
 view Nameplate(miner: Miner) {
-  <p class="nameplate" class.speaking={game.ride.is_humming() and game.ride.round.turn == miner}>
+  <p
+    class="nameplate"
+    class.speaking={current.stage.is_humming() and game.ride.round.turn == miner}
+  >
     <b>{miner.label}</b>
-    if game.has_started {
+    if current.has_started {
       <span class="purse" title="Pence">{game.ride.purse(miner)}</span>
     }
   </p>

@@ -1,5 +1,6 @@
 // What's said about the round, and the buttons that play it.
 import icons { Icon }
+import ../current
 import ../ear
 import ../game
 import ../narration
@@ -7,9 +8,9 @@ import ../ride { hush_price }
 
 pub view Narrator() {
   <div class="narrator" class.yours={game.is_your_turn} role="status">
-    if game.ride.is_humming() {
+    if current.stage.is_humming() {
       <p>{narration.of_bidding(game.ride.round)}</p>
-    } else if game.ride.stage == :singing and game.ride.round.showdown is some(showdown) {
+    } else if current.stage == :singing and game.ride.round.showdown is some(showdown) {
       <p>{narration.of_challenge(showdown)}</p>
     } else if game.ride.outcomes.last() is some(outcome) {
       <p>{narration.of_count(outcome.showdown)}</p>
@@ -20,10 +21,10 @@ pub view Narrator() {
 
 pub view Hearing() {
   <p class="hearing">
-    if not game.has_started {
+    if not current.has_started {
       "Tune your ear: press a number to hear that many voices"
-    } else if game.ride.is_humming() {
-      {narration.of_attention(ear.attention, game.ride.stage == :hushed)}
+    } else if current.stage.is_humming() {
+      {narration.of_attention(ear.attention, current.stage == :hushed)}
     } else {
       "The cards as they really were"
     }
@@ -32,22 +33,22 @@ pub view Hearing() {
 
 pub view Tools() {
   <div class="tools">
-    if game.ride.is_humming() {
+    if current.stage.is_humming() {
       <button class="sweep" on.click={ear.sweep()}><Icon name={icons.ear}/>"Sweep"</button>
       <button disabled={game.to_compare is none} on.click={game.compare()}>
         <Icon name={icons.scale}/>
         if game.to_compare is some(bid) { "Compare {bid.label()}" } else { "Compare" }
       </button>
       <Hush/>
-    } else if game.ride.stage == :singing {
-      <button class="skip" on.click={game.settle()}>"Skip the singing"</button>
+    } else if current.stage == :singing {
+      <button class="skip" on.click={current.end_singing()}>"Skip the singing"</button>
     }
   </div>
 }
 
 view Hush() {
-  <button class="hush" disabled={not game.ride.can_hush()} on.click={game.hush()}>
-    if game.ride.stage == :hushed { <TimeLeft/> }
+  <button class="hush" disabled={not game.ride.can_hush()} on.click={current.hush()}>
+    if current.stage == :hushed { <TimeLeft/> }
     <Icon name={icons.mic_off}/>
     "Hush "
     <small>{narration.pence(hush_price)}</small>
@@ -61,7 +62,7 @@ view TimeLeft() {
   task shrink {
     loop {
       _ = await Window.next_frame()
-      @share = game.share_of_hush_left()
+      @share = current.share_of_hush_left()
     }
   }
 
@@ -70,7 +71,7 @@ view TimeLeft() {
 
 pub view Moves() {
   <div class="moves">
-    if game.ride.is_humming() {
+    if current.stage.is_humming() {
       <button
         class="challenge"
         disabled={not game.ride.round.allows(:you, :challenge)}
@@ -92,9 +93,9 @@ pub view Moves() {
     } else {
       <button
         class="primary go-on"
-        disabled={game.ride.stage != :settled}
-        autofocus={game.ride.stage == :settled}
-        on.click={game.ride_on()}
+        disabled={current.stage != :settled}
+        autofocus={current.stage == :settled}
+        on.click={current.go_on()}
       >
         "Ride on"
       </button>

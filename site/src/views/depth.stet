@@ -1,16 +1,16 @@
 // How far up the shaft the cage has come.
-import ../game
+import ../current
 import ../levels { Level }
 import ../narration { pence }
 
 pub view Depth() {
-  live level = game.ride.level
+  live level = current.level
 
   <div class="depth">
     <div class="marks" role="img" aria-label="Level {Int(@level) + 1} of {Level.all.size}">
       for mark in Level.all { <i class.reached={Int(mark) <= Int(@level)}></i> }
     </div>
-    if game.is_over {
+    if current.is_over {
       <p><b>"The Surface"</b></p>
     } else {
       <p><b>{@level.label}</b>" {@level.meters} m down · stake {pence(@level.stake)}"</p>

@@ -1,19 +1,19 @@
 // The picture of the sound, which is a flame behind each ladder that's as tall as its pitch seems.
 import ../cards { Pitch, copies_in_pack }
-import ../game
+import ../current
 import ../picture { Picture, frame_time }
 import ../settings
 
 var strengths: List<F64> = []
 
 task watch_the_sound {
-  run while settings.shows_picture and game.ride.is_humming()
+  run while settings.shows_picture and current.stage.is_humming()
 
   @strengths = []
   var picture = Picture()
   loop {
     await sleep(frame_time)
-    @strengths = picture.next_frame(game.scene)
+    @strengths = picture.next_frame(current.scene)
   }
 }
 

@@ -1,26 +1,32 @@
 // A miner's cards.
 import ../cards { Pitch, hand_of }
+import ../current
 import ../game
 import ../miners { Miner }
 
 pub view Hand(miner: Miner) {
-  live sung_count = hand_of(game.sung, miner).size
-  live face_up = if miner == :you { game.ride.round.your_hand() } else { hand_of(game.sung, miner) }
+  live sung_count = hand_of(current.sung, miner).size
+  live face_up = if miner == :you {
+    current.session.your_hand()
+  } else {
+    hand_of(current.sung, miner)
+  }
+
   live challenged = game.ride.round.showdown?.bid.pitch
 
   <ul
     class="hand"
     class.own={miner == :you}
-    class.hushed={miner == :you and game.ride.stage == :hushed}
+    class.hushed={miner == :you and current.stage == :hushed}
     aria-label={if miner == :you { "Your hand" } else { "{miner.label}'s hand" }}
   >
-    for i in 0..game.ride.level.hand_size {
+    for i in 0..current.level.hand_size {
       if @face_up.get(i) is some(card) {
         <li
           class="playing-card face pitch-{card.pitch.name}"
-          class.sounding={game.singer == miner and i == @sung_count - 1}
+          class.sounding={current.singer == miner and i == @sung_count - 1}
           class.counted={i < @sung_count and card.pitch == @challenged}
-          class.beside-the-point={game.ride.stage == :settled and card.pitch != @challenged}
+          class.beside-the-point={current.stage == :settled and card.pitch != @challenged}
         >
           <Ripple pitch={card.pitch}/>
           <span>{card.pitch.label}</span>

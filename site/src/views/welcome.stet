@@ -1,6 +1,6 @@
 // What you see at the pit bottom, before the ride begins.
 import icons { Icon }
-import ../game
+import ../current
 import ../rivals { Crew }
 import ../settings
 
@@ -21,7 +21,7 @@ pub view Welcome() {
 pub view Start(label: Str) {
   <div class="start">
     <CrewPicker/>
-    <button class="primary" autofocus={not game.has_started} on.click={game.start()}>
+    <button class="primary" autofocus={not current.has_started} on.click={current.start_ride()}>
       {label}
     </button>
   </div>

@@ -1,0 +1,99 @@
+// The deal that's in front of you, and the timing of its hush and its singing. Every wait here is a
+// `sight.wait`, so that nothing happens while the tab is hidden.
+import ./attention { scene_before_ride, scene_of }
+import ./audio/cues { Cue }
+import ./cards { Card }
+import ./ear
+import ./game
+import ./miners { Miner }
+import ./session { Session }
+import ./sight
+import ./speaker { Speaker }
+
+const hush_time = 6s
+
+// How many cards of this deal have been sung.
+var sung_count = 0
+
+// When your latest hush began, by `sight.elapsed`.
+var hushed_at = 0s
+
+pub live session: Session = :ride(game.ride)
+pub live has_started = game.has_started
+pub live stage = @session.stage()
+pub live level = @session.level()
+pub live round = @session.round()
+pub live is_over = @stage == :over
+pub live is_humming = @has_started and @stage.is_humming()
+
+pub live sung: List<Card> = match @stage {
+  :open | :hushed => []
+  :singing => @session.song()[..@sung_count].list()
+  :settled | :over => @session.song()
+}
+
+pub live singer: Miner? = if @stage == :singing { @sung.last()?.holder } else { none }
+
+pub live scene = if @has_started {
+  scene_of(@session, ear.attention)
+} else {
+  scene_before_ride(ear.attention)
+}
+
+pub fn start_ride() {
+  game.start()
+  begin_afresh()
+}
+
+pub fn go_on() {
+  if @stage != :settled { return }
+  game.ride_on()
+  begin_afresh()
+}
+
+// Nothing that was sung or listened to carries over to the next deal or screen.
+fn begin_afresh() {
+  @sung_count = 0
+  if @is_humming { ear.sweep() } else { ear.relax() }
+}
+
+pub fn hush() {
+  if game.hush() { @hushed_at = sight.elapsed() }
+}
+
+// How much of the hush is still to come, from 1 down to 0.
+pub fn share_of_hush_left() -> F64 {
+  max(1.0 - (sight.elapsed() - @hushed_at).float_seconds() / hush_time.float_seconds(), 0.0)
+}
+
+pub fn end_singing() { game.settle() }
+
+pub fn cue(sound: Cue) { Speaker.play(sound.tones(@level.seating())) }
+
+task sound_the_scene {
+  restart on @scene
+
+  Speaker.set_scene(@scene)
+}
+
+task end_hush {
+  run while @stage == :hushed
+
+  await sight.wait(hush_time)
+  game.resume()
+}
+
+task sing_hands {
+  run while @stage == :singing
+
+  await sight.wait(900ms)
+  for card in @session.song() {
+    if card.holder != @singer { await sight.wait(500ms) }
+    @sung_count += 1
+    cue(:sung(card))
+    await sight.wait(380ms)
+  }
+
+  await sight.wait(500ms)
+  end_singing()
+}

@@ -1,0 +1,76 @@
+// A ride or a practice, which sound and look alike until it comes to claims or guesses.
+import ./cards { Card, Chord, Pitch }
+import ./gear { Gear }
+import ./levels { Level }
+import ./practice { Practice }
+import ./ride { Ride }
+import ./round { Round }
+import ./stages { Stage }
+
+pub type Session = ride(Ride) | practice(Practice)
+
+pub spec fn Session.all_cards(self) -> [Card] {
+  match self {
+    :ride(ride) => ride.round.all_cards()
+    :practice(practice) => practice.all_cards()
+  }
+}
+
+pub fn Session.stage(self) -> Stage {
+  match self {
+    :ride(ride) => ride.stage
+    :practice(practice) => practice.stage
+  }
+}
+
+pub fn Session.level(self) -> Level {
+  match self {
+    :ride(ride) => ride.level
+    :practice(practice) => practice.level
+  }
+}
+
+pub fn Session.gear(self) -> Gear {
+  match self {
+    :ride(ride) => ride.gear
+    :practice(practice) => practice.gear
+  }
+}
+
+// A practice has no round, since it has no claims or turns.
+pub fn Session.round(self) -> Round? {
+  if self is :ride(ride) { ride.round } else { none }
+}
+
+pub fn Session.your_hand(self) -> List<Card> {
+  claim result == @all_cards().filter(card => card.holder == :you)
+
+  match self {
+    :ride(ride) => ride.round.your_hand()
+    :practice(practice) => practice.your_hand()
+  }
+}
+
+pub fn Session.hum(self) -> Chord {
+  claim every pitch: Pitch {
+    result.on(pitch) == match @stage() {
+      :open => @all_cards().count(card => card.pitch == pitch)
+      :hushed => @all_cards().count(card => card.pitch == pitch and card.holder != :you)
+      else => 0
+    }
+  }
+
+  match self {
+    :ride(ride) => ride.hum()
+    :practice(practice) => practice.hum()
+  }
+}
+
+pub fn Session.song(self) -> List<Card> {
+  claim if @stage().is_humming() { result.is_empty() } else { is_permutation(result, @all_cards()) }
+
+  match self {
+    :ride(ride) => ride.round.song()
+    :practice(practice) => practice.song()
+  }
+}
