@@ -6,6 +6,7 @@ import ./ride { Ride }
 import ./rivals
 import ./settings
 import ./speaker { Speaker }
+import ./training
 import ./views/board { Board }
 import ./views/cage { Cage }
 import ./views/controls { Hearing, Moves, Tools }
@@ -50,7 +51,7 @@ view Page() {
     </header>
     <main class="ride">
       <Cage/>
-      if current.is_over { <Logbook/> } else { <Panel/> }
+      if not current.is_over { <Panel/> } else if not training.is_on { <Logbook/> }
     </main>
   </div>
 }

@@ -1,7 +1,9 @@
 // The deal that's in front of you, and the timing of its hush and its singing. Every wait here is a
 // `sight.wait`, so that nothing happens while the tab is hidden.
+import random
 import ./attention { scene_before_ride, scene_of }
 import ./audio/cues { Cue }
+import ./bids { Bid }
 import ./cards { Card }
 import ./ear
 import ./game
@@ -9,6 +11,7 @@ import ./miners { Miner }
 import ./session { Session }
 import ./sight
 import ./speaker { Speaker }
+import ./training
 
 const hush_time = 6s
 
@@ -18,13 +21,23 @@ var sung_count = 0
 // When your latest hush began, by `sight.elapsed`.
 var hushed_at = 0s
 
-pub live session: Session = :ride(game.ride)
-pub live has_started = game.has_started
+pub live session: Session = if training.practice is some(practice) {
+  :practice(practice)
+} else {
+  :ride(game.ride)
+}
+
+pub live has_started = game.has_started or training.is_on
 pub live stage = @session.stage()
 pub live level = @session.level()
 pub live round = @session.round()
 pub live is_over = @stage == :over
 pub live is_humming = @has_started and @stage.is_humming()
+
+// Whether a number on the board sounds that many clean voices.
+pub live is_tuning = not @has_started
+
+pub live to_compare: Bid? = if training.is_on { training.to_compare } else { game.to_compare }
 
 pub live sung: List<Card> = match @stage {
   :open | :hushed => []
@@ -40,14 +53,26 @@ pub live scene = if @has_started {
   scene_before_ride(ear.attention)
 }
 
+pub fn new_rng() -> random.Rng { random.new(Random.bytes(8).load_le64(0)) }
+
 pub fn start_ride() {
   game.start()
   begin_afresh()
 }
 
+pub fn start_practice() {
+  training.start()
+  begin_afresh()
+}
+
+pub fn leave_practice() {
+  training.leave()
+  begin_afresh()
+}
+
 pub fn go_on() {
   if @stage != :settled { return }
-  game.ride_on()
+  if training.is_on { training.go_on() } else { game.ride_on() }
   begin_afresh()
 }
 
@@ -57,8 +82,13 @@ fn begin_afresh() {
   if @is_humming { ear.sweep() } else { ear.relax() }
 }
 
+pub fn compare() {
+  if @to_compare is some(bid) { ear.compare(bid) }
+}
+
 pub fn hush() {
-  if game.hush() { @hushed_at = sight.elapsed() }
+  is_hushed = if training.is_on { training.hush() } else { game.hush() }
+  if is_hushed { @hushed_at = sight.elapsed() }
 }
 
 // How much of the hush is still to come, from 1 down to 0.
@@ -66,7 +96,9 @@ pub fn share_of_hush_left() -> F64 {
   max(1.0 - (sight.elapsed() - @hushed_at).float_seconds() / hush_time.float_seconds(), 0.0)
 }
 
-pub fn end_singing() { game.settle() }
+pub fn end_singing() {
+  if training.is_on { training.settle() } else { game.settle() }
+}
 
 pub fn cue(sound: Cue) { Speaker.play(sound.tones(@level.seating())) }
 
@@ -80,7 +112,7 @@ task end_hush {
   run while @stage == :hushed
 
   await sight.wait(hush_time)
-  game.resume()
+  if training.is_on { training.resume() } else { game.resume() }
 }
 
 task sing_hands {

@@ -6,6 +6,9 @@ import ./cards { Pitch }
 pub var attention = Attention.open
 pub live is_busy = follow.running
 
+// The number that you last pressed just to hear it.
+pub var tuned: Bid? = none
+
 action follow(steps: List<Attention>, each_step: Duration) {
   restart if running
 
@@ -38,4 +41,7 @@ pub fn compare(bid: Bid) {
   follow([:imagining(bid), :leaning(bid.pitch), :imagining(bid), :leaning(bid.pitch)], 1s)
 }
 
-pub fn imagine(bid: Bid) { follow([:imagining(bid)], 1600ms) }
+pub fn imagine(bid: Bid) {
+  @tuned = bid
+  follow([:imagining(bid)], 1600ms)
+}

@@ -1,6 +1,7 @@
 // Finds the focus a new place when its control has vanished or been disabled.
 import ./current
 import ./game
+import ./training
 import ./web_audio
 
 // Where the focus may go, best first. None of these costs or stakes anything, since the next key
@@ -9,7 +10,7 @@ live places: List<Text> = if current.is_over {
   [".results h2"]
 } else if not current.has_started {
   [".start .primary"]
-} else if game.is_your_turn {
+} else if game.is_your_turn or training.is_guessing {
   [".rung[tabindex='0']", ".sweep"]
 } else {
   [".sweep", ".skip", ".go-on"]

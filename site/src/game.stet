@@ -1,8 +1,7 @@
 // The ride that's under way, and the timing of the rivals' turns. Their wait is a `sight.wait`, so
 // that nobody moves while the tab is hidden.
-import random
 import ./bids { Bid }
-import ./current { cue }
+import ./current { cue, new_rng }
 import ./ear
 import ./miners { Miner }
 import ./record
@@ -32,8 +31,6 @@ pub live is_your_turn = @has_started and @ride.is_humming() and @ride.round.turn
 // The claim that you're thinking of making, or else the one that stands.
 pub live to_compare: Bid? = if @choice is not none { @choice } else { @last_bid }
 
-fn new_rng() -> random.Rng { random.new(Random.bytes(8).load_le64(0)) }
-
 fn new_ride() -> Ride {
   var rng = new_rng()
   Ride(edit rng)
@@ -48,16 +45,11 @@ pub fn start() {
 
 pub fn pause(should_pause: Bool) { @is_paused = should_pause }
 
-pub fn is_open(bid: Bid) -> Bool { @ride.is_humming() and bid.beats(@last_bid) }
+pub fn is_open(bid: Bid) -> Bool { @has_started and @ride.is_humming() and bid.beats(@last_bid) }
 
-// Picks a claim, or puts it back. Before the ride, it sounds the claim instead.
+// Picks a claim, or puts it back.
 pub fn press(bid: Bid) {
-  @pressed = if @has_started and @choice == bid { none } else { bid }
-  if not @has_started { ear.imagine(bid) }
-}
-
-pub fn compare() {
-  if @to_compare is some(bid) { ear.compare(bid) }
+  @pressed = if @choice == bid { none } else { bid }
 }
 
 pub fn raise() {

@@ -6,12 +6,14 @@ import ./current
 import ./ear
 import ./game
 import ./settings
+import ./training
 
 pub type Key =
   | lean(Pitch)
   | pick(across: Int, up: Int)
   | raise
   | challenge
+  | answer
   | sweep
   | compare
   | hush
@@ -26,7 +28,8 @@ pub live commands: List<Command<Key>> = [
   Command { id: :pick(1, 0), keys: "right", label: "Pick a higher pitch" },
   Command { id: :raise, keys: "r", label: "Raise to the claim you picked" },
   Command { id: :challenge, keys: "x", label: "Challenge" },
-  Command { id: :next, keys: "n", label: "Skip the singing, or ride on" },
+  Command { id: :answer, keys: "a", label: "Answer, in a practice" },
+  Command { id: :next, keys: "n", label: "Skip the singing, or go on" },
   Command { id: :picture, keys: "p", label: "Show or hide the picture" },
   Command { id: :lean(:coal), keys: "1", label: "Lean toward Coal" },
   Command { id: :lean(:iron), keys: "2", label: "Lean toward Iron" },
@@ -61,17 +64,28 @@ fn play(key: Key) {
     :lean(pitch) => ear.toggle_lean(pitch)
     :raise => game.raise()
     :challenge => game.challenge()
+    :answer => training.answer()
     :sweep => ear.sweep()
-    :compare => game.compare()
+    :compare => current.compare()
     :hush => current.hush()
     else => {}
   }
 }
 
-// The focus goes along too, so that a screen reader says which claim it is.
+// The focus goes along too, so that a screen reader says which number it is.
 fn pick(across: Int, up: Int) {
-  bid = step(game.choice, across, up, game.last_bid) else return
-  if not game.is_open(bid) or bid == game.choice { return }
-  game.press(bid)
-  Window.focus("rung-{bid.rank()}")
+  if training.is_guessing {
+    training.step(across, up)
+    count = training.guess_on(training.cursor) else return
+    Window.focus("guess-{training.cursor.name}-{count}")
+  } else if current.is_tuning {
+    bid = step(ear.tuned, across, up, none) else return
+    if bid != ear.tuned { ear.imagine(bid) }
+    Window.focus("rung-{bid.rank()}")
+  } else {
+    bid = step(game.choice, across, up, game.last_bid) else return
+    if not game.is_open(bid) or bid == game.choice { return }
+    game.press(bid)
+    Window.focus("rung-{bid.rank()}")
+  }
 }

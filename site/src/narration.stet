@@ -1,10 +1,13 @@
 // The sentences that say what's happening.
 import ./attention { Attention }
 import ./miners { Miner }
+import ./practice { Practice }
 import ./ride { Outcome, Ride }
 import ./round { Round, Showdown }
 
 pub fn pence(count: Int) -> Text { count.with_noun("penny", "pence") }
+
+pub fn misses(count: Int) -> Text { count.with_noun("miss", "misses") }
 
 // As in "You claim" and "Bryn claims".
 fn does(miner: Miner, verb: Str) -> Text {
@@ -70,6 +73,10 @@ pub fn of_payment(outcome: Outcome) -> Text {
   "{paid} {does(winner, "take")} the hush money too, {pence(outcome.pot)}."
 }
 
+pub fn of_guesses(practice: Practice) -> Text {
+  "{practice.guesses.voices.sum()} of {Miner.all.size * practice.level.hand_size} cards"
+}
+
 pub table ordinal(place: Int) -> Str {
   1    => "1st"
   2    => "2nd"
@@ -78,11 +85,15 @@ pub table ordinal(place: Int) -> Str {
 }
 
 pub fn of_result(ride: Ride) -> Text {
-  of_winners(Miner.all.filter(miner => ride.place(miner) == 1))
+  "Daylight. {of_winners(Miner.all.filter(miner => ride.place(miner) == 1), "ride")}"
 }
 
-fn of_winners(winners: [Miner]) -> Text {
-  if winners is [only] { return "Daylight. {does(only, "win")} the ride." }
+pub fn of_practice(practice: Practice) -> Text {
+  of_winners(Miner.all.filter(miner => practice.place(miner) == 1), "practice")
+}
+
+fn of_winners(winners: [Miner], contest: Str) -> Text {
+  if winners is [only] { return "{does(only, "win")} the {contest}." }
   names = winners.map(miner => miner.label)
-  "Daylight. {names[..names.size - 1].join(", ")} and {names[names.size - 1]} share the win."
+  "{names[..names.size - 1].join(", ")} and {names[names.size - 1]} share the win."
 }

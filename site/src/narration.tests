@@ -21,7 +21,7 @@ test payment {
 }
 
 test of_winners {
-  [Miner.you]                         => "Daylight. You win the ride."
-  [Miner.mags]                        => "Daylight. Mags wins the ride."
-  [Miner.you, Miner.bryn, Miner.jory] => "Daylight. You, Bryn and Jory share the win."
+  [Miner.you], "ride"                         => "You win the ride."
+  [Miner.mags], "practice"                    => "Mags wins the practice."
+  [Miner.you, Miner.bryn, Miner.jory], "ride" => "You, Bryn and Jory share the win."
 }

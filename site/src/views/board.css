@@ -6,6 +6,7 @@
 }
 
 .ladder { display: grid; grid-template-rows: 1fr auto; gap: 6px; }
+.ladder:has(.zero) { grid-template-rows: 8fr 1fr auto; gap: 3px; }
 
 .rungs {
   position: relative;
@@ -36,6 +37,7 @@
 }
 
 .rung:last-child { border-top: 0; }
+.zero { border: 1px solid color-mix(in srgb, var(--pitch) 16%, transparent); border-radius: 8px; }
 .rung:enabled:hover { background: color-mix(in srgb, var(--pitch) 20%, transparent); }
 .rung:disabled { opacity: 1; color: #77716a; background: #07080a40; }
 

@@ -3,10 +3,12 @@ import ../current
 import ../game
 import ../miners { Miner }
 import ../narration { pence }
+import ../round { Round }
+import ../training
 import ./controls { Narrator }
 import ./hand { Hand }
 import ./portraits { Portrait }
-import ./surface { Results }
+import ./surface { PracticeResults, Results }
 import ./welcome { Welcome }
 
 pub view Cage() {
@@ -18,7 +20,11 @@ pub view Cage() {
       }
     </div>
     if current.is_over {
-      <Results/>
+      if training.practice is some(practice) {
+        <PracticeResults practice={practice}/>
+      } else {
+        <Results/>
+      }
     } else if current.has_started {
       <Narrator/>
       <OwnPlace/>
@@ -39,11 +45,13 @@ view OwnPlace() {
 }
 
 view Shaft() {
+  live is_daylight = current.is_over and not training.is_on
+
   <div class="shaft" aria-hidden="true">
     <div class="rock"></div>
     <div class="glow"></div>
-    if current.is_over { <div class="daylight"></div> }
-    <div class="bars" class.open={current.is_over}></div>
+    if @is_daylight { <div class="daylight"></div> }
+    <div class="bars" class.open={@is_daylight}></div>
     <div class="gloom"></div>
   </div>
 }
@@ -55,7 +63,7 @@ fn position_of(miner: Miner) -> Int {
 }
 
 view Rival(miner: Miner) {
-  live turn = current.singer else game.ride.round.turn
+  live turn = current.singer else current.round?.turn else Miner.you
   live gaze = if @turn == :you { 0 } else { (position_of(@turn) - position_of(miner)).clamp(-1, 1) }
 
   <div
@@ -66,7 +74,9 @@ view Rival(miner: Miner) {
   >
     <div class="bust" class.singing={current.singer == miner}>
       <Portrait miner={miner} gaze={@gaze}/>
-      if not current.is_over { <Speech miner={miner}/> }
+      if not current.is_over and current.round is some(round) {
+        <Speech miner={miner} round={round}/>
+      }
     </div>
     <Nameplate miner={miner}/>
     if not current.has_started {
@@ -77,14 +87,12 @@ view Rival(miner: Miner) {
   </div>
 }
 
-view Speech(miner: Miner) {
-  live round = game.ride.round
-
-  if @round.showdown?.challenger == miner {
+view Speech(miner: Miner, round: Round) {
+  if round.showdown?.challenger == miner {
     <p class="speech challenging">"Sing them out!"</p>
-  } else if current.stage.is_humming() and @round.turn == miner {
+  } else if current.stage.is_humming() and round.turn == miner {
     <p class="speech thinking" aria-label="Thinking">"· · ·"</p>
-  } else if @round.calls.last_where(call => call.miner == miner) is some(call) {
+  } else if round.calls.last_where(call => call.miner == miner) is some(call) {
     <p class="speech pitch-{call.bid.pitch.name}" class.passed={call.bid != game.last_bid}>
       {call.bid.label()}
     </p>
@@ -92,12 +100,9 @@ view Speech(miner: Miner) {
 }
 
 view Nameplate(miner: Miner) {
-  <p
-    class="nameplate"
-    class.speaking={current.stage.is_humming() and game.ride.round.turn == miner}
-  >
+  <p class="nameplate" class.speaking={current.stage.is_humming() and current.round?.turn == miner}>
     <b>{miner.label}</b>
-    if current.has_started {
+    if game.has_started and not training.is_on {
       <span class="purse" title="Pence">{game.ride.purse(miner)}</span>
     }
   </p>

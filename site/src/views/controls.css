@@ -8,8 +8,8 @@
 }
 
 .narrator p { margin: 0; text-wrap: balance; }
-.narrator.yours, .narrator p:not(:only-child) { color: var(--chalk); }
-.narrator p.aside { margin-top: 0.2em; font: 0.72em var(--font-sans); color: var(--lamp); }
+.narrator.yours, .narrator .score, .narrator p:not(:only-child) { color: var(--chalk); }
+.narrator p:is(.aside, .sum) { margin-top: 0.2em; font: 0.72em var(--font-sans); color: var(--lamp); }
 
 .hearing { margin: 0; text-align: center; font: italic 1rem var(--font-heading); color: var(--faint); }
 
@@ -29,6 +29,7 @@
 
 .moves { display: flex; gap: 8px; }
 .moves button { flex: 1 1 0; min-height: 3rem; padding-inline: 0.4em; font-size: 1rem; }
+.moves .leave { flex-grow: 0.7; }
 .challenge:enabled { border-color: #e9785f; color: #ffb3a1; background: #2a1310; }
 .challenge:enabled:hover { background: #421b15; }
 

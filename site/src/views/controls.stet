@@ -4,11 +4,15 @@ import ../current
 import ../ear
 import ../game
 import ../narration
+import ../practice { Practice, deals_in_practice }
 import ../ride { hush_price }
+import ../training
 
 pub view Narrator() {
   <div class="narrator" class.yours={game.is_your_turn} role="status">
-    if current.stage.is_humming() {
+    if training.practice is some(practice) {
+      <PracticeNews practice={practice}/>
+    } else if current.stage.is_humming() {
       <p>{narration.of_bidding(game.ride.round)}</p>
     } else if current.stage == :singing and game.ride.round.showdown is some(showdown) {
       <p>{narration.of_challenge(showdown)}</p>
@@ -17,6 +21,17 @@ pub view Narrator() {
       <p class="aside">{narration.of_payment(outcome)}</p>
     }
   </div>
+}
+
+view PracticeNews(practice: Practice) {
+  if practice.stage.is_humming() {
+    <p>"How many of each pitch do the four hands hold?"</p>
+    <p class="sum">"Your guesses: "<b>{narration.of_guesses(practice)}</b></p>
+  } else if practice.stage == :singing {
+    <p>"You answer, and the hands are sung."</p>
+  } else if practice.scores.last() is some(score) {
+    <p class="score">"You have {narration.misses(score.misses(:you))}."</p>
+  }
 }
 
 pub view Hearing() {
@@ -35,9 +50,9 @@ pub view Tools() {
   <div class="tools">
     if current.stage.is_humming() {
       <button class="sweep" on.click={ear.sweep()}><Icon name={icons.ear}/>"Sweep"</button>
-      <button disabled={game.to_compare is none} on.click={game.compare()}>
+      <button disabled={current.to_compare is none} on.click={current.compare()}>
         <Icon name={icons.scale}/>
-        if game.to_compare is some(bid) { "Compare {bid.label()}" } else { "Compare" }
+        if current.to_compare is some(bid) { "Compare {bid.label()}" } else { "Compare" }
       </button>
       <Hush/>
     } else if current.stage == :singing {
@@ -47,11 +62,13 @@ pub view Tools() {
 }
 
 view Hush() {
-  <button class="hush" disabled={not game.ride.can_hush()} on.click={current.hush()}>
+  live can_hush = if training.is_on { current.stage == :open } else { game.ride.can_hush() }
+
+  <button class="hush" disabled={not @can_hush} on.click={current.hush()}>
     if current.stage == :hushed { <TimeLeft/> }
     <Icon name={icons.mic_off}/>
     "Hush "
-    <small>{narration.pence(hush_price)}</small>
+    if not training.is_on { <small>{narration.pence(hush_price)}</small> }
   </button>
 }
 
@@ -71,7 +88,9 @@ view TimeLeft() {
 
 pub view Moves() {
   <div class="moves">
-    if current.stage.is_humming() {
+    if training.practice is some(practice) {
+      <PracticeMoves is_last={practice.deal_number() == deals_in_practice}/>
+    } else if current.stage.is_humming() {
       <button
         class="challenge"
         disabled={not game.ride.round.allows(:you, :challenge)}
@@ -91,14 +110,27 @@ pub view Moves() {
         if game.choice is some(bid) { "Claim {bid.label()}" } else { "Pick a claim" }
       </button>
     } else {
-      <button
-        class="primary go-on"
-        disabled={current.stage != :settled}
-        autofocus={current.stage == :settled}
-        on.click={current.go_on()}
-      >
-        "Ride on"
-      </button>
+      <GoOn label="Ride on"/>
     }
   </div>
+}
+
+// Each button keeps a place of its own, so that a double click on one can't press another.
+view PracticeMoves(is_last: Bool) {
+  <button class="leave" on.click={current.leave_practice()}>"Leave"</button>
+  <button class="primary" disabled={not training.is_guessing} on.click={training.answer()}>
+    "Answer"
+  </button>
+  <GoOn label={if is_last { "Standings" } else { "Next deal" }}/>
+}
+
+view GoOn(label: Str) {
+  <button
+    class="primary go-on"
+    disabled={current.stage != :settled}
+    autofocus={current.stage == :settled}
+    on.click={current.go_on()}
+  >
+    {label}
+  </button>
 }

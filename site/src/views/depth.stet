@@ -2,6 +2,8 @@
 import ../current
 import ../levels { Level }
 import ../narration { pence }
+import ../practice { deals_in_practice }
+import ../training
 
 pub view Depth() {
   live level = current.level
@@ -10,7 +12,9 @@ pub view Depth() {
     <div class="marks" role="img" aria-label="Level {Int(@level) + 1} of {Level.all.size}">
       for mark in Level.all { <i class.reached={Int(mark) <= Int(@level)}></i> }
     </div>
-    if current.is_over {
+    if training.practice is some(practice) {
+      <p><b>{@level.label}</b>" Practice · deal {practice.deal_number()} of {deals_in_practice}"</p>
+    } else if current.is_over {
       <p><b>"The Surface"</b></p>
     } else {
       <p><b>{@level.label}</b>" {@level.meters} m down · stake {pence(@level.stake)}"</p>

@@ -1,7 +1,6 @@
 // A miner's cards.
 import ../cards { Pitch, hand_of }
 import ../current
-import ../game
 import ../miners { Miner }
 
 pub view Hand(miner: Miner) {
@@ -12,7 +11,7 @@ pub view Hand(miner: Miner) {
     hand_of(current.sung, miner)
   }
 
-  live challenged = game.ride.round.showdown?.bid.pitch
+  live challenged = current.round?.showdown?.bid.pitch
 
   <ul
     class="hand"
@@ -26,7 +25,9 @@ pub view Hand(miner: Miner) {
           class="playing-card face pitch-{card.pitch.name}"
           class.sounding={current.singer == miner and i == @sung_count - 1}
           class.counted={i < @sung_count and card.pitch == @challenged}
-          class.beside-the-point={current.stage == :settled and card.pitch != @challenged}
+          class.beside-the-point={
+            current.stage == :settled and @challenged is some(pitch) and card.pitch != pitch
+          }
         >
           <Ripple pitch={card.pitch}/>
           <span>{card.pitch.label}</span>

@@ -1,26 +1,53 @@
-// The end of the ride: who won, and how each showdown went.
+// The end of a ride or a practice: who won, and how each showdown went.
 import fields { Fields }
 import extra/data_table
+import ../current
 import ../game
+import ../miners { Miner }
 import ../narration { pence }
+import ../practice { Practice }
 import ../record
 import ../ride { Outcome }
-import ./welcome { Start }
+import ./welcome { CrewPicker, PracticeStart, Start }
 
 pub view Results() {
   <div class="results">
     <h2 tabindex="-1" autofocus>{narration.of_result(game.ride)}</h2>
     <ol class="standings" aria-label="Standings">
       for miner in game.ride.standings() {
-        <li class.first={game.ride.place(miner) == 1}>
-          <small>"{narration.ordinal(game.ride.place(miner))} "</small>
-          <b>"{miner.label} "</b>
-          <span>{pence(game.ride.purse(miner))}</span>
-        </li>
+        <Standing
+          miner={miner}
+          place={game.ride.place(miner)}
+          total={pence(game.ride.purse(miner))}
+        />
       }
     </ol>
     <Start label="Ride again"/>
   </div>
+}
+
+pub view PracticeResults(practice: Practice) {
+  <div class="results">
+    <h2 tabindex="-1" autofocus>{narration.of_practice(practice)}</h2>
+    <ol class="standings" aria-label="Standings">
+      for miner in practice.standings() {
+        total = narration.misses(practice.misses(miner))
+        <Standing miner={miner} place={practice.place(miner)} total={total}/>
+      }
+    </ol>
+    <CrewPicker/>
+    <PracticeStart label="Practise again">
+      <button on.click={current.leave_practice()}>"Leave"</button>
+    </PracticeStart>
+  </div>
+}
+
+view Standing(miner: Miner, place: Int, total: Str) {
+  <li class.first={place == 1}>
+    <small>"{narration.ordinal(place)} "</small>
+    <b>"{miner.label} "</b>
+    <span>{total}</span>
+  </li>
 }
 
 data Line { depth: Text, said: Text, challenger: Text, count: Int, yours: Text }

@@ -6,3 +6,6 @@
 .start { display: flex; flex-wrap: wrap; justify-content: center; align-items: center; gap: 12px 28px; }
 .start .primary { min-height: 3rem; padding-inline: 2em; font-size: 1.05rem; }
 .crew { display: flex; align-items: center; gap: 0.7em; color: var(--faint); }
+
+.practice-start { display: flex; flex-wrap: wrap; justify-content: center; gap: 8px; }
+.practice-start select { width: auto; }

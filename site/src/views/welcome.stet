@@ -1,8 +1,10 @@
 // What you see at the pit bottom, before the ride begins.
 import icons { Icon }
 import ../current
+import ../levels { Level }
 import ../rivals { Crew }
 import ../settings
+import ../training
 
 pub view Welcome() {
   <div class="welcome">
@@ -25,9 +27,26 @@ pub view Start(label: Str) {
       {label}
     </button>
   </div>
+  <PracticeStart label="Practise"></PracticeStart>
 }
 
-view CrewPicker() {
+pub view PracticeStart(label: Str, children: view()) {
+  <div class="practice-start">
+    <select
+      aria-label="Level to practise"
+      value={training.level}
+      on.change={training.choose_level(value)}
+    >
+      for level in Level.all {
+        <option value={level.name}>"Level {Int(level) + 1}: {level.label}"</option>
+      }
+    </select>
+    <button on.click={current.start_practice()}>{label}</button>
+    children()
+  </div>
+}
+
+pub view CrewPicker() {
   <div class="crew">
     <span id="crew-label">"Rivals' ears"</span>
     <div class="segmented" role="group" aria-labelledby="crew-label">

@@ -1,0 +1,84 @@
+// The practice that's under way, if there is one. Only game.stet can change the ride, which waits
+// here just as it was.
+import ./bids { Bid, Count }
+import ./cards { Pitch, Voices }
+import ./current { cue, new_rng }
+import ./ear
+import ./levels { Level }
+import ./practice { Practice }
+import ./settings
+
+pub var practice: Practice? = none
+
+// The level that the next practice will be on.
+pub var level = Level.sump
+
+// The pitch that the arrow keys are on, and the one whose guess you last set.
+pub var cursor = Pitch.coal
+var last_set: Pitch? = none
+
+pub live is_on = @practice is not none
+pub live is_guessing = @practice is some(practice) and practice.stage.is_humming()
+
+pub live to_compare: Bid? = if @last_set is some(pitch) { guess_as_bid(pitch) } else { none }
+
+pub fn guess_on(pitch: Pitch) -> Voices? { @practice?.guesses.on(pitch) }
+
+// There's nothing to imagine for a guess of 0.
+fn guess_as_bid(pitch: Pitch) -> Bid? { Bid { count: try Count.of(try guess_on(pitch)), pitch } }
+
+pub fn choose_level(chosen: Level) { @level = chosen }
+
+pub fn start() {
+  var rng = new_rng()
+  @practice = Practice(@level, settings.crew, edit rng)
+  begin_deal()
+}
+
+pub fn leave() { @practice = none }
+
+fn begin_deal() {
+  @cursor = :coal
+  @last_set = none
+}
+
+pub fn guess(pitch: Pitch, count: Voices) {
+  edit active = @practice else return
+  if not active.guess(pitch, count) { return }
+  @cursor = pitch
+  @last_set = pitch
+}
+
+// Moves the cursor across the pitches, or its guess up or down.
+pub fn step(across: Int, up: Int) {
+  @cursor = Pitch.all.get(Int(@cursor) + across) else return
+  guessed = guess_on(@cursor) else return
+  if up != 0 and Voices.of(guessed + up) is some(count) { guess(@cursor, count) }
+}
+
+pub fn hush() -> Bool {
+  edit active = @practice else return false
+  active.hush()
+}
+
+pub fn resume() {
+  if edit @practice is some(practice) { practice.resume() }
+}
+
+pub fn answer() {
+  edit active = @practice else return
+  if active.answer() is none { return }
+  ear.relax()
+  cue(:bell)
+}
+
+pub fn settle() {
+  if edit @practice is some(practice) { practice.settle() }
+}
+
+pub fn go_on() {
+  edit active = @practice else return
+  var rng = new_rng()
+  active.go_on(edit rng)
+  begin_deal()
+}
