@@ -7,7 +7,7 @@ with test_tabs, Speaker = FakeSpeaker {}
 fn expect_to_fit(tab: BrowserTab, height: Int) {
   expect not tab.overflows_horizontally(css("html"))
   hand = tab.bounding_box(css(".rival[aria-label=Mags] .hand"))
-  expect hand.y + hand.height <= tab.bounding_box(css(".narrator")).y + 1.0
+  expect hand.y + hand.height <= tab.bounding_box(css(".news")).y + 1.0
   for box in tab.bounding_boxes(css("button, .playing-card")) {
     expect box.y >= 0.0 and box.y + box.height <= F64(height)
   }
@@ -46,7 +46,7 @@ fn expect_to_fit_phone(tab: BrowserTab, height: Int) {
   expect page.y == 0.0 and page.height <= F64(height)
 
   cage = tab.bounding_box(css(".cage"))
-  for box in tab.bounding_boxes(css(".playing-card, .nameplate, .narrator")) {
+  for box in tab.bounding_boxes(css(".playing-card, .nameplate, .news")) {
     expect box.y >= cage.y and box.y + box.height <= cage.y + cage.height
     expect box.x >= cage.x and box.x + box.width <= cage.x + cage.width
   }
@@ -74,4 +74,22 @@ test "the top level of a ride fits a phone, either way up" {
   wait_for_verdict(tab)
   wait(1s)
   expect_to_fit_phone(tab, height)
+}
+
+test "the top level of a practice fits a phone, either way up, and a low window" {
+  set_time_limit(180s)
+  (width, height) = each((844, 390), (375, 667), (1366, 640))
+  tab = open_phone(width, height)
+  tab.type("Level to practise", "Level 9: Under the Wheel")
+  tab.click("Practise")
+  wait(1s)
+  tab.click("8 Copper")
+  tab.click("Hush")
+  expect_to_fit_phone(tab, height)
+  tab.click("Answer")
+  expect_to_fit_phone(tab, height)
+  tab.click("Skip the singing")
+  wait(1s)
+  expect_to_fit_phone(tab, height)
+  expect not tab.overflows_horizontally(css(".scorecard"))
 }

@@ -145,3 +145,8 @@
   .own-place { display: flex; justify-content: center; align-items: center; gap: 12px; }
   .own-money { flex-direction: column; gap: 0.2em; }
 }
+
+/* A scorecard leaves a small phone no room for the portraits. */
+@media (max-width: 760px) and (max-height: 740px) {
+  .cage:has(:global(.scorecard)) .bust { visibility: hidden; }
+}

@@ -8,6 +8,7 @@ import ../training
 import ./controls { Narrator }
 import ./hand { Hand }
 import ./portraits { Portrait }
+import ./scorecard { Scorecard }
 import ./surface { PracticeResults, Results }
 import ./welcome { Welcome }
 
@@ -26,7 +27,12 @@ pub view Cage() {
         <Results/>
       }
     } else if current.has_started {
-      <Narrator/>
+      <div class="news">
+        <Narrator/>
+        if current.stage == :settled and training.practice is some(practice) {
+          <Scorecard practice={practice}/>
+        }
+      </div>
       <OwnPlace/>
     } else {
       <Welcome/>

@@ -29,7 +29,6 @@
 
 .moves { display: flex; gap: 8px; }
 .moves button { flex: 1 1 0; min-height: 3rem; padding-inline: 0.4em; font-size: 1rem; }
-.moves .leave { flex-grow: 0.7; }
 .challenge:enabled { border-color: #e9785f; color: #ffb3a1; background: #2a1310; }
 .challenge:enabled:hover { background: #421b15; }
 
@@ -40,6 +39,13 @@
   .tools button { gap: 0.3em; min-height: 2.5rem; font-size: 0.8rem; }
   .moves { gap: 5px; }
   .moves button { min-height: 2.5rem; font-size: 0.92rem; }
+}
+
+/* A practice's scorecard needs the room. An upright phone has none for what it repeats. */
+.narrator:has(.score) { min-height: 2em; }
+
+@media (max-width: 760px) and (max-height: 740px) {
+  .narrator:has(.score) { position: absolute; clip-path: inset(50%); }
 }
 
 /* On a phone that's on its side, the buttons stand in a column beside the board. */
