@@ -1,17 +1,21 @@
 // Cards in the Dark, a bluffing game that's played by ear.
+import widgets/dialog
 import ./current
 import ./focus
 import ./keys
+import ./practice { Practice }
 import ./ride { Ride }
 import ./rivals
 import ./settings
 import ./speaker { Speaker }
+import ./tallies
 import ./training
 import ./views/board { Board }
 import ./views/cage { Cage }
 import ./views/controls { Hearing, Moves, Tools }
 import ./views/depth { Depth }
 import ./views/help { Help }
+import ./views/my_ear { MyEar }
 import ./views/sound_controls { SoundControls }
 import ./views/surface { Logbook }
 import ./web_audio { WebAudio }
@@ -24,6 +28,13 @@ claim before Ride.play(position, miner, move) {
     identical(asked, position) and chosen == move
   }
 }
+
+// The tallies only ever get the score of an answer that has just been accepted, and only once.
+claim before tallies.add(score, _) {
+  last Practice.answer(_) returned some(accepted) and accepted == score
+}
+
+claim before tallies.clear() { dialog.confirm returned true }
 
 task follow_volume {
   restart on settings.volume
@@ -51,8 +62,15 @@ view Page() {
     </header>
     <main class="ride">
       <Cage/>
-      if not current.is_over { <Panel/> } else if not training.is_on { <Logbook/> }
+      if not current.is_over {
+        <Panel/>
+      } else if training.is_on {
+        <MyEar></MyEar>
+      } else {
+        <Logbook/>
+      }
     </main>
+    <dialog.ConfirmDialog/>
   </div>
 }
 

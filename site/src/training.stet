@@ -7,6 +7,7 @@ import ./ear
 import ./levels { Level }
 import ./practice { Practice }
 import ./settings
+import ./tallies
 
 pub var practice: Practice? = none
 
@@ -16,6 +17,9 @@ pub var level = Level.sump
 // The pitch that the arrow keys are on, and the one whose guess you last set.
 pub var cursor = Pitch.coal
 var last_set: Pitch? = none
+
+// Whether the picture has been on at any time since this deal was dealt.
+var had_picture = false
 
 pub live is_on = @practice is not none
 pub live is_guessing = @practice is some(practice) and practice.stage.is_humming()
@@ -40,6 +44,7 @@ pub fn leave() { @practice = none }
 fn begin_deal() {
   @cursor = :coal
   @last_set = none
+  @had_picture = settings.shows_picture
 }
 
 pub fn guess(pitch: Pitch, count: Voices) {
@@ -67,7 +72,8 @@ pub fn resume() {
 
 pub fn answer() {
   edit active = @practice else return
-  if active.answer() is none { return }
+  score = active.answer() else return
+  tallies.add(score, @had_picture)
   ear.relax()
   cue(:bell)
 }
@@ -81,4 +87,11 @@ pub fn go_on() {
   var rng = new_rng()
   active.go_on(edit rng)
   begin_deal()
+}
+
+// The picture can be turned on by its switch, by its key or from another tab.
+task notice_picture {
+  run while settings.shows_picture
+
+  @had_picture = true
 }

@@ -9,3 +9,9 @@
 
 .practice-start { display: flex; flex-wrap: wrap; justify-content: center; gap: 8px; }
 .practice-start select { width: auto; }
+
+@media (max-width: 480px) {
+  .practice-start select { flex: 1; width: 9rem; min-width: 0; text-overflow: ellipsis; }
+  .practice-start { flex-wrap: nowrap; width: 100%; }
+  .practice-start :global(button) { flex: none; }
+}

@@ -5,6 +5,7 @@ import ../levels { Level }
 import ../rivals { Crew }
 import ../settings
 import ../training
+import ./my_ear { MyEarButton }
 
 pub view Welcome() {
   <div class="welcome">
@@ -27,7 +28,7 @@ pub view Start(label: Str) {
       {label}
     </button>
   </div>
-  <PracticeStart label="Practise"></PracticeStart>
+  <PracticeStart label="Practise"><MyEarButton/></PracticeStart>
 }
 
 pub view PracticeStart(label: Str, children: view()) {
