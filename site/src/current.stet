@@ -1,7 +1,7 @@
 // The deal that's in front of you, and the timing of its hush and its singing. Every wait here is a
 // `sight.wait`, so that nothing happens while the tab is hidden.
 import random
-import ./attention { scene_before_ride, scene_of }
+import ./attention { Replay, scene_before_ride, scene_of }
 import ./audio/cues { Cue }
 import ./bids { Bid }
 import ./cards { Card }
@@ -21,6 +21,8 @@ var sung_count = 0
 // When your latest hush began, by `sight.elapsed`.
 var hushed_at = 0s
 
+pub var replay = Replay.off
+
 pub live session: Session = if training.practice is some(practice) {
   :practice(practice)
 } else {
@@ -33,9 +35,11 @@ pub live level = @session.level()
 pub live round = @session.round()
 pub live is_over = @stage == :over
 pub live is_humming = @has_started and @stage.is_humming()
+pub live is_replaying = @replay != :off
+pub live has_hum = @is_humming or @is_replaying
 
 // Whether a number on the board sounds that many clean voices.
-pub live is_tuning = not @has_started
+pub live is_tuning = not @has_started or @is_replaying
 
 pub live to_compare: Bid? = if training.is_on { training.to_compare } else { game.to_compare }
 
@@ -48,7 +52,7 @@ pub live sung: List<Card> = match @stage {
 pub live singer: Miner? = if @stage == :singing { @sung.last()?.holder } else { none }
 
 pub live scene = if @has_started {
-  scene_of(@session, ear.attention)
+  scene_of(@session, ear.attention, replay: @replay)
 } else {
   scene_before_ride(ear.attention)
 }
@@ -79,6 +83,7 @@ pub fn go_on() {
 // Nothing that was sung or listened to carries over to the next deal or screen.
 fn begin_afresh() {
   @sung_count = 0
+  @replay = :off
   if @is_humming { ear.sweep() } else { ear.relax() }
 }
 
@@ -98,6 +103,20 @@ pub fn share_of_hush_left() -> F64 {
 
 pub fn end_singing() {
   if training.is_on { training.settle() } else { game.settle() }
+}
+
+pub fn toggle_replay() {
+  if @stage != :settled { return }
+  @replay = if @is_replaying { :off } else { :masked }
+  ear.relax()
+}
+
+pub fn toggle_gear() {
+  @replay = match @replay {
+    :off => :off
+    :masked => :unmasked
+    :unmasked => :masked
+  }
 }
 
 pub fn cue(sound: Cue) { Speaker.play(sound.tones(@level.seating())) }

@@ -13,13 +13,14 @@ live places: List<Text> = if current.is_over {
 } else if game.is_your_turn or training.is_guessing {
   [".rung[tabindex='0']", ".sweep"]
 } else {
-  [".sweep", ".skip", ".go-on"]
+  [".sweep", ".skip", ".replay"]
 }
 
 task keep_focus {
   // Between them, these decide which controls there are, and which of them are enabled.
   restart on current.has_started,
     current.stage,
+    current.replay,
     game.last_bid,
     game.choice,
     game.is_paused,

@@ -18,6 +18,8 @@ pub type Key =
   | compare
   | hush
   | next
+  | replay
+  | gear
   | picture
 
 // This is live, and not a const, since the claim in app.stet gets stuck on a constant of shortcuts.
@@ -39,6 +41,8 @@ pub live commands: List<Command<Key>> = [
   Command { id: :sweep, keys: "s", label: "Sweep" },
   Command { id: :compare, keys: "c", label: "Compare" },
   Command { id: :hush, keys: "h", label: "Hush" },
+  Command { id: :replay, keys: "l", label: "Listen again, or stop" },
+  Command { id: :gear, keys: "g", label: "Stop or start the gear" },
 ]
 
 var listener = shortcuts.Listener()
@@ -55,17 +59,19 @@ pub fn press(event: KeyEvent) {
     :picture => settings.show_picture(not settings.shows_picture)
     :pick(across, up) => pick(across, up)
     :next => if current.stage == :singing { current.end_singing() } else { current.go_on() }
+    :replay => current.toggle_replay()
+    :gear => current.toggle_gear()
+    :lean(pitch) => if current.has_hum { ear.toggle_lean(pitch) }
+    :sweep => if current.has_hum { ear.sweep() }
     else => if current.is_humming { play(key) }
   }
 }
 
 fn play(key: Key) {
   match key {
-    :lean(pitch) => ear.toggle_lean(pitch)
     :raise => game.raise()
     :challenge => game.challenge()
     :answer => training.answer()
-    :sweep => ear.sweep()
     :compare => current.compare()
     :hush => current.hush()
     else => {}

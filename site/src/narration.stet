@@ -1,5 +1,5 @@
 // The sentences that say what's happening.
-import ./attention { Attention }
+import ./attention { Attention, Replay }
 import ./miners { Miner }
 import ./practice { Practice }
 import ./ride { Outcome, Ride }
@@ -26,6 +26,12 @@ pub fn of_attention(attention: Attention, is_hushed: Bool) -> Text {
     :leaning(pitch) => "You lean toward {pitch.label}"
     :imagining(bid) => "You imagine exactly {bid.label()}"
   }
+}
+
+pub fn of_replay(attention: Attention, replay: Replay) -> Text {
+  heard = of_attention(attention, false)
+  if attention is :imagining(_) { return heard }
+  if replay == :unmasked { "{heard}, with the gear stopped" } else { "{heard} again" }
 }
 
 pub fn of_bidding(round: Round) -> Text {

@@ -1,7 +1,8 @@
 import random { Rng }
 import ./attention { Attention, scene_of }
 import ./bids { Bid }
-import ./cards { Pitch }
+import ./cards { Chord, Pitch }
+import ./gear { Gear }
 import ./levels { Level }
 import ./miners { Miner }
 import ./ride { Ride }
@@ -244,5 +245,14 @@ test "in a round, the same voices always make the same flame, whatever you've do
       first = heights.get_or_insert((pitch, scene.hum.on(pitch)), flames[i])
       expect (flames[i] - first).abs() < 0.05 + 0.05 * first
     }
+  }
+}
+
+test "with the gear stopped, every flame rounds to its true count in every frame" (hum: Chord) {
+  var picture = Picture(), rng = random.new(1)
+  _ = picture.next_frame(Scene { hum, gear: Gear(0.64, edit rng) })
+  for _ in 0..10 { _ = picture.next_frame(Scene { hum }) }
+  for _ in 0..10 {
+    expect picture.next_frame(Scene { hum }).map(it => it.round()) == hum.voices.map(it => F64(it))
   }
 }

@@ -87,3 +87,10 @@ pub fn throw_round(tab: BrowserTab) {
   wait_for_verdict(tab)
   tab.click("Ride on")
 }
+
+pub fn flame_heights(tab: BrowserTab) -> List<F64> {
+  Pitch.all.map(pitch => {
+    height = tab.attribute(css(".pitch-{pitch.name} .halo"), "ry") else panic("there's no flame")
+    height.to_float() else panic("a height is a number")
+  })
+}

@@ -1,5 +1,5 @@
 // A ride or a practice, which sound and look alike until it comes to claims or guesses.
-import ./cards { Card, Chord, Pitch }
+import ./cards { Card, Chord, Pitch, chord_of }
 import ./gear { Gear }
 import ./levels { Level }
 import ./practice { Practice }
@@ -73,4 +73,16 @@ pub fn Session.song(self) -> List<Card> {
     :ride(ride) => ride.round.song()
     :practice(practice) => practice.song()
   }
+}
+
+// The whole hum of a deal that's settled, when all of its cards are face up.
+pub fn Session.face_up(self) -> Chord? {
+  claim (result is none) == (@stage() != :settled)
+  claim if result is some(chord) {
+    every pitch: Pitch {
+      chord.on(pitch) == @all_cards().count(card => card.pitch == pitch)
+    }
+  }
+
+  if @stage() == :settled { chord_of(@song()) } else { none }
 }

@@ -77,10 +77,20 @@
 .foot:enabled:hover { background: color-mix(in srgb, var(--pitch) 20%, transparent); }
 .foot[aria-pressed="true"]:enabled { background: var(--pitch); color: var(--night); }
 
-/* The numbers have to stay readable against a flame. */
+/* The numbers have to stay readable against a flame, and a flame has to show through the count. */
 .rungs:has(:global(.flame)) .rung:enabled:not([aria-pressed="true"]) { color: var(--chalk); }
 .rungs:has(:global(.flame)) .rung:disabled:not(.standing) { background: #07080a66; color: #b5aea4; }
 .rungs:has(:global(.flame)) .claimant { color: var(--chalk); }
+
+.rungs:has(:global(.flame)) .rung.counted:not([aria-pressed="true"]) {
+  background: color-mix(in srgb, var(--pitch) 14%, transparent);
+  box-shadow: inset 4px 0 var(--pitch), inset -4px 0 var(--pitch);
+  text-shadow: 0 0 5px var(--night), 0 0 2px var(--night);
+}
+
+.rungs:has(:global(.flame)) .rung.counted.standing:not([aria-pressed="true"]) {
+  box-shadow: inset 0 0 0 2px var(--chalk), inset 5px 0 var(--pitch), inset -5px 0 var(--pitch);
+}
 
 @media (max-width: 760px), (orientation: landscape) and (max-height: 607px) {
   .ladder { gap: 4px; }

@@ -44,7 +44,7 @@ view Lean(pitch: Pitch) {
     class="foot plain"
     aria-label="Lean toward {pitch.label}"
     aria-pressed={ear.attention == :leaning(pitch)}
-    disabled={not current.is_humming}
+    disabled={not current.has_hum}
     on.click={ear.toggle_lean(pitch)}
   >
     <Ripple pitch={pitch}/>

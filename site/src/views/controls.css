@@ -16,6 +16,8 @@
 .tools { display: flex; gap: 8px; min-height: 2.5rem; }
 .tools button { flex: 1 1 auto; padding-inline: 0.4em; white-space: nowrap; }
 
+.tools [aria-pressed="true"] { border-color: var(--lamp); background: #f5c17130; color: var(--lamp); }
+
 .hush { position: relative; overflow: hidden; }
 .hush small { color: var(--lamp); }
 .hush:has(.time-left) { opacity: 1; }

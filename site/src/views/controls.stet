@@ -40,6 +40,8 @@ pub view Hearing() {
       "Tune your ear: press a number to hear that many voices"
     } else if current.stage.is_humming() {
       {narration.of_attention(ear.attention, current.stage == :hushed)}
+    } else if current.is_replaying {
+      {narration.of_replay(ear.attention, current.replay)}
     } else {
       "The cards as they really were"
     }
@@ -49,7 +51,7 @@ pub view Hearing() {
 pub view Tools() {
   <div class="tools">
     if current.stage.is_humming() {
-      <button class="sweep" on.click={ear.sweep()}><Icon name={icons.ear}/>"Sweep"</button>
+      <Sweep/>
       <button disabled={current.to_compare is none} on.click={current.compare()}>
         <Icon name={icons.scale}/>
         if current.to_compare is some(bid) { "Compare {bid.label()}" } else { "Compare" }
@@ -57,8 +59,29 @@ pub view Tools() {
       <Hush/>
     } else if current.stage == :singing {
       <button class="skip" on.click={current.end_singing()}>"Skip the singing"</button>
+    } else {
+      <button class="replay" aria-pressed={current.is_replaying} on.click={current.toggle_replay()}>
+        <Icon name={icons.rotate_ccw}/>
+        "Listen again"
+      </button>
+      <button
+        aria-pressed={current.replay == :unmasked}
+        disabled={not current.is_replaying}
+        on.click={current.toggle_gear()}
+      >
+        <Icon name={icons.cog}/>
+        "Stop the gear"
+      </button>
+      <Sweep/>
     }
   </div>
+}
+
+view Sweep() {
+  <button class="sweep" disabled={not current.has_hum} on.click={ear.sweep()}>
+    <Icon name={icons.ear}/>
+    "Sweep"
+  </button>
 }
 
 view Hush() {

@@ -7,7 +7,10 @@ import ../settings
 var strengths: List<F64> = []
 
 task watch_the_sound {
-  run while settings.shows_picture and current.stage.is_humming()
+  run while settings.shows_picture and (current.stage.is_humming() or current.is_replaying)
+
+  // The flames of a deal that you've listened to again mustn't linger into the next.
+  restart on current.is_replaying
 
   @strengths = []
   var picture = Picture()

@@ -1,22 +1,15 @@
 import test_tabs { BrowserTab, css, wait }
-import ../playing { FakeSpeaker, make_claim, purses, start_ride, wait_for_verdict }
+import ../playing { FakeSpeaker, flame_heights, make_claim, purses, start_ride, wait_for_verdict }
 import ../speaker { Speaker }
 
 with test_tabs, Speaker = FakeSpeaker {}
-
-fn heights(tab: BrowserTab) -> List<F64> {
-  Pitch.all.map(pitch => {
-    height = tab.attribute(css(".pitch-{pitch.name} .halo"), "ry") else panic("there's no flame")
-    height.to_float() else panic("a height is a number")
-  })
-}
 
 fn average_heights(tab: BrowserTab) -> List<F64> {
   var average = List.filled(5, 0.0)
   wait(1s)
   for _ in 0..20 {
     wait(200ms)
-    for i, height in heights(tab) { average[i] += height / 20.0 }
+    for i, height in flame_heights(tab) { average[i] += height / 20.0 }
   }
 
   average
@@ -44,9 +37,9 @@ test "the flames follow the hum roughly, flicker, and never settle on the exact 
   errors = Pitch.all.map(pitch => (seen[Int(pitch)] - F64(Speaker.scene.hum.on(pitch))).abs())
   expect 0.5 < errors.sum() < 4.0
 
-  before = heights(tab)
+  before = flame_heights(tab)
   wait(300ms)
-  expect heights(tab) != before
+  expect flame_heights(tab) != before
 }
 
 test "the flames sink by about your two cards while you hush" {
@@ -76,7 +69,7 @@ test "an imagined claim stands exactly as tall as its rung" {
   tab.click("5 Copper")
   tab.click("Compare 5 Copper")
   wait(900ms)
-  expect heights(tab).map(height => height.round()) == [0.0, 0.0, 5.0, 0.0, 0.0]
+  expect flame_heights(tab).map(height => height.round()) == [0.0, 0.0, 5.0, 0.0, 0.0]
 }
 
 test "hushing again in the same round costs another penny, and shows nothing new" {
