@@ -1,5 +1,5 @@
-import test_tabs { BrowserTab, becomes_true, css, open_tab, wait }
-import ./playing { FakeSpeaker, comes_round, narration, start_ride, wait_for_verdict }
+import test_tabs { becomes_true, css, open_tab, wait }
+import ./playing { FakeSpeaker, has_useful_focus, start_ride }
 import ./speaker { Speaker }
 
 with test_tabs, Speaker = FakeSpeaker {}
@@ -53,7 +53,10 @@ table Deed | key: Str {
   right    | "right"
   raise    | "r"
   doubt    | "x"
+  answer   | "a"
   hush     | "h"
+  replay   | "l"
+  gear     | "g"
   next     | "n"
   press    | "enter"
 }
@@ -63,16 +66,15 @@ data Step { button: u8?, deed: Deed, seconds: Seconds }
 type Seconds = Int where 0 <= it <= 4
 type Steps = List<Step> where it.size <= 8
 
-fn has_useful_focus(tab: BrowserTab) -> Bool {
-  tab.count(css(":is(button:enabled, input, select, h2):focus")) == 1
-}
-
-test "whatever you press, and whatever the rivals do, a control has the focus" (steps: Steps) {
+test "whatever you press, and whatever the rivals do, a control has the focus" (
+  is_practice: Bool,
+  steps: Steps,
+) {
   set_time_limit(120s)
   tab = open_tab("/")
-  tab.press("enter")
+  tab.press_in(if is_practice { "Practise" } else { "Start the ride" }, "enter")
   for step in steps {
-    buttons = tab.texts(css(".tools button:enabled, .moves button:enabled"))
+    buttons = tab.texts(css(":is(.tools, .moves, .start) button:enabled"))
     if step.button is some(number) { tab.focus(buttons[Int(number) % buttons.size]) }
     tab.press(step.deed.key)
     expect has_useful_focus(tab)

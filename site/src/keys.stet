@@ -24,8 +24,8 @@ pub type Key =
 
 // This is live, and not a const, since the claim in app.stet gets stuck on a constant of shortcuts.
 pub live commands: List<Command<Key>> = [
-  Command { id: :pick(0, 1), keys: "up", label: "Pick more cards" },
-  Command { id: :pick(0, -1), keys: "down", label: "Pick fewer cards" },
+  Command { id: :pick(0, 1), keys: "up", label: "Pick or guess more cards" },
+  Command { id: :pick(0, -1), keys: "down", label: "Pick or guess fewer cards" },
   Command { id: :pick(-1, 0), keys: "left", label: "Pick a lower pitch" },
   Command { id: :pick(1, 0), keys: "right", label: "Pick a higher pitch" },
   Command { id: :raise, keys: "r", label: "Raise to the claim you picked" },

@@ -1,7 +1,7 @@
-import test_tabs { becomes_true, open_tab, role, wait }
+import test_tabs { BrowserTab, becomes_true, css, open_tab, role, wait }
 import ./playing {
-  FakeSpeaker, hearing, make_claim, narration, purses, ride_to_second_turn, start_ride,
-  wait_for_verdict,
+  FakeSpeaker, has_useful_focus, hearing, make_claim, narration, purses, ride_to_second_turn,
+  start_ride, wait_for_verdict,
 }
 import ./speaker { Speaker }
 
@@ -82,4 +82,54 @@ test "the rivals wait while the rules are open, and the keys don't play behind t
   tab.press("escape")
   expect narration(tab) == "You claim 8 Gold. Over to Bryn." and purses(tab)[0] == "20"
   wait_for_verdict(tab)
+}
+
+test "How to play explains practice, listening again, the tallies and what a hush is for" {
+  tab = open_tab("/")
+  tab.click("How to play")
+  for words in ["Practise", "Answer", "Listen again", "Stop the gear", "My ear", "fewer voices"] {
+    expect tab.has_text(css(".help .parts"), words)
+  }
+
+  for words in ["Answer", "Listen again", "the gear"] { expect tab.has_text(css(".keys"), words) }
+}
+
+fn tab_to(tab: BrowserTab, target: Str) {
+  for _ in 0..30 {
+    if tab.is_focused(target) { return }
+    tab.press("tab")
+  }
+
+  panic("the Tab key never reaches {target}")
+}
+
+fn press_by_keys(tab: BrowserTab, target: Str) {
+  tab_to(tab, target)
+  tab.press("enter")
+  expect has_useful_focus(tab)
+}
+
+test "a whole practice can be played with Tab, Enter and the arrows, and never loses the focus" {
+  set_time_limit(180s)
+  tab = open_tab("/")
+  tab_to(tab, "Level to practise")
+  tab.press("down")
+  press_by_keys(tab, "Practise")
+  for deal in 1..=5 {
+    expect tab.texts(css(".depth p")) == ["Black Vein Practice · deal {deal} of 5"]
+    tab.press("up")
+    expect tab.is_visible("4 of 12 cards")
+    for target in ["Hush", "Answer", "Skip the singing", "Listen again", "Stop the gear"] {
+      press_by_keys(tab, target)
+    }
+
+    expect Speaker.scene.hum.voices.sum() == 12 and Speaker.scene.gear.din == 0.0
+    press_by_keys(tab, if deal < 5 { "Next deal" } else { "Standings" })
+  }
+
+  for target in ["Clear the tallies", "Keep them", "Practise again", "Leave", "My ear", "Close"] {
+    press_by_keys(tab, target)
+  }
+
+  expect tab.is_visible("Start the ride")
 }

@@ -94,3 +94,7 @@ pub fn flame_heights(tab: BrowserTab) -> List<F64> {
     height.to_float() else panic("a height is a number")
   })
 }
+
+pub fn has_useful_focus(tab: BrowserTab) -> Bool {
+  tab.count(css(":is(button:enabled, input, select, h2):focus")) == 1
+}

@@ -5,6 +5,6 @@
 .help p { margin: 0 0 0.6em; color: #cfc7ba; }
 .help b { color: white; }
 
-.parts { display: grid; grid-template-columns: repeat(auto-fit, minmax(16rem, 1fr)); gap: 0 2.5rem; }
+.parts { display: grid; grid-template-columns: repeat(auto-fit, minmax(min(18rem, 100%), 1fr)); gap: 0 2.5rem; }
 .keys { display: block; columns: 2; column-gap: 2.5rem; }
 .keys :global(div) { break-inside: avoid; padding-block: 0.2em; }

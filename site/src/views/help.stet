@@ -16,7 +16,7 @@ pub view Help() {
         <h2 id="help-title">"How to play"</h2>
         <button autofocus on.click={game.pause(false)}>"Close"</button>
       </header>
-      <div class="parts"><Rules/><Listening/></div>
+      <div class="parts"><Rules/><Listening/><Practising/><Learning/></div>
       <section class="wide-only">
         <h3>"Keys"</h3>
         <shortcuts.Sheet class="keys" commands={keys.commands}/>
@@ -58,10 +58,47 @@ view Listening() {
     <p><b>"Compare"</b>" goes back and forth between an exact claim and the real hum."</p>
     <p>
       <b>"Hush"</b>
-      " takes your own cards out of the hum for six seconds. Its penny goes to whoever wins the showdown."
+      " takes your own cards out of the hum for six seconds. "
+      "You know your own cards, so that leaves fewer voices to misjudge. "
+      "Its penny goes to whoever wins the showdown."
     </p>
     <p>
       "The "<b>"picture"</b>" is measured from the same sound, and is no surer than a good ear."
+    </p>
+  </section>
+}
+
+view Practising() {
+  <section>
+    <h3>"Practice"</h3>
+    <p>
+      <b>"Practise"</b>
+      " on any level, from the first screen or the surface. There are five deals, with no claims or pennies, and a hush is free."
+    </p>
+    <p>
+      "Press a number on each ladder to guess how many of that pitch the four hands hold, counting your own. "
+      "The guesses needn't add up, and Compare uses the one that you last set."
+    </p>
+    <p>
+      <b>"Answer"</b>
+      " is final. Your misses are how far out your five guesses are, added up. The rivals guess too, and the fewest misses wins."
+    </p>
+  </section>
+}
+
+view Learning() {
+  <section>
+    <h3>"Training your ear"</h3>
+    <p>
+      <b>"Listen again"</b>
+      " turns the hum back on, for free, after a verdict or a deal's result. "
+      "Lean and sweep as usual, or press any number to hear that many clean voices."
+    </p>
+    <p><b>"Stop the gear"</b>" then lets you hear the same cards with no masking or grinding."</p>
+    <p>
+      <b>"My ear"</b>
+      " tallies your guesses in practice as exact, too high or too low. "
+      "A deal goes under “With the picture” if that was on at any time before you answered, and otherwise under “By ear”."
     </p>
   </section>
 }
