@@ -49,7 +49,7 @@ body { background: var(--night); color: var(--chalk); }
   .top { gap: 0; }
   .top h1 { font-size: 1.1rem; }
 
-  .ride { grid-template: max(34rem, 60dvh) auto / minmax(0, 1fr); gap: 16px; }
+  .ride { grid-template: max(37rem, 60dvh) auto / minmax(0, 1fr); gap: 16px; }
   .panel { gap: 6px; min-height: 25rem; }
 
   .page.playing { height: 100dvh; min-height: 39rem; }
@@ -59,9 +59,13 @@ body { background: var(--night); color: var(--chalk); }
 
 /* A phone that's on its side has the cage, the board and the buttons in a row. */
 @media (orientation: landscape) and (max-height: 607px) {
-  .page.playing { gap: 2px; height: 100dvh; min-height: 20rem; padding: 0 10px 8px; }
-  .playing .top { gap: 0 12px; }
-  .playing .top h1 { font-size: 1.1rem; }
+  .page:is(.playing, .over) { gap: 2px; height: 100dvh; min-height: 20rem; padding: 0 10px 8px; }
+  :is(.playing, .over) .top { gap: 0 12px; }
+  :is(.playing, .over) .top h1 { font-size: 1.1rem; }
+
+  /* The standings and their buttons stay in view, while the tables beside them scroll. */
+  .over .ride { grid-template: minmax(0, 1fr) / minmax(0, 4fr) minmax(0, 3fr); gap: 10px; }
+  .over .ride > :last-child { display: block; overflow-y: auto; }
 
   .playing .ride { grid-template: minmax(0, 1fr) / minmax(0, 5fr) minmax(0, 6fr); gap: 10px; }
   .playing .panel { display: grid; grid-template: auto auto minmax(0, 1fr) / minmax(0, 1fr) 9rem; gap: 4px 8px; }
@@ -69,7 +73,8 @@ body { background: var(--night); color: var(--chalk); }
   .playing .board { grid-row: 2 / 4; }
 }
 
-/* The narrowest of those has no room for the title. */
+/* The narrowest of those has no room for the title, or for wide buttons. */
 @media (orientation: landscape) and (max-height: 607px) and (max-width: 800px) {
-  .playing .top h1 { position: absolute; clip-path: inset(50%); }
+  :is(.playing, .over) .top h1 { position: absolute; clip-path: inset(50%); }
+  .playing .panel { grid-template-columns: minmax(0, 1fr) 6.5rem; }
 }

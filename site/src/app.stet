@@ -47,6 +47,7 @@ view Page() {
   <div
     class="page dark"
     class.playing={current.has_started and not current.is_over}
+    class.over={current.is_over}
     role="presentation"
     on.click={Speaker.wake()}
     on.keydown={

@@ -59,6 +59,16 @@ fn expect_to_fit_phone(tab: BrowserTab, height: Int) {
   expect not tab.overflows_horizontally(css(".tools button, .moves button, .foot, .depth"))
 }
 
+fn expect_results_in_view(tab: BrowserTab, height: Int) {
+  expect not tab.overflows_horizontally(css("html"))
+  cage = tab.bounding_box(css(".cage"))
+  for box in tab.bounding_boxes(css(".results :is(h2, li, button, select)")) {
+    expect box.y >= max(cage.y, 0.0)
+      and box.y + box.height <= min(cage.y + cage.height, F64(height))
+    expect box.x >= cage.x and box.x + box.width <= cage.x + cage.width
+  }
+}
+
 test "the top level of a ride fits a phone, either way up" {
   set_time_limit(180s)
   (width, height) = each((375, 667), (844, 390))
@@ -74,6 +84,10 @@ test "the top level of a ride fits a phone, either way up" {
   wait_for_verdict(tab)
   wait(1s)
   expect_to_fit_phone(tab, height)
+  for key in ["l", "g", "3"] { tab.press(key) }
+  expect_to_fit_phone(tab, height)
+  tab.click("Ride on")
+  expect_results_in_view(tab, height)
 }
 
 test "the top level of a practice fits a phone, either way up, and a low window" {
@@ -92,4 +106,13 @@ test "the top level of a practice fits a phone, either way up, and a low window"
   wait(1s)
   expect_to_fit_phone(tab, height)
   expect not tab.overflows_horizontally(css(".scorecard"))
+  for key in ["l", "g", "3"] { tab.press(key) }
+  expect_to_fit_phone(tab, height)
+
+  for _ in 0..4 {
+    for key in ["n", "a", "n"] { tab.press(key) }
+  }
+
+  tab.click("Standings")
+  expect_results_in_view(tab, height)
 }

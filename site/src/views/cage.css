@@ -147,6 +147,6 @@
 }
 
 /* A scorecard leaves a small phone no room for the portraits. */
-@media (max-width: 760px) and (max-height: 740px) {
+@media (orientation: portrait) and (max-height: 740px) {
   .cage:has(:global(.scorecard)) .bust { visibility: hidden; }
 }

@@ -46,7 +46,7 @@
 /* A practice's scorecard needs the room. An upright phone has none for what it repeats. */
 .narrator:has(.score) { min-height: 2em; }
 
-@media (max-width: 760px) and (max-height: 740px) {
+@media (orientation: portrait) and (max-height: 740px) {
   .narrator:has(.score) { position: absolute; clip-path: inset(50%); }
 }
 

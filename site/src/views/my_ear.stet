@@ -63,7 +63,7 @@ view TallyTable(title: Str, tally: [Tally; 5]) {
     if tally.all(it => it == Tally {}) {
       <p class="muted">"No answers yet."</p>
     } else {
-      <data_table.Table table={@table} label={title} cards={false}/>
+      <data_table.Table class="flush" table={@table} label={title} cards={false}/>
     }
   </div>
 }

@@ -9,7 +9,7 @@
   padding: 0 !important;
   border: 0;
   color: var(--chalk);
-  font-size: clamp(0.75rem, 2.6cqh, 1rem);
+  font-size: min(clamp(0.75rem, 2.6cqh, 1rem), 3.3cqw);
   line-height: clamp(1.05rem, 3.4cqh, 1.6rem);
   text-align: center;
   white-space: nowrap;

@@ -10,9 +10,16 @@
 
 .logbook { display: flex; flex-direction: column; justify-content: center; gap: 1rem; min-width: 0; }
 .logbook h2 { margin: 0; font: italic 1.25rem var(--font-heading); text-align: center; }
+.flush { margin-inline: 0; }
 .logbook :global(:is(td, th)) { padding-inline: 0.5em; white-space: nowrap; }
 
 .record { display: flex; justify-content: space-evenly; margin: 0; text-align: center; }
 .record div { display: block; }
 .record dt { color: var(--faint); font-size: 0.85rem; }
 .record dd { margin: 0; color: var(--lamp); font: 1.8rem var(--font-heading); }
+
+@media (orientation: landscape) and (max-height: 607px) {
+  .results { gap: 0.5rem; padding: 0.3rem 0.5rem 0; }
+  .standings li { padding: 0.15em 0; }
+  .standings b { font-size: 1.1rem; }
+}

@@ -79,7 +79,7 @@ pub view Logbook() {
 
   <section class="logbook" aria-label="The ride">
     <h2>"The nine showdowns"</h2>
-    <data_table.Table table={@table} label="Showdowns" cards={false}/>
+    <data_table.Table class="flush" table={@table} label="Showdowns" cards={false}/>
     <dl class="record">
       <div><dt>"Rides"</dt><dd>{record.so_far.rides}</dd></div>
       <div><dt>"Wins"</dt><dd>{record.so_far.wins}</dd></div>

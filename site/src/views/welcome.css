@@ -11,7 +11,6 @@
 .practice-start select { width: auto; }
 
 @media (max-width: 480px) {
-  .practice-start select { flex: 1; width: 9rem; min-width: 0; text-overflow: ellipsis; }
-  .practice-start { flex-wrap: nowrap; width: 100%; }
-  .practice-start :global(button) { flex: none; }
+  .practice-start { display: grid; grid-template-columns: 1fr 1fr; }
+  .practice-start select { grid-column: 1 / 3; }
 }
