@@ -16,9 +16,12 @@ limits site
   only site/src/game may use site/src/rivals.next_move
   only site/src/practice may use site/src/rivals.guess
 
-  // Only the game can play a round on, so nothing else can try a challenge or an answer on a copy of it.
+  // Only these can play a deal on, so nothing else can try a challenge or an answer on a copy of it.
   only site/src/ride may use site/src/round.Round.play
   only site/src/game may use site/src/ride.Ride.play
   only site/src/training may use site/src/practice.Practice.answer
+
+  // Nothing but a ride goes in your record of rides.
+  only site/src/game may use site/src/record.add
 
 ui site/

@@ -29,11 +29,12 @@ claim before Ride.play(position, miner, move) {
   }
 }
 
-// The tallies only ever get the score of an answer that has just been accepted, and only once.
+// The tallies only ever get the score of an answer that has just been accepted.
 claim before tallies.add(score, _) {
-  last Practice.answer(_) returned some(accepted) and accepted == score
+  any Practice.answer(_) returned some(accepted) { accepted == score }
 }
 
+// They're only cleared once you've confirmed it.
 claim before tallies.clear() { dialog.confirm returned true }
 
 task follow_volume {

@@ -135,13 +135,18 @@ fn prefers_challenge(senses: Senses, last: Bid, raise: Bid, temper: Temper) -> B
 // How many cards of each pitch a rival guesses that there are, in a practice.
 pub fn guess(cards: [Card], gear: Gear, miner: Miner, crew: Crew) -> Chord {
   proved require fits_pack(cards)
+  claim never panics
 
   // Nobody guesses fewer than they hold.
   claim every pitch: Pitch {
     result.on(pitch) >= cards.count(card => card.holder == miner and card.pitch == pitch)
   }
 
-  // They listen with their own ear.
+  // They listen with their own ear, and guess what seems likeliest.
+  claim every pitch: Pitch {
+    result.on(pitch) == sense(cards, gear, miner, ear_error_of(miner, crew)).likeliest(pitch)
+  }
+
   claim before sense(_, _, listener, ear_error) {
     listener == miner and ear_error == ear_error_of(miner, crew)
   }
