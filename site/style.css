@@ -52,8 +52,8 @@ body { background: var(--night); color: var(--chalk); }
   .ride { grid-template: max(37rem, 60dvh) auto / minmax(0, 1fr); gap: 16px; }
   .panel { gap: 6px; min-height: 25rem; }
 
-  .page.playing { height: 100dvh; min-height: 39rem; }
-  .playing .ride { grid-template-rows: minmax(14rem, 4fr) minmax(min-content, 5fr); gap: 4px; }
+  .page.playing { height: 100dvh; min-height: 38rem; }
+  .playing .ride { grid-template-rows: minmax(14rem, 2fr) minmax(min-content, 3fr); gap: 4px; }
   .playing .panel { min-height: auto; }
 }
 

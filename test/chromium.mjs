@@ -95,6 +95,13 @@ function takeOver(seed) {
       await drawn();
     },
 
+    async chooseLevel(level) {
+      await until(() => player.find("select"));
+      player.find("select").selectedIndex = level - 1;
+      player.find("select").dispatchEvent(new Event("change", { bubbles: true }));
+      await drawn();
+    },
+
     // Moves the clock on to the page's next timer.
     async tick() {
       const [timer] = [...timers.values()].sort((a, b) => a.due - b.due);
@@ -143,7 +150,7 @@ function listen() {
 }
 
 // Gives `script` a function that opens the site with empty storage, runs `play` there, and returns
-// its result. `prelude` is code that runs before the page's own.
+// its result. `prelude` is code that runs before the page's own, and `phone` is a screen's size.
 export async function withChromium(script) {
   const program = findChromium();
   if (!program) return writeFileSync(process.env.SKIP_FILE, "Chromium isn't on the PATH.");
@@ -162,11 +169,16 @@ export async function withChromium(script) {
   const closed = new Promise((done) => chromium.on("close", done));
   const send = connect(chromium);
 
-  async function visit(play, { seed, host = "127.0.0.1", prelude = "" }) {
+  async function visit(play, { seed, host = "127.0.0.1", prelude = "", phone }) {
     const { browserContextId } = await send("Target.createBrowserContext");
     const { targetId } = await send("Target.createTarget", { url: "about:blank", browserContextId });
     const { sessionId } = await send("Target.attachToTarget", { targetId, flatten: true });
     await send("Page.enable", {}, sessionId);
+    if (phone) {
+      await send("Emulation.setDeviceMetricsOverride", { ...phone, deviceScaleFactor: 1, mobile: true }, sessionId);
+      await send("Emulation.setTouchEmulationEnabled", { enabled: true }, sessionId);
+    }
+
     const source = `(${takeOver})(${seed}); player.listen = ${listen}; ${prelude}`;
     await send("Page.addScriptToEvaluateOnNewDocument", { source }, sessionId);
     await send("Page.navigate", { url: `http://${host}:${server.address().port}/` }, sessionId);

@@ -17,6 +17,17 @@ async function playByPicture({ find, press, texts, tickUntil, until }) {
   return { flames, alerts: texts("[role=alert]"), hasVolume: !!find(".volume"), said: texts(".narrator p") };
 }
 
+// This runs in the page. It returns the whole page's size, before and after the singing.
+async function measurePractice({ chooseLevel, find, press, until }) {
+  const size = () => ({ width: find("html").scrollWidth, height: find("html").scrollHeight });
+  await chooseLevel(9);
+  await press("Practise");
+  await until(() => find(".warning"));
+  const before = size();
+  for (const label of ["Answer", "Skip the singing"]) await press(label);
+  return [before, size()];
+}
+
 const browsers = {
   "on a site with no https": { host: insecureHost },
   "with no Web Audio": { prelude: "delete window.AudioContext" },
@@ -35,5 +46,10 @@ await withChromium(async (visit) => {
     assert.equal(flames.length, 5);
     assert(flames[0] > flames[4] && flames[4] > flames[1], "the flames should follow the cards");
     assert.deepEqual(said, ["There are 2 Gold, so the claim of 8 falls.", "You pay Bryn 3 pence."]);
+  }
+
+  for (const phone of [{ width: 375, height: 667 }, { width: 844, height: 390 }]) {
+    const sizes = await visit(measurePractice, { seed: 2713, host: insecureHost, phone });
+    assert.deepEqual(sizes, [phone, phone], "the notice shouldn't make a phone scroll");
   }
 });

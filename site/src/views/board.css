@@ -94,6 +94,6 @@
 
 @media (max-width: 760px), (orientation: landscape) and (max-height: 607px) {
   .ladder { gap: 4px; }
-  .rung { min-height: 1.4rem; font-size: 1rem; line-height: 1; }
+  .rung { min-height: 1.2rem; font-size: 1rem; line-height: 1; }
   .foot { min-height: 2.3rem; padding: 0.15em 0; font-size: 0.8rem; }
 }

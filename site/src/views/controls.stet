@@ -90,8 +90,7 @@ view Hush() {
   <button class="hush" disabled={not @can_hush} on.click={current.hush()}>
     if current.stage == :hushed { <TimeLeft/> }
     <Icon name={icons.mic_off}/>
-    "Hush "
-    if not training.is_on { <small>{narration.pence(hush_price)}</small> }
+    if training.is_on { "Hush" } else { "Hush " <small>{narration.pence(hush_price)}</small> }
   </button>
 }
 

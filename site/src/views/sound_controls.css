@@ -7,3 +7,8 @@
   .sound-controls { gap: 8px; font-size: 0.8rem; }
   .volume input { width: 3.2rem; }
 }
+
+/* On one line, the notice would push the help button onto a row of its own. */
+@media (max-width: 480px) {
+  .sound-controls p { width: 5.2rem; font-size: 0.68rem; line-height: 1.15; }
+}
