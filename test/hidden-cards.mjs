@@ -1,6 +1,7 @@
 #!/usr/bin/env node
-// Plays the same round on several deals that differ only in what's hidden from you. Until the first
-// card is sung, the whole document has to be the same in all of them, and change at the same times.
+// Plays the same round, and the same practice, on several deals that differ only in what's hidden
+// from you. Until the first card is sung, the whole document has to be the same in all of them, and
+// change at the same times.
 import assert from "node:assert";
 import { withChromium } from "./chromium.mjs";
 
@@ -27,6 +28,17 @@ async function watchRound({ find, press, texts, tick, tickUntil }) {
   };
   const hearsWholeHum = () => texts(".hearing")[0] === "You hear the whole hum";
 
+  if (isPractice) {
+    await pressEach("Practise");
+    await watchUntil(hearsWholeHum);
+    await pressEach("Lean toward Iron", "Lean toward Iron", "Hush", "3 Silver", "4 Gold", "Compare 4 Gold");
+    await watchUntil(hearsWholeHum);
+    await pressEach("Answer");
+    await watchUntil(() => find(".sounding"));
+    await tickUntil(() => find(".score"));
+    return { looks, cards: texts(".rival .face").join(" "), verdict: texts(".score")[0] };
+  }
+
   await pressEach("Start the ride");
   await watchUntil(hearsWholeHum);
   await pressEach("Lean toward Iron", "Hush 1 penny", "3 Silver", "1 Coal", "Claim 1 Coal");
@@ -43,9 +55,10 @@ async function watchRound({ find, press, texts, tick, tickUntil }) {
   return { looks, cards: texts(".rival .face").join(" "), verdict: texts(".narrator p")[0] };
 }
 
-await withChromium(async (visit) => {
+// With the same dice, a practice on the first level has the same cards as a ride's first round.
+async function compareDeals(visit, isPractice) {
   const rounds = [];
-  for (const seed of lookalikeSeeds) rounds.push(await visit(watchRound, { seed }));
+  for (const seed of lookalikeSeeds) rounds.push(await visit(watchRound, { seed, prelude: `isPractice = ${isPractice}` }));
 
   const tags = (round) => round.looks.flatMap((look) => look.split(/(?=<)/));
   const first = tags(rounds[0]);
@@ -57,5 +70,11 @@ await withChromium(async (visit) => {
 
   // The comparison would show nothing if the dice weren't loaded, and the deals were all the same.
   assert.equal(new Set(rounds.map((round) => round.cards)).size, rounds.length);
-  for (const ending of ["stands.", "falls."]) assert(rounds.some((round) => round.verdict.endsWith(ending)));
+  return rounds.map((round) => round.verdict);
+}
+
+await withChromium(async (visit) => {
+  const verdicts = await compareDeals(visit, false);
+  for (const ending of ["stands.", "falls."]) assert(verdicts.some((verdict) => verdict.endsWith(ending)));
+  assert(new Set(await compareDeals(visit, true)).size > 1, "the same answer should score differently");
 });

@@ -88,6 +88,23 @@ async function playAndRecord({ find, listen, press, texts, tick, tickUntil, unti
   return { ...heard, hands, alerts: texts("[role=alert]") };
 }
 
+// This runs in the page. It answers a deal on the top level, and records the `parts` that it's asked for.
+async function practiseAndRecord({ chooseLevel, listen, press, texts, tickUntil, until }) {
+  const { left, isSound, record } = listen();
+  const heard = {};
+  await chooseLevel(9);
+  await press("Practise");
+  document.body.style.display = "none";
+  await until(() => left.some(isSound));
+  await tickUntil(() => texts(".hearing")[0] === "You hear the whole hum");
+  if (parts.includes("hum")) heard.hum = await record(6.2);
+  for (const label of ["Answer", "Skip the singing", "Listen again"]) await press(label);
+  if (parts.includes("again")) heard.again = await record(6.2);
+  await press("Stop the gear");
+  if (parts.includes("stopped")) heard.stopped = await record(6.2);
+  return { ...heard, cards: texts(".face") };
+}
+
 // The height of the sine wave at this frequency, by a Fourier sum.
 function heightAt(samples, rate, frequency) {
   let [x, y] = [0, 0];
@@ -153,4 +170,10 @@ await withChromium(async (visit) => {
   checkHum("The hum after that hush", fifth.hum, 0.56, inPlay(fifth));
   checkHum("The top level", top.hum, 0.64, inPlay(top));
   checkSinging(singing);
+
+  const practise = (part) => visit(practiseAndRecord, { seed, prelude: `parts = ["${part}"]` });
+  const [guessing, again, stopped] = await Promise.all(["hum", "again", "stopped"].map(practise));
+  checkHum("A practice on the top level", guessing.hum, 0.64, guessing.cards);
+  checkHum("That deal again", again.again, 0.64, again.cards);
+  checkHum("That deal with the gear stopped", stopped.stopped, 0, stopped.cards);
 });
