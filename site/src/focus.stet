@@ -21,6 +21,7 @@ task keep_focus {
   restart on current.has_started,
     current.stage,
     current.replay,
+    current.to_compare,
     game.last_bid,
     game.choice,
     game.is_paused,
