@@ -24,7 +24,8 @@ Everyone starts with 20 pence, and the fullest purse after nine rounds wins.
 
 - **Lean** toward a pitch by pressing its name, or **sweep** through all five.
 - **Compare** goes back and forth between an exact claim, as you imagine it, and the real hum.
-- **Hush** costs a penny, and takes your own cards out of the hum for six seconds in sight.
+- **Hush** costs a penny, and takes your own cards out of the hum for six seconds in sight. You know
+  those already, and fewer voices are left to misjudge.
 - **Picture** shows a flame for each pitch. It's fooled by the gear, just as you are.
 
 The first screen lets you hear what each count sounds like, and "How to play" lists the keys.
@@ -56,7 +57,7 @@ Where the brief was silent, these have been decided:
 - The rivals shuffle round at each level. They wait while you sweep, compare, hush or read the rules.
 - While the tab is hidden, the sound is off, no rival moves, no card is sung, no verdict is given and
   a hush's time doesn't run. Each goes on from where it was when you come back. A sweep, a comparison
-  or a sound that had already begun simply runs out.
+  or a sound that had already begun simply runs out, and isn't replayed.
 - The game goes on if the sound is lost in sight, as in a phone call. What's missed isn't played later.
 - The picture matches the sharpest rival, whichever crew you choose.
 - In a hush the flames stay lit, and are about as sure as the sharpest rival's ear would be on the
@@ -64,22 +65,26 @@ Where the brief was silent, these have been decided:
 - With no gear, equal counts have the same A-weighted strength, overtones included, to within a tenth.
   The balance was set by that calculation, and not by ear.
 - A new hum cuts short any chime that's still ringing.
-- A ride keeps the crew that was chosen when it started. A choice in another tab applies to the next.
-- Your settings and your record are kept in the browser. A reload gives up the ride that's under way.
+- A ride or a practice keeps the crew that it started with. A choice in another tab applies to the next.
+- Your settings, your record and your tallies are kept in the browser, each by itself. A reload gives
+  up the ride that's under way.
 - Leaving a practice goes back to the screen that it was started from, and a reload to the first screen.
 - The picture is one setting for all tabs, so turning it on in another tab counts for this tab's deal.
 - The gear runs again each time that you start to listen again. There's no Compare then, since any
   number can be pressed.
 - Damaged tallies start again from nothing.
-- A round, or a deal of practice, fits a phone either way up. The other screens may scroll.
-- When the control that has the focus goes or is disabled, the focus moves to what you'd use next.
+- A ride and a practice fit a phone either way up, and so do their standings. The first screen, the
+  logbook and the tallies may scroll.
+- When the control that has the focus goes or is disabled, the focus moves to the board on your turn,
+  and otherwise to Sweep, Skip the singing or Listen again. It never moves by itself to a claim's,
+  a challenge's, an answer's or a hush's button, and holding Enter presses only once.
 
 ## The rules that it keeps
 
 | Rule | Proved, for any cards | Only tested |
 |-|-|-|
 | The deal comes from the pack | Every hand has its level's size, and there are never more than eight cards of a pitch. | That the shuffle is fair. |
-| The hum is exactly the cards in play | The hum that's worked out for the synthesizer has one voice for each card, less just your own while you hush, and none at a showdown. It leans only where you do. The synthesizer switches on exactly the voices that it's given. A claim that you imagine doesn't depend on the cards. | That the page sends that hum, however your listening and the rivals' turns overlap, that every count from none to eight can be read back from the samples, and that no knock, chime or sung card adds to one. |
+| The hum is exactly the cards in play | The hum that's worked out for the synthesizer has one voice for each card, less just your own while you hush, and none at a showdown unless you ask to listen again. That holds in a practice too. It leans only where you do. The synthesizer switches on exactly the voices that it's given. A claim that you imagine doesn't depend on the cards. | That the page sends that hum, however your listening and the rivals' turns overlap, that every count from none to eight can be read back from the samples, and that no knock, chime or sung card adds to one. |
 | With no gear, more voices are stronger than fewer | Nothing. | That through an A filter, each count is equally strong on all five pitches, within a tenth, and stronger than any lower count. That the loudest hums don't clip under the cues, since their highest peaks are eased. |
 | Claims rise | A move is accepted if and only if it's that miner's turn in an open round, and it beats the last claim or challenges one. A refused move changes nothing, and no move changes a card. | That the board offers the right claims. |
 | Challenges are settled by exact counts | The count is of all four hands, and the claimant loses if and only if it's below their claim. | That the page shows that count and that verdict. |
@@ -88,12 +93,18 @@ Where the brief was silent, these have been decided:
 | Pennies are neither made nor lost | The purses and the pot always come to 80, and nobody is in debt. The loser pays the stake or all that they have, and the other two miners' purses don't change. Each miner's gains in the rounds account for their purse. | The logbook and your record. |
 | A ride is nine rounds | You open the first, and everyone has 20 pence. Riding on from a settled round goes up exactly one level, with a new deal and a new masking, and the loser opens. After the ninth it ends the ride, and nothing ends it sooner. Hands, stakes and the gear's noise never fall. A fuller purse has a better place, and equal ones share. | That the page rolls new dice for each deal, that the masking varies, and that the page shows those standings. |
 | Rivals have only their hand and a noisy hum | Given the same dice, a rival's move depends only on the standing claim and what they sense with their own ear. That's the same whoever holds the other cards. The move is always legal, and the page never makes any other move for a rival. | That what they sense is noisy: it's often wrong but unbiased, the gear fools it, and each rival's mistakes are their own. That their odds come true about as often as they say, and that what they hear and the crew you chose change what they do. That changing, clearing or damaging the saved settings during a ride changes none of their moves. That the page takes a rival's first answer, whatever the cards are. |
-| The other hands are hidden | The hand that's worked out for you has just your cards, and there's nothing to sing until a challenge. | That with the picture off, the whole page is the same on seven deals that look alike to you, until the first card is sung. |
-| The game waits for a hidden tab | Nothing. | That whenever you leave, and for however long, all that's shown, hummed and cued is as if you had stayed, so long as no sweep or comparison is under way. |
+| The other hands are hidden | The hand that's worked out for you has just your cards, and there's nothing to sing until a challenge or an answer. | That with the picture off, the whole page is the same on seven deals that look alike to you, in a ride and in a practice, until the first card is sung. |
+| The gear stops only when every card is face up | Until a deal is settled, any hum of its cards that's worked out has that deal's own masking, whatever has been asked for. Listening again has exactly the same cards, under the same masking or none. | That a settled deal shows every card, that going on or leaving ends the listening, and that with the gear stopped the flames round to the true counts. |
+| A practice is five deals | Each has its level's hands and gear, with a new deal and a new masking, and nothing ends it before the fifth. Your guesses start at what you hold. One is accepted if and only if it's no less than that, and you haven't answered. The singing has every card once, hand by hand. Fewer misses have a better place, and equal totals share. | That the page shows those guesses, their sum and the standings, and that a hush is free and lasts six seconds in sight. |
+| Each answer is scored once, against the cards that were hummed | A deal accepts just one answer, and its score has your guesses and the exact counts. Only a perfect answer has no misses. The page gives the tallies nothing but an accepted answer's score. Adding a score puts one more under the right heading for each pitch, in just one tally. They're only cleared once you've confirmed. | How many misses a wrong answer has. That the page adds each score once, at once and to the right tally, that two tabs both add, and that clearing or damage loses nothing else. |
+| A rival guesses from their hand and a noisy hum | They guess the count that has the most weight by what they sense, or the lower of two that tie, and never fewer than they hold. That's the same whatever you guess, whether or not you hush, and whoever holds the other cards. | That those weights agree with their odds on claims, and that a sharper crew misses less, but still misses. |
+| Training never changes a ride | Nothing. The compiler lets only game.stet change the ride or add to your record. | That a whole ride is shown, hummed and cued the same if you listen again after every verdict, and that a practice leaves the surface, the record and the next ride's start as they were. |
+| It fits a phone, and keeps the focus | Nothing. | That the top level of a ride and of a practice fits 844 by 390 and 375 by 667, and that a control has the focus after each of many random keys and waits. |
+| The game waits for a hidden tab | Nothing. | That whenever you leave, and for however long, all that's shown, hummed and cued is as if you had stayed, so long as no sweep or comparison is under way. That a practice's hush and singing wait too. |
 | The picture is just as uncertain | Nothing. | Its average error is within a fifth of the sharpest rival's, on the whole hum, while you lean and while you hush, at the bottom, middle and top of the shaft. Leaning shows nothing new, and nor do the flames as they light or change. On those three levels, counting by how far a flame sinks is wrong at least four fifths as often as that rival is in the whole hum, and 35 ways to weigh the flames before and during a hush do about as well as that ear would in it, or worse. Apart from its flicker and the wheel's drift, the same voices make the same flame all through a round. |
 
 The proofs are about calls that return, and stop short of what's drawn, the samples' values and the
-page's timing. The one about the page's moves trusts Stet's experimental model of a page. The
+page's timing. Those about the page's moves and tallies trust Stet's experimental model of a page. The
 compiler also holds the page to package.stet, so no view can ask for the hidden cards, the hum or the
 rivals' senses, except that the flames are given the scene to measure. That no other code passes them
 on to a view is only tested.
@@ -103,13 +114,15 @@ scene under the same masking. A bare meter turned out surer than any rival, so i
 mistakes of a good ear. Part of each mistake is different for each number of voices, so it doesn't
 cancel when a hushed flame is compared with a whole one.
 
-Page tests play whole rides, and read back what's shown and what's sent to a fake speaker. Four
+Page tests play whole rides and practices, and read back what's shown and what's sent to a fake speaker. Four
 scripts play the built page in Chromium, with loaded dice and a clock that they step by hand:
 
 - test/real-sound.mjs records the real output of four rides at once. It reads every count back exactly
   on the first, fifth and ninth levels and during a hush, and checks the ninth showdown note by note.
+  It also reads back a practice, as it's guessed, as it's heard again and with the gear stopped.
 - test/hidden-cards.mjs compares the whole document across the deals that look alike.
-- test/no-sound.mjs takes the sound away in three ways, and checks the notice and the picture.
+- test/no-sound.mjs takes the sound away in three ways, and checks the notice and the picture, and
+  that the notice doesn't make a phone scroll.
 - test/held-up-sound.mjs interrupts or delays the sound, and checks what's heard when it comes back.
 
 Their seeds are worked out in site/src/loaded_dice.tests, which fails with the new values if the deal
@@ -120,10 +133,13 @@ calculation and measurement alone, and how a person's ear compares with the riva
 
 | In site/src | |
 |-|-|
-| cards, bids, miners, levels, round, ride | The rules, and their claims |
-| gear, senses, rivals | The masking, what a rival makes of the hum, and how they play |
+| cards, bids, miners, levels, stages, round, ride | The rules of a ride, and their claims |
+| practice, scores, session | The rules of a practice, and what it has in common with a ride |
+| gear, senses, rivals | The masking, what a rival makes of the hum, and how they play and guess |
 | audio/, attention, picture | The synthesizer, what it's asked to play, and the picture's measurements |
-| game, sight, ear, keys, settings, record | The page's state and timing |
+| game, training, current | The ride and the practice that are under way, and the deal that's in front of you |
+| sight, ear, keys, focus | The clock, your attention and the keyboard |
+| settings, record, tallies | What's kept in the browser |
 | speaker, web_audio | The port that all sound goes through, and the browser's side of it |
 | app, views/, narration | What's drawn and said |
 
