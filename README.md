@@ -95,7 +95,7 @@ Where the brief was silent, these have been decided:
 | Rivals have only their hand and a noisy hum | Given the same dice, a rival's move depends only on the standing claim and what they sense with their own ear. That's the same whoever holds the other cards. The move is always legal, and the page never makes any other move for a rival. | That what they sense is noisy: it's often wrong but unbiased, the gear fools it, and each rival's mistakes are their own. That their odds come true about as often as they say, and that what they hear and the crew you chose change what they do. That changing, clearing or damaging the saved settings during a ride changes none of their moves. That the page takes a rival's first answer, whatever the cards are. |
 | The other hands are hidden | The hand that's worked out for you has just your cards, and there's nothing to sing until a challenge or an answer. | That with the picture off, the whole page is the same on seven deals that look alike to you, in a ride and in a practice, until the first card is sung. |
 | The gear stops only when every card is face up | Until a deal is settled, any hum of its cards that's worked out has that deal's own masking, whatever has been asked for. Listening again has exactly the same cards, under the same masking or none. | That a settled deal shows every card, that going on or leaving ends the listening, and that with the gear stopped the flames round to the true counts. |
-| A practice is five deals | Each has its level's hands and gear, with a new deal and a new masking, and nothing ends it before the fifth. Your guesses start at what you hold. One is accepted if and only if it's no less than that, and you haven't answered. The singing has every card once, hand by hand. Fewer misses have a better place, and equal totals share. | That the page shows those guesses, their sum and the standings, and that a hush is free and lasts six seconds in sight. |
+| A practice is five deals | Each has its level's hands and gear, with a new deal and a new masking, and the standings only come after the fifth. Your guesses start at what you hold. One is accepted if and only if it's no less than that, and you haven't answered. The singing has every card once, hand by hand. Fewer misses have a better place, and equal totals share. | That the page shows those guesses, their sum and the standings, and that a hush is free and lasts six seconds in sight. |
 | Each answer is scored once, against the cards that were hummed | A deal accepts just one answer, and its score has your guesses and the exact counts. Only a perfect answer has no misses. The page gives the tallies nothing but an accepted answer's score. Adding a score puts one more under the right heading for each pitch, in just one tally. They're only cleared once you've confirmed. | How many misses a wrong answer has. That the page adds each score once, at once and to the right tally, that two tabs both add, and that clearing or damage loses nothing else. |
 | A rival guesses from their hand and a noisy hum | They guess the count that has the most weight by what they sense, or the lower of two that tie, and never fewer than they hold. That's the same whatever you guess, whether or not you hush, and whoever holds the other cards. | That those weights agree with their odds on claims, and that a sharper crew misses less, but still misses. |
 | Training never changes a ride | Nothing. The compiler lets only game.stet change the ride or add to your record. | That a whole ride is shown, hummed and cued the same if you listen again after every verdict, and that a practice leaves the surface, the record and the next ride's start as they were. |

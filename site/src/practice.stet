@@ -169,6 +169,13 @@ pub fn Practice.settle(edit self) {
     @stage == :settled and @scores.size == old @scores.size + 1 and @scores.starts_with(old @scores)
   }
 
+  // The rivals' guesses that are shown owe nothing to yours or to a hush.
+  claim if old @stage == :singing {
+    @scores.last() is some(score) and every miner: Miner {
+      miner == :you or score.guess_of(miner) == rivals.guess(@cards, @gear, miner, @crew)
+    }
+  }
+
   claim identical(self, Practice { ..old self, stage: @stage, scores: @scores })
 
   if @stage != :singing { return }
