@@ -53,8 +53,13 @@ body { background: var(--night); color: var(--chalk); }
   .panel { gap: 6px; min-height: 25rem; }
 
   .page.playing { height: 100dvh; min-height: 38rem; }
-  .playing .ride { grid-template-rows: minmax(14rem, 2fr) minmax(min-content, 3fr); gap: 4px; }
+  .playing .ride { grid-template-rows: minmax(14rem, 4fr) minmax(min-content, 5fr); gap: 4px; }
   .playing .panel { min-height: auto; }
+}
+
+/* A phone gives the board more of its height than a tablet does. */
+@media (max-width: 760px) {
+  .playing .ride { grid-template-rows: minmax(14rem, 2fr) minmax(min-content, 3fr); }
 }
 
 /* A phone that's on its side has the cage, the board and the buttons in a row. */
