@@ -30,6 +30,19 @@ Everyone starts with 20 pence, and the fullest purse after nine rounds wins.
 
 The first screen lets you hear what each count sounds like, and "How to play" lists the keys.
 
+### Carrying on
+
+An unfinished ride is kept in the browser, even once that's closed. Whenever there's one, the first
+screen offers **Carry on**, with its level and your purse, and that button has the focus. Until you
+press it, the ride waits and isn't heard, and you can practise. A practice isn't kept.
+
+- The ride that you carry on is the one that you left, with the same hands, hum, masking, claims,
+  turn, purses, logbook and crew. At the surface it goes in your record, and is no longer kept.
+- Only one ride is kept. Starting another asks first, and declining changes nothing. A ride that's
+  given up isn't counted in your record.
+- If the kept ride is damaged, the first screen says so and doesn't offer it. Nothing else is lost.
+- If the browser can't keep anything, the game plays on without a word, and a reload ends the ride.
+
 ### Training your ear
 
 - **Practice** is five deals on any level, from the first screen or the surface, with no claims or
@@ -66,13 +79,21 @@ Where the brief was silent, these have been decided:
   The balance was set by that calculation, and not by ear.
 - A new hum cuts short any chime that's still ringing.
 - A ride or a practice keeps the crew that it started with. A choice in another tab applies to the next.
-- Your settings, your record and your tallies are kept in the browser, each by itself. A reload gives
-  up the ride that's under way.
+- Your settings, your record, your tallies and your ride are kept in the browser, each by itself.
+- A hush that you carry on has the time that it had left, and a showdown goes on from the card that it
+  had reached. Carrying on doesn't start a sweep, and a rival who was thinking starts to think again.
+- A ride is played in one tab at a time. If another tab carries it on or gives it up, this one goes back
+  to the first screen and says why. "Ride again" also asks first, if another tab's ride is kept.
+- If a move can't be kept, as when the browser's storage is full, no earlier state of the ride is
+  offered in its place. The next change that can be kept brings back the whole ride.
+- The notice of a damaged ride stays until you start another.
 - Leaving a practice goes back to the screen that it was started from, and a reload to the first screen.
 - The picture is one setting for all tabs, so turning it on in another tab counts for this tab's deal.
 - The gear runs again each time that you start to listen again. There's no Compare then, since any
   number can be pressed.
 - Damaged tallies start again from nothing.
+- If two tabs save an answer in the same instant, within a few milliseconds, the tallies can lose one
+  of the two, since a browser has no lock on its storage.
 - A ride and a practice fit a phone either way up, and so do their standings. The first screen, the
   logbook and the tallies may scroll.
 - When the control that has the focus goes or is disabled, the focus moves to the board on your turn,
