@@ -11,6 +11,9 @@ limits site
   only site/src/current may use site/src/attention.scene_of
   only site/src/views/flames may use site/src/current.scene
 
+  // A ride's JSON has the hidden cards in it.
+  only site/src/bookmark may use json.encode
+
   // What a rival senses reaches you only as the moves and the guesses that they make.
   only site/src/rivals may use site/src/senses.sense
   only site/src/game may use site/src/rivals.next_move

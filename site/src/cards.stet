@@ -28,11 +28,11 @@ pub fn Chord.on(self, pitch: Pitch) -> Voices { @voices[Int(pitch)] }
 
 // These cards could all have come from one pack.
 pub spec fn fits_pack(cards: [Card]) -> Bool {
-  every pitch: Pitch { cards.count(card => card.pitch == pitch) <= copies_in_pack }
+  every pitch in Pitch.all { cards.count(card => card.pitch == pitch) <= copies_in_pack }
 }
 
 pub spec fn has_hands_of(cards: [Card], hand_size: Int) -> Bool {
-  every miner: Miner { cards.count(card => card.holder == miner) == hand_size }
+  every miner in Miner.all { cards.count(card => card.holder == miner) == hand_size }
 }
 
 // Each hand comes by itself, with nobody else's card in the middle of it.
@@ -102,6 +102,7 @@ pub fn chord_of(cards: [Card]) -> Chord {
   proved require fits_pack(cards)
   claim every pitch: Pitch { result.on(pitch) == cards.count(card => card.pitch == pitch) }
 
+  prove every pitch: Pitch { cards.count(card => card.pitch == pitch) <= copies_in_pack }
   var chord = Chord {}
   for card in cards { chord.voices[Int(card.pitch)] += 1 }
   chord

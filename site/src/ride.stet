@@ -1,4 +1,5 @@
 // A whole game: nine rounds on the way up the shaft, and the pennies that change hands in them.
+import json { Json }
 import random { Rng }
 import ./cards { Chord, Pitch, chord_of, deal, has_hands_of }
 import ./gear { Gear }
@@ -32,7 +33,7 @@ pub type Ride {
   // No penny is ever made or lost, and since a purse is a Size, nobody is ever in debt.
   claim @purses[0] + @purses[1] + @purses[2] + @purses[3] + @pot == 4 * starting_purse
   // The outcomes account for every penny that each miner has won or lost. The pot came from you.
-  claim every miner: Miner {
+  claim every miner in Miner.all {
     @purses[Int(miner)] + (if miner == :you { @pot } else { 0 })
       == starting_purse + @outcomes.sum(outcome => outcome.gain_of(miner))
   }
@@ -50,6 +51,9 @@ pub type Ride {
   claim if @stage == :over { @outcomes.size == 9 }
   // The verdict that's announced is about this round's showdown.
   claim if @stage is :settled | :over { @outcomes.last()?.showdown == @round.showdown }
+
+// A ride that breaks any of those claims is refused as it's read.
+pub Ride is Json
 
 fn deal_round(level: Level, opener: Miner, edit rng: Rng) -> Round {
   Round(deal(level.hand_size, edit rng), level.seating(), opener)

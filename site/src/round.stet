@@ -1,4 +1,5 @@
 // One round: a deal, the rising claims that are made about it, and the showdown that ends it.
+import json { Json }
 import ./bids { Bid }
 import ./cards { Card, fits_pack, hand_of, is_hand_by_hand }
 import ./miners { Miner, Seating }
@@ -41,6 +42,8 @@ pub type Round {
       and showdown.challenger == @turn
       and showdown.found == @cards.count(card => card.pitch == showdown.bid.pitch)
   }
+
+pub Round is Json
 
 pub fn Round.new(take cards: List<Card>, seating: Seating, opener: Miner) -> Round {
   proved require fits_pack(cards)

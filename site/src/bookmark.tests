@@ -1,0 +1,66 @@
+import random
+import ./bids { Bid }
+import ./rivals { next_move }
+
+// Every state of one ride, in which you hush whenever you can, and otherwise play as a rival would.
+fn bookmarks_of(seed: u64) -> List<Bookmark> {
+  var rng = random.new(seed), ride = Ride(edit rng), marks = List<Bookmark>()
+  while ride.stage != :over {
+    hushed_for = if ride.stage == :hushed { 1500ms } else { 0s }
+    marks.push(Bookmark { ride, crew: :sharp, hushed_for, sung_count: ride.round.song().size / 2 })
+    match ride.stage {
+      :singing => ride.settle()
+      :settled => ride.climb(edit rng)
+      else => if ride.round.turn != :you or not ride.hush() {
+        expect ride.play(ride.round.turn, next_move(ride, :sharp, edit rng))
+      }
+    }
+  }
+
+  marks
+}
+
+test "every state of a ride reads back as it was" (seed: u64) {
+  for bookmark in bookmarks_of(seed) {
+    kept = Kept { sitting: 3, bookmark }
+    expect read(write(kept)) == kept
+  }
+}
+
+test "a text that's cut off anywhere, or has any one byte lost or changed, is damaged" {
+  bookmark = bookmarks_of(1).first_where(it => it.ride.level == :stables and it.sung_count > 0)
+  text = write(Kept { sitting: 3, bookmark })
+  expect read(text)?.bookmark is not none
+  for at in 0..text.size {
+    (before, after) = (text[..at], text[at + 1..])
+    expect read(before) is none and read("{before}{after}") is none
+    for other in ["0", "7", "x", " "] {
+      if other != text[at..at + 1] { expect read("{before}{other}{after}") is none }
+    }
+  }
+}
+
+// The first round of a ride, after you've claimed 1 Iron, with one piece of its JSON replaced and
+// the checksum put right.
+fn forged(piece: Str, replacement: Str) -> Kept? {
+  var rng = random.new(2713), ride = Ride(edit rng)
+  expect ride.play(:you, :raise(Bid { count: 1, pitch: :iron }))
+  bookmark = Bookmark { ride, crew: :weary, hushed_for: 0s, sung_count: 0 }
+  body = json.encode(Kept { sitting: 1, bookmark })
+  expect body.contains(piece)
+  changed = body.replace(piece, replacement)
+  read("{crc.crc32(0, changed)} {changed}")
+}
+
+test "a ride that breaks the rules is damaged, even if its checksum is right" {
+  expect forged(`"weary"`, `"sharp"`)?.bookmark?.crew == :sharp
+  expect forged("[20,20,20,20]", "[21,20,20,20]") is none
+  expect forged("[20,20,20,20]", "[23,17,20,20]") is none
+  expect forged(`"holder":"mags"`, `"holder":"you"`) is none
+  expect forged(`"turn":"bryn"`, `"turn":"jory"`) is none
+  expect forged(`"sump"`, `"stables"`) is none
+  expect forged(`"open"`, `"singing"`) is none
+  expect forged(`"open"`, `"hushed"`) is none
+  expect forged(`"din":0.48`, `"din":0.0`) is none
+  expect forged(`"sung_count":0`, `"sung_count":1`) is none
+}
