@@ -4,9 +4,11 @@ import random
 import ./attention { Replay, scene_before_ride, scene_of }
 import ./audio/cues { Cue }
 import ./bids { Bid }
+import ./bookmark { Bookmark }
 import ./cards { Card }
 import ./ear
 import ./game
+import ./kept
 import ./miners { Miner }
 import ./session { Session }
 import ./sight
@@ -62,6 +64,13 @@ pub fn new_rng() -> random.Rng { random.new(Random.bytes(8).load_le64(0)) }
 pub fn start_ride() {
   game.start()
   begin_afresh()
+}
+
+pub fn carry_on() {
+  kept.look()
+  bookmark = kept.waiting else return
+  game.carry_on(bookmark)
+  ear.relax()
 }
 
 pub fn start_practice() {
@@ -125,6 +134,13 @@ task sound_the_scene {
   restart on @scene
 
   Speaker.set_scene(@scene)
+}
+
+task keep_ride {
+  run while game.is_under_way
+  restart on game.ride
+
+  kept.keep(Bookmark { ride: game.ride, crew: game.crew, hushed_for: 0s, sung_count: 0 })
 }
 
 task end_hush {

@@ -9,7 +9,7 @@ import ./web_audio
 live places: List<Text> = if current.is_over {
   [".results h2"]
 } else if not current.has_started {
-  [".start .primary"]
+  [".carry-on", ".start-ride"]
 } else if game.is_your_turn or training.is_guessing {
   [".rung[tabindex='0']", ".sweep"]
 } else {

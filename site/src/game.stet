@@ -1,22 +1,25 @@
 // The ride that's under way, and the timing of the rivals' turns. Their wait is a `sight.wait`, so
 // that nobody moves while the tab is hidden.
 import ./bids { Bid }
+import ./bookmark { Bookmark }
 import ./current { cue, new_rng }
 import ./ear
+import ./kept
 import ./miners { Miner }
 import ./record
 import ./ride { Ride }
-import ./rivals
+import ./rivals { Crew }
 import ./round { Move }
 import ./settings
 import ./sight
 
-// Until you start, the cage waits at the pit bottom, and `ride` isn't shown or heard.
+// Until you start, the cage waits at the pit bottom, and `ride` isn't shown or heard. A ride
+// that's kept only comes here when you carry it on.
 pub var has_started = false
 pub var ride = new_ride()
 
 // The crew that was chosen when this ride started. Another tab may have changed the setting since.
-var crew = settings.crew
+pub var crew = settings.crew
 
 // The rivals wait while you read the rules.
 pub var is_paused = false
@@ -24,6 +27,7 @@ pub var is_paused = false
 // The rung that you last pressed. A rival's claim may have passed it since.
 var pressed: Bid? = none
 
+pub live is_under_way = @has_started and @ride.stage != :over
 pub live last_bid = @ride.round.last_bid()
 pub live choice: Bid? = if @pressed is some(bid) and is_open(bid) { bid } else { none }
 pub live is_your_turn = @has_started and @ride.is_humming() and @ride.round.turn == :you
@@ -36,9 +40,13 @@ fn new_ride() -> Ride {
   Ride(edit rng)
 }
 
-pub fn start() {
-  @ride = new_ride()
-  @crew = settings.crew
+pub fn start() { board(new_ride(), settings.crew) }
+
+pub fn carry_on(bookmark: Bookmark) { board(bookmark.ride, bookmark.crew) }
+
+fn board(take next: Ride, rivals_crew: Crew) {
+  @ride = next
+  @crew = rivals_crew
   @has_started = true
   @pressed = none
 }
@@ -90,6 +98,7 @@ pub fn ride_on() {
   @ride.climb(edit rng)
   @pressed = none
   if @ride.is_humming() { return }
+  kept.keep(none)
   cue(:daylight)
   record.add(@ride)
 }

@@ -79,6 +79,9 @@ pub fn of_payment(outcome: Outcome) -> Text {
   "{paid} {does(winner, "take")} the hush money too, {pence(outcome.pot)}."
 }
 
+// As in "level 4, 11 pence".
+pub fn of_progress(ride: Ride) -> Text { "level {Int(ride.level) + 1}, {pence(ride.purse(:you))}" }
+
 pub fn of_guesses(practice: Practice) -> Text {
   "{practice.guesses.voices.sum()} of {Miner.all.size * practice.level.hand_size} cards"
 }

@@ -1,10 +1,11 @@
 .welcome { display: grid; justify-items: center; gap: 0.8rem; padding: 1.4rem 1rem 0; text-align: center; }
 .welcome h2 { margin: 0; font: clamp(1.4rem, 4.6cqw, 2.4rem) / 1.1 var(--font-heading); }
 .welcome p { max-width: 36rem; margin: 0; color: var(--faint); font-size: clamp(0.88rem, 2.1cqw, 1.05rem); }
-.welcome small { display: flex; align-items: center; gap: 0.5em; color: var(--faint); }
+.welcome .warning { color: var(--lamp); }
+.welcome > small { display: flex; align-items: center; gap: 0.5em; color: var(--faint); }
 
 .start { display: flex; flex-wrap: wrap; justify-content: center; align-items: center; gap: 12px 28px; }
-.start .primary { min-height: 3rem; padding-inline: 2em; font-size: 1.05rem; }
+.carry-on, .start .primary { min-height: 3rem; padding-inline: 2em; font-size: 1.05rem; }
 .crew { display: flex; align-items: center; gap: 0.7em; color: var(--faint); }
 
 .practice-start { display: flex; flex-wrap: wrap; justify-content: center; gap: 8px; }

@@ -1,7 +1,9 @@
 // What you see at the pit bottom, before the ride begins.
 import icons { Icon }
 import ../current
+import ../kept
 import ../levels { Level }
+import ../narration
 import ../rivals { Crew }
 import ../settings
 import ../training
@@ -14,17 +16,30 @@ pub view Welcome() {
       "It's a long ride up in an unlit cage. The more cards there are of a pitch, the stronger it sounds. "
       "Claim how many there are, or call someone's bluff, and reach daylight with the most pennies."
     </p>
-    <Start label="Start the ride"/>
+    if kept.waiting is some(bookmark) {
+      <button class="primary carry-on" autofocus on.click={current.carry_on()}>
+        "Carry on "
+        <small>{narration.of_progress(bookmark.ride)}</small>
+      </button>
+    } else if kept.is_damaged {
+      <p class="warning" role="alert">"Your ride was damaged, so it can't be carried on."</p>
+    }
+    <Start label="Start the ride" is_primary={kept.waiting is none}/>
     <small>
       <Icon name={icons.headphones}/>"Use headphones, or turn on the picture."
     </small>
   </div>
 }
 
-pub view Start(label: Str) {
+pub view Start(label: Str, is_primary: Bool = true) {
   <div class="start">
     <CrewPicker/>
-    <button class="primary" autofocus={not current.has_started} on.click={current.start_ride()}>
+    <button
+      class="start-ride"
+      class.primary={is_primary}
+      autofocus={is_primary and not current.has_started}
+      on.click={current.start_ride()}
+    >
       {label}
     </button>
   </div>
