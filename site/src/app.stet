@@ -2,6 +2,8 @@
 import widgets/dialog
 import ./current
 import ./focus
+import ./game
+import ./kept
 import ./keys
 import ./practice { Practice }
 import ./ride { Ride }
@@ -36,6 +38,11 @@ claim before tallies.add(score, _) {
 
 // They're only cleared once you've confirmed it.
 claim before tallies.clear() { dialog.confirm returned true }
+
+// A ride only starts if none is waiting, or you've agreed to give that one up.
+claim before game.start() {
+  kept.waiting_now() returned none or dialog.confirm returned true
+}
 
 task follow_volume {
   restart on settings.volume

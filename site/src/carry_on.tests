@@ -2,8 +2,8 @@ import test_tabs { BrowserTab, css, open_tab, wait }
 import ./audio/synth { Scene }
 import ./keeping { at_level_four, at_level_one, carry_on, leave_at_level_four, offer }
 import ./playing {
-  FakeSpeaker, LoadedDice, comes_round, hand, make_claim, narration, purses, start_ride,
-  throw_round,
+  FakeSpeaker, LoadedDice, comes_round, hand, has_useful_focus, make_claim, narration, purses,
+  start_ride, throw_round,
 }
 import ./practising { answer_and_skip, known_deal }
 import ./speaker { Speaker }
@@ -72,6 +72,32 @@ test "a ride outlasts its tab, ends with all nine rounds, and is recorded once" 
   expect offer(tab) == "" and not tab.is_visible(damage_notice)
   expect tab.is_focused("Start the ride")
   expect tab.stored(:local, "record") == `{"rides":5,"wins":1,"best_purse":21}`
+}
+
+test "on a first visit there's nothing to carry on, and the ride starts with no question" {
+  tab = open_tab("/")
+  expect offer(tab) == "" and not tab.is_visible(damage_notice)
+  tab.click("Start the ride")
+  expect tab.count(css("dialog")) == 0 and hand(tab, "You").size == 2
+}
+
+test "starting asks before it gives up the waiting ride, and declining changes nothing" {
+  tab = leave_at_level_four()
+  tab.store(:local, "record", old_record)
+  (text, screen) = (tab.stored(:unsent, "ride"), tab.screen())
+  for way in ["Keep it", "escape", "enter"] {
+    tab.click("Start the ride")
+    expect tab.is_visible("Give up your unfinished ride?") and Speaker.scene == Scene {}
+    if way == "Keep it" { tab.click(way) } else { tab.press(way) }
+    expect offer(tab) == at_level_four and has_useful_focus(tab)
+    expect tab.screen() == screen and tab.stored(:unsent, "ride") == text
+  }
+
+  for target in ["Start the ride", "Give it up"] { tab.click(target) }
+  expect tab.texts(css(".depth b")) == ["The Sump"] and purses(tab) == ["20", "20", "20", "20"]
+  expect tab.is_focused("1 Coal") and tab.stored(:local, "record") == old_record
+  tab.reload()
+  expect offer(tab) == at_level_one
 }
 
 // How many guesses "My ear" has.

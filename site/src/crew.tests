@@ -1,14 +1,14 @@
 import test_tabs { BrowserTab, css, open_tab, wait }
-import ./playing { FakeSpeaker, LoadedDice, make_claim, narration }
+import ./playing { FakeSpeaker, LoadedDice, make_claim, narration, open_page, press_start }
 import ./rivals { Crew }
 import ./speaker { Speaker }
 
 with test_tabs, Speaker = FakeSpeaker {}, Random = LoadedDice {}
 
 fn start_against(crew: Str) -> BrowserTab {
-  tab = open_tab("/")
+  tab = open_page()
   tab.click(crew)
-  tab.click("Start the ride")
+  press_start(tab)
   tab
 }
 

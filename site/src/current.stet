@@ -67,8 +67,7 @@ pub fn start_ride() {
 }
 
 pub fn carry_on() {
-  kept.look()
-  bookmark = kept.waiting else return
+  bookmark = kept.waiting_now() else return
   game.carry_on(bookmark)
   ear.relax()
 }

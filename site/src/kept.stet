@@ -16,8 +16,13 @@ pub live is_damaged = @seen is not none and @found is none
 
 live other_tabs = storage.watch(key, on.outside_change: look())
 
-// A tab that was frozen may not have heard of a change, so look again before acting on `waiting`.
-pub fn look() { @seen = Storage.get(area, key) }
+fn look() { @seen = Storage.get(area, key) }
+
+// This looks again, since a tab that was frozen may not have heard of a change.
+pub fn waiting_now() -> Bookmark? {
+  look()
+  @waiting
+}
 
 // `place` is none once the ride has ended.
 pub fn keep(place: Bookmark?) {

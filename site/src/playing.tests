@@ -33,10 +33,26 @@ pub fn pitch_at(hertz: F64) -> Text {
   Pitch.all.first_where(pitch => pitch.hertz == hertz)?.label else ""
 }
 
+// In Chromium, a browser's first page draws some numbers as it sets up the storage for a kept ride,
+// so it would have another deal than the tabs after it.
+pub fn open_page() -> BrowserTab {
+  tab = open_tab("/")
+  if tab.number > 0 { return tab }
+  tab.close()
+  open_tab("/")
+}
+
+// Gives up any ride that the test has left unfinished.
+pub fn press_start(tab: BrowserTab) {
+  is_waiting = tab.count(css(".carry-on")) == 1
+  tab.click("Start the ride")
+  if is_waiting { tab.click("Give it up") }
+}
+
 // Starts a ride, and lets the opening sweep go by.
 pub fn start_ride() -> BrowserTab {
-  tab = open_tab("/")
-  tab.click("Start the ride")
+  tab = open_page()
+  press_start(tab)
   wait(4100ms)
   tab
 }

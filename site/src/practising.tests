@@ -1,6 +1,7 @@
 // Helpers for the page tests of practice.
-import test_tabs { BrowserTab, css, open_tab, wait }
+import test_tabs { BrowserTab, css, wait }
 import ./cards { Pitch }
+import ./playing { open_page }
 
 // On the first level, `LoadedDice` with this seed deal you Iron and Copper, Bryn Iron and Gold, and
 // Mags and Jory each Coal and Gold. That's 2, 2, 1, 0 and 3 in all.
@@ -8,7 +9,7 @@ pub const known_deal: u8 = 6
 
 // Starts a practice, and lets the opening sweep go by.
 pub fn start_practice() -> BrowserTab {
-  tab = open_tab("/")
+  tab = open_page()
   tab.click("Practise")
   wait(4100ms)
   tab

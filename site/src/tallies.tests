@@ -1,5 +1,5 @@
 import test_tabs { BrowserTab, css, open_tab, wait }
-import ./playing { FakeSpeaker, LoadedDice, narration }
+import ./playing { FakeSpeaker, LoadedDice, narration, open_page }
 import ./practising { answer_and_skip, finish_practice, known_deal, set_guesses, start_practice }
 import ./speaker { Speaker }
 
@@ -65,7 +65,7 @@ type Glimpse = by_switch | by_key | from_the_start | from_another_tab
 
 test "a deal goes under the picture if that was on at any time before the answer" {
   glimpse = each(Glimpse.all)
-  tab = open_tab("/")
+  tab = open_page()
   if glimpse == :from_the_start { tab.click("Picture") }
   tab.click("Practise")
   match glimpse {

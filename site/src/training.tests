@@ -2,7 +2,8 @@ import test_tabs { becomes_true, css, open_tab, wait }
 import ./audio/synth { Scene }
 import ./cards { Chord }
 import ./playing {
-  FakeSpeaker, LoadedDice, hand, hearing, narration, pitch_at, purses, start_ride, throw_round,
+  FakeSpeaker, LoadedDice, hand, hearing, narration, open_page, pitch_at, purses, start_ride,
+  throw_round,
 }
 import ./practising {
   answer_and_skip, finish_practice, guesses, known_deal, set_guesses, start_practice,
@@ -156,7 +157,7 @@ test "a practice from the surface shows nothing of the ride, and leaves it and t
 }
 
 test "the arrows set the guesses, and a ride's keys do nothing" {
-  tab = open_tab("/")
+  tab = open_page()
   tab.press("up")
   tab.press_in("Practise", "enter")
   expect tab.is_focused("0 Coal")

@@ -1,5 +1,5 @@
 import test_tabs { BrowserTab, css, open_tab }
-import ../playing { FakeSpeaker, LoadedDice }
+import ../playing { FakeSpeaker, LoadedDice, open_page }
 import ../practising { answer_and_skip, known_deal, set_guesses, start_practice }
 import ../speaker { Speaker }
 
@@ -52,7 +52,7 @@ test "each deal's misses add up to the standings" {
 
 // The rivals' rows in the first two deals, if another tab chooses `meanwhile` as the first begins.
 fn rivals_of(crew: Str, meanwhile: Str) -> List<Text> {
-  tab = open_tab("/")
+  tab = open_page()
   tab.click(crew)
   tab.click("Practise")
   other = open_tab("/")

@@ -1,5 +1,6 @@
 // What you see at the pit bottom, before the ride begins.
 import icons { Icon }
+import widgets/dialog
 import ../current
 import ../kept
 import ../levels { Level }
@@ -31,6 +32,24 @@ pub view Welcome() {
   </div>
 }
 
+action ask_to_start() {
+  skip if running
+
+  if kept.waiting_now() is not none {
+    is_sure = await dialog.confirm(
+      "Give up your unfinished ride?",
+      detail: "Only one ride is kept. One that's given up isn't counted in your record.",
+      accept: "Give it up",
+      decline: "Keep it",
+      is_destructive: true,
+    )
+
+    if not is_sure { return }
+  }
+
+  current.start_ride()
+}
+
 pub view Start(label: Str, is_primary: Bool = true) {
   <div class="start">
     <CrewPicker/>
@@ -38,7 +57,7 @@ pub view Start(label: Str, is_primary: Bool = true) {
       class="start-ride"
       class.primary={is_primary}
       autofocus={is_primary and not current.has_started}
-      on.click={current.start_ride()}
+      on.click={ask_to_start()}
     >
       {label}
     </button>

@@ -1,6 +1,6 @@
 import test_tabs { css, open_tab, wait }
 import ../audio/synth { Scene }
-import ../playing { FakeSpeaker, LoadedDice, hearing, make_claim }
+import ../playing { FakeSpeaker, LoadedDice, hearing, make_claim, open_page, press_start }
 import ../speaker { Speaker }
 
 with test_tabs, Speaker = FakeSpeaker {}
@@ -35,9 +35,9 @@ test "the choice of rivals is remembered" {
 }
 
 fn claims_of(crew: Str) -> List<Text> {
-  tab = open_tab("/")
+  tab = open_page()
   tab.click(crew)
-  tab.click("Start the ride")
+  press_start(tab)
   make_claim(tab, "2 Coal")
   wait(10s)
   said = tab.texts(css(".speech"))
