@@ -69,6 +69,8 @@ pub fn start_ride() {
 pub fn carry_on() {
   bookmark = kept.waiting_now() else return
   game.carry_on(bookmark)
+  @hushed_at = sight.elapsed() - bookmark.hushed_for
+  @sung_count = bookmark.sung_count
   ear.relax()
 }
 
@@ -104,9 +106,13 @@ pub fn hush() {
   if is_hushed { @hushed_at = sight.elapsed() }
 }
 
+fn hushed_for() -> Duration {
+  if @stage == :hushed { sight.elapsed() - @hushed_at } else { 0s }
+}
+
 // How much of the hush is still to come, from 1 down to 0.
 pub fn share_of_hush_left() -> F64 {
-  max(1.0 - (sight.elapsed() - @hushed_at).float_seconds() / hush_time.float_seconds(), 0.0)
+  max(1.0 - hushed_for().float_seconds() / hush_time.float_seconds(), 0.0)
 }
 
 pub fn end_singing() {
@@ -137,15 +143,22 @@ task sound_the_scene {
 
 task keep_ride {
   run while game.is_under_way
-  restart on game.ride
 
-  kept.keep(Bookmark { ride: game.ride, crew: game.crew, hushed_for: 0s, sung_count: 0 })
+  // A page is hidden just before it's reloaded or closed, which is when a hush's time is noted.
+  restart on game.ride, @sung_count, sight.is_visible
+
+  kept.keep(Bookmark {
+    ride: game.ride,
+    crew: game.crew,
+    hushed_for: hushed_for(),
+    sung_count: @sung_count,
+  })
 }
 
 task end_hush {
   run while @stage == :hushed
 
-  await sight.wait(hush_time)
+  await sight.wait(hush_time - hushed_for())
   if training.is_on { training.resume() } else { game.resume() }
 }
 
@@ -153,7 +166,7 @@ task sing_hands {
   run while @stage == :singing
 
   await sight.wait(900ms)
-  for card in @session.song() {
+  for card in @session.song()[@sung_count..] {
     if card.holder != @singer { await sight.wait(500ms) }
     @sung_count += 1
     cue(:sung(card))
