@@ -27,4 +27,7 @@ limits site
   // Nothing but a ride goes in your record of rides.
   only site/src/game may use site/src/record.add
 
+  // Nothing but the ride that's under way can replace the one that's kept.
+  only site/src/game may use site/src/kept.keep, site/src/kept.take_up
+
 ui site/

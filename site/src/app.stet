@@ -6,6 +6,7 @@ import ./game
 import ./kept
 import ./keys
 import ./practice { Practice }
+import ./record
 import ./ride { Ride }
 import ./rivals
 import ./settings
@@ -42,6 +43,16 @@ claim before tallies.clear() { dialog.confirm returned true }
 // A ride only starts if none is waiting, or you've agreed to give that one up.
 claim before game.start() {
   kept.waiting_now() returned none or dialog.confirm returned true
+}
+
+// What you carry on is just what the browser holds.
+claim before game.carry_on(carried) {
+  any kept.waiting_now() returned some(waiting) { identical(waiting, carried) }
+}
+
+// A ride only goes in your record from the tab that has it, as it stops being kept.
+claim before record.add(_) {
+  any kept.keep(place) returned true { place is none }
 }
 
 task follow_volume {

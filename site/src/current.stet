@@ -4,7 +4,6 @@ import random
 import ./attention { Replay, scene_before_ride, scene_of }
 import ./audio/cues { Cue }
 import ./bids { Bid }
-import ./bookmark { Bookmark }
 import ./cards { Card }
 import ./ear
 import ./game
@@ -18,7 +17,7 @@ import ./training
 const hush_time = 6s
 
 // How many cards of this deal have been sung.
-var sung_count = 0
+var sung_count: Size = 0
 
 // When your latest hush began, by `sight.elapsed`.
 var hushed_at = 0s
@@ -145,14 +144,11 @@ task keep_ride {
   run while game.is_under_way
 
   // A page is hidden just before it's reloaded or closed, which is when a hush's time is noted.
-  restart on game.ride, @sung_count, sight.is_visible
+  restart on game.ride, @sung_count, sight.is_visible, kept.is_taken
 
-  kept.keep(Bookmark {
-    ride: game.ride,
-    crew: game.crew,
-    hushed_for: hushed_for(),
-    sung_count: @sung_count,
-  })
+  if game.keep(hushed_for(), @sung_count) { return }
+  game.step_aside()
+  begin_afresh()
 }
 
 task end_hush {

@@ -19,7 +19,10 @@ pub var has_started = false
 pub var ride = new_ride()
 
 // The crew that was chosen when this ride started. Another tab may have changed the setting since.
-pub var crew = settings.crew
+var crew = settings.crew
+
+// Whether this tab lost its last ride to another.
+pub var was_taken = false
 
 // The rivals wait while you read the rules.
 pub var is_paused = false
@@ -48,6 +51,21 @@ fn board(take next: Ride, rivals_crew: Crew) {
   @ride = next
   @crew = rivals_crew
   @has_started = true
+  @was_taken = false
+  @pressed = none
+  kept.take_up()
+}
+
+// Keeps the ride as it stands. Returns false if another tab has carried it on or given it up.
+pub fn keep(hushed_for: Duration, sung_count: Size) -> Bool {
+  kept.keep(Bookmark { ride: @ride, crew: @crew, hushed_for, sung_count })
+}
+
+// Goes back to the first screen, so that the ride isn't played or recorded twice.
+pub fn step_aside() {
+  @ride = new_ride()
+  @has_started = false
+  @was_taken = true
   @pressed = none
 }
 
@@ -98,7 +116,7 @@ pub fn ride_on() {
   @ride.climb(edit rng)
   @pressed = none
   if @ride.is_humming() { return }
-  kept.keep(none)
+  if not kept.keep(none) { return step_aside() }
   cue(:daylight)
   record.add(@ride)
 }

@@ -1,4 +1,5 @@
-// The one ride that's kept in the browser.
+// The one ride that's kept in the browser. It belongs to the last tab that started it or carried
+// it on.
 import page
 import storage
 import ./bookmark { Bookmark, Kept }
@@ -10,9 +11,16 @@ const key = "ride"
 // What the browser held when this tab last looked.
 var seen = Storage.get(area, key)
 
+// What it held just after this tab last took up a ride or kept it, and that sitting's number.
+var left: Text? = none
+var sitting: Size = 0
+
 live found: Kept? = if @seen is some(text) { bookmark.read(text) } else { none }
 pub live waiting: Bookmark? = @found?.bookmark
 pub live is_damaged = @seen is not none and @found is none
+
+// Whether another tab has kept something since. Damage or a clearing isn't a reason to stop a ride.
+pub live is_taken = @seen != @left and @found is not none
 
 live other_tabs = storage.watch(key, on.outside_change: look())
 
@@ -24,8 +32,21 @@ pub fn waiting_now() -> Bookmark? {
   @waiting
 }
 
-// `place` is none once the ride has ended.
-pub fn keep(place: Bookmark?) {
-  _ = Storage.set(area, key, bookmark.write(Kept { sitting: 0, bookmark: place }))
+// From now on, this tab's ride is the one to keep.
+pub fn take_up() {
   look()
+  @left = @seen
+  @sitting = 1 + (@found?.sitting else 0)
+}
+
+// `place` is none once the ride has ended. Returns false, and changes nothing, if it's been taken.
+pub fn keep(place: Bookmark?) -> Bool {
+  look()
+  if @is_taken { return false }
+  text = bookmark.write(Kept { sitting: @sitting, bookmark: place })
+  if text == @left { return true }
+  _ = Storage.set(area, key, text)
+  look()
+  @left = @seen
+  true
 }

@@ -2,6 +2,7 @@
 import icons { Icon }
 import widgets/dialog
 import ../current
+import ../game
 import ../kept
 import ../levels { Level }
 import ../narration
@@ -17,6 +18,9 @@ pub view Welcome() {
       "It's a long ride up in an unlit cage. The more cards there are of a pitch, the stronger it sounds. "
       "Claim how many there are, or call someone's bluff, and reach daylight with the most pennies."
     </p>
+    if game.was_taken {
+      <p class="warning" role="alert">"Your ride was carried on or given up in another tab."</p>
+    }
     if kept.waiting is some(bookmark) {
       <button class="primary carry-on" autofocus on.click={current.carry_on()}>
         "Carry on "
