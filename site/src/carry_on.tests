@@ -2,8 +2,8 @@ import test_tabs { BrowserTab, css, open_tab, wait }
 import ./audio/synth { Scene }
 import ./keeping { at_level_four, at_level_one, carry_on, leave_at_level_four, offer }
 import ./playing {
-  FakeSpeaker, LoadedDice, comes_round, hand, has_useful_focus, make_claim, narration, purses,
-  start_ride, throw_round,
+  FakeSpeaker, LoadedDice, comes_round, hand, has_useful_focus, make_claim, narration, press_start,
+  purses, start_ride, throw_round,
 }
 import ./practising { answer_and_skip, known_deal }
 import ./speaker { Speaker }
@@ -154,4 +154,42 @@ test "damaged settings, tallies and record don't lose the ride" {
   for key in ["settings", "record", "tallies"] { tab.store(:local, key, "[") }
   tab.reload()
   expect offer(tab) == at_level_four
+}
+
+test "if the browser can't keep anything, a whole ride plays without a word, and a reload ends it" {
+  set_time_limit(180s)
+  tab = open_tab("/")
+  tab.set_storage_full(true)
+  tab.click("Start the ride")
+  throw_round(tab)
+  tab.reload()
+  expect offer(tab) == "" and not tab.is_visible(damage_notice)
+
+  tab.click("Start the ride")
+  for _ in 0..9 {
+    expect tab.count(css("[role=alert], dialog")) == 0
+    throw_round(tab)
+  }
+
+  expect tab.count(css("tbody tr")) == 9
+  tab.click("Ride again")
+  expect purses(tab) == ["20", "20", "20", "20"]
+}
+
+type Sequel = nothing | move | give_up | move_and_make_room
+
+test "once the browser is full, the ride that's offered is the one that you left, or none" {
+  sequel = each(Sequel.all)
+  tab = leave_at_level_four()
+  tab.set_storage_full(true)
+  if sequel == :give_up { press_start(tab) } else { carry_on(tab) }
+  if sequel is :move | :move_and_make_room { throw_round(tab) }
+  if sequel == :move_and_make_room { tab.set_storage_full(false) }
+  tab.reload()
+  expect not tab.is_visible(damage_notice)
+  expect offer(tab) == match sequel {
+    :nothing => at_level_four
+    :move | :give_up => ""
+    :move_and_make_room => "Carry on level 5, 7 pence"
+  }
 }

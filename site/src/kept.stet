@@ -41,11 +41,16 @@ pub fn take_up() {
 
 // `place` is none once the ride has ended. Returns false, and changes nothing, if it's been taken.
 pub fn keep(place: Bookmark?) -> Bool {
+  // Whatever it finds there, it never writes over the settings, the record or the tallies.
+  claim before Storage.set(_, name, _) { name == "ride" }
+
   look()
   if @is_taken { return false }
   text = bookmark.write(Kept { sitting: @sitting, bookmark: place })
   if text == @left { return true }
-  _ = Storage.set(area, key, text)
+
+  // If there's no room, an earlier state mustn't be left to pass for the ride that you left.
+  if not Storage.set(area, key, text) and @waiting != place { _ = Storage.set(area, key, none) }
   look()
   @left = @seen
   true
