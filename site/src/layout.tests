@@ -62,7 +62,7 @@ fn expect_to_fit_phone(tab: BrowserTab, height: Int) {
 fn expect_results_in_view(tab: BrowserTab, height: Int) {
   expect not tab.overflows_horizontally(css("html"))
   cage = tab.bounding_box(css(".cage"))
-  for box in tab.bounding_boxes(css(".results :is(h2, li, button, select)")) {
+  for box in tab.bounding_boxes(css(".results :is(h2, li, button, label, select)")) {
     expect box.y >= max(cage.y, 0.0)
       and box.y + box.height <= min(cage.y + cage.height, F64(height))
     expect box.x >= cage.x and box.x + box.width <= cage.x + cage.width
@@ -115,4 +115,18 @@ test "the top level of a practice fits a phone, either way up, and a low window"
 
   tab.click("Standings")
   expect_results_in_view(tab, height)
+}
+
+test "Carry on is in view when the page opens, and the cage cuts off nothing around it" {
+  set_time_limit(120s)
+  (width, height) = each((375, 667), (844, 390), (1366, 640))
+  tab = open_phone(width, height)
+  tab.click("Start the ride")
+  tab.reload()
+  expect not tab.overflows_horizontally(css("html"))
+  (button, cage) = (tab.bounding_box(css(".carry-on")), tab.bounding_box(css(".cage")))
+  expect button.y >= 0.0 and button.y + button.height <= F64(height)
+  for box in tab.bounding_boxes(css(".welcome > *, .nameplate")) {
+    expect box.y >= cage.y and box.y + box.height <= cage.y + cage.height
+  }
 }

@@ -42,6 +42,9 @@ view Rules() {
       " the last claim. The hands are sung and counted, and whoever was wrong pays the other the stake, and opens the next round."
     </p>
     <p>"After nine rounds the cage reaches daylight, and the fullest purse wins."</p>
+    <p>
+      "An unfinished ride is kept in this browser, so you can "<b>"carry on"</b>" another time."
+    </p>
   </section>
 }
 

@@ -11,7 +11,16 @@
 .practice-start { display: flex; flex-wrap: wrap; justify-content: center; gap: 8px; }
 .practice-start select { width: auto; }
 
+/* The label is set in a line, which divides the practice from the ride above it. */
+.practice-start label { display: flex; align-items: center; gap: 0.8em; width: 100%; margin: 0; color: var(--faint); font-size: 0.9rem; font-weight: 400; line-height: 1.1; }
+.practice-start label::before, .practice-start label::after { content: ""; flex: 1; border-top: 1px solid; opacity: 0.35; }
+
+/* In a narrow cage, "Carry on" takes the room of the introduction, which you've already seen. */
+@container (max-width: 560px) {
+  .welcome:has(.carry-on) .intro { display: none; }
+}
+
 @media (max-width: 480px) {
   .practice-start { display: grid; grid-template-columns: 1fr 1fr; }
-  .practice-start select { grid-column: 1 / 3; }
+  .practice-start :is(label, select) { grid-column: 1 / 3; }
 }

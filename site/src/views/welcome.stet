@@ -14,7 +14,7 @@ import ./my_ear { MyEarButton }
 pub view Welcome() {
   <div class="welcome">
     <h2>"Everyone hums their cards at once."</h2>
-    <p>
+    <p class="intro">
       "It's a long ride up in an unlit cage. The more cards there are of a pitch, the stronger it sounds. "
       "Claim how many there are, or call someone's bluff, and reach daylight with the most pennies."
     </p>
@@ -71,11 +71,8 @@ pub view Start(label: Str, is_primary: Bool = true) {
 
 pub view PracticeStart(label: Str, children: view()) {
   <div class="practice-start">
-    <select
-      aria-label="Level to practise"
-      value={training.level}
-      on.change={training.choose_level(value)}
-    >
+    <label for="practice-level">"Level to practise"</label>
+    <select id="practice-level" value={training.level} on.change={training.choose_level(value)}>
       for level in Level.all {
         <option value={level.name}>"Level {Int(level) + 1}: {level.label}"</option>
       }

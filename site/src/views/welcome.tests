@@ -58,3 +58,11 @@ test "on the same deals, sharp rivals play differently from weary ones"
 
   expect differences > 0 and games.size > 1
 }
+
+test "the choice of level says that it's for practice, and doesn't apply to the ride" {
+  tab = open_tab("/")
+  expect tab.texts(css(".practice-start label")) == ["Level to practise"]
+  tab.type("Level to practise", "Level 9: Under the Wheel")
+  tab.click("Start the ride")
+  expect tab.texts(css(".depth b")) == ["The Sump"]
+}
