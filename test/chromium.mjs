@@ -149,28 +149,51 @@ function listen() {
   return { left, cut, isSound, record, silence };
 }
 
+// Starts Chromium. `kill` ends it and its helpers at once, so that none of them can save anything.
+function launch(program, profile) {
+  const flags = ["--headless", "--no-sandbox", "--mute-audio", "--remote-debugging-pipe"];
+  flags.push(`--host-resolver-rules=MAP ${insecureHost} 127.0.0.1`);
+  const chromium = spawn(program, [...flags, `--user-data-dir=${profile}`], {
+    stdio: ["ignore", "ignore", "pipe", "pipe", "pipe"],
+    timeout: 240_000,
+    detached: true,
+  });
+
+  // Chromium's helpers share its standard error, so that only closes once they've left the profile.
+  chromium.stderr.resume();
+  const closed = new Promise((done) => chromium.on("close", done));
+  let isKilled = false;
+  return {
+    send: connect(chromium),
+    died: closed.then(() => assert(isKilled, "Chromium ended before the script did")),
+    async kill() {
+      isKilled = true;
+      if (chromium.exitCode === null && chromium.signalCode === null) process.kill(-chromium.pid, "SIGKILL");
+      await closed;
+    },
+  };
+}
+
 // Gives `script` a function that opens the site with empty storage, runs `play` there, and returns
 // its result. `prelude` is code that runs before the page's own, and `phone` is a screen's size.
+// With `isLasting`, the page stays open and uses the storage that's on disk. The script's second
+// argument kills the browser and starts it again.
 export async function withChromium(script) {
   const program = findChromium();
   if (!program) return writeFileSync(process.env.SKIP_FILE, "Chromium isn't on the PATH.");
 
   const server = await serveSite();
   const profile = mkdtempSync(join(tmpdir(), "cards-in-the-dark-"));
-  const flags = ["--headless", "--no-sandbox", "--mute-audio", "--remote-debugging-pipe"];
-  flags.push(`--host-resolver-rules=MAP ${insecureHost} 127.0.0.1`);
-  const chromium = spawn(program, [...flags, `--user-data-dir=${profile}`], {
-    stdio: ["ignore", "ignore", "pipe", "pipe", "pipe"],
-    timeout: 240_000,
-  });
+  let browser = launch(program, profile);
+  const send = (...command) => Promise.race([browser.send(...command), browser.died]);
 
-  // Chromium's helpers share its standard error, so that only closes once they've left the profile.
-  chromium.stderr.resume();
-  const closed = new Promise((done) => chromium.on("close", done));
-  const send = connect(chromium);
+  async function crash() {
+    await browser.kill();
+    browser = launch(program, profile);
+  }
 
-  async function visit(play, { seed, host = "127.0.0.1", prelude = "", phone }) {
-    const { browserContextId } = await send("Target.createBrowserContext");
+  async function visit(play, { seed, host = "127.0.0.1", prelude = "", phone, isLasting }) {
+    const { browserContextId } = isLasting ? {} : await send("Target.createBrowserContext");
     const { targetId } = await send("Target.createTarget", { url: "about:blank", browserContextId });
     const { sessionId } = await send("Target.attachToTarget", { targetId, flatten: true });
     await send("Page.enable", {}, sessionId);
@@ -185,15 +208,14 @@ export async function withChromium(script) {
     const request = { expression: `(${play})(player)`, awaitPromise: true, returnByValue: true, userGesture: true };
     const { result, exceptionDetails } = await send("Runtime.evaluate", request, sessionId);
     assert(!exceptionDetails, exceptionDetails?.exception?.description);
-    await send("Target.disposeBrowserContext", { browserContextId });
+    if (!isLasting) await send("Target.disposeBrowserContext", { browserContextId });
     return result.value;
   }
 
   try {
-    await Promise.race([script(visit), closed.then(() => assert.fail("Chromium ended before the script did"))]);
+    await script(visit, crash);
   } finally {
-    chromium.kill();
-    await closed;
+    await browser.kill();
     server.close();
     rmSync(profile, { recursive: true, force: true, maxRetries: 5 });
   }
