@@ -3,6 +3,7 @@
 import page
 import storage
 import ./bookmark { Bookmark, Kept }
+import ./sight
 
 // The other areas can lose a minute of play if the browser is killed, as it often is on a phone.
 const area = page.StorageArea.unsent
@@ -26,7 +27,14 @@ live other_tabs = storage.watch(key, on.outside_change: look())
 
 fn look() { @seen = Storage.get(area, key) }
 
-// This looks again, since a tab that was frozen may not have heard of a change.
+// A tab that was frozen may not have heard of a change.
+task catch_up {
+  run while sight.is_visible
+
+  look()
+}
+
+// This looks again, since a ride may be lost by acting on old news.
 pub fn waiting_now() -> Bookmark? {
   look()
   @waiting

@@ -1,5 +1,5 @@
 // Only one ride is kept, however many tabs are open.
-import test_tabs { BrowserTab, becomes_true, css, open_tab, wait }
+import test_tabs { BrowserTab, css, open_tab, wait }
 import ./keeping { at_level_one, carry_on, offer }
 import ./playing {
   FakeSpeaker, LoadedDice, make_claim, narration, press_start, purses, start_ride, throw_round,
@@ -132,4 +132,13 @@ test "a ride goes on if what's kept of it is damaged or cleared, and is kept aga
   throw_round(tab)
   tab.reload()
   expect offer(tab) == at_level_two
+}
+
+test "a frozen first screen offers the newest ride once it's back in sight" {
+  newer = ride_from_elsewhere()
+  tab = open_tab("/")
+  tab.hide()
+  tab.store(:unsent, "ride", newer, is_heard: false)
+  tab.show()
+  expect tab.is_focused(at_level_two)
 }
