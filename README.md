@@ -87,6 +87,11 @@ Where the brief was silent, these have been decided:
 - If a move can't be kept, as when the browser's storage is full, no earlier state of the ride is
   offered in its place. The next change that can be kept brings back the whole ride.
 - The notice of a damaged ride stays until you start another.
+- In a narrow cage, "Carry on" takes the place of the first screen's introduction.
+- A hush's time is noted when its tab is hidden, reloaded or closed. If the browser crashes first, or
+  another window takes the ride, the hush goes on from the last note, so it may last longer.
+- A browser that's killed keeps the ride, but can lose the last minute's changes to the settings, the
+  record and the tallies.
 - Leaving a practice goes back to the screen that it was started from, and a reload to the first screen.
 - The picture is one setting for all tabs, so turning it on in another tab counts for this tab's deal.
 - The gear runs again each time that you start to listen again. There's no Compare then, since any
@@ -120,22 +125,26 @@ Where the brief was silent, these have been decided:
 | Each answer is scored once, against the cards that were hummed | A deal accepts just one answer, and its score has your guesses and the exact counts. Only a perfect answer has no misses. The page gives the tallies nothing but an accepted answer's score. Adding a score puts one more under the right heading for each pitch, in just one tally. They're only cleared once you've confirmed. | How many misses a wrong answer has. That the page adds each score once, at once and to the right tally, that two tabs both add, and that clearing or damage loses nothing else. |
 | A rival guesses from their hand and a noisy hum | They guess the count that has the most weight by what they sense, or the lower of two that tie, and never fewer than they hold. That's the same whatever you guess, whether or not you hush, and whoever holds the other cards. | That those weights agree with their odds on claims, and that a sharper crew misses less, but still misses. |
 | Training never changes a ride | Nothing. The compiler lets only game.stet change the ride or add to your record. | That a whole ride is shown, hummed and cued the same if you listen again after every verdict, and that a practice leaves the surface, the record and the next ride's start as they were. |
-| It fits a phone, and keeps the focus | Nothing. | That the top level of a ride and of a practice fits 844 by 390 and 375 by 667, and that a control has the focus after each of many random keys and waits. |
+| The ride that you carry on is the one that you left | The text that's written for a ride reads back as exactly that ride, with its crew and its place in a hush or a showdown. "Carry on" is only given a ride that it has just read from the browser. A ride only starts if none was found waiting, or you've confirmed. | That the page writes every change, and that what you carry on looks and sounds the same, after a reload, a closed tab or a killed browser. That it waits in silence, that declining and practising leave it alone, and that neither a frozen tab nor full storage brings back an earlier state. |
+| A kept ride is recorded once | A ride is only added to your record after the page has asked for it to stop being kept, and wasn't refused. | That this is refused if another tab has taken the ride, that a ride which ends is added, and that one which is given up isn't. |
+| A damaged ride loses nothing else | Any ride that's read keeps the rules above on the pack, rising claims, the showdown's count and the pennies, since those are checked on every read. Keeping a ride writes under no other name in the browser's storage. | That a text which is cut off anywhere, or has one byte lost or changed, fails its checksum or can't be read. That the first screen says so, and the settings, the record and the tallies are as before. That the game plays where nothing can be kept. |
+| It fits a phone, and keeps the focus | Nothing. | That the top level of a ride and of a practice fits 844 by 390 and 375 by 667, that "Carry on" is in view there, and that a control has the focus after each of many random keys and waits. |
 | The game waits for a hidden tab | Nothing. | That whenever you leave, and for however long, all that's shown, hummed and cued is as if you had stayed, so long as no sweep or comparison is under way. That a practice's hush and singing wait too. |
 | The picture is just as uncertain | Nothing. | Its average error is within a fifth of the sharpest rival's, on the whole hum, while you lean and while you hush, at the bottom, middle and top of the shaft. Leaning shows nothing new, and nor do the flames as they light or change. On those three levels, counting by how far a flame sinks is wrong at least four fifths as often as that rival is in the whole hum, and 35 ways to weigh the flames before and during a hush do about as well as that ear would in it, or worse. Apart from its flicker and the wheel's drift, the same voices make the same flame all through a round. |
 
 The proofs are about calls that return, and stop short of what's drawn, the samples' values and the
-page's timing. Those about the page's moves and tallies trust Stet's experimental model of a page. The
-compiler also holds the page to package.stet, so no view can ask for the hidden cards, the hum or the
-rivals' senses, except that the flames are given the scene to measure. That no other code passes them
-on to a view is only tested.
+page's timing. Those about the page's moves, tallies and kept ride trust Stet's experimental model of a
+page. The compiler also holds the page to package.stet, so no view can ask for the hidden cards, the hum
+or the rivals' senses, except that the flames are given the scene to measure. That no other code passes
+them on to a view, and that no view digs them out of the kept ride, is only tested. They're in the
+browser's storage as plain text, so its developer tools can show them.
 
 The picture is measured from the samples of a second copy of the synthesizer, which plays the same
 scene under the same masking. A bare meter turned out surer than any rival, so its readings also get the
 mistakes of a good ear. Part of each mistake is different for each number of voices, so it doesn't
 cancel when a hushed flame is compared with a whole one.
 
-Page tests play whole rides and practices, and read back what's shown and what's sent to a fake speaker. Four
+Page tests play whole rides and practices, and read back what's shown and what's sent to a fake speaker. Five
 scripts play the built page in Chromium, with loaded dice and a clock that they step by hand:
 
 - test/real-sound.mjs records the real output of four rides at once. It reads every count back exactly
@@ -145,6 +154,7 @@ scripts play the built page in Chromium, with loaded dice and a clock that they 
 - test/no-sound.mjs takes the sound away in three ways, and checks the notice and the picture, and
   that the notice doesn't make a phone scroll.
 - test/held-up-sound.mjs interrupts or delays the sound, and checks what's heard when it comes back.
+- test/kept-ride.mjs kills the browser on the ninth level and carries on, and plays with storage refused.
 
 Their seeds are worked out in site/src/loaded_dice.tests, which fails with the new values if the deal
 or the rivals change. Nobody has yet listened to the game, so the balance of the sounds was set by
@@ -160,10 +170,12 @@ calculation and measurement alone, and how a person's ear compares with the riva
 | audio/, attention, picture | The synthesizer, what it's asked to play, and the picture's measurements |
 | game, training, current | The ride and the practice that are under way, and the deal that's in front of you |
 | sight, ear, keys, focus | The clock, your attention and the keyboard |
-| settings, record, tallies | What's kept in the browser |
+| settings, record, tallies, kept | What's kept in the browser |
+| bookmark | The text that a ride is kept as |
 | speaker, web_audio | The port that all sound goes through, and the browser's side of it |
 | app, views/, narration | What's drawn and said |
 
 It uses Stet's look, icons, dialog, shortcuts and data table. It leaves widgets/list_keys, which moves
 along one list, since the board is a grid whose arrows have to climb over passed claims. It leaves
-widgets/toasts too, since each event has a lasting place in the cage's narration.
+widgets/toasts too, since each event has a lasting place in the cage's narration. The ride isn't in a
+`storage.slot`, as the rest is, since a tab has to see whether it still has the ride before each write.
