@@ -225,6 +225,17 @@ pub fn Practice.place(self, miner: Miner) -> Int {
 // Fewer misses always have a better place, and as many have the same.
 pub proof fn places_follow_misses(practice: Practice, a: Miner, b: Miner) {
   claim (practice.place(a) < practice.place(b)) == (practice.misses(a) < practice.misses(b))
+
+  ranks_follow_totals(Miner.all.map(miner => practice.misses(miner)), a, b)
+}
+
+// This is about plain totals, so that the prover needn't look into how misses are added up.
+proof fn ranks_follow_totals(totals: [Int], a: Miner, b: Miner) {
+  require totals.size == 4
+
+  spec ahead_of_a = Miner.all.count(other => totals[Int(other)] < totals[Int(a)])
+  spec ahead_of_b = Miner.all.count(other => totals[Int(other)] < totals[Int(b)])
+  claim (ahead_of_a < ahead_of_b) == (totals[Int(a)] < totals[Int(b)])
 }
 
 pub fn Practice.standings(self) -> List<Miner> {
