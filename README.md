@@ -107,37 +107,40 @@ Where the brief was silent, these have been decided:
 
 ## The rules that it keeps
 
+The proofs are about the game's own sums and choices. What you see and hear, when it happens, and what
+the browser really stores are only tested. So is chance: that the shuffle is fair, and that the deals
+and their masking vary. The proofs don't rule out an error that stops a move partway. Those about the
+page's moves, tallies and kept ride also trust Stet's experimental model of a page.
+
 | Rule | Proved, for any cards | Only tested |
 |-|-|-|
-| The deal comes from the pack | Every hand has its level's size, and there are never more than eight cards of a pitch. | That the shuffle is fair. |
-| The hum is exactly the cards in play | The hum that's worked out for the synthesizer has one voice for each card, less just your own while you hush, and none at a showdown unless you ask to listen again. That holds in a practice too. It leans only where you do. The synthesizer switches on exactly the voices that it's given. A claim that you imagine doesn't depend on the cards. | That the page sends that hum, however your listening and the rivals' turns overlap, that every count from none to eight can be read back from the samples, and that no knock, chime or sung card adds to one. |
+| The deal comes from the pack | Every hand has its level's size, and there are never more than eight cards of a pitch. | The shuffle. |
+| The hum is exactly the cards in play | In a ride or a practice, the hum has one voice for each card, less just your own while you hush. It has none at a showdown, unless you ask to listen again. No pitch is singled out unless you lean toward it. The synthesizer switches on exactly the voices that it's given. The claim that Compare plays doesn't depend on the cards. | That the page sends that hum, however your listening and the rivals' turns overlap, that every count from none to eight can be read back from the samples, and that no knock, chime or sung card adds to one. |
 | With no gear, more voices are stronger than fewer | Nothing. | That through an A filter, each count is equally strong on all five pitches, within a tenth, and stronger than any lower count. That the loudest hums don't clip under the cues, since their highest peaks are eased. |
 | Claims rise | A move is accepted if and only if it's that miner's turn in an open round, and it beats the last claim or challenges one. A refused move changes nothing, and no move changes a card. | That the board offers the right claims. |
 | Challenges are settled by exact counts | The count is of all four hands, and the claimant loses if and only if it's below their claim. | That the page shows that count and that verdict. |
 | A showdown sings the hands separately | The order of singing has every card once, and never mixes two hands. | That they're sung in that order, each on its own pitch and from its singer's side, with a pause between hands, and that notes missed in an interruption aren't played late. |
 | Silence is paid for | A hush takes exactly one penny from you, and is refused only if you have none, are hushed already, or the bidding is over. | That it starts only when you ask, and ends after six seconds in sight, and that its bar shows the time that's left. |
 | Pennies are neither made nor lost | The purses and the pot always come to 80, and nobody is in debt. The loser pays the stake or all that they have, and the other two miners' purses don't change. Each miner's gains in the rounds account for their purse. | The logbook and your record. |
-| A ride is nine rounds | You open the first, and everyone has 20 pence. Riding on from a settled round goes up exactly one level, with a new deal and a new masking, and the loser opens. After the ninth it ends the ride, and nothing ends it sooner. Hands, stakes and the gear's noise never fall. A fuller purse has a better place, and equal ones share. | That the page rolls new dice for each deal, that the masking varies, and that the page shows those standings. |
-| Rivals have only their hand and a noisy hum | Given the same dice, a rival's move depends only on the standing claim and what they sense with their own ear. That's the same whoever holds the other cards. The move is always legal, and the page never makes any other move for a rival. | That what they sense is noisy: it's often wrong but unbiased, the gear fools it, and each rival's mistakes are their own. That their odds come true about as often as they say, and that what they hear and the crew you chose change what they do. That changing, clearing or damaging the saved settings during a ride changes none of their moves. That the page takes a rival's first answer, whatever the cards are. |
-| The other hands are hidden | The hand that's worked out for you has just your cards, and there's nothing to sing until a challenge or an answer. | That with the picture off, the whole page is the same on seven deals that look alike to you, in a ride and in a practice, until the first card is sung. |
-| The gear stops only when every card is face up | Until a deal is settled, any hum of its cards that's worked out has that deal's own masking, whatever has been asked for. Listening again has exactly the same cards, under the same masking or none. | That a settled deal shows every card, that going on or leaving ends the listening, and that with the gear stopped the flames round to the true counts. |
-| A practice is five deals | Each has its level's hands and gear, with a new deal and a new masking, and the standings only come after the fifth. Your guesses start at what you hold. One is accepted if and only if it's no less than that, and you haven't answered. The singing has every card once, hand by hand. Fewer misses have a better place, and equal totals share. | That the page shows those guesses, their sum and the standings, and that a hush is free and lasts six seconds in sight. |
-| Each answer is scored once, against the cards that were hummed | A deal accepts just one answer, and its score has your guesses and the exact counts. Only a perfect answer has no misses. The page gives the tallies nothing but an accepted answer's score. Adding a score puts one more under the right heading for each pitch, in just one tally. They're only cleared once you've confirmed. | How many misses a wrong answer has. That the page adds each score once, at once and to the right tally, that two tabs both add, and that clearing or damage loses nothing else. |
-| A rival guesses from their hand and a noisy hum | They guess the count that has the most weight by what they sense, or the lower of two that tie, and never fewer than they hold. That's the same whatever you guess, whether or not you hush, and whoever holds the other cards. | That those weights agree with their odds on claims, and that a sharper crew misses less, but still misses. |
+| A ride is nine rounds | You open the first, and everyone has 20 pence. Riding on from a settled round goes up exactly one level, with a new deal and a new masking, and the loser opens. You reach the surface after the ninth, and never sooner. Hands, stakes and the gear's noise never fall. A fuller purse has a better place, and equal ones share. | That the page shows those standings. |
+| Rivals have only their hand and a noisy hum | Apart from chance, a rival's move depends only on the last claim, their hand and what they make of the hum. It doesn't matter who holds the other cards. The move is always legal, and the page never makes any other move for a rival. | That what they make of the hum is noisy: it's often wrong but unbiased, the gear fools it, and each rival's mistakes are their own. That their odds come true about as often as they say, and that what they hear and the crew you chose change what they do. That changing, clearing or damaging the saved settings during a ride changes none of their moves. That the page takes a rival's first answer, whatever the cards are. |
+| The other hands are hidden | Your hand has just your cards, and there's nothing to sing until a challenge or an answer. | That with the picture off, the whole page is the same on seven deals that look alike to you, in a ride and in a practice, until the first card is sung. |
+| The gear stops only when every card is face up | Until a deal's verdict or result is in, its hum has that deal's masking, whatever you press. Listening again has exactly the same cards, under the same masking or none. | That a settled deal shows every card, that going on or leaving ends the listening, and that with the gear stopped the flames round to the true counts. |
+| A practice is five deals | Each has its level's hands and gear, with a new deal and a new masking, and the standings only come after the fifth. Your guesses start at what you hold. Until you answer, you can change each to any count from that up to 8. The singing has every card once, hand by hand. A lower total of misses has a better place, and equal totals share. | Adding up each miner's misses over the five deals. That the page shows your guesses, their sum and the standings, and that a hush is free and lasts six seconds in sight. |
+| Each answer is scored once, against the cards that were hummed | A deal accepts just one answer, and its score has your guesses and the exact counts. Only a perfect answer has no misses. The page gives the tallies nothing but an accepted answer's score. A score adds one to exact, too high or too low for each pitch, whichever is right, in just one tally. "Clear the tallies" does nothing until you've confirmed. | How many misses a wrong answer has. That the page adds each score once, at once and to the right tally, that two tabs both add, and that clearing or damage loses nothing else. |
+| A rival guesses from their hand and a noisy hum | They guess the count that they think likeliest, or the lower of two that tie, and never fewer than they hold. That's the same whatever you guess, whether or not you hush, and whoever holds the other cards. | How likely they think each count is, which has to agree with their odds on claims. That a sharper crew misses less, but still misses. |
 | Training never changes a ride | Nothing. The compiler lets only game.stet change the ride or add to your record. | That a whole ride is shown, hummed and cued the same if you listen again after every verdict, and that a practice leaves the surface, the record and the next ride's start as they were. |
-| The ride that you carry on is the one that you left | The text that's written for a ride reads back as exactly that ride, with its crew and its place in a hush or a showdown. "Carry on" is only given a ride that it has just read from the browser. A ride only starts if none was found waiting, or you've confirmed. | That the page writes every change, and that what you carry on looks and sounds the same, after a reload, a closed tab or a killed browser. That it waits in silence, that declining and practising leave it alone, and that neither a frozen tab nor full storage brings back an earlier state. |
-| A kept ride is recorded once | A ride is only added to your record after the page has asked for it to stop being kept, and wasn't refused. | That this is refused if another tab has taken the ride, that a ride which ends is added, and that one which is given up isn't. |
-| A damaged ride loses nothing else | Any ride that's read keeps the rules above on the pack, rising claims, the showdown's count and the pennies, since those are checked on every read. Keeping a ride writes under no other name in the browser's storage. | That a text which is cut off anywhere, or has one byte lost or changed, fails its checksum or can't be read. That the first screen says so, and the settings, the record and the tallies are as before. That the game plays where nothing can be kept. |
+| The ride that you carry on is the one that you left | A ride that's saved as text reads back exactly, with its crew and its place in a hush or a showdown. If the page finds a ride waiting, a new one only starts once you've confirmed. | That the page saves every change, finds the latest one and puts you back there. That what you carry on looks and sounds the same, after a reload, a closed tab or a killed browser. That it waits in silence, that declining and practising leave it alone, and that neither a frozen tab nor full storage brings back an earlier state. |
+| A kept ride is recorded once | Only that the page checks whether another tab has taken the ride before it adds to your record. | That this check is right. That a finished ride is added just once and is no longer kept, and that one which is given up isn't added. |
+| A damaged ride loses nothing else | Saving a ride never writes over your settings, record or tallies. The rules on the pack, rising claims, the showdown's count and the pennies are checked every time that a ride is read, and one that breaks them is refused. | That a saved ride is found to be damaged if it's cut off anywhere, or has one byte lost or changed. That the first screen says so, and the settings, the record and the tallies are as before. That the game plays where nothing can be kept. |
 | It fits a phone, and keeps the focus | Nothing. | That the top level of a ride and of a practice fits 844 by 390 and 375 by 667, that "Carry on" is in view there, and that a control has the focus after each of many random keys and waits. |
 | The game waits for a hidden tab | Nothing. | That whenever you leave, and for however long, all that's shown, hummed and cued is as if you had stayed, so long as no sweep or comparison is under way. That a practice's hush and singing wait too. |
 | The picture is just as uncertain | Nothing. | Its average error is within a fifth of the sharpest rival's, on the whole hum, while you lean and while you hush, at the bottom, middle and top of the shaft. Leaning shows nothing new, and nor do the flames as they light or change. On those three levels, counting by how far a flame sinks is wrong at least four fifths as often as that rival is in the whole hum, and 35 ways to weigh the flames before and during a hush do about as well as that ear would in it, or worse. Apart from its flicker and the wheel's drift, the same voices make the same flame all through a round. |
 
-The proofs are about calls that return, and stop short of what's drawn, the samples' values and the
-page's timing. Those about the page's moves, tallies and kept ride trust Stet's experimental model of a
-page. The compiler also holds the page to package.stet, so no view can ask for the hidden cards, the hum
-or the rivals' senses, except that the flames are given the scene to measure. That no other code passes
-them on to a view, and that no view digs them out of the kept ride, is only tested. They're in the
-browser's storage as plain text, so its developer tools can show them.
+By the limits in package.stet, the compiler stops the code that draws the page from asking for the
+hidden cards, the hum or what the rivals hear. Only the picture is given the hum, to measure. That they
+don't reach the screen by another way, such as through the kept ride, is only tested. The cards are in
+the browser's storage as plain text, so its developer tools can show them.
 
 The picture is measured from the samples of a second copy of the synthesizer, which plays the same
 scene under the same masking. A bare meter turned out surer than any rival, so its readings also get the
