@@ -4,7 +4,7 @@ import { spawn } from "node:child_process";
 import { existsSync, mkdtempSync, readFileSync, rmSync, writeFileSync } from "node:fs";
 import { createServer } from "node:http";
 import { tmpdir } from "node:os";
-import { extname, join } from "node:path";
+import { basename, extname, join } from "node:path";
 
 const types = { ".html": "text/html", ".js": "text/javascript", ".svg": "image/svg+xml" };
 
@@ -13,9 +13,17 @@ export const insecureHost = "insecure.test";
 
 export const peak = (samples) => samples.reduce((most, sample) => Math.max(most, Math.abs(sample)), 0);
 
+// A page can ask for /network/down or /network/up, which all pages then share.
 function serveSite() {
+  let network = "up";
   const server = createServer((request, response) => {
     const path = new URL(request.url, "http://site").pathname;
+    if (path.startsWith("/network/")) {
+      network = basename(path);
+      return response.end();
+    }
+
+    if (network === "down") return response.destroy();
 
     // The page's content policy only lets it load scripts from its own site.
     const folder = path === "/recorder.js" ? import.meta.dirname : process.env.SITE;
