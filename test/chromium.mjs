@@ -13,17 +13,25 @@ export const insecureHost = "insecure.test";
 
 export const peak = (samples) => samples.reduce((most, sample) => Math.max(most, Math.abs(sample)), 0);
 
-// A page can ask for /network/down or /network/up, which all pages then share.
+// A page can ask for /network/down, /network/stalled or /network/up, which all pages then share. A
+// request that has stalled gets no answer until /network/timeout makes it fail.
 function serveSite() {
   let network = "up";
+  const stalled = [];
   const server = createServer((request, response) => {
     const path = new URL(request.url, "http://site").pathname;
+    if (path === "/network/timeout") {
+      for (const waiting of stalled.splice(0)) waiting.writeHead(504).end();
+      return response.end();
+    }
+
     if (path.startsWith("/network/")) {
       network = basename(path);
       return response.end();
     }
 
     if (network === "down") return response.destroy();
+    if (network === "stalled") return stalled.push(response);
 
     // The page's content policy only lets it load scripts from its own site.
     const folder = path === "/recorder.js" ? import.meta.dirname : process.env.SITE;
@@ -127,13 +135,14 @@ function takeOver(seed) {
 }
 
 // This runs in the page, as `player.listen`. It records whatever is later connected to the
-// loudspeakers.
+// loudspeakers, and lists those nodes in `outputs`.
 function listen() {
-  const [left, right] = [[], []];
+  const [left, right, outputs] = [[], [], []];
   let rate;
   const connectNode = AudioNode.prototype.connect;
   AudioNode.prototype.connect = function (target) {
     if (target instanceof AudioDestinationNode) {
+      outputs.push(this);
       rate = this.context.sampleRate;
       this.context.audioWorklet.addModule("/recorder.js").then(() => {
         const node = new AudioWorkletNode(this.context, "recorder", { numberOfOutputs: 0, channelCountMode: "explicit" });
@@ -154,7 +163,7 @@ function listen() {
     await player.until(() => left.length >= from + seconds * rate);
     return cut(from, from + seconds * rate);
   };
-  return { left, cut, isSound, record, silence };
+  return { left, outputs, cut, isSound, record, silence };
 }
 
 // Starts Chromium. `kill` ends it and its helpers at once, so that none of them can save anything.

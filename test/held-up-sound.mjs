@@ -33,6 +33,15 @@ async function delayLoading({ press, until }) {
   return release;
 }
 
+// This runs in the page. It drops the connection, and returns what brings it back.
+async function dropConnection({ find, press, until }) {
+  await until(() => find(".start-ride"));
+  await fetch("/network/down");
+  await press("Wakeful");
+  await until(() => find(".warning"));
+  return () => fetch("/network/up");
+}
+
 // This runs in the page. Its clock stands still while the sound comes back, so nothing new is cued.
 async function missShowdown({ find, listen, press, tickUntil, until }) {
   const { left, isSound, record } = listen();
@@ -41,7 +50,7 @@ async function missShowdown({ find, listen, press, tickUntil, until }) {
   await tickUntil(() => find(moment));
 
   // Any press asks for the sound again.
-  release();
+  await release();
   await press("How to play");
   await press("Close");
   await until(() => left.length > 0);
@@ -54,7 +63,7 @@ async function missShowdown({ find, listen, press, tickUntil, until }) {
   return onReturn;
 }
 
-const holdUps = { "an interruption": interrupt, "a slow download": delayLoading };
+const holdUps = { "an interruption": interrupt, "a slow download": delayLoading, "a lost connection": dropConnection };
 const moments = { "the challenge": ".challenging", "your own hand": ".own .sounding", "the verdict": ".aside" };
 
 await withChromium(async (visit) => {

@@ -27,6 +27,27 @@ async function startOffline({ find, listen, press, texts, tickUntil, until }) {
   return { before, after, alerts, hum, cards: texts(".face") };
 }
 
+// This runs in the page. It presses once in each state of the `outage`, and once when that's over.
+// Only then do the requests that have stalled fail.
+async function sitOutOutage({ find, listen, press, texts, until }) {
+  const { left, isSound, outputs } = listen();
+  const pause = (end = Date.now() + 150) => until(() => Date.now() > end);
+  await until(() => find(".start-ride"));
+  for (const [i, state] of [...outage, "up"].entries()) {
+    await fetch(`/network/${state}`);
+    await press(i === 0 ? "Start the ride" : "Sweep");
+    await pause();
+  }
+
+  await fetch("/network/timeout");
+  await until(() => left.some(isSound));
+  await press("Sweep");
+  await pause();
+  return { hums: outputs.length, alerts: texts("[role=alert]"), hasVolume: !!find(".volume") };
+}
+
+const outagesOf = (presses) => (presses === 0 ? [[]] : outagesOf(presses - 1).flatMap((it) => [[...it, "down"], [...it, "stalled"]]));
+
 await withChromium(async (visit) => {
   for (const extraPresses of [0, 3]) {
     const { before, after, alerts, hum, cards } = await visit(startOffline, { seed, prelude: `extraPresses = ${extraPresses}` });
@@ -34,5 +55,11 @@ await withChromium(async (visit) => {
     assert.deepEqual(after, before, "your hand, the purses and the turn should be as they were");
     assert.equal(cards.length, 8);
     checkHum(`The hum that came late, after ${extraPresses} more presses`, hum, 0.48, cards);
+  }
+
+  for (const outage of [1, 2, 3].flatMap(outagesOf)) {
+    console.log(`Pressing while the network is ${outage.join(", ")}`);
+    const found = await visit(sitOutOutage, { seed, prelude: `outage = ${JSON.stringify(outage)}` });
+    assert.deepEqual(found, { hums: 1, alerts: [], hasVolume: true });
   }
 });

@@ -7,6 +7,10 @@ import { insecureHost, withChromium } from "./chromium.mjs";
 async function playByPicture({ find, press, texts, tickUntil, until }) {
   await press("Start the ride");
   await until(() => find(".warning"));
+
+  // The notice mustn't blink as the page tries again.
+  const notice = find(".warning");
+  for (let i = 0; i < 3; i++) await press("Sweep");
   await press("Picture");
   await tickUntil(() => performance.now() > 5000);
   const flames = [...document.querySelectorAll(".flame .halo")].map((it) => Number(it.getAttribute("ry")));
@@ -14,7 +18,7 @@ async function playByPicture({ find, press, texts, tickUntil, until }) {
   await press("8 Gold");
   await press("Claim 8 Gold");
   await tickUntil(() => find(".aside"));
-  return { flames, alerts: texts("[role=alert]"), hasVolume: !!find(".volume"), said: texts(".narrator p") };
+  return { flames, hasStayed: notice.isConnected, alerts: texts("[role=alert]"), hasVolume: !!find(".volume"), said: texts(".narrator p") };
 }
 
 // This runs in the page. It returns the whole page's size, before and after the singing.
@@ -39,9 +43,10 @@ const browsers = {
 await withChromium(async (visit) => {
   for (const [name, browser] of Object.entries(browsers)) {
     // This seed deals five Coal, a Copper and two Gold.
-    const { flames, alerts, hasVolume, said } = await visit(playByPicture, { seed: 2713, ...browser });
+    const { flames, hasStayed, alerts, hasVolume, said } = await visit(playByPicture, { seed: 2713, ...browser });
     console.log(`Played ${name}, with flames of ${flames.map((it) => it.toFixed(1)).join(" ")}`);
     assert.deepEqual(alerts, ["No sound here. Try the picture."]);
+    assert(hasStayed, "the notice should be there throughout");
     assert(!hasVolume, "the notice should take the volume's place");
     assert.equal(flames.length, 5);
     assert(flames[0] > flames[4] && flames[4] > flames[1], "the flames should follow the cards");
