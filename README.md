@@ -72,6 +72,8 @@ Where the brief was silent, these have been decided:
   a hush's time doesn't run. Each goes on from where it was when you come back. A sweep, a comparison
   or a sound that had already begun simply runs out, and isn't replayed.
 - The game goes on if the sound is lost in sight, as in a phone call. What's missed isn't played later.
+- The synthesizer is fetched at your first press. If that fails, the page says that it has no sound, and
+  tries again at each press. The notice goes when the sound comes. A fetch that's only slow is waited for.
 - The picture matches the sharpest rival, whichever crew you choose.
 - In a hush the flames stay lit, and are about as sure as the sharpest rival's ear would be on the
   hushed hum. How far they sink doesn't see through the gear, and hushing again shows nothing new.
@@ -147,7 +149,7 @@ scene under the same masking. A bare meter turned out surer than any rival, so i
 mistakes of a good ear. Part of each mistake is different for each number of voices, so it doesn't
 cancel when a hushed flame is compared with a whole one.
 
-Page tests play whole rides and practices, and read back what's shown and what's sent to a fake speaker. Five
+Page tests play whole rides and practices, and read back what's shown and what's sent to a fake speaker. Six
 scripts play the built page in Chromium, with loaded dice and a clock that they step by hand:
 
 - test/real-sound.mjs records the real output of four rides at once. It reads every count back exactly
@@ -157,6 +159,8 @@ scripts play the built page in Chromium, with loaded dice and a clock that they 
 - test/no-sound.mjs takes the sound away in three ways, and checks the notice and the picture, and
   that the notice doesn't make a phone scroll.
 - test/held-up-sound.mjs interrupts or delays the sound, and checks what's heard when it comes back.
+- test/lost-connection.mjs drops or stalls the network under up to three presses, and checks that the
+  next press brings one hum and clears the notice. It reads a hum that came late back exactly.
 - test/kept-ride.mjs kills the browser on the ninth level and carries on, and plays with storage refused.
 
 Their seeds are worked out in site/src/loaded_dice.tests, which fails with the new values if the deal

@@ -14,6 +14,10 @@ var scene = Scene {}
 var volume = 0.0
 var waiting_tones: List<Tone> = []
 
+// Whether there's been a press since the synthesizer began to load. If so, a load that fails is
+// tried again at once, since the network may have come back before that press.
+var is_wanted = false
+
 // The hum never ends by itself, so it's silenced while the page is out of sight.
 live gain = if sight.is_visible { @volume } else { 0.0 }
 
@@ -26,18 +30,29 @@ pub WebAudio is Speaker {
   fn set_volume(self, level: F64) { keep_volume(level) }
 }
 
-// This also brings the sound back after an interruption, such as a phone call.
+// This also brings the sound back after an interruption, such as a phone call or a lost connection.
 action start_context() {
   overlap if running
 
-  if not window.supports("AudioContext") { @is_unavailable = true }
-  if @is_unavailable { return }
+  if not window.supports("AudioContext") {
+    @is_unavailable = true
+    return
+  }
+
+  @is_wanted = true
   if @context is none { @context = AudioContext() }
 
   // A refusal lasts only as long as the interruption, and the next press tries again.
   if @context is some(context) {
     await context.resume() catch _ {}
   }
+}
+
+// A context remembers that a script failed to load, and never fetches it again.
+action discard(failed: AudioContext) {
+  overlap if running
+
+  await failed.close() catch _ {}
 }
 
 fn keep_scene(next: Scene) { @scene = next }
@@ -50,12 +65,16 @@ fn keep_tones(tones: [Tone]) {
 }
 
 task run_synth {
-  run while @context is not none and not @is_unavailable
+  run while @context is not none
+  restart on @context
 
   audio = @context else return
   rate = audio.sample_rate
+  @is_wanted = false
   var (node, synth) = await sound.keep(audio, () => Synth(rate), Synth.fill, channels: 2) else {
     @is_unavailable = true
+    discard(audio)
+    @context = if @is_wanted { AudioContext() } else { none }
     return
   }
 
@@ -63,6 +82,7 @@ task run_synth {
   node.connect(output)
   output.connect(audio.destination)
   @is_connected = true
+  @is_unavailable = false
 
   loop {
     (sent_scene, sent_gain) = (@scene, @gain)
