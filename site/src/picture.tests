@@ -5,6 +5,7 @@ import ./cards { Chord, Pitch }
 import ./gear { Gear }
 import ./levels { Level }
 import ./miners { Miner }
+import ./practice { Practice }
 import ./ride { Ride }
 import ./rivals { Crew, ear_error_of }
 import ./senses { sense }
@@ -255,4 +256,59 @@ test "with the gear stopped, every flame rounds to its true count in every frame
   for _ in 0..10 {
     expect picture.next_frame(Scene { hum }).map(it => it.round()) == hum.voices.map(it => F64(it))
   }
+}
+
+// A flame that was watched for 15 seconds in a practice. You hold `held` of its pitch's `count`
+// cards, and it rose and fell by about `swing` around its average `height`.
+data Watched { held: F64, count: F64, height: F64, swing: F64 }
+
+fn watch_deals(level: Level, deals: Int, edit rng: Rng) -> List<Watched> {
+  var flames = List<Watched>()
+  for _ in 0..deals {
+    practice = Practice(level, :sharp, edit rng)
+    scene = scene_of(:practice(practice), :open)
+    var picture = Picture(), frames = List<List<F64>>()
+    for _ in 0..12 { _ = picture.next_frame(scene) }
+    for _ in 0..300 { frames.push(picture.next_frame(scene)) }
+    for i, pitch in Pitch.all {
+      height = frames.sum(frame => frame[i]) / 300.0
+      flames.push(Watched {
+        held: F64(practice.guesses.on(pitch)),
+        count: F64(scene.hum.on(pitch)),
+        height,
+        swing: (frames.sum(frame => (frame[i] - height).powi(2)) / 300.0).sqrt(),
+      })
+    }
+  }
+
+  flames
+}
+
+fn weighed(clues: [F64], weights: [F64]) -> F64 {
+  List.filled_by(clues.size, i => clues[i] * weights[i]).sum()
+}
+
+// Weighs the clues to suit the `studied` flames, by least squares, and then counts the `fresh`
+// ones.
+fn misses_by(studied: [Watched], fresh: [Watched], clues_of: fn(Watched) -> List<F64>) -> F64 {
+  rows = studied.map(it => (clues_of(it), it.count))
+  var weights = List.filled(rows[0].0.size, 0.0)
+  for _ in 0..200 {
+    for i in 0..weights.size {
+      pull = rows.sum(((clues, count)) => clues[i] * (count - weighed(clues, weights)))
+      weights[i] += pull / rows.sum(((clues, _)) => clues[i] * clues[i])
+    }
+  }
+
+  fresh.sum(it => (weighed(clues_of(it), weights).round().clamp(it.held, 8.0) - it.count).abs())
+}
+
+test "how far a flame rises and falls doesn't help you to count it" {
+  set_time_limit(300s)
+  level = each(Level.sump, Level.old_workings, Level.under_wheel)
+  var rng = random.new(6)
+  (studied, fresh) = (watch_deals(level, 150, edit rng), watch_deals(level, 150, edit rng))
+  by_height = misses_by(studied, fresh, it => [1.0, it.held, it.height])
+  by_swing = misses_by(studied, fresh, it => [1.0, it.held, it.height, it.swing])
+  expect by_swing >= 0.9 * by_height
 }
