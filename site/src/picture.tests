@@ -117,11 +117,15 @@ test "the flames' first flicker can't be subtracted to count better than the sha
 
 data Look { attention: Attention, is_hushed: Bool }
 
-// The gear is all but stopped here, so the flames keep their mistakes and lose their flicker.
-fn steady_scene(level: Level, seed: Int, look: Look) -> Scene {
+fn scene_for(level: Level, seed: Int, look: Look) -> Scene {
   var rng = random.new(seed), ride = ride_up_to(level, edit rng)
   if look.is_hushed { expect ride.hush() }
-  var scene = scene_of(:ride(ride), look.attention)
+  scene_of(:ride(ride), look.attention)
+}
+
+// The gear is all but stopped here, so the flames keep their mistakes and lose their flicker.
+fn steady_scene(level: Level, seed: Int, look: Look) -> Scene {
+  var scene = scene_for(level, seed, look)
   scene.gear.din /= 1000.0
   scene
 }
@@ -311,4 +315,33 @@ test "how far a flame rises and falls doesn't help you to count it" {
   by_height = misses_by(studied, fresh, it => [1.0, it.held, it.height])
   by_swing = misses_by(studied, fresh, it => [1.0, it.held, it.height, it.swing])
   expect by_swing >= 0.9 * by_height
+}
+
+// Each flame's frames once it has settled, as shares of its average height. One that's out has
+// none.
+fn motions(edit picture: Picture, scene: Scene) -> List<List<F64>?> {
+  for _ in 0..30 { _ = picture.next_frame(scene) }
+  frames = List.filled_by(20, _ => picture.next_frame(scene))
+  List.filled_by(5, i => {
+    height = frames.sum(frame => frame[i]) / 20.0
+    if height > 0.01 { frames.map(frame => frame[i] / height) } else { none }
+  })
+}
+
+// So it can't tell you anything about the cards or the masking, however you measure it.
+test "for its height, a flame moves just the same in any deal, wherever you lean and in a hush" (
+  level: Level,
+  seeds: [Int; 2],
+  looks: List<Look>,
+) {
+  set_time_limit(180s)
+  var pictures = [Picture(), Picture()]
+  for look in looks {
+    ours = motions(edit pictures[0], scene_for(level, seeds[0], look))
+    theirs = motions(edit pictures[1], scene_for(level, seeds[1], look))
+    for i in 0..5 {
+      (some(one), some(other)) = (ours[i], theirs[i]) else continue
+      for frame in 0..one.size { expect (one[frame] - other[frame]).abs() < 0.001 }
+    }
+  }
 }
