@@ -75,6 +75,8 @@ Where the brief was silent, these have been decided:
 - The synthesizer is fetched at your first press. If that fails, the page says that it has no sound, and
   tries again at each press. The notice goes when the sound comes. A fetch that's only slow is waited for.
 - The picture matches the sharpest rival, whichever crew you choose.
+- A flame flickers in proportion to its height, in the same way in every deal of a level. With no gear,
+  it stands still.
 - In a hush the flames stay lit, and are about as sure as the sharpest rival's ear would be on the
   hushed hum. How far they sink doesn't see through the gear, and hushing again shows nothing new.
 - With no gear, equal counts have the same A-weighted strength, overtones included, to within a tenth.
@@ -137,17 +139,17 @@ page's moves, tallies and kept ride also trust Stet's experimental model of a pa
 | A damaged ride loses nothing else | Saving a ride never writes over your settings, record or tallies. The rules on the pack, rising claims, the showdown's count and the pennies are checked every time that a ride is read, and one that breaks them is refused. | That a saved ride is found to be damaged if it's cut off anywhere, or has one byte lost or changed. That the first screen says so, and the settings, the record and the tallies are as before. That the game plays where nothing can be kept. |
 | It fits a phone, and keeps the focus | Nothing. | That the top level of a ride and of a practice fits 844 by 390 and 375 by 667, that "Carry on" is in view there, and that a control has the focus after each of many random keys and waits. |
 | The game waits for a hidden tab | Nothing. | That whenever you leave, and for however long, all that's shown, hummed and cued is as if you had stayed, so long as no sweep or comparison is under way. That a practice's hush and singing wait too. |
-| The picture is just as uncertain | Nothing. | Its average error is within a fifth of the sharpest rival's, on the whole hum, while you lean and while you hush, at the bottom, middle and top of the shaft. Leaning shows nothing new, and nor do the flames as they light or change. On those three levels, counting by how far a flame sinks is wrong at least four fifths as often as that rival is in the whole hum, and 35 ways to weigh the flames before and during a hush do about as well as that ear would in it, or worse. Apart from its flicker and the wheel's drift, the same voices make the same flame all through a round. |
+| The picture is just as uncertain | How the flames move depends only on their steady heights, now and earlier, the level's noise and the time. | Its average error is within a fifth of the sharpest rival's, on the whole hum, while you lean and while you hush, at the bottom, middle and top of the shaft. So are your misses after watching for 15 seconds, and how far a flame rises and falls doesn't lessen them. Leaning shows nothing new, and nor do the flames as they light or change. On those three levels, counting by how far a flame sinks is wrong at least four fifths as often as that rival is in the whole hum, and 35 ways to weigh the flames before and during a hush do about as well as that ear would in it, or worse. Apart from its flicker, the same voices make the same flame all through a round. |
 
 By the limits in package.stet, the compiler stops the code that draws the page from asking for the
-hidden cards, the hum or what the rivals hear. Only the picture is given the hum, to measure. That they
+hidden cards, the hum or what the rivals hear. Only the picture is given the hum. That they
 don't reach the screen by another way, such as through the kept ride, is only tested. The cards are in
 the browser's storage as plain text, so its developer tools can show them.
 
-The picture is measured from the samples of a second copy of the synthesizer, which plays the same
-scene under the same masking. A bare meter turned out surer than any rival, so its readings also get the
-mistakes of a good ear. Part of each mistake is different for each number of voices, so it doesn't
-cancel when a hushed flame is compared with a whole one.
+A flame's steady height is worked out as a rival's hearing is: the voices through the same masking, at
+one moment of the wheel, with the mistakes of a good ear. Part of each mistake is different for each
+number of voices, so it doesn't cancel when a hushed flame is compared with a whole one. It isn't
+measured from the samples, whose rise and fall would give away the masking.
 
 Page tests play whole rides and practices, and read back what's shown and what's sent to a fake speaker. Six
 scripts play the built page in Chromium, with loaded dice and a clock that they step by hand:
@@ -174,7 +176,7 @@ calculation and measurement alone, and how a person's ear compares with the riva
 | cards, bids, miners, levels, stages, round, ride | The rules of a ride, and their claims |
 | practice, scores, session | The rules of a practice, and what it has in common with a ride |
 | gear, senses, rivals | The masking, what a rival makes of the hum, and how they play and guess |
-| audio/, attention, picture | The synthesizer, what it's asked to play, and the picture's measurements |
+| audio/, attention, picture | The synthesizer, what it's asked to play, and the picture's flames |
 | game, training, current | The ride and the practice that are under way, and the deal that's in front of you |
 | sight, ear, keys, focus | The clock, your attention and the keyboard |
 | settings, record, tallies, kept | What's kept in the browser |

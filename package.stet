@@ -4,7 +4,7 @@ stet 56 sha384:658c0ceddce032c2ec93ad0d6c2df790ca35b82e3f3ce2910de0543e517042ed5
 limits site
   may connect to self
 
-  // The hidden cards reach you only as sound, or as the picture that's measured from it.
+  // The hidden cards reach you only as sound, or as the picture of it.
   only site/src/ride, site/src/rivals may use site/src/round.Round.all_cards
   only site/src/session may use site/src/ride.Ride.hum, site/src/practice.Practice.hum
   only site/src/attention may use site/src/session.Session.hum

@@ -263,17 +263,19 @@ test "with the gear stopped, every flame rounds to its true count in every frame
 }
 
 // A flame that was watched for 15 seconds in a practice. You hold `held` of its pitch's `count`
-// cards, and it rose and fell by about `swing` around its average `height`.
-data Watched { held: F64, count: F64, height: F64, swing: F64 }
+// cards, and it rose and fell by about `swing` around its average `height`. The sharp crew's Mags
+// guessed `by_ear`.
+data Watched { held: F64, count: F64, height: F64, swing: F64, by_ear: F64 }
 
 fn watch_deals(level: Level, deals: Int, edit rng: Rng) -> List<Watched> {
   var flames = List<Watched>()
   for _ in 0..deals {
-    practice = Practice(level, :sharp, edit rng)
+    var practice = Practice(level, :sharp, edit rng)
     scene = scene_of(:practice(practice), :open)
     var picture = Picture(), frames = List<List<F64>>()
     for _ in 0..12 { _ = picture.next_frame(scene) }
     for _ in 0..300 { frames.push(picture.next_frame(scene)) }
+    score = practice.answer() else panic("a new deal can be answered")
     for i, pitch in Pitch.all {
       height = frames.sum(frame => frame[i]) / 300.0
       flames.push(Watched {
@@ -281,6 +283,7 @@ fn watch_deals(level: Level, deals: Int, edit rng: Rng) -> List<Watched> {
         count: F64(scene.hum.on(pitch)),
         height,
         swing: (frames.sum(frame => (frame[i] - height).powi(2)) / 300.0).sqrt(),
+        by_ear: F64(score.guess_of(:mags).on(pitch)),
       })
     }
   }
@@ -315,6 +318,18 @@ test "how far a flame rises and falls doesn't help you to count it" {
   by_height = misses_by(studied, fresh, it => [1.0, it.held, it.height])
   by_swing = misses_by(studied, fresh, it => [1.0, it.held, it.height, it.swing])
   expect by_swing >= 0.9 * by_height
+}
+
+test "after a long watch you miss as much as the sharpest rival does, within a fifth either way" {
+  set_time_limit(300s)
+  level = each(Level.sump, Level.old_workings, Level.under_wheel)
+  var rng = random.new(7)
+
+  // With only 1,000 deals, chance alone moves the ratio by several hundredths.
+  (studied, fresh) = (watch_deals(level, 500, edit rng), watch_deals(level, 4000, edit rng))
+  by_picture = misses_by(studied, fresh, it => [1.0, it.held, it.height, it.swing])
+  by_ear = fresh.sum(it => (it.by_ear - it.count).abs())
+  expect 0.8 * by_ear < by_picture < 1.2 * by_ear
 }
 
 // Each flame's frames once it has settled, as shares of its average height. One that's out has

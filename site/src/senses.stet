@@ -39,10 +39,14 @@ pub proof fn sees_no_other_hand(a: [Card], b: [Card], gear: Gear, miner: Miner, 
 }
 
 fn mishear(hum: Chord, gear: Gear, miner: Miner, ear_error: F64) -> List<F64> {
-  // Each rival catches the wheel at some different point in its turning.
-  moment = F64(gear.seed % 1000) / 10.0 + F64(Int(miner))
-  masked = Pitch.all.map(pitch => F64(hum.on(pitch)) * gear.strength(pitch, moment))
-  misjudge(masked, gear, miner, ear_error)
+  misjudge(masked(hum, gear, miner), gear, miner, ear_error)
+}
+
+// How strong each pitch is as it reaches a listener through the gear.
+pub fn masked(hum: Chord, gear: Gear, listener: Miner) -> List<F64> {
+  // Each listener catches the wheel at some different point in its turning.
+  moment = F64(gear.seed % 1000) / 10.0 + F64(Int(listener))
+  Pitch.all.map(pitch => F64(hum.on(pitch)) * gear.strength(pitch, moment))
 }
 
 // What a listener makes of the strengths that reach them. Each listener has their own mistakes,
