@@ -25,7 +25,7 @@ Everyone starts with 20 pence, and the fullest purse after nine rounds wins.
 - **Lean** toward a pitch by pressing its name, or **sweep** through all five.
 - **Compare** goes back and forth between an exact claim, as you imagine it, and the real hum.
 - **Hush** costs a penny, and takes your own cards out of the hum for six seconds in sight. You know
-  those already, and fewer voices are left to misjudge.
+  those already, and fewer voices are left to misjudge. Claiming or challenging ends it at once.
 - **Picture** shows a flame for each pitch. It's fooled by the gear, just as you are.
 
 The first screen lets you hear what each count sounds like, and "How to play" lists the keys.

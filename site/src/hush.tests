@@ -48,6 +48,18 @@ test "speaking ends a hush, and the next one gets its whole six seconds" {
   expect Speaker.scene.hum.voices.sum() == 6 and tab.is_visible("2 pence in the pot")
 }
 
+test "a claim puts your cards back in the hum, the penny stays in the pot, and the rules say so" {
+  tab = start_ride()
+  whole = copy Speaker.scene.hum
+  tab.click(hush)
+  wait(1s)
+  make_claim(tab, "1 Coal")
+  expect Speaker.scene.hum == whole
+  expect purses(tab)[0] == "19" and tab.is_visible("1 penny in the pot")
+  tab.click("How to play")
+  expect tab.has_text(css(".help .parts"), "Claiming ends a hush")
+}
+
 test "you can't hush with an empty purse" {
   tab = start_ride()
   for _ in 0..20 {

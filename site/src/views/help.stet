@@ -62,6 +62,7 @@ view Listening() {
     <p>
       <b>"Hush"</b>
       " takes your own cards out of the hum for six seconds. "
+      "Claiming ends a hush at once, and so does challenging. "
       "You know your own cards, so that leaves fewer voices to misjudge. "
       "Its penny goes to whoever wins the showdown."
     </p>
