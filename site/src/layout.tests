@@ -1,5 +1,6 @@
 import test_tabs { BrowserTab, becomes_true, css, open_blank_tab, open_tab, wait }
 import ./playing { FakeSpeaker, make_claim, throw_round, wait_for_verdict }
+import ./practising { finish_practice }
 import ./speaker { Speaker }
 
 with test_tabs, Speaker = FakeSpeaker {}
@@ -129,4 +130,44 @@ test "Carry on is in view when the page opens, and the cage cuts off nothing aro
   for box in tab.bounding_boxes(css(".welcome > *, .nameplate")) {
     expect box.y >= cage.y and box.y + box.height <= cage.y + cage.height
   }
+}
+
+// Which of the standings' controls are wholly in view.
+fn controls_in_view(tab: BrowserTab, height: Int) -> List<Bool> {
+  cage = tab.bounding_box(css(".cage"))
+  bottom = min(cage.y + cage.height, F64(height))
+  tab.bounding_boxes(css(".results :is(button, select)"))
+    .map(box => box.y >= max(cage.y, 0.0) and box.y + box.height <= bottom)
+}
+
+fn lose_ride(tab: BrowserTab) {
+  tab.click("Start the ride")
+  for _ in 0..9 { throw_round(tab) }
+}
+
+test "on a small phone that's on its side, a swipe reaches every control at the surface" {
+  set_time_limit(180s)
+  tab = open_phone(667, 375)
+  lose_ride(tab)
+  for (width, height) in [(667, 375), (667, 331), (568, 320)] {
+    tab.resize(width, height)
+    tab.scroll_by(css(".cage"), 0.0, -1000.0)
+    heading = tab.bounding_box(css("h2", text: "Daylight. Bryn and Mags share the win."))
+    expect not tab.bounding_boxes(css(".nameplate")).any(box => box.overlaps(heading))
+
+    before = controls_in_view(tab, height)
+    tab.scroll_by(css(".cage"), 0.0, 1000.0)
+    after = controls_in_view(tab, height)
+    expect List.filled_by(after.size, i => before[i] or after[i]) == List.filled(7, true)
+  }
+}
+
+test "at 568 by 320, a practice's standings are in view, and Leave goes back" {
+  set_time_limit(120s)
+  tab = open_phone(568, 320)
+  tab.click("Practise")
+  finish_practice(tab)
+  expect_results_in_view(tab, 320)
+  tab.tap("Leave")
+  expect tab.is_visible("Start the ride")
 }
