@@ -103,12 +103,14 @@ function takeOver(seed) {
     find: (selector) => document.querySelector(selector),
     texts: (selector) => [...document.querySelectorAll(selector)].map((it) => it.textContent),
 
-    async press(label) {
+    async press(...labels) {
       const controls = () => [...document.querySelectorAll("button:enabled, label")];
-      const find = () => controls().find((it) => (it.ariaLabel ?? it.textContent) === label);
-      await until(find);
-      find().click();
-      await drawn();
+      for (const label of labels) {
+        const find = () => controls().find((it) => (it.ariaLabel ?? it.textContent) === label);
+        await until(find);
+        find().click();
+        await drawn();
+      }
     },
 
     async chooseLevel(level) {
@@ -194,7 +196,7 @@ function launch(program, profile) {
 // Gives `script` a function that opens the site with empty storage, runs `play` there, and returns
 // its result. `prelude` is code that runs before the page's own, and `phone` is a screen's size.
 // With `isLasting`, the page stays open and uses the storage that's on disk. The script's second
-// argument kills the browser and starts it again.
+// argument kills the browser and starts it again, and its third opens a page to run several plays in.
 export async function withChromium(script) {
   const program = findChromium();
   if (!program) return writeFileSync(process.env.SKIP_FILE, "Chromium isn't on the PATH.");
@@ -209,28 +211,45 @@ export async function withChromium(script) {
     browser = launch(program, profile);
   }
 
-  async function visit(play, { seed, host = "127.0.0.1", prelude = "", phone, isLasting }) {
+  async function open({ seed, host = "127.0.0.1", prelude = "", phone, isLasting }) {
     const { browserContextId } = isLasting ? {} : await send("Target.createBrowserContext");
     const { targetId } = await send("Target.createTarget", { url: "about:blank", browserContextId });
     const { sessionId } = await send("Target.attachToTarget", { targetId, flatten: true });
-    await send("Page.enable", {}, sessionId);
+    const page = {
+      send: (method, params) => send(method, params, sessionId),
+      resize: (size) => page.send("Emulation.setDeviceMetricsOverride", { ...size, deviceScaleFactor: 1, mobile: !!phone }),
+      close: () => isLasting || send("Target.disposeBrowserContext", { browserContextId }),
+
+      async run(play, ...args) {
+        const expression = `(${play})(player, ...${JSON.stringify(args)})`;
+        const request = { expression, awaitPromise: true, returnByValue: true, userGesture: true };
+        const { result, exceptionDetails } = await page.send("Runtime.evaluate", request);
+        assert(!exceptionDetails, exceptionDetails?.exception?.description);
+        return result.value;
+      },
+    };
+
+    await page.send("Page.enable");
     if (phone) {
-      await send("Emulation.setDeviceMetricsOverride", { ...phone, deviceScaleFactor: 1, mobile: true }, sessionId);
-      await send("Emulation.setTouchEmulationEnabled", { enabled: true }, sessionId);
+      await page.resize(phone);
+      await page.send("Emulation.setTouchEmulationEnabled", { enabled: true });
     }
 
     const source = `(${takeOver})(${seed}); player.listen = ${listen}; ${prelude}`;
-    await send("Page.addScriptToEvaluateOnNewDocument", { source }, sessionId);
-    await send("Page.navigate", { url: `http://${host}:${server.address().port}/` }, sessionId);
-    const request = { expression: `(${play})(player)`, awaitPromise: true, returnByValue: true, userGesture: true };
-    const { result, exceptionDetails } = await send("Runtime.evaluate", request, sessionId);
-    assert(!exceptionDetails, exceptionDetails?.exception?.description);
-    if (!isLasting) await send("Target.disposeBrowserContext", { browserContextId });
-    return result.value;
+    await page.send("Page.addScriptToEvaluateOnNewDocument", { source });
+    await page.send("Page.navigate", { url: `http://${host}:${server.address().port}/` });
+    return page;
+  }
+
+  async function visit(play, options) {
+    const page = await open(options);
+    const result = await page.run(play);
+    await page.close();
+    return result;
   }
 
   try {
-    await script(visit, crash);
+    await script(visit, crash, open);
   } finally {
     await browser.kill();
     server.close();

@@ -1,0 +1,49 @@
+#!/usr/bin/env node
+// On every screen, at any size, each control has to be within reach, and no words may lie on others.
+import assert from "node:assert";
+import { insecureHost, withChromium } from "./chromium.mjs";
+import { inspect } from "./inspect.mjs";
+import { seed, tours } from "./screens.mjs";
+
+// These are phones and tablets, the smallest windows that each layout gets, and some extremes.
+const sizes = [
+  [320, 553], [320, 568], [375, 553], [375, 667], [360, 640], [568, 320], [667, 331], [667, 375], [844, 390],
+  [1024, 768], [567, 320], [760, 608], [761, 608], [801, 320], [240, 200], [300, 1400], [1920, 320],
+];
+
+// Each screen is also tried at this many sizes of its own. Pass a larger number for a longer search.
+const drawnSizes = Number(process.argv[2] ?? 4);
+
+// The same sizes are drawn on every run, and most of them are small.
+function sizeDrawer(state) {
+  const draw = (least, most) => Math.round(least * (most / least) ** ((state = (state * 48271) % 2147483647) / 2147483647));
+  return () => [draw(240, 1600), draw(200, 1200)];
+}
+
+const phone = { width: 375, height: 667 };
+const devices = { "a touch screen": { phone }, "a touch screen with no sound": { phone, host: insecureHost }, "a window": {} };
+
+async function faultsOn(open, device) {
+  const drawSize = sizeDrawer(device.length);
+  const faults = [];
+  for (const tour of tours) {
+    const page = await open({ seed, ...devices[device] });
+    await page.send("Emulation.setEmulatedMedia", { features: [{ name: "prefers-reduced-motion", value: "reduce" }] });
+    for (const [screen, step] of Object.entries(tour)) {
+      await page.run(step);
+      for (const [width, height] of [...sizes, ...Array.from({ length: drawnSizes }, drawSize)]) {
+        await page.resize({ width, height });
+        const found = await page.run(inspect);
+        if (found.length > 0) faults.push(`${screen}, on ${device} of ${width} by ${height}: ${found.join(", ")}`);
+      }
+    }
+    await page.close();
+  }
+  return faults;
+}
+
+await withChromium(async (visit, crash, open) => {
+  const faults = (await Promise.all(Object.keys(devices).map((device) => faultsOn(open, device)))).flat();
+  for (const fault of faults) console.log(fault);
+  assert.equal(faults.length, 0, `${faults.length} layouts have something wrong`);
+});
