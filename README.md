@@ -105,6 +105,8 @@ Where the brief was silent, these have been decided:
   of the two, since a browser has no lock on its storage.
 - A ride and a practice fit a phone either way up, and so do their standings. The first screen, the
   logbook and the tallies may scroll.
+- At any size, every control is in view or can be scrolled to. The cage scrolls if it has too little room.
+  Where it's low, it leaves out the rivals above the standings, and their portraits above a deal's result.
 - When the control that has the focus goes or is disabled, the focus moves to the board on your turn,
   and otherwise to Sweep, Skip the singing or Listen again. It never moves by itself to a claim's,
   a challenge's, an answer's or a hush's button, and holding Enter presses only once.
@@ -151,7 +153,7 @@ one moment of the wheel, with the mistakes of a good ear. Part of each mistake i
 number of voices, so it doesn't cancel when a hushed flame is compared with a whole one. It isn't
 measured from the samples, whose rise and fall would give away the masking.
 
-Page tests play whole rides and practices, and read back what's shown and what's sent to a fake speaker. Six
+Page tests play whole rides and practices, and read back what's shown and what's sent to a fake speaker. Seven
 scripts play the built page in Chromium, with loaded dice and a clock that they step by hand:
 
 - test/real-sound.mjs records the real output of four rides at once. It reads every count back exactly
@@ -164,6 +166,7 @@ scripts play the built page in Chromium, with loaded dice and a clock that they 
 - test/lost-connection.mjs drops or stalls the network under up to three presses, and checks that the
   next press brings one hum and clears the notice. It reads a hum that came late back exactly.
 - test/kept-ride.mjs kills the browser on the ninth level and carries on, and plays with storage refused.
+- test/every-screen.mjs inspects 21 screens at some twenty sizes each, by touch and with a mouse.
 
 Their seeds are worked out in site/src/loaded_dice.tests, which fails with the new values if the deal
 or the rivals change. Nobody has yet listened to the game, so the balance of the sounds was set by

@@ -23,6 +23,7 @@ body { background: var(--night); color: var(--chalk); }
   display: grid;
   grid-template: auto minmax(0, 1fr) / minmax(0, 1fr);
   gap: 12px;
+  min-width: 300px;
   max-width: 1400px;
   height: 100dvh;
   min-height: 38rem;
@@ -62,24 +63,24 @@ body { background: var(--night); color: var(--chalk); }
   .playing .ride { grid-template-rows: minmax(14rem, 2fr) minmax(min-content, 3fr); }
 }
 
-/* A phone that's on its side has the cage, the board and the buttons in a row. */
-@media (orientation: landscape) and (max-height: 607px) {
+/* A phone that's on its side has the cage, the board and the buttons in a row, if there's room. */
+@media (min-width: 568px) and (max-height: 607px) {
   .page:is(.playing, .over) { gap: 2px; height: 100dvh; min-height: 20rem; padding: 0 10px 8px; }
-  :is(.playing, .over) .top { gap: 0 12px; }
+  :is(.playing, .over) .top { flex-wrap: nowrap; gap: 0 12px; }
   :is(.playing, .over) .top h1 { font-size: 1.1rem; }
 
-  /* The standings and their buttons stay in view, while the tables beside them scroll. */
-  .over .ride { grid-template: minmax(0, 1fr) / minmax(0, 4fr) minmax(0, 3fr); gap: 10px; }
+  /* The standings and the tables beside them each scroll by themselves. */
+  .over .ride { grid-template: minmax(0, 1fr) / minmax(0, 4fr) minmax(16rem, 3fr); gap: 10px; }
   .over .ride > :last-child { display: block; overflow-y: auto; }
 
   .playing .ride { grid-template: minmax(0, 1fr) / minmax(0, 5fr) minmax(0, 6fr); gap: 10px; }
-  .playing .panel { display: grid; grid-template: auto auto minmax(0, 1fr) / minmax(0, 1fr) 9rem; gap: 4px 8px; }
+  .playing .panel { display: grid; grid-template: auto auto minmax(min-content, 1fr) / minmax(0, 1fr) 9rem; gap: 4px 8px; }
   .playing .hearing { grid-column: 1 / 3; }
   .playing .board { grid-row: 2 / 4; }
 }
 
 /* The narrowest of those has no room for the title, or for wide buttons. */
-@media (orientation: landscape) and (max-height: 607px) and (max-width: 800px) {
+@media (568px <= width <= 800px) and (max-height: 607px) {
   :is(.playing, .over) .top h1 { position: absolute; clip-path: inset(50%); }
   .playing .panel { grid-template-columns: minmax(0, 1fr) 6.5rem; }
 }

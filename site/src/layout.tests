@@ -153,7 +153,7 @@ test "on a small phone that's on its side, a swipe reaches every control at the 
     tab.resize(width, height)
     tab.scroll_by(css(".cage"), 0.0, -1000.0)
     heading = tab.bounding_box(css("h2", text: "Daylight. Bryn and Mags share the win."))
-    expect not tab.bounding_boxes(css(".nameplate")).any(box => box.overlaps(heading))
+    expect not tab.bounding_boxes(css(".nameplate, .standings li")).any(it => it.overlaps(heading))
 
     before = controls_in_view(tab, height)
     tab.scroll_by(css(".cage"), 0.0, 1000.0)
@@ -168,6 +168,10 @@ test "at 568 by 320, a practice's standings are in view, and Leave goes back" {
   tab.click("Practise")
   finish_practice(tab)
   expect_results_in_view(tab, 320)
+  for words in ["Copper", "Silver", "Too high"] {
+    expect not tab.overflows_horizontally(css(".tally :is(th, td)", text: words))
+  }
+
   tab.tap("Leave")
   expect tab.is_visible("Start the ride")
 }

@@ -5,7 +5,7 @@
   min-height: 0;
 }
 
-.ladder { display: grid; grid-template-rows: 1fr auto; gap: 6px; }
+.ladder { container-type: inline-size; display: grid; grid-template-rows: 1fr auto; gap: 6px; }
 .ladder:has(.zero) { grid-template-rows: 8fr 1fr auto; gap: 3px; }
 
 .rungs {
@@ -24,7 +24,7 @@
   display: flex;
   align-items: center;
   justify-content: center;
-  gap: 0.35em;
+  gap: min(0.35em, 7cqw);
   min-height: 1.7rem;
   padding: 0;
   border-radius: 0;
@@ -41,7 +41,7 @@
 .rung:enabled:hover { background: color-mix(in srgb, var(--pitch) 20%, transparent); }
 .rung:disabled { opacity: 1; color: #77716a; background: #07080a40; }
 
-.claimant { font: 600 0.72rem var(--font-sans); color: var(--faint); }
+.claimant { font: 600 min(0.72rem, 25cqw) var(--font-sans); color: var(--faint); }
 
 .rung.standing { color: var(--chalk); box-shadow: inset 0 0 0 2px var(--chalk); border-radius: 8px; }
 .standing .claimant { color: inherit; }
@@ -92,8 +92,8 @@
   box-shadow: inset 0 0 0 2px var(--chalk), inset 5px 0 var(--pitch), inset -5px 0 var(--pitch);
 }
 
-@media (max-width: 760px), (orientation: landscape) and (max-height: 607px) {
+@media (max-width: 760px), (min-width: 568px) and (max-height: 607px) {
   .ladder { gap: 4px; }
   .rung { min-height: 1.2rem; font-size: 1rem; line-height: 1; }
-  .foot { min-height: 2.3rem; padding: 0.15em 0; font-size: 0.8rem; }
+  .foot { min-height: 2.3rem; padding: 0.15em 0; font-size: min(0.8rem, 30cqw); }
 }

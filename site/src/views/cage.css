@@ -1,11 +1,12 @@
+/* What's in the cage doesn't size it, so it has to scroll if the portraits can shrink no further. */
 .cage {
   --light: 0.2;
   container-type: size;
   position: relative;
   isolation: isolate;
   display: grid;
-  grid-template: minmax(0, 1fr) auto auto / minmax(0, 1fr);
-  overflow: hidden;
+  grid-template: minmax(min-content, 1fr) max-content max-content / minmax(0, 1fr);
+  overflow: hidden auto;
   padding-bottom: 2.5%;
   border-radius: 14px;
   box-shadow: 0 0 0 1px var(--line);
@@ -55,7 +56,7 @@
 
 @keyframes slide-by { to { translate: 0 480px; } }
 
-.rivals { display: grid; grid-template-rows: minmax(0, 1fr); justify-items: center; }
+.rivals { display: grid; justify-items: center; }
 
 .rival {
   grid-area: 1 / 1;
@@ -70,7 +71,7 @@
 }
 
 /* This is the part that shrinks when the cage is low. */
-.bust { position: relative; flex: 0 1 34cqw; width: 100%; min-height: 0; margin-bottom: -2cqh; }
+.bust { position: relative; flex: 1 1 0px; width: 100%; min-height: 0; max-height: 34cqw; margin-bottom: -2cqh; }
 
 .bust.singing { --mouth: 1; }
 
@@ -134,19 +135,31 @@
 
 .own-place { display: grid; justify-items: center; gap: 1.6cqh; }
 .own-money { display: flex; align-items: center; gap: 1em; }
-.pot { margin: 0; color: var(--faint); font-size: clamp(0.75rem, 1.8cqw, 0.9rem); }
+.pot { margin: 0; text-align: center; color: var(--faint); font-size: clamp(0.75rem, 1.8cqw, 0.9rem); }
 
 /* A phone has your purse beside your hand, and the speech over the helmets. */
-@media (max-width: 760px), (orientation: landscape) and (max-height: 607px) {
+@media (max-width: 760px), (min-width: 568px) and (max-height: 607px) {
   .rival { padding-top: 0.9rem; }
-  .bust { flex-basis: 31cqw; margin-bottom: -0.7rem; }
+  .cage:has(:global(.scorecard)) .rival { padding-top: 0; }
+  .bust { max-height: 31cqw; margin-bottom: -0.7rem; }
+  .bust:has(.speech) { min-height: 1.55rem; }
   .speech { bottom: calc(100% - 0.85rem); }
   .reputation { height: 2.3em; max-width: 8em; }
-  .own-place { display: flex; justify-content: center; align-items: center; gap: 12px; }
+  .own-place { display: flex; justify-content: center; align-items: center; gap: 3cqw; padding-inline: 4px; }
   .own-money { flex-direction: column; gap: 0.2em; }
 }
 
-/* A scorecard leaves a small phone no room for the portraits. */
-@media (orientation: portrait) and (max-height: 740px) {
-  .cage:has(:global(.scorecard)) .bust { visibility: hidden; }
+/* A scorecard leaves a low cage no room for the portraits. */
+@container (max-height: 16rem) {
+  .cage:has(:global(.scorecard)) .bust { display: none; }
+}
+
+/* The standings name everyone, so a low cage can do without the rivals. */
+@container (max-height: 19rem) {
+  .cage:has(:global(.results)) .rival { display: none; }
+}
+
+/* A ride's have one more row of buttons than a practice's. */
+@container (max-height: 22rem) {
+  .cage:has(:global(.results .start)) .rival { display: none; }
 }

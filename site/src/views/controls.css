@@ -14,12 +14,12 @@
 .hearing { margin: 0; text-align: center; font: italic 1rem var(--font-heading); color: var(--faint); }
 
 .tools { display: flex; gap: 8px; min-height: 2.5rem; }
-.tools button { flex: 1 1 auto; padding-inline: 0.4em; white-space: nowrap; }
+.tools button { flex: 1 1 auto; padding: 0 0.4em; line-height: 1.1; white-space: normal; }
 
 .tools [aria-pressed="true"] { border-color: var(--lamp); background: #f5c17130; color: var(--lamp); }
 
-.hush { position: relative; overflow: hidden; }
-.hush small { color: var(--lamp); }
+.hush { position: relative; min-width: min-content; overflow: hidden; }
+.hush small { color: var(--lamp); white-space: nowrap; }
 .hush:has(.time-left) { opacity: 1; }
 
 .time-left {
@@ -34,7 +34,7 @@
 .challenge:enabled { border-color: #e9785f; color: #ffb3a1; background: #2a1310; }
 .challenge:enabled:hover { background: #421b15; }
 
-@media (max-width: 760px), (orientation: landscape) and (max-height: 607px) {
+@media (max-width: 760px), (min-width: 568px) and (max-height: 607px) {
   .narrator { min-height: 3em; padding-inline: 6px; font-size: 0.95rem; line-height: 1.1; }
   .hearing { font-size: 0.85rem; }
   .tools { gap: 5px; }
@@ -43,16 +43,23 @@
   .moves button { min-height: 2.5rem; font-size: 0.92rem; }
 }
 
-/* A practice's scorecard needs the room. An upright phone has none for what it repeats. */
+/* A practice's scorecard needs the room. A low cage has none for what it repeats. */
 .narrator:has(.score) { min-height: 2em; }
 
-@media (orientation: portrait) and (max-height: 740px) {
+@container (max-height: 16rem) {
   .narrator:has(.score) { position: absolute; clip-path: inset(50%); }
 }
 
 /* On a phone that's on its side, the buttons stand in a column beside the board. */
-@media (orientation: landscape) and (max-height: 607px) {
+@media (min-width: 568px) and (max-height: 607px) {
   .tools, .moves { flex-direction: column; }
   .tools button, .moves button { flex: none; min-height: 2.75rem; white-space: normal; }
   .moves { justify-content: end; }
+  .tools { min-height: auto; }
+  .tools .hush { flex-wrap: wrap; align-content: center; row-gap: 0; }
+}
+
+/* A practice has six of them. */
+@media (min-width: 568px) and (max-height: 374px) {
+  :global(.panel):has(.leave) :is(.tools, .moves) button { min-height: 2.25rem; padding-block: 0; }
 }

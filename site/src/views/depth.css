@@ -20,6 +20,7 @@
   .marks { width: 44px; }
 }
 
-@media (orientation: landscape) and (max-height: 607px) {
-  .depth { order: 0; width: auto; }
+@media (min-width: 568px) and (max-height: 607px) {
+  .depth { order: 0; width: auto; white-space: normal; }
+  .marks { flex: none; }
 }

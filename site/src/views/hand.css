@@ -50,8 +50,8 @@
 @keyframes turn-over { from { scale: 0 1; } }
 
 /* On a phone, a rival's card is known by its ripple and its color alone. */
-@media (max-width: 760px), (orientation: landscape) and (max-height: 607px) {
+@media (max-width: 760px), (min-width: 568px) and (max-height: 607px) {
   .hand:not(.own) { gap: 1px; }
   .hand:not(.own) span { position: absolute; clip-path: inset(50%); }
-  .own .playing-card { --width: 11cqw; font-size: calc(var(--width) * 0.27); }
+  .own .playing-card { --width: min(11cqw, 18cqh); font-size: calc(var(--width) * 0.27); }
 }

@@ -3,7 +3,7 @@
 .sound-controls p { margin: 0; font-size: 0.85rem; }
 .volume input { width: 6rem; }
 
-@media (max-width: 760px), (orientation: landscape) and (max-height: 607px) {
+@media (max-width: 760px), (min-width: 568px) and (max-height: 607px) {
   .sound-controls { gap: 8px; font-size: 0.8rem; }
   .volume input { width: 3.2rem; }
 }

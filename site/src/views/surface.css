@@ -18,8 +18,18 @@
 .record dt { color: var(--faint); font-size: 0.85rem; }
 .record dd { margin: 0; color: var(--lamp); font: 1.8rem var(--font-heading); }
 
-@media (orientation: landscape) and (max-height: 607px) {
+@media (min-width: 568px) and (max-height: 607px) {
   .results { gap: 0.5rem; padding: 0.3rem 0.5rem 0; }
   .standings li { padding: 0.15em 0; }
   .standings b { font-size: 1.1rem; }
+}
+
+@container (max-width: 22rem) {
+  .standings { gap: 4px; font-size: 0.8rem; }
+}
+
+@container (max-height: 20.5rem) and (max-width: 28rem) {
+  .results { gap: 4px; }
+  .results h2 { font-size: 1.1rem; }
+  .standings { line-height: 1.15; }
 }

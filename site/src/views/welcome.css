@@ -20,7 +20,16 @@
   .welcome:has(.carry-on) .intro { display: none; }
 }
 
-@media (max-width: 480px) {
-  .practice-start { display: grid; grid-template-columns: 1fr 1fr; }
+@container (max-height: 20.5rem) and (max-width: 28rem) {
+  .start, .practice-start { gap: 4px; }
+}
+
+@container (max-width: 22rem) {
+  .crew { font-size: 0.85rem; }
+  .crew button { padding-inline: 0.5em; font-size: 0.9rem; }
+}
+
+@container (max-width: 29rem) {
+  .practice-start { display: grid; grid-template-columns: auto auto; }
   .practice-start :is(label, select) { grid-column: 1 / 3; }
 }
