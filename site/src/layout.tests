@@ -175,3 +175,15 @@ test "at 568 by 320, a practice's standings are in view, and Leave goes back" {
   tab.tap("Leave")
   expect tab.is_visible("Start the ride")
 }
+
+test "the logbook shows every entry in full, with no scrolling sideways" {
+  set_time_limit(180s)
+  tab = open_phone(375, 667)
+  lose_ride(tab)
+  for (width, height) in [(320, 568), (375, 667), (568, 320), (844, 390), (1024, 768)] {
+    tab.resize(width, height)
+    expect tab.texts(css("td:first-child")) == List.filled_by(9, i => "{900 - 100 * i} m")
+    expect tab.texts(css("td:last-child")) == ["−3", "−3", "−3", "−4", "−4", "−3", "0", "0", "0"]
+    expect not tab.overflows_horizontally(css("html, .logbook, .logbook :is(div, th, td)"))
+  }
+}
