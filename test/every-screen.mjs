@@ -1,5 +1,6 @@
 #!/usr/bin/env node
 // On every screen, at any size, each control has to be within reach, and no words may lie on others.
+// Nor may any be cut off.
 import assert from "node:assert";
 import { insecureHost, withChromium } from "./chromium.mjs";
 import { inspect } from "./inspect.mjs";

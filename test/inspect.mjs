@@ -57,6 +57,24 @@ export function inspect() {
     return meets && !other.node.contains(word.node) && word.boxes.find(scrollsDown) === other.boxes.find(scrollsDown);
   }
 
+  // Only on a screen that's narrower than a phone's may anything have to be scrolled sideways.
+  const isTiny = html.clientWidth < 300;
+
+  // Each button, cell, card or box that clips has to hold all of it, or else scroll to it.
+  function isCutOff(item, axis) {
+    for (const box of item.boxes) {
+      const edges = edgesOf(box);
+      const scrolls = canScroll(box, axis) && (axis === down || isTiny);
+      if (scrolls) edges[axis.to] = edges[axis.from] + box[axis.whole];
+      const sticksOut = item[axis.from] < edges[axis.from] - 1 || item[axis.to] > edges[axis.to] + 1;
+      if (sticksOut && (box.matches("button, td, th, li") || getComputedStyle(box)[axis.overflow] !== "visible")) return true;
+      if (scrolls) break;
+    }
+    return false;
+  }
+
+  const endsInDots = (box) => box.scrollWidth > box.clientWidth && getComputedStyle(box).textOverflow === "ellipsis";
+
   const faults = new Set();
   for (const control of all("button, select, input")) if (!canReach(control)) faults.add(`${nameOf(control)} can't be reached`);
 
@@ -68,5 +86,8 @@ export function inspect() {
     if (other) faults.add(`${nameOf(word.node)} runs into ${nameOf(other.node)}`);
   }
 
+  for (const item of [...words, ...things]) if (axes.some((axis) => isCutOff(item, axis))) faults.add(`${nameOf(item.node)} is cut off`);
+  for (const box of all("*").filter(endsInDots)) faults.add(`${nameOf(box)} is cut short`);
+  if (!isTiny && html.scrollWidth > html.clientWidth) faults.add("the page scrolls sideways");
   return [...faults];
 }
