@@ -107,6 +107,8 @@ Where the brief was silent, these have been decided:
   logbook and the tallies may scroll.
 - At any size, every control is in view or can be scrolled to. The cage scrolls if it has too little room.
   Where it's low, it leaves out the rivals above the standings, and their portraits above a deal's result.
+- The logbook and the tallies show every entry in full, and only scroll down. On a screen that's narrower
+  than 300 pixels, anything may scroll sideways.
 - When the control that has the focus goes or is disabled, the focus moves to the board on your turn,
   and otherwise to Sweep, Skip the singing or Listen again. It never moves by itself to a claim's,
   a challenge's, an answer's or a hush's button, and holding Enter presses only once.

@@ -67,7 +67,9 @@ view Listening() {
       "Its penny goes to whoever wins the showdown."
     </p>
     <p>
-      "The "<b>"picture"</b>" shows the same sound through the same gear, and is no surer than a good ear."
+      "The "
+      <b>"picture"</b>
+      " shows the same sound through the same gear, and is no surer than a good ear."
     </p>
   </section>
 }

@@ -8,10 +8,24 @@
 .standings b { font: 1.3rem var(--font-heading); }
 .standings span { color: var(--lamp); }
 
-.logbook { display: flex; flex-direction: column; justify-content: center; gap: 1rem; min-width: 0; }
+.logbook { container-type: inline-size; display: flex; flex-direction: column; justify-content: center; gap: 1rem; min-width: 0; }
 .logbook h2 { margin: 0; font: italic 1.25rem var(--font-heading); text-align: center; }
 .flush { margin-inline: 0; }
-.logbook :global(:is(td, th)) { padding-inline: 0.5em; white-space: nowrap; }
+.logbook :global(table) { min-width: 0; }
+.logbook :global(:is(td, th)) { min-width: 0; padding-inline: 0.5em; white-space: normal; }
+.logbook :global(td:first-child) { white-space: nowrap; }
+
+@container (max-width: 23rem) {
+  .logbook :global(:is(td, th)) { padding-inline: 0.4em; font-size: 0.875rem; }
+}
+
+@container (max-width: 20rem) {
+  .flush { padding-inline: 0; }
+  .logbook :global(:is(td, th)) { padding-inline: 0.25em; font-size: 0.8rem; }
+
+  /* The claims get any room that's spare, so they're the last to wrap. */
+  .logbook :global(td:nth-child(2)) { width: 100%; }
+}
 
 .record { display: flex; justify-content: space-evenly; margin: 0; text-align: center; }
 .record div { display: block; }

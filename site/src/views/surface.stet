@@ -67,15 +67,15 @@ fn line_of(outcome: Outcome) -> Line {
 
 pub view Logbook() {
   live columns = [
-    data_table.column("depth", "Depth", sortable: false, width: 58),
+    data_table.column("depth", "Depth", sortable: false),
     data_table.column("said", "Claim", sortable: false),
-    data_table.column("challenger", "Called by", sortable: false, width: 72),
-    data_table.column("count", "Count", sortable: false, width: 52, numeric: true),
-    data_table.column("yours", "You", sortable: false, width: 48, numeric: true),
+    data_table.column("challenger", "Called by", sortable: false),
+    data_table.column("count", "Count", sortable: false, numeric: true),
+    data_table.column("yours", "You", sortable: false, numeric: true),
   ]
 
   live lines = game.ride.outcomes.map(line_of)
-  live table = data_table.table(@lines, line => line.depth, @columns, is_paged: false)
+  live table = data_table.table(@lines, line => line.depth, @columns)
 
   <section class="logbook" aria-label="The ride">
     <h2>"The nine showdowns"</h2>
