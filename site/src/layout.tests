@@ -1,6 +1,6 @@
 import test_tabs { BrowserTab, becomes_true, css, open_blank_tab, open_tab, wait }
 import ./playing { FakeSpeaker, make_claim, throw_round, wait_for_verdict }
-import ./practising { finish_practice }
+import ./practising { answer_and_skip, finish_practice }
 import ./speaker { Speaker }
 
 with test_tabs, Speaker = FakeSpeaker {}
@@ -185,5 +185,42 @@ test "the logbook shows every entry in full, with no scrolling sideways" {
     expect tab.texts(css("td:first-child")) == List.filled_by(9, i => "{900 - 100 * i} m")
     expect tab.texts(css("td:last-child")) == ["−3", "−3", "−3", "−4", "−4", "−3", "0", "0", "0"]
     expect not tab.overflows_horizontally(css("html, .logbook, .logbook :is(div, th, td)"))
+  }
+}
+
+// The board's numbers are as large as on any other phone.
+fn expect_to_fit_short_phone(tab: BrowserTab, height: Int) {
+  wait(1s)
+  expect_to_fit_phone(tab, height)
+  expect tab.bounding_boxes(css(".rung")).all(box => box.height >= 19.0)
+  expect tab.bounding_boxes(css(".rung b")).all(box => box.height >= 16.0)
+}
+
+test "a ride fits a short upright phone, on the bottom and top levels" {
+  set_time_limit(180s)
+  (width, height) = each((375, 553), (320, 568))
+  tab = open_phone(width, height)
+  tab.click("Start the ride")
+  for level in 1..=9 {
+    is_checked = level is 1 | 9
+    if is_checked { expect_to_fit_short_phone(tab, height) }
+    make_claim(tab, "8 Gold")
+    wait_for_verdict(tab)
+    if is_checked { expect_to_fit_short_phone(tab, height) }
+    tab.click("Ride on")
+  }
+}
+
+test "a practice fits a short upright phone, on the bottom and top levels" {
+  set_time_limit(180s)
+  (width, height) = each((375, 553), (320, 568))
+  tab = open_phone(width, height)
+  for level in ["Level 1: The Sump", "Level 9: Under the Wheel"] {
+    tab.type("Level to practise", level)
+    tab.click("Practise")
+    expect_to_fit_short_phone(tab, height)
+    answer_and_skip(tab)
+    expect_to_fit_short_phone(tab, height)
+    tab.click("Leave")
   }
 }
