@@ -1,6 +1,7 @@
 #!/usr/bin/env node
 // On every screen, at any size, each control has to be within reach, and no words may lie on others.
 // Nor may any be cut off.
+// A deal that's being played has to fit without a scroll, down to the sizes that README.md gives.
 import assert from "node:assert";
 import { insecureHost, withChromium } from "./chromium.mjs";
 import { inspect } from "./inspect.mjs";
@@ -21,6 +22,8 @@ function sizeDrawer(state) {
   return () => [draw(240, 1600), draw(200, 1200)];
 }
 
+const shouldFit = (width, height) => (width >= 320 && height >= 553) || (width >= 568 && height >= 320);
+
 const phone = { width: 375, height: 667 };
 const devices = { "a touch screen": { phone }, "a touch screen with no sound": { phone, host: insecureHost }, "a window": {} };
 
@@ -32,9 +35,10 @@ async function faultsOn(open, device) {
     await page.send("Emulation.setEmulatedMedia", { features: [{ name: "prefers-reduced-motion", value: "reduce" }] });
     for (const [screen, step] of Object.entries(tour)) {
       await page.run(step);
+      const isPlaying = await page.run(({ find }) => !!find(".page.playing"));
       for (const [width, height] of [...sizes, ...Array.from({ length: drawnSizes }, drawSize)]) {
         await page.resize({ width, height });
-        const found = await page.run(inspect);
+        const found = await page.run(inspect, isPlaying && shouldFit(width, height));
         if (found.length > 0) faults.push(`${screen}, on ${device} of ${width} by ${height}: ${found.join(", ")}`);
       }
     }

@@ -1,5 +1,5 @@
 // This runs in the page. It returns a sentence for each thing that's wrong with the layout as it stands.
-export function inspect() {
+export function inspect(_, mustFit) {
   const html = document.documentElement;
   const root = [...document.querySelectorAll("dialog[open]")].at(-1) ?? document.body;
   const isShown = (element) => element.checkVisibility({ visibilityProperty: true });
@@ -89,5 +89,6 @@ export function inspect() {
   for (const item of [...words, ...things]) if (axes.some((axis) => isCutOff(item, axis))) faults.add(`${nameOf(item.node)} is cut off`);
   for (const box of all("*").filter(endsInDots)) faults.add(`${nameOf(box)} is cut short`);
   if (!isTiny && html.scrollWidth > html.clientWidth) faults.add("the page scrolls sideways");
+  if (mustFit && [html, ...all("*")].some(scrollsDown)) faults.add("it needs a scroll");
   return [...faults];
 }
