@@ -103,8 +103,10 @@ Where the brief was silent, these have been decided:
 - Damaged tallies start again from nothing.
 - If two tabs save an answer in the same instant, within a few milliseconds, the tallies can lose one
   of the two, since a browser has no lock on its storage.
-- A ride and a practice fit a phone either way up, and so do their standings. The first screen, the
-  logbook and the tallies may scroll.
+- A ride and a practice are played without a scroll on any screen of at least **320 by 553**, or **568 by
+  320** on its side. On a short or narrow phone, the level's name takes the place of the title. The
+  standings may need a scroll below 375 by 667 or 844 by 390. The first screen, the logbook and the
+  tallies may scroll at any size.
 - At any size, every control is in view or can be scrolled to. The cage scrolls if it has too little room.
   Where it's low, it leaves out the rivals above the standings, and their portraits above a deal's result.
 - The logbook and the tallies show every entry in full, and only scroll down. On a screen that's narrower
@@ -141,7 +143,8 @@ page's moves, tallies and kept ride also trust Stet's experimental model of a pa
 | The ride that you carry on is the one that you left | A ride that's saved as text reads back exactly, with its crew and its place in a hush or a showdown. If the page finds a ride waiting, a new one only starts once you've confirmed. | That the page saves every change, finds the latest one and puts you back there. That what you carry on looks and sounds the same, after a reload, a closed tab or a killed browser. That it waits in silence, that declining and practising leave it alone, and that neither a frozen tab nor full storage brings back an earlier state. |
 | A kept ride is recorded once | Only that the page checks whether another tab has taken the ride before it adds to your record. | That this check is right. That a finished ride is added just once and is no longer kept, and that one which is given up isn't added. |
 | A damaged ride loses nothing else | Saving a ride never writes over your settings, record or tallies. The rules on the pack, rising claims, the showdown's count and the pennies are checked every time that a ride is read, and one that breaks them is refused. | That a saved ride is found to be damaged if it's cut off anywhere, or has one byte lost or changed. That the first screen says so, and the settings, the record and the tallies are as before. That the game plays where nothing can be kept. |
-| It fits a phone, and keeps the focus | Nothing. | That the top level of a ride and of a practice fits 844 by 390 and 375 by 667, that "Carry on" is in view there, and that a control has the focus after each of many random keys and waits. |
+| You can reach every control, and it fits a phone | Nothing. | That on 21 screens, at sizes from 240 by 200 up, every control can be reached and no words overlap or are cut off. That the bottom and top levels of a ride and of a practice need no scroll from 320 by 553 or 568 by 320 up. That "Carry on" is in view at 375 by 667 and 844 by 390. A phone's own fonts may differ from those that were tried. |
+| It keeps the focus | Nothing. | That a control has the focus after each of many random keys and waits. |
 | The game waits for a hidden tab | Nothing. | That whenever you leave, and for however long, all that's shown, hummed and cued is as if you had stayed, so long as no sweep or comparison is under way. That a practice's hush and singing wait too. |
 | The picture is just as uncertain | How the flames move depends only on their steady heights, now and earlier, the level's noise and the time. | Its average error is within a fifth of the sharpest rival's, on the whole hum, while you lean and while you hush, at the bottom, middle and top of the shaft. So are your misses after watching for 15 seconds, and how far a flame rises and falls doesn't lessen them. Leaning shows nothing new, and nor do the flames as they light or change. On those three levels, counting by how far a flame sinks is wrong at least four fifths as often as that rival is in the whole hum, and 35 ways to weigh the flames before and during a hush do about as well as that ear would in it, or worse. Apart from its flicker, the same voices make the same flame all through a round. |
 

@@ -63,6 +63,19 @@ body { background: var(--night); color: var(--chalk); }
   .playing .ride { grid-template-rows: minmax(14rem, 2fr) minmax(min-content, 3fr); }
 }
 
+/* A short phone gives up its margins. */
+@media (max-width: 760px) and (max-height: 639px) {
+  .page.playing { gap: 2px; min-height: 553px; padding-block: 0 5px; }
+  .playing .ride { grid-template-rows: minmax(11.5rem, 2fr) minmax(min-content, 3fr); gap: 2px; }
+  .playing .panel { gap: 4px; }
+}
+
+/* One that's short or narrow has the depth in place of the title. */
+@media (max-width: 567px) and (max-height: 639px), (max-width: 359px) {
+  :is(.playing, .over) .top { flex-wrap: nowrap; column-gap: 4px; }
+  :is(.playing, .over) .top h1 { position: absolute; clip-path: inset(50%); }
+}
+
 /* A phone that's on its side has the cage, the board and the buttons in a row, if there's room. */
 @media (min-width: 568px) and (max-height: 607px) {
   .page:is(.playing, .over) { gap: 2px; height: 100dvh; min-height: 20rem; padding: 0 10px 8px; }

@@ -97,3 +97,9 @@
   .rung { min-height: 1.2rem; font-size: 1rem; line-height: 1; }
   .foot { min-height: 2.3rem; padding: 0.15em 0; font-size: min(0.8rem, 30cqw); }
 }
+
+@media (max-width: 760px) and (max-height: 639px) {
+  .ladder, .ladder:has(.zero) { gap: 2px; }
+  .foot { min-height: 2rem; padding: 0; }
+  .foot :global(.ripple) { width: 2em; }
+}

@@ -20,6 +20,14 @@
   .marks { width: 44px; }
 }
 
+/* Here it shares a row with the sound's controls, so its words wrap and its marks lie along the top. */
+@media (max-width: 567px) and (max-height: 639px), (max-width: 359px) {
+  .depth { order: 0; justify-content: start; width: auto; white-space: normal; }
+  .depth p { line-height: 1.05; text-wrap: balance; }
+  .depth b { display: block; margin: 0; font-size: min(0.85rem, 4vw); line-height: 1.05; }
+  .marks { position: absolute; inset: 0 8px auto; width: auto; height: 2px; clip-path: none; }
+}
+
 @media (min-width: 568px) and (max-height: 607px) {
   .depth { order: 0; width: auto; white-space: normal; }
   .marks { flex: none; }

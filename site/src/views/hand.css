@@ -53,5 +53,10 @@
 @media (max-width: 760px), (min-width: 568px) and (max-height: 607px) {
   .hand:not(.own) { gap: 1px; }
   .hand:not(.own) span { position: absolute; clip-path: inset(50%); }
-  .own .playing-card { --width: min(11cqw, 18cqh); font-size: calc(var(--width) * 0.27); }
+  .own .playing-card { --width: min(11cqw, 20cqh); font-size: calc(var(--width) * 0.27); }
+}
+
+/* In a low cage the cards are squat, so that their names can stay as large. */
+@container (max-height: 13.5rem) {
+  .playing-card { height: calc(var(--width) * 1.1); gap: 0.1em; }
 }

@@ -10,7 +10,7 @@
   border: 0;
   color: var(--chalk);
   font-size: min(clamp(0.75rem, 2.6cqh, 1rem), 3.3cqw);
-  line-height: clamp(1.05rem, 3.4cqh, 1.6rem);
+  line-height: clamp(min(1.05rem, 7.5cqh), 3.4cqh, 1.6rem);
   text-align: center;
   white-space: nowrap;
 }

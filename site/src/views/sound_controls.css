@@ -10,5 +10,5 @@
 
 /* On one line, the notice would push the help button onto a row of its own. */
 @media (max-width: 480px) {
-  .sound-controls p { width: 5.2rem; font-size: 0.68rem; line-height: 1.15; }
+  .sound-controls p { width: min(5.2rem, 24vw); font-size: 0.68rem; line-height: 1.15; }
 }

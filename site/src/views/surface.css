@@ -20,7 +20,7 @@
 }
 
 @container (max-width: 20rem) {
-  .flush { padding-inline: 0; }
+  .flush { padding-inline: 0 4px; }
   .logbook :global(:is(td, th)) { padding-inline: 0.25em; font-size: 0.8rem; }
 
   /* The claims get any room that's spare, so they're the last to wrap. */
