@@ -28,20 +28,23 @@ Everyone starts with 20 pence, and the fullest purse after nine rounds wins.
   those already, and fewer voices are left to misjudge. Claiming or challenging ends it at once.
 - **Picture** shows a flame for each pitch. It's fooled by the gear, just as you are.
 
-The first screen lets you hear what each count sounds like, and "How to play" lists the keys.
+The first screen lets you hear what each count sounds like, and "How to play" lists the keys. A letter
+key goes by its letter, and not by its place on the keyboard.
 
 ### Carrying on
 
 An unfinished ride is kept in the browser, even once that's closed. Whenever there's one, the first
-screen offers **Carry on**, with its level and your purse, and that button has the focus. Until you
-press it, the ride waits and isn't heard, and you can practise. A practice isn't kept.
+screen offers **Carry on**, with its level and your purse, and that button has the focus. On a small
+screen it may need a scroll. Until you press it, the ride waits and isn't heard, and you can practise. A
+practice isn't kept.
 
 - The ride that you carry on is the one that you left, with the same hands, hum, masking, claims,
   turn, purses, logbook and crew. At the surface it goes in your record, and is no longer kept.
 - Only one ride is kept. Starting another asks first, and declining changes nothing. A ride that's
   given up isn't counted in your record.
 - If the kept ride is damaged, the first screen says so and doesn't offer it. Nothing else is lost.
-- If the browser can't keep anything, the game plays on without a word, and a reload ends the ride.
+- If the browser can't keep anything, the game plays on, and a reload ends the ride. A notice that you
+  can dismiss may say that your changes couldn't be saved.
 
 ### Training your ear
 
@@ -89,18 +92,20 @@ Where the brief was silent, these have been decided:
 - A ride is played in one tab at a time. If another tab carries it on or gives it up, this one goes back
   to the first screen and says why. "Ride again" also asks first, if another tab's ride is kept.
 - If a move can't be kept, as when the browser's storage is full, no earlier state of the ride is
-  offered in its place. The next change that can be kept brings back the whole ride.
+  offered in its place. The next change that can be kept brings back the whole ride. Until then a reload
+  loses it, and there's no notice.
 - The notice of a damaged ride stays until you start another.
 - In a narrow cage, "Carry on" takes the place of the first screen's introduction.
 - A hush's time is noted when its tab is hidden, reloaded or closed. If the browser crashes first, or
   another window takes the ride, the hush goes on from the last note, so it may last longer.
 - A browser that's killed keeps the ride, but can lose the last minute's changes to the settings, the
-  record and the tallies.
+  record and the tallies. So if it's killed just after the surface, that ride may be neither kept nor
+  recorded. After a crash, the first screen may show an older state of the ride, or none, for an instant.
 - Leaving a practice goes back to the screen that it was started from, and a reload to the first screen.
 - The picture is one setting for all tabs, so turning it on in another tab counts for this tab's deal.
 - The gear runs again each time that you start to listen again. There's no Compare then, since any
   number can be pressed.
-- Damaged tallies start again from nothing.
+- Damaged tallies start again from nothing. So does a damaged record, without a notice.
 - If two tabs save an answer in the same instant, within a few milliseconds, the tallies can lose one
   of the two, since a browser has no lock on its storage.
 - A ride and a practice are played without a scroll on any screen of at least **320 by 553**, or **568 by
@@ -125,12 +130,12 @@ page's moves, tallies and kept ride also trust Stet's experimental model of a pa
 | Rule | Proved, for any cards | Only tested |
 |-|-|-|
 | The deal comes from the pack | Every hand has its level's size, and there are never more than eight cards of a pitch. | The shuffle. |
-| The hum is exactly the cards in play | In a ride or a practice, the hum has one voice for each card, less just your own while you hush. It has none at a showdown, unless you ask to listen again. No pitch is singled out unless you lean toward it. The synthesizer switches on exactly the voices that it's given. The claim that Compare plays doesn't depend on the cards. | That the page sends that hum, however your listening and the rivals' turns overlap, that every count from none to eight can be read back from the samples, and that no knock, chime or sung card adds to one. |
+| The hum is exactly the cards in play | In a ride or a practice, the hum has one voice for each card, less just your own while you hush. It has none at a showdown, unless you ask to listen again. No pitch is singled out unless you lean toward it. The synthesizer switches on exactly the voices that it's given. The claim that Compare plays doesn't depend on the cards. | That the page sends that hum, however your listening and the rivals' turns overlap, that every count from none to eight can be read back from the samples, also when the sound comes late, and that no knock, chime or sung card adds to one. |
 | With no gear, more voices are stronger than fewer | Nothing. | That through an A filter, each count is equally strong on all five pitches, within a tenth, and stronger than any lower count. That the loudest hums don't clip under the cues, since their highest peaks are eased. |
 | Claims rise | A move is accepted if and only if it's that miner's turn in an open round, and it beats the last claim or challenges one. A refused move changes nothing, and no move changes a card. | That the board offers the right claims. |
 | Challenges are settled by exact counts | The count is of all four hands, and the claimant loses if and only if it's below their claim. | That the page shows that count and that verdict. |
 | A showdown sings the hands separately | The order of singing has every card once, and never mixes two hands. | That they're sung in that order, each on its own pitch and from its singer's side, with a pause between hands, and that notes missed in an interruption aren't played late. |
-| Silence is paid for | A hush takes exactly one penny from you, and is refused only if you have none, are hushed already, or the bidding is over. | That it starts only when you ask, and ends after six seconds in sight, and that its bar shows the time that's left. |
+| Silence is paid for | A hush takes exactly one penny from you, and is refused only if you have none, are hushed already, or the bidding is over. | That it starts only when you ask, and ends after six seconds in sight or at your claim, and that its bar shows the time that's left. |
 | Pennies are neither made nor lost | The purses and the pot always come to 80, and nobody is in debt. The loser pays the stake or all that they have, and the other two miners' purses don't change. Each miner's gains in the rounds account for their purse. | The logbook and your record. |
 | A ride is nine rounds | You open the first, and everyone has 20 pence. Riding on from a settled round goes up exactly one level, with a new deal and a new masking, and the loser opens. You reach the surface after the ninth, and never sooner. Hands, stakes and the gear's noise never fall. A fuller purse has a better place, and equal ones share. | That the page shows those standings. |
 | Rivals have only their hand and a noisy hum | Apart from chance, a rival's move depends only on the last claim, their hand and what they make of the hum. It doesn't matter who holds the other cards. The move is always legal, and the page never makes any other move for a rival. | That what they make of the hum is noisy: it's often wrong but unbiased, the gear fools it, and each rival's mistakes are their own. That their odds come true about as often as they say, and that what they hear and the crew you chose change what they do. That changing, clearing or damaging the saved settings during a ride changes none of their moves. That the page takes a rival's first answer, whatever the cards are. |
