@@ -184,7 +184,7 @@ function launch(program, profile) {
   let isKilled = false;
   return {
     send: connect(chromium),
-    died: closed.then(() => assert(isKilled, "Chromium ended before the script did")),
+    died: closed.then(() => assert(isKilled, chromium.killed ? "the script ran out of time" : "Chromium ended before the script did")),
     async kill() {
       isKilled = true;
       if (chromium.exitCode === null && chromium.signalCode === null) process.kill(-chromium.pid, "SIGKILL");

@@ -27,28 +27,30 @@ const shouldFit = (width, height) => (width >= 320 && height >= 553) || (width >
 const phone = { width: 375, height: 667 };
 const devices = { "a touch screen": { phone }, "a touch screen with no sound": { phone, host: insecureHost }, "a window": {} };
 
-async function faultsOn(open, device) {
-  const drawSize = sizeDrawer(device.length);
+async function faultsOn(open, device, tour) {
+  const drawSize = sizeDrawer(100 * device.length + tours.indexOf(tour));
   const faults = [];
-  for (const tour of tours) {
-    const page = await open({ seed, ...devices[device] });
-    await page.send("Emulation.setEmulatedMedia", { features: [{ name: "prefers-reduced-motion", value: "reduce" }] });
-    for (const [screen, step] of Object.entries(tour)) {
-      await page.run(step);
-      const isPlaying = await page.run(({ find }) => !!find(".page.playing"));
-      for (const [width, height] of [...sizes, ...Array.from({ length: drawnSizes }, drawSize)]) {
-        await page.resize({ width, height });
-        const found = await page.run(inspect, isPlaying && shouldFit(width, height));
-        if (found.length > 0) faults.push(`${screen}, on ${device} of ${width} by ${height}: ${found.join(", ")}`);
-      }
+  const page = await open({ seed, ...devices[device] });
+  await page.send("Emulation.setEmulatedMedia", { features: [{ name: "prefers-reduced-motion", value: "reduce" }] });
+  for (const [screen, step] of Object.entries(tour)) {
+    await page.run(step);
+    const isPlaying = await page.run(({ find }) => !!find(".page.playing"));
+    for (const [width, height] of [...sizes, ...Array.from({ length: drawnSizes }, drawSize)]) {
+      await page.resize({ width, height });
+      const found = await page.run(inspect, isPlaying && shouldFit(width, height));
+      if (found.length > 0) faults.push(`${screen}, on ${device} of ${width} by ${height}: ${found.join(", ")}`);
     }
-    await page.close();
   }
   return faults;
 }
 
-await withChromium(async (visit, crash, open) => {
-  const faults = (await Promise.all(Object.keys(devices).map((device) => faultsOn(open, device)))).flat();
-  for (const fault of faults) console.log(fault);
-  assert.equal(faults.length, 0, `${faults.length} layouts have something wrong`);
-});
+// A browser only gets a few minutes, so each tour has one of its own.
+const faults = [];
+for (const tour of tours) {
+  await withChromium(async (visit, crash, open) => {
+    for (const found of await Promise.all(Object.keys(devices).map((device) => faultsOn(open, device, tour)))) faults.push(...found);
+  });
+}
+
+for (const fault of faults) console.log(fault);
+assert.equal(faults.length, 0, `${faults.length} layouts have something wrong`);
