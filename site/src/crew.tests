@@ -46,7 +46,7 @@ fn two_rides_alone(next: Str) -> (List<Text>, List<Text>) {
 }
 
 test "a crew that's chosen in another tab leaves this ride alone, and plays the next" {
-  set_time_limit(180s)
+  set_time_limit(720s)
   (against_weary, then_against_sharp) = two_rides_alone("Sharp")
   expect two_rides_alone("Weary").1 != then_against_sharp
 

@@ -80,6 +80,7 @@ fn claims_of(crew: Str, next: Str) -> List<Text> {
 }
 
 test "a ride that's carried on keeps the crew that it started with" {
+  set_time_limit(120s)
   var differences = 0
   for seed in 0..4 {
     Random.seed = u8(seed)
