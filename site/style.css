@@ -44,8 +44,8 @@ body { background: var(--night); color: var(--chalk); }
   .cage, .cage * { animation: none !important; transition: none !important; }
 }
 
-/* On a phone, or a tablet that's upright, a round fits the screen and the other screens scroll. */
-@media (max-width: 760px), (max-width: 1100px) and (orientation: portrait) {
+/* On a phone, or a tall tablet that's upright, a round fits the screen and the other screens scroll. */
+@media (max-width: 760px), (max-width: 1100px) and (min-height: 900px) and (orientation: portrait) {
   .page { gap: 4px; height: auto; max-height: none; padding: 4px 8px 10px; }
   .top { gap: 0; }
   .top h1 { font-size: 1.1rem; }

@@ -10,7 +10,8 @@ import { seed, tours } from "./screens.mjs";
 // These are phones and tablets, the smallest windows that each layout gets, and some extremes.
 const sizes = [
   [320, 553], [320, 568], [375, 553], [375, 667], [360, 640], [568, 320], [667, 331], [667, 375], [844, 390],
-  [1024, 768], [567, 320], [760, 608], [761, 608], [801, 320], [240, 200], [300, 1400], [1920, 320],
+  [1024, 768], [567, 320], [760, 608], [761, 608], [801, 320], [785, 817], [899, 900], [560, 773], [1241, 324],
+  [240, 200], [300, 1400], [1920, 320],
 ];
 
 // Each screen is also tried at this many sizes of its own. Pass a larger number for a longer search.

@@ -141,7 +141,7 @@
 @media (max-width: 760px), (min-width: 568px) and (max-height: 607px) {
   .rival { padding-top: 0.9rem; }
   .cage:has(:global(.scorecard)) .rival { padding-top: 0; }
-  .bust { max-height: 31cqw; margin-bottom: -0.7rem; }
+  .bust { min-height: 0.7rem; max-height: 31cqw; margin-bottom: -0.7rem; }
   .bust:has(.speech) { min-height: 1.55rem; }
   .speech { bottom: calc(100% - 0.85rem); }
   .reputation { height: 2.3em; max-width: 8em; }

@@ -60,3 +60,8 @@
 @container (max-height: 13.5rem) {
   .playing-card { height: calc(var(--width) * 1.1); gap: 0.1em; }
 }
+
+/* One that's a little higher has the portraits above a scorecard, so your cards make way for them. */
+@container (16rem < height <= 21rem) {
+  :global(.cage:has(.scorecard)) .own .playing-card { --width: min(11cqw, 13cqh); }
+}
