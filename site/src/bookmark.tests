@@ -64,3 +64,13 @@ test "a ride that breaks the rules is damaged, even if its checksum is right" {
   expect forged(`"din":0.48`, `"din":0.0`) is none
   expect forged(`"sung_count":0`, `"sung_count":1`) is none
 }
+
+// Players' browsers hold texts like these, so they must never be rewritten to suit the code.
+const saved_at_surface = `2550035770 {"sitting":3}`
+const saved_in_hush = `1350565988 {"sitting":3,"bookmark":{"ride":{"level":"black_vein","round":{"cards":[{"holder":"mags","pitch":"coal"},{"holder":"jory","pitch":"coal"},{"holder":"jory","pitch":"coal"},{"holder":"bryn","pitch":"iron"},{"holder":"bryn","pitch":"iron"},{"holder":"mags","pitch":"iron"},{"holder":"bryn","pitch":"iron"},{"holder":"you","pitch":"copper"},{"holder":"jory","pitch":"copper"},{"holder":"you","pitch":"silver"},{"holder":"you","pitch":"gold"},{"holder":"mags","pitch":"gold"}],"seating":"second","turn":"you","calls":[{"miner":"jory","bid":{"count":1,"pitch":"silver"}},{"miner":"bryn","bid":{"count":2,"pitch":"coal"}}]},"gear":{"din":0.5,"covers":[0.5624496740941752,0.16968430556466496,0.049468752737725774,0.29961555289450037,0.2643371999297859],"seed":12934648744569216921},"stage":"hushed","pot":1,"outcomes":[{"level":"sump","showdown":{"claimant":"mags","bid":{"count":5,"pitch":"gold"},"challenger":"jory","found":5},"paid":3,"pot":2}],"purses":[17,20,25,17]},"crew":"sharp","hushed_for":1500,"sung_count":0}}`
+
+test "what a browser has already saved still opens, and is written in the same way" {
+  for text in [saved_at_surface, saved_in_hush] { expect read(text).map(write) == text }
+  bookmark = read(saved_in_hush)?.bookmark else panic("a ride is under way")
+  expect bookmark.ride.purse(:you) == 17 and bookmark.hushed_for == 1500ms
+}

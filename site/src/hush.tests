@@ -60,6 +60,14 @@ test "a claim puts your cards back in the hum, the penny stays in the pot, and t
   expect tab.has_text(css(".help .parts"), "Claiming ends a hush")
 }
 
+test "a hush runs out while the rules are open" {
+  tab = start_ride()
+  for target in [hush, "How to play"] { tab.click(target) }
+  wait(7s)
+  tab.click("Close")
+  expect hearing(tab) == "You hear the whole hum" and tab.is_visible("1 penny in the pot")
+}
+
 test "you can't hush with an empty purse" {
   tab = start_ride()
   for _ in 0..20 {

@@ -97,6 +97,25 @@ test "with the gear stopped, the flames stand at the true counts" {
   expect tab.count(css(".flame")) == 0
 }
 
+test "the flames of a practice flicker as you listen again, and stand still once the gear stops" {
+  (tab, _) = settle_deal(true)
+  for target in ["Picture", "Listen again"] { tab.click(target) }
+  wait(2s)
+  before = flame_heights(tab)
+  wait(300ms)
+  expect (flame_heights(tab)[4] - before[4]).abs() > 0.01
+
+  tab.click("Stop the gear")
+  wait(2s)
+  for _ in 0..30 {
+    for i, height in flame_heights(tab) {
+      expect (height - [2.0, 2.0, 1.0, 0.0, 3.0][i]).abs() < 0.01
+    }
+
+    wait(100ms)
+  }
+}
+
 test "leaving a practice ends the listening" {
   (tab, _) = settle_deal(true)
   for target in ["Listen again", "Stop the gear", "Leave"] { tab.click(target) }

@@ -47,6 +47,14 @@ test "skipping the singing shows every card and pays once, and the next showdown
   expect face_up(tab) == [0, 0, 0]
 }
 
+test "the singing goes on to its verdict while the rules are open" {
+  tab = start_showdown()
+  tab.click("How to play")
+  wait(9s)
+  tab.click("Close")
+  expect narration(tab).ends_with("so the claim of 8 falls. You pay Bryn 3 pence.")
+}
+
 test "your challenge is settled by the cards that are turned up, and the ladders count them" {
   for _ in 0..6 {
     tab = ride_to_second_turn()

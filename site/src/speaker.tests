@@ -1,12 +1,14 @@
-import test_tabs { BrowserTab, css, open_tab, wait }
+import test_tabs { BrowserTab, becomes_true, css, open_tab, wait }
 import ./audio/choir { voice_height }
+import ./audio/cues { Cue }
 import ./audio/listening { a_weighted_strength, height_at, record }
 import ./audio/synth { Synth }
 import ./cards { Chord, Pitch }
 import ./playing {
-  FakeSpeaker, comes_round, hand, hearing, make_claim, pitch_at, start_ride, throw_round,
-  wait_for_verdict,
+  FakeSpeaker, LoadedDice, comes_round, hand, hearing, make_claim, narration, pitch_at, start_ride,
+  throw_round, wait_for_verdict,
 }
+import ./practising { known_deal }
 
 with test_tabs, Speaker = FakeSpeaker {}
 
@@ -57,6 +59,31 @@ test "a round is heard as knocks, the bell, each hand in turn, and the payment" 
 
   // You lost, so the chime falls.
   expect played[10].map(tone => pitch_at(tone.hertz)) == ["Copper", "Iron", "Coal"]
+}
+
+// Opens with this claim, and returns the cues that come after the last card is sung.
+fn cues_at_verdict(tab: BrowserTab, bid: Str) -> List<List<Tone>> {
+  make_claim(tab, bid)
+  expect becomes_true(20s, () => tab.count(css(".rung.counted")) == 8)
+  already_played = Speaker.played.size
+  wait_for_verdict(tab)
+  Speaker.played[already_played..].list()
+}
+
+test "when you win, the chime rises through Coal, Copper and Gold, an octave above the hum"
+    with Random = LoadedDice { seed: known_deal } {
+  tab = start_ride()
+  [chime, _] = cues_at_verdict(tab, "3 Gold") else panic("there's a chime, and then the penny")
+  expect narration(tab).ends_with("Bryn pays you 3 pence.")
+  expect chime.sorted_by(tone => tone.delay).map(tone => pitch_at(tone.hertz / 2.0))
+    == ["Coal", "Copper", "Gold"]
+}
+
+test "when one rival pays another, there's the penny but no chime"
+    with Random = LoadedDice { seed: known_deal } {
+  tab = start_ride()
+  expect cues_at_verdict(tab, "2 Gold") == [Cue.penny.tones(:first)]
+  expect narration(tab).ends_with("Bryn pays Mags 3 pence.")
 }
 
 // How many voices each pitch seems to have in a scene's first half second, if these tones were cued

@@ -1,4 +1,4 @@
-import test_tabs { css }
+import test_tabs { BrowserTab, css }
 import ../playing {
   FakeSpeaker, hand, make_claim, narration, purses, ride_to_second_turn, start_ride, throw_round,
   wait_for_verdict,
@@ -45,4 +45,20 @@ test "the stake that's shown is the one that's paid, as it rises" {
   expect tab.texts(css(".depth p")) == ["Nine Feet Seam 600 m down · stake 4 pence"]
   throw_round(tab)
   expect purses(tab) == ["7", "27", "23", "23"]
+}
+
+// How many pixels to the right Bryn's, Mags's and Jory's pupils are.
+fn gazes(tab: BrowserTab) -> List<Text> {
+  ["Bryn", "Mags", "Jory"].map(name => {
+    style = tab.attribute(css(".rival[aria-label={name}] .pupils"), "style") else ""
+    style.replace("translate: ", "").replace("px;", "")
+  })
+}
+
+test "the rivals look straight ahead until you claim, and then toward whoever is to speak" {
+  tab = start_ride()
+  tab.click("8 Gold")
+  expect gazes(tab) == ["0", "0", "0"]
+  tab.click("Claim 8 Gold")
+  expect narration(tab) == "You claim 8 Gold. Over to Bryn." and gazes(tab) == ["0", "-3", "-3"]
 }

@@ -66,3 +66,12 @@ test "the choice of level says that it's for practice, and doesn't apply to the 
   tab.click("Start the ride")
   expect tab.texts(css(".depth b")) == ["The Sump"]
 }
+
+test "the choice of level outlasts a practice, but not a reload" {
+  tab = open_tab("/")
+  tab.type("Level to practise", "Level 5: Old Workings")
+  for target in ["Practise", "Leave"] { tab.click(target) }
+  expect tab.texts(css("option:checked")) == ["Level 5: Old Workings"]
+  tab.reload()
+  expect tab.texts(css("option:checked")) == ["Level 1: The Sump"]
+}
