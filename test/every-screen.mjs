@@ -3,9 +3,9 @@
 // Nor may any be cut off.
 // A deal that's being played has to fit without a scroll, down to the sizes that README.md gives.
 import assert from "node:assert";
-import { insecureHost, withChromium } from "./chromium.mjs";
-import { inspect } from "./inspect.mjs";
-import { seed, tours } from "./screens.mjs";
+import { insecureHost, withChromium } from "./helpers/chromium.mjs";
+import { inspect } from "./helpers/inspect.mjs";
+import { seed, tours } from "./helpers/screens.mjs";
 
 // These are phones and tablets, the smallest windows that each layout gets, and some extremes.
 const sizes = [
@@ -48,7 +48,7 @@ async function faultsOn(open, device, tour) {
 // A browser only gets a few minutes, so each tour has one of its own.
 const faults = [];
 for (const tour of tours) {
-  await withChromium(async (visit, crash, open) => {
+  await withChromium(async ({ open }) => {
     for (const found of await Promise.all(Object.keys(devices).map((device) => faultsOn(open, device, tour)))) faults.push(...found);
   });
 }

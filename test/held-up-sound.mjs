@@ -2,7 +2,8 @@
 // The game goes on while its sound is held up. What was missed must stay missed, since it would
 // otherwise all be played at once when the sound came back.
 import assert from "node:assert";
-import { peak, withChromium } from "./chromium.mjs";
+import { withChromium } from "./helpers/chromium.mjs";
+import { peak } from "./helpers/listen.mjs";
 
 // This runs in the page. It suspends the sound, as a phone call does, and returns what ends the call.
 async function interrupt({ press, until }, left) {
@@ -66,7 +67,7 @@ async function missShowdown({ find, listen, press, tickUntil, until }) {
 const holdUps = { "an interruption": interrupt, "a slow download": delayLoading, "a lost connection": dropConnection };
 const moments = { "the challenge": ".challenging", "your own hand": ".own .sounding", "the verdict": ".aside" };
 
-await withChromium(async (visit) => {
+await withChromium(async ({ visit }) => {
   const late = [];
   for (const [cause, holdUp] of Object.entries(holdUps)) {
     for (const [name, moment] of Object.entries(moments)) {

@@ -3,7 +3,7 @@
 // from you. Until the first card is sung, the whole document has to be the same in all of them, and
 // change at the same times.
 import assert from "node:assert";
-import { withChromium } from "./chromium.mjs";
+import { withChromium } from "./helpers/chromium.mjs";
 
 // site/src/loaded_dice.tests finds these, and gives the new ones if the deal or the rivals change.
 const lookalikeSeeds = [114, 1409, 2109, 2142, 5162, 7095, 13837];
@@ -73,7 +73,7 @@ async function compareDeals(visit, isPractice) {
   return rounds.map((round) => round.verdict);
 }
 
-await withChromium(async (visit) => {
+await withChromium(async ({ visit }) => {
   const verdicts = await compareDeals(visit, false);
   for (const ending of ["stands.", "falls."]) assert(verdicts.some((verdict) => verdict.endsWith(ending)));
   assert(new Set(await compareDeals(visit, true)).size > 1, "the same answer should score differently");

@@ -1,7 +1,7 @@
 #!/usr/bin/env node
 // A ride has to outlast a browser that's killed, and be playable in one that allows no storage.
 import assert from "node:assert";
-import { withChromium } from "./chromium.mjs";
+import { withChromium } from "./helpers/chromium.mjs";
 
 // This runs in the page. It loses rounds with a wild claim, and returns what's shown then.
 async function loseRounds({ find, press, texts, tickUntil }) {
@@ -36,7 +36,7 @@ const noStorage = `
   indexedDB.open = refuse;
   indexedDB.databases = async () => [];`;
 
-await withChromium(async (visit, crash) => {
+await withChromium(async ({ visit, crash }) => {
   const { shown } = await visit(loseRounds, { seed: 2713, prelude: "rounds = 8", isLasting: true });
 
   // A page's last write may be queued behind those. Ordinary storage would take far longer than this.

@@ -2,8 +2,8 @@
 // The page fetches its synthesizer at the first press. If the connection is down then, the sound has
 // to come with the first press after it's back.
 import assert from "node:assert";
-import { withChromium } from "./chromium.mjs";
-import { checkHum, seed } from "./hum.mjs";
+import { withChromium } from "./helpers/chromium.mjs";
+import { checkHum, seed } from "./helpers/hum.mjs";
 
 // This runs in the page.
 async function startOffline({ find, listen, press, texts, tickUntil, until }) {
@@ -48,7 +48,7 @@ async function sitOutOutage({ find, listen, press, texts, until }) {
 
 const outagesOf = (presses) => (presses === 0 ? [[]] : outagesOf(presses - 1).flatMap((it) => [[...it, "down"], [...it, "stalled"]]));
 
-await withChromium(async (visit) => {
+await withChromium(async ({ visit }) => {
   for (const extraPresses of [0, 3]) {
     const { before, after, alerts, hum, cards } = await visit(startOffline, { seed, prelude: `extraPresses = ${extraPresses}` });
     assert.deepEqual(alerts, []);

@@ -1,7 +1,7 @@
 #!/usr/bin/env node
 // Where the browser won't give the page sound, it has to say so, and be playable by its picture.
 import assert from "node:assert";
-import { insecureHost, withChromium } from "./chromium.mjs";
+import { insecureHost, withChromium } from "./helpers/chromium.mjs";
 
 // This runs in the page.
 async function playByPicture({ find, press, texts, tickUntil, until }) {
@@ -40,7 +40,7 @@ const browsers = {
   },
 };
 
-await withChromium(async (visit) => {
+await withChromium(async ({ visit }) => {
   for (const [name, browser] of Object.entries(browsers)) {
     // This seed deals five Coal, a Copper and two Gold.
     const { flames, hasStayed, alerts, hasVolume, said } = await visit(playByPicture, { seed: 2713, ...browser });

@@ -2,8 +2,9 @@
 // The page tests use a fake speaker. This plays the built site in Chromium, records what reaches
 // the real one, and reads the cards back from it exactly.
 import assert from "node:assert";
-import { peak, withChromium } from "./chromium.mjs";
-import { checkHum, heightAt, hertz, pitches, seed } from "./hum.mjs";
+import { withChromium } from "./helpers/chromium.mjs";
+import { checkHum, heightAt, hertz, pitches, seed } from "./helpers/hum.mjs";
+import { peak } from "./helpers/listen.mjs";
 
 // This runs in the page. It rides up to `level`, and records the `parts` that it's asked for there.
 async function playAndRecord({ find, listen, press, texts, tick, tickUntil, until }) {
@@ -113,7 +114,7 @@ function checkSinging({ notes, hands }) {
   }
 }
 
-await withChromium(async (visit) => {
+await withChromium(async ({ visit }) => {
   // Sound can only be recorded as fast as it plays, so the rides are made side by side.
   const ride = (level, parts) => visit(playAndRecord, { seed, prelude: `level = ${level}; parts = ${JSON.stringify(parts)}` });
   const rides = await Promise.all([ride(1, ["hidden", "hum"]), ride(5, ["hushed", "hum"]), ride(9, ["hum"]), ride(9, ["notes"])]);

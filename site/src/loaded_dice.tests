@@ -49,7 +49,7 @@ test "test/hidden-cards.mjs has deals that look alike" {
   expect lookalike_seeds() == [114, 1409, 2109, 2142, 5162, 7095, 13_837]
 }
 
-test "test/hum.mjs knows the masking, and hears from no voices up to eight" {
+test "test/helpers/hum.mjs knows the masking, and hears from no voices up to eight" {
   var rng = random.new(2713), ride = Ride(edit rng)
   expect ride.hum().voices == [5, 0, 1, 0, 2]
   for level in Level.all {

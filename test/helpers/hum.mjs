@@ -1,4 +1,4 @@
-// Reads the cards back from a recording of the hum, for the scripts beside this file.
+// Reads the cards back from a recording of the hum.
 import assert from "node:assert";
 
 // The dice are loaded, so the masking is known and can be allowed for. `covers` is how heavily the

@@ -1,4 +1,4 @@
-// Runs on the audio thread for real-sound.mjs, and hands the page every block that it's given.
+// Runs on the audio thread for listen.mjs, and hands the page every block that it's given.
 registerProcessor(
   "recorder",
   class extends AudioWorkletProcessor {
