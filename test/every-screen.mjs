@@ -26,12 +26,18 @@ function sizeDrawer(state) {
 const shouldFit = (width, height) => (width >= 320 && height >= 553) || (width >= 568 && height >= 320);
 
 const phone = { width: 375, height: 667 };
-const devices = { "a touch screen": { phone }, "a touch screen with no sound": { phone, host: insecureHost }, "a window": {} };
+
+// `sizeSeed` can be any number, so long as each device and tour gets sizes of its own.
+const devices = [
+  { name: "a touch screen", sizeSeed: 1400, options: { phone } },
+  { name: "a touch screen with no sound", sizeSeed: 2800, options: { phone, host: insecureHost } },
+  { name: "a window", sizeSeed: 800, options: {} },
+];
 
 async function faultsOn(open, device, tour) {
-  const drawSize = sizeDrawer(100 * device.length + tours.indexOf(tour));
+  const drawSize = sizeDrawer(device.sizeSeed + tours.indexOf(tour));
   const faults = [];
-  const page = await open({ seed, ...devices[device] });
+  const page = await open({ seed, ...device.options });
   await page.send("Emulation.setEmulatedMedia", { features: [{ name: "prefers-reduced-motion", value: "reduce" }] });
   for (const [screen, step] of Object.entries(tour)) {
     await page.run(step);
@@ -39,7 +45,7 @@ async function faultsOn(open, device, tour) {
     for (const [width, height] of [...sizes, ...Array.from({ length: drawnSizes }, drawSize)]) {
       await page.resize({ width, height });
       const found = await page.run(inspect, isPlaying && shouldFit(width, height));
-      if (found.length > 0) faults.push(`${screen}, on ${device} of ${width} by ${height}: ${found.join(", ")}`);
+      if (found.length > 0) faults.push(`${screen}, on ${device.name} of ${width} by ${height}: ${found.join(", ")}`);
     }
   }
   return faults;
@@ -49,7 +55,7 @@ async function faultsOn(open, device, tour) {
 const faults = [];
 for (const tour of tours) {
   await withChromium(async ({ open }) => {
-    for (const found of await Promise.all(Object.keys(devices).map((device) => faultsOn(open, device, tour)))) faults.push(...found);
+    for (const found of await Promise.all(devices.map((device) => faultsOn(open, device, tour)))) faults.push(...found);
   });
 }
 

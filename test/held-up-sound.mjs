@@ -3,6 +3,7 @@
 // otherwise all be played at once when the sound came back.
 import assert from "node:assert";
 import { withChromium } from "./helpers/chromium.mjs";
+import { seed } from "./helpers/hum.mjs";
 import { peak } from "./helpers/listen.mjs";
 
 // This runs in the page. It suspends the sound, as a phone call does, and returns what ends the call.
@@ -44,16 +45,17 @@ async function dropConnection({ find, press, until }) {
 }
 
 // This runs in the page. Its clock stands still while the sound comes back, so nothing new is cued.
-async function missShowdown({ find, listen, press, tickUntil, until }) {
+async function missShowdown(player, holdUp, moment) {
+  const { find, listen, overreach, press, tickUntil, until } = player;
   const { left, isSound, record } = listen();
   const release = await holdUp(player, left);
-  for (const label of ["Start the ride", "Hush 1 penny", "8 Gold", "Claim 8 Gold"]) await press(label);
+  await press("Start the ride", "Hush 1 penny");
+  await overreach();
   await tickUntil(() => find(moment));
 
   // Any press asks for the sound again.
   await release();
-  await press("How to play");
-  await press("Close");
+  await press("How to play", "Close");
   await until(() => left.length > 0);
   await record(0);
   const onReturn = [...left];
@@ -71,8 +73,7 @@ await withChromium(async ({ visit }) => {
   const late = [];
   for (const [cause, holdUp] of Object.entries(holdUps)) {
     for (const [name, moment] of Object.entries(moments)) {
-      const prelude = `holdUp = ${holdUp}; moment = "${moment}"`;
-      const loudest = peak(await visit(missShowdown, { seed: 2713, prelude }));
+      const loudest = peak(await visit({ seed }, missShowdown, holdUp, moment));
       if (loudest > 0) late.push(`${cause} until ${name}: a peak of ${loudest.toFixed(2)}`);
     }
   }

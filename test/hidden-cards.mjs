@@ -9,7 +9,7 @@ import { withChromium } from "./helpers/chromium.mjs";
 const lookalikeSeeds = [114, 1409, 2109, 2142, 5162, 7095, 13837];
 
 // This runs in the page.
-async function watchRound({ find, press, texts, tick, tickUntil }) {
+async function watchRound({ find, hearsWholeHum, press, texts, tick, tickUntil }, isPractice) {
   const looks = [];
   let last;
   const look = () => {
@@ -26,7 +26,6 @@ async function watchRound({ find, press, texts, tick, tickUntil }) {
   const watchUntil = async (condition) => {
     for (await tick(); !condition(); await tick()) look();
   };
-  const hearsWholeHum = () => texts(".hearing")[0] === "You hear the whole hum";
 
   if (isPractice) {
     await pressEach("Practise");
@@ -58,7 +57,7 @@ async function watchRound({ find, press, texts, tick, tickUntil }) {
 // With the same dice, a practice on the first level has the same cards as a ride's first round.
 async function compareDeals(visit, isPractice) {
   const rounds = [];
-  for (const seed of lookalikeSeeds) rounds.push(await visit(watchRound, { seed, prelude: `isPractice = ${isPractice}` }));
+  for (const seed of lookalikeSeeds) rounds.push(await visit({ seed }, watchRound, isPractice));
 
   const tags = (round) => round.looks.flatMap((look) => look.split(/(?=<)/));
   const first = tags(rounds[0]);

@@ -2,15 +2,12 @@
 // A ride has to outlast a browser that's killed, and be playable in one that allows no storage.
 import assert from "node:assert";
 import { withChromium } from "./helpers/chromium.mjs";
+import { seed } from "./helpers/hum.mjs";
 
-// This runs in the page. It loses rounds with a wild claim, and returns what's shown then.
-async function loseRounds({ find, press, texts, tickUntil }) {
+// This runs in the page. It loses every round below the top level, and returns what's shown there.
+async function rideToTop({ press, texts, throwRounds }) {
   await press("Start the ride");
-  for (let round = 0; round < rounds; round++) {
-    for (const label of ["8 Gold", "Claim 8 Gold"]) await press(label);
-    await tickUntil(() => find(".skip"));
-    for (const label of ["Skip the singing", "Ride on"]) await press(label);
-  }
+  await throwRounds(8);
 
   // This waits for any writes that the page has begun, since a later transaction queues behind them.
   const done = (request) => new Promise((resolve) => (request.onsuccess = request.oncomplete = resolve));
@@ -30,23 +27,25 @@ async function carryOn({ find, listen, press, texts, until }) {
   return texts(".depth p, .face, .purse");
 }
 
-const noStorage = `
+// This runs in the page, before the page's own code.
+function refuseStorage() {
   const refuse = () => { throw new DOMException("", "SecurityError"); };
   for (const name of ["localStorage", "sessionStorage"]) Object.defineProperty(window, name, { get: refuse });
   indexedDB.open = refuse;
-  indexedDB.databases = async () => [];`;
+  indexedDB.databases = async () => [];
+}
 
 await withChromium(async ({ visit, crash }) => {
-  const { shown } = await visit(loseRounds, { seed: 2713, prelude: "rounds = 8", isLasting: true });
+  const { shown } = await visit({ seed, isLasting: true }, rideToTop);
 
   // A page's last write may be queued behind those. Ordinary storage would take far longer than this.
   await new Promise((done) => setTimeout(done, 2000));
   await crash();
 
   // Other dice would deal other cards.
-  assert.deepEqual(await visit(carryOn, { seed: 114, isLasting: true }), shown);
+  assert.deepEqual(await visit({ seed: 114, isLasting: true }, carryOn), shown);
   console.log(`Carried on after a crash: ${shown.join(", ")}`);
 
-  const unkept = await visit(loseRounds, { seed: 2713, prelude: `rounds = 8; ${noStorage}` });
+  const unkept = await visit({ seed, beforeLoad: refuseStorage }, rideToTop);
   assert.deepEqual(unkept, { shown, alerts: [] });
 });

@@ -6,7 +6,7 @@ import { withChromium } from "./helpers/chromium.mjs";
 import { checkHum, seed } from "./helpers/hum.mjs";
 
 // This runs in the page.
-async function startOffline({ find, listen, press, texts, tickUntil, until }) {
+async function startOffline({ find, hearsWholeHum, listen, overreach, press, texts, tickUntil, until }, extraPresses) {
   const { left, isSound, record } = listen();
   const place = () => texts(".own .face, .purse, .narrator");
   await until(() => find(".start-ride"));
@@ -19,17 +19,17 @@ async function startOffline({ find, listen, press, texts, tickUntil, until }) {
   await fetch("/network/up");
   await press("Sweep");
   await until(() => left.some(isSound));
-  await tickUntil(() => texts(".hearing")[0] === "You hear the whole hum");
+  await tickUntil(hearsWholeHum);
   const [after, alerts, hum] = [place(), texts("[role=alert]"), await record(6.2)];
 
-  for (const label of ["8 Gold", "Claim 8 Gold"]) await press(label);
+  await overreach();
   await tickUntil(() => find(".aside"));
   return { before, after, alerts, hum, cards: texts(".face") };
 }
 
 // This runs in the page. It presses once in each state of the `outage`, and once when that's over.
 // Only then do the requests that have stalled fail.
-async function sitOutOutage({ find, listen, press, texts, until }) {
+async function sitOutOutage({ find, listen, press, texts, until }, outage) {
   const { left, isSound, outputs } = listen();
   const pause = (end = Date.now() + 150) => until(() => Date.now() > end);
   await until(() => find(".start-ride"));
@@ -50,7 +50,7 @@ const outagesOf = (presses) => (presses === 0 ? [[]] : outagesOf(presses - 1).fl
 
 await withChromium(async ({ visit }) => {
   for (const extraPresses of [0, 3]) {
-    const { before, after, alerts, hum, cards } = await visit(startOffline, { seed, prelude: `extraPresses = ${extraPresses}` });
+    const { before, after, alerts, hum, cards } = await visit({ seed }, startOffline, extraPresses);
     assert.deepEqual(alerts, []);
     assert.deepEqual(after, before, "your hand, the purses and the turn should be as they were");
     assert.equal(cards.length, 8);
@@ -59,7 +59,7 @@ await withChromium(async ({ visit }) => {
 
   for (const outage of [1, 2, 3].flatMap(outagesOf)) {
     console.log(`Pressing while the network is ${outage.join(", ")}`);
-    const found = await visit(sitOutOutage, { seed, prelude: `outage = ${JSON.stringify(outage)}` });
+    const found = await visit({ seed }, sitOutOutage, outage);
     assert.deepEqual(found, { hums: 1, alerts: [], hasVolume: true });
   }
 });

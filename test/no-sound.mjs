@@ -2,9 +2,10 @@
 // Where the browser won't give the page sound, it has to say so, and be playable by its picture.
 import assert from "node:assert";
 import { insecureHost, withChromium } from "./helpers/chromium.mjs";
+import { seed } from "./helpers/hum.mjs";
 
 // This runs in the page.
-async function playByPicture({ find, press, texts, tickUntil, until }) {
+async function playByPicture({ find, overreach, press, texts, tickUntil, until }) {
   await press("Start the ride");
   await until(() => find(".warning"));
 
@@ -15,8 +16,7 @@ async function playByPicture({ find, press, texts, tickUntil, until }) {
   await tickUntil(() => performance.now() > 5000);
   const flames = [...document.querySelectorAll(".flame .halo")].map((it) => Number(it.getAttribute("ry")));
 
-  await press("8 Gold");
-  await press("Claim 8 Gold");
+  await overreach();
   await tickUntil(() => find(".aside"));
   return { flames, hasStayed: notice.isConnected, alerts: texts("[role=alert]"), hasVolume: !!find(".volume"), said: texts(".narrator p") };
 }
@@ -28,22 +28,22 @@ async function measurePractice({ chooseLevel, find, press, until }) {
   await press("Practise");
   await until(() => find(".warning"));
   const before = size();
-  for (const label of ["Answer", "Skip the singing"]) await press(label);
+  await press("Answer", "Skip the singing");
   return [before, size()];
 }
 
 const browsers = {
   "on a site with no https": { host: insecureHost },
-  "with no Web Audio": { prelude: "delete window.AudioContext" },
+  "with no Web Audio": { beforeLoad: () => delete window.AudioContext },
   "when the audio thread's script can't be loaded": {
-    prelude: `AudioWorklet.prototype.addModule = async () => { throw new DOMException("", "AbortError"); }`,
+    beforeLoad: () => (AudioWorklet.prototype.addModule = () => Promise.reject(new DOMException("", "AbortError"))),
   },
 };
 
 await withChromium(async ({ visit }) => {
   for (const [name, browser] of Object.entries(browsers)) {
     // This seed deals five Coal, a Copper and two Gold.
-    const { flames, hasStayed, alerts, hasVolume, said } = await visit(playByPicture, { seed: 2713, ...browser });
+    const { flames, hasStayed, alerts, hasVolume, said } = await visit({ seed, ...browser }, playByPicture);
     console.log(`Played ${name}, with flames of ${flames.map((it) => it.toFixed(1)).join(" ")}`);
     assert.deepEqual(alerts, ["No sound here. Try the picture."]);
     assert(hasStayed, "the notice should be there throughout");
@@ -54,7 +54,7 @@ await withChromium(async ({ visit }) => {
   }
 
   for (const phone of [{ width: 375, height: 667 }, { width: 844, height: 390 }]) {
-    const sizes = await visit(measurePractice, { seed: 2713, host: insecureHost, phone });
+    const sizes = await visit({ seed, host: insecureHost, phone }, measurePractice);
     assert.deepEqual(sizes, [phone, phone], "the notice shouldn't make a phone scroll");
   }
 });

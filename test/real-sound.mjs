@@ -7,7 +7,8 @@ import { checkHum, heightAt, hertz, pitches, seed } from "./helpers/hum.mjs";
 import { peak } from "./helpers/listen.mjs";
 
 // This runs in the page. It rides up to `level`, and records the `parts` that it's asked for there.
-async function playAndRecord({ find, listen, press, texts, tick, tickUntil, until }) {
+async function playAndRecord(player, level, parts) {
+  const { find, hearsWholeHum, listen, overreach, press, texts, throwRounds, tick, tickUntil, until } = player;
   const { left, cut, isSound, record, silence } = listen();
   const setVisibility = (state) => {
     Object.defineProperty(document, "visibilityState", { value: state, configurable: true });
@@ -32,15 +33,6 @@ async function playAndRecord({ find, listen, press, texts, tick, tickUntil, unti
     return notes;
   };
 
-  const hearsWholeHum = () => texts(".hearing")[0] === "You hear the whole hum";
-
-  // A wild claim loses each round at once, so you open the next one too.
-  const overreach = async () => {
-    await press("8 Gold");
-    await press("Claim 8 Gold");
-    await tickUntil(() => find(".challenging"));
-  };
-
   const heard = {};
   await press("Start the ride");
 
@@ -53,12 +45,7 @@ async function playAndRecord({ find, listen, press, texts, tick, tickUntil, unti
     setVisibility("visible");
   }
 
-  for (let below = 1; below < level; below++) {
-    await overreach();
-    await press("Skip the singing");
-    await press("Ride on");
-  }
-
+  await throwRounds(level - 1);
   await tickUntil(hearsWholeHum);
   if (parts.includes("hushed")) {
     await press("Hush 1 penny");
@@ -68,6 +55,7 @@ async function playAndRecord({ find, listen, press, texts, tick, tickUntil, unti
 
   if (parts.includes("hum")) heard.hum = await record(6.2);
   await overreach();
+  await tickUntil(() => find(".challenging"));
   if (parts.includes("notes")) heard.notes = await recordSinging();
   await tickUntil(() => find(".aside"));
   const hands = { You: texts(".own .face") };
@@ -77,16 +65,16 @@ async function playAndRecord({ find, listen, press, texts, tick, tickUntil, unti
 }
 
 // This runs in the page. It answers a deal on the top level, and records the `parts` that it's asked for.
-async function practiseAndRecord({ chooseLevel, listen, press, texts, tickUntil, until }) {
+async function practiseAndRecord({ chooseLevel, hearsWholeHum, listen, press, texts, tickUntil, until }, parts) {
   const { left, isSound, record } = listen();
   const heard = {};
   await chooseLevel(9);
   await press("Practise");
   document.body.style.display = "none";
   await until(() => left.some(isSound));
-  await tickUntil(() => texts(".hearing")[0] === "You hear the whole hum");
+  await tickUntil(hearsWholeHum);
   if (parts.includes("hum")) heard.hum = await record(6.2);
-  for (const label of ["Answer", "Skip the singing", "Listen again"]) await press(label);
+  await press("Answer", "Skip the singing", "Listen again");
   if (parts.includes("again")) heard.again = await record(6.2);
   await press("Stop the gear");
   if (parts.includes("stopped")) heard.stopped = await record(6.2);
@@ -116,7 +104,7 @@ function checkSinging({ notes, hands }) {
 
 await withChromium(async ({ visit }) => {
   // Sound can only be recorded as fast as it plays, so the rides are made side by side.
-  const ride = (level, parts) => visit(playAndRecord, { seed, prelude: `level = ${level}; parts = ${JSON.stringify(parts)}` });
+  const ride = (level, parts) => visit({ seed }, playAndRecord, level, parts);
   const rides = await Promise.all([ride(1, ["hidden", "hum"]), ride(5, ["hushed", "hum"]), ride(9, ["hum"]), ride(9, ["notes"])]);
   const [first, fifth, top, singing] = rides;
   const inPlay = ({ hands }) => Object.values(hands).flat();
@@ -129,7 +117,7 @@ await withChromium(async ({ visit }) => {
   checkHum("The top level", top.hum, 0.64, inPlay(top));
   checkSinging(singing);
 
-  const practise = (part) => visit(practiseAndRecord, { seed, prelude: `parts = ["${part}"]` });
+  const practise = (part) => visit({ seed }, practiseAndRecord, [part]);
   const [guessing, again, stopped] = await Promise.all(["hum", "again", "stopped"].map(practise));
   checkHum("A practice on the top level", guessing.hum, 0.64, guessing.cards);
   checkHum("That deal again", again.again, 0.64, again.cards);

@@ -62,12 +62,16 @@ function launch(program, profile) {
   };
 }
 
+// A function reaches the page as its source, so it can use nothing from the file that it's in.
+const sourceOf = (value) => (typeof value === "function" ? `(${value})` : JSON.stringify(value));
+
 // Gives `script` three functions:
-// - `open` opens the site with empty storage, and returns a page to run plays in. `prelude` is code
-//   that runs before the page's own, and `phone` is a touch screen's size. With `isLasting`, the
-//   page stays open and uses the storage that's on disk.
-// - `visit` opens a page, runs one play there, and returns its result.
-// - `crash` kills the browser and starts it again.
+// - `open(options)` opens the site with empty storage, and returns a page. `page.run(play, ...args)`
+//   calls `play(player, ...args)` in that page, and returns its result. Of the options, `seed` loads
+//   the dice, `beforeLoad` is a function to run before the page's own code, and `phone` is a touch
+//   screen's size. With `isLasting`, the page stays open and uses the storage that's on disk.
+// - `visit(options, play, ...args)` opens a page for just one play.
+// - `crash()` kills the browser and starts it again.
 export async function withChromium(script) {
   const program = findChromium();
   if (!program) return writeFileSync(process.env.SKIP_FILE, "Chromium isn't on the PATH.");
@@ -82,7 +86,7 @@ export async function withChromium(script) {
     browser = launch(program, profile);
   }
 
-  async function open({ seed, host = "127.0.0.1", prelude = "", phone, isLasting }) {
+  async function open({ seed, host = "127.0.0.1", beforeLoad = () => {}, phone, isLasting }) {
     const { browserContextId } = isLasting ? {} : await send("Target.createBrowserContext");
     const { targetId } = await send("Target.createTarget", { url: "about:blank", browserContextId });
     const { sessionId } = await send("Target.attachToTarget", { targetId, flatten: true });
@@ -92,7 +96,7 @@ export async function withChromium(script) {
       close: () => isLasting || send("Target.disposeBrowserContext", { browserContextId }),
 
       async run(play, ...args) {
-        const expression = `(${play})(player, ...${JSON.stringify(args)})`;
+        const expression = `(${play})(player, ${args.map(sourceOf).join(", ")})`;
         const request = { expression, awaitPromise: true, returnByValue: true, userGesture: true };
         const { result, exceptionDetails } = await page.send("Runtime.evaluate", request);
         assert(!exceptionDetails, exceptionDetails?.exception?.description);
@@ -106,15 +110,15 @@ export async function withChromium(script) {
       await page.send("Emulation.setTouchEmulationEnabled", { enabled: true });
     }
 
-    const source = `(${loadDice})(${seed}); window.player = (${makePlayer})(${stopClock}, ${listen}); ${prelude}`;
+    const source = `(${loadDice})(${seed}); window.player = (${makePlayer})(${stopClock}, ${listen}); (${beforeLoad})()`;
     await page.send("Page.addScriptToEvaluateOnNewDocument", { source });
     await page.send("Page.navigate", { url: `http://${host}:${server.address().port}/` });
     return page;
   }
 
-  async function visit(play, options) {
+  async function visit(options, play, ...args) {
     const page = await open(options);
-    const result = await page.run(play);
+    const result = await page.run(play, ...args);
     await page.close();
     return result;
   }

@@ -42,5 +42,21 @@ export function makePlayer(stopClock, listen) {
     await drawn();
   }
 
-  return { find, texts, until, tick, tickUntil, press, chooseLevel, listen: () => listen(until) };
+  const hearsWholeHum = () => texts(".hearing")[0] === "You hear the whole hum";
+
+  // A wild claim is challenged at once, and loses the round, so you open the next one too.
+  const overreach = () => press("8 Gold", "Claim 8 Gold");
+
+  async function throwRounds(count) {
+    for (let round = 0; round < count; round++) {
+      await overreach();
+      await tickUntil(() => find(".skip"));
+      await press("Skip the singing", "Ride on");
+    }
+  }
+
+  return {
+    find, texts, hearsWholeHum, until, tick, tickUntil, press, chooseLevel, overreach, throwRounds,
+    listen: () => listen(until),
+  };
 }

@@ -34,13 +34,9 @@ const windingRide = {
 };
 
 const lostRide = {
-  "the surface, with a shared win": async ({ find, press, tickUntil }) => {
+  "the surface, with a shared win": async ({ press, throwRounds }) => {
     await press("Start the ride");
-    for (let level = 1; level <= 9; level++) {
-      await press("8 Gold", "Claim 8 Gold");
-      await tickUntil(() => find(".skip"));
-      await press("Skip the singing", "Ride on");
-    }
+    await throwRounds(9);
   },
 
   "the first screen, with a ride that another tab took": async ({ find, press, until }) => {
