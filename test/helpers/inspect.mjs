@@ -1,5 +1,5 @@
 // This runs in the page. It returns a sentence for each thing that's wrong with the layout as it stands.
-export function inspect(_, mustFit) {
+export function inspect({ isUnseen }, mustFit) {
   const html = document.documentElement;
   const root = [...document.querySelectorAll("dialog[open]")].at(-1) ?? document.body;
   const isShown = (element) => element.checkVisibility({ visibilityProperty: true });
@@ -41,7 +41,7 @@ export function inspect(_, mustFit) {
     for (let node; (node = walker.nextNode()); ) {
       if (!node.data.trim() || !isShown(node.parentElement)) continue;
       const boxes = boxesOf(node.parentElement);
-      if (boxes.some((box) => getComputedStyle(box).clipPath === "inset(50%)")) continue;
+      if (boxes.some(isUnseen)) continue;
       const range = new Range();
       range.selectNode(node);
       for (const { left, right, top, bottom, height } of range.getClientRects()) {

@@ -6,6 +6,9 @@ export function makePlayer(stopClock, listen) {
   const find = (selector) => document.querySelector(selector);
   const texts = (selector) => [...document.querySelectorAll(selector)].map((it) => it.textContent);
 
+  // Whether an element is there only for a screen reader, since the style sheets have clipped it to nothing.
+  const isUnseen = (element) => getComputedStyle(element).clipPath === "inset(50%)";
+
   // Waits in real time, while the page's clock stands still.
   async function until(condition) {
     const deadline = Date.now() + 60_000;
@@ -56,7 +59,7 @@ export function makePlayer(stopClock, listen) {
   }
 
   return {
-    find, texts, hearsWholeHum, until, tick, tickUntil, press, chooseLevel, overreach, throwRounds,
+    find, texts, isUnseen, hearsWholeHum, until, tick, tickUntil, press, chooseLevel, overreach, throwRounds,
     listen: () => listen(until),
   };
 }
