@@ -1,5 +1,10 @@
 @import "stet/look";
 
+/* Tailwind is only here for @variant and @apply. It would take the word "hidden" in the code for a class. */
+@import "tailwindcss/utilities" layer(utilities);
+@import "./layouts.css";
+@source not inline("hidden");
+
 @palette { color: #f0b454; gray: warm }
 
 :root {
@@ -18,6 +23,19 @@ body { background: var(--night); color: var(--chalk); }
 .pitch-copper { --pitch: #4fd6b4; }
 .pitch-silver { --pitch: #c6d8ee; }
 .pitch-gold { --pitch: #ffd257; }
+
+/*
+ * Takes an element out of sight and out of the layout, but leaves it for a screen reader. The look's
+ * class sr-only can't be switched on by a query. The scripts know it by its clip-path, in the
+ * function isUnseen of test/helpers/player.mjs.
+ */
+@utility unseen { position: absolute; clip-path: inset(50%); }
+
+/* A data table with this class keeps within its column. */
+.flush { margin-inline: 0; }
+
+/* These only mark buttons for focus.stet and the tests to find. */
+.skip, .start-ride {}
 
 .page {
   display: grid;
@@ -44,8 +62,8 @@ body { background: var(--night); color: var(--chalk); }
   .cage, .cage * { animation: none !important; transition: none !important; }
 }
 
-/* On a phone, or a tall tablet that's upright, a round fits the screen and the other screens scroll. */
-@media (max-width: 760px), (max-width: 1100px) and (min-height: 900px) and (orientation: portrait) {
+/* A deal fits the screen, and the other screens scroll. */
+@variant stacked {
   .page { gap: 4px; height: auto; max-height: none; padding: 4px 8px 10px; }
   .top { gap: 0; }
   .top h1 { font-size: 1.1rem; }
@@ -59,25 +77,24 @@ body { background: var(--night); color: var(--chalk); }
 }
 
 /* A phone gives the board more of its height than a tablet does. */
-@media (max-width: 760px) {
+@variant narrow {
   .playing .ride { grid-template-rows: minmax(14rem, 2fr) minmax(min-content, 3fr); }
 }
 
 /* A short phone gives up its margins. */
-@media (max-width: 760px) and (max-height: 639px) {
+@variant short-phone {
   .page.playing { gap: 2px; min-height: 553px; padding-block: 0 5px; }
   .playing .ride { grid-template-rows: minmax(11.5rem, 2fr) minmax(min-content, 3fr); gap: 2px; }
   .playing .panel { gap: 4px; }
 }
 
-/* One that's short or narrow has the depth in place of the title. */
-@media (max-width: 567px) and (max-height: 639px), (max-width: 359px) {
+/* The depth takes the place of the title. */
+@variant tiny-phone {
   :is(.playing, .over) .top { flex-wrap: nowrap; column-gap: 4px; }
-  :is(.playing, .over) .top h1 { position: absolute; clip-path: inset(50%); }
+  :is(.playing, .over) .top h1 { @apply unseen; }
 }
 
-/* A phone that's on its side has the cage, the board and the buttons in a row, if there's room. */
-@media (min-width: 568px) and (max-height: 607px) {
+@variant sideways {
   .page:is(.playing, .over) { gap: 2px; height: 100dvh; min-height: 20rem; padding: 0 10px 8px; }
   :is(.playing, .over) .top { flex-wrap: nowrap; gap: 0 12px; }
   :is(.playing, .over) .top h1 { font-size: 1.1rem; }
@@ -92,8 +109,7 @@ body { background: var(--night); color: var(--chalk); }
   .playing .board { grid-row: 2 / 4; }
 }
 
-/* The narrowest of those has no room for the title, or for wide buttons. */
-@media (568px <= width <= 800px) and (max-height: 607px) {
-  :is(.playing, .over) .top h1 { position: absolute; clip-path: inset(50%); }
+@variant narrow-sideways {
+  :is(.playing, .over) .top h1 { @apply unseen; }
   .playing .panel { grid-template-columns: minmax(0, 1fr) 6.5rem; }
 }

@@ -92,13 +92,13 @@
   box-shadow: inset 0 0 0 2px var(--chalk), inset 5px 0 var(--pitch), inset -5px 0 var(--pitch);
 }
 
-@media (max-width: 760px), (min-width: 568px) and (max-height: 607px) {
+@variant phone {
   .ladder { gap: 4px; }
   .rung { min-height: 1.2rem; font-size: 1rem; line-height: 1; }
   .foot { min-height: 2.3rem; padding: 0.15em 0; font-size: min(0.8rem, 30cqw); }
 }
 
-@media (max-width: 760px) and (max-height: 639px) {
+@variant short-phone {
   .ladder, .ladder:has(.zero) { gap: 2px; }
   .foot { min-height: 2rem; padding: 0; }
   .foot :global(.ripple) { width: 2em; }

@@ -138,7 +138,7 @@
 .pot { margin: 0; text-align: center; color: var(--faint); font-size: clamp(0.75rem, 1.8cqw, 0.9rem); }
 
 /* A phone has your purse beside your hand, and the speech over the helmets. */
-@media (max-width: 760px), (min-width: 568px) and (max-height: 607px) {
+@variant phone {
   .rival { padding-top: 0.9rem; }
   .cage:has(:global(.scorecard)) .rival { padding-top: 0; }
   .bust { min-height: 0.7rem; max-height: 31cqw; margin-bottom: -0.7rem; }
@@ -149,17 +149,15 @@
   .own-money { flex-direction: column; gap: 0.2em; }
 }
 
-/* A scorecard leaves a low cage no room for the portraits. */
-@container (max-height: 16rem) {
+@variant low-cage {
   .cage:has(:global(.scorecard)) .bust { display: none; }
 }
 
 /* The standings name everyone, so a low cage can do without the rivals. */
-@container (max-height: 19rem) {
+@variant filled-by-standings {
   .cage:has(:global(.results)) .rival { display: none; }
 }
 
-/* A ride's have one more row of buttons than a practice's. */
-@container (max-height: 22rem) {
+@variant filled-by-ride-standings {
   .cage:has(:global(.results .start)) .rival { display: none; }
 }

@@ -34,7 +34,7 @@
 .challenge:enabled { border-color: #e9785f; color: #ffb3a1; background: #2a1310; }
 .challenge:enabled:hover { background: #421b15; }
 
-@media (max-width: 760px), (min-width: 568px) and (max-height: 607px) {
+@variant phone {
   .narrator { min-height: 3em; padding-inline: 6px; font-size: 0.95rem; line-height: 1.1; }
   .hearing { font-size: 0.85rem; }
   .tools { gap: 5px; }
@@ -46,12 +46,12 @@
 /* A practice's scorecard needs the room. A low cage has none for what it repeats. */
 .narrator:has(.score) { min-height: 2em; }
 
-@container (max-height: 16rem) {
-  .narrator:has(.score) { position: absolute; clip-path: inset(50%); }
+@variant low-cage {
+  .narrator:has(.score) { @apply unseen; }
 }
 
 /* On a phone that's on its side, the buttons stand in a column beside the board. */
-@media (min-width: 568px) and (max-height: 607px) {
+@variant sideways {
   .tools, .moves { flex-direction: column; }
   .tools button, .moves button { flex: none; min-height: 2.75rem; white-space: normal; }
   .moves { justify-content: end; }
@@ -59,7 +59,6 @@
   .tools .hush { flex-wrap: wrap; align-content: center; row-gap: 0; }
 }
 
-/* A practice has six of them. */
-@media (min-width: 568px) and (max-height: 374px) {
+@variant low-sideways {
   :global(.panel):has(.leave) :is(.tools, .moves) button { min-height: 2.25rem; padding-block: 0; }
 }

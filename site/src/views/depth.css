@@ -7,13 +7,13 @@
 .marks i { flex: 1; height: 100%; background: #34302c; transition: background-color 0.8s; }
 .marks .reached { background: var(--lamp); }
 
-@media (max-width: 1000px) {
+@variant no-room-for-depth {
   .depth { order: 1; justify-content: center; width: 100%; }
   .depth p { font-size: 0.8rem; }
   .marks { height: 14px; }
 }
 
-@media (max-width: 760px) {
+@variant narrow {
   .depth { gap: 8px; }
   .depth b { font-size: 0.95rem; }
   .depth p { font-size: 0.75rem; }
@@ -21,14 +21,14 @@
 }
 
 /* Here it shares a row with the sound's controls, so its words wrap and its marks lie along the top. */
-@media (max-width: 567px) and (max-height: 639px), (max-width: 359px) {
+@variant tiny-phone {
   .depth { order: 0; justify-content: start; width: auto; white-space: normal; }
   .depth p { line-height: 1.05; text-wrap: balance; }
   .depth b { display: block; margin: 0; font-size: min(0.85rem, 4vw); line-height: 1.05; }
   .marks { position: absolute; inset: 0 8px auto; width: auto; height: 2px; clip-path: none; }
 }
 
-@media (min-width: 568px) and (max-height: 607px) {
+@variant sideways {
   .depth { order: 0; width: auto; white-space: normal; }
   .marks { flex: none; }
 }

@@ -50,18 +50,17 @@
 @keyframes turn-over { from { scale: 0 1; } }
 
 /* On a phone, a rival's card is known by its ripple and its color alone. */
-@media (max-width: 760px), (min-width: 568px) and (max-height: 607px) {
+@variant phone {
   .hand:not(.own) { gap: 1px; }
-  .hand:not(.own) span { position: absolute; clip-path: inset(50%); }
+  .hand:not(.own) span { @apply unseen; }
   .own .playing-card { --width: min(11cqw, 20cqh); font-size: calc(var(--width) * 0.27); }
 }
 
-/* In a low cage the cards are squat, so that their names can stay as large. */
-@container (max-height: 13.5rem) {
+/* The cards lose height but not width, so that their names can stay as large. */
+@variant squat-cage {
   .playing-card { height: calc(var(--width) * 1.1); gap: 0.1em; }
 }
 
-/* One that's a little higher has the portraits above a scorecard, so your cards make way for them. */
-@container (16rem < height <= 21rem) {
+@variant middling-cage {
   :global(.cage:has(.scorecard)) .own .playing-card { --width: min(11cqw, 13cqh); }
 }

@@ -8,7 +8,6 @@
 
 .tallies { display: grid; grid-template-columns: repeat(auto-fit, minmax(min(17rem, 100%), 1fr)); gap: 1rem 2rem; }
 .tally { min-width: 0; }
-.flush { margin-inline: 0; }
 .tally :global(table) { width: 100%; min-width: 0; }
 .tally :global(tr) { height: auto; }
 .tally :global(:is(th, td)) { height: auto; min-width: 0; padding: 0.3em 0.5em; white-space: normal; }

@@ -10,16 +10,15 @@
 
 .logbook { container-type: inline-size; display: flex; flex-direction: column; justify-content: center; gap: 1rem; min-width: 0; }
 .logbook h2 { margin: 0; font: italic 1.25rem var(--font-heading); text-align: center; }
-.flush { margin-inline: 0; }
 .logbook :global(table) { min-width: 0; }
 .logbook :global(:is(td, th)) { min-width: 0; padding-inline: 0.5em; white-space: normal; }
 .logbook :global(td:first-child) { white-space: nowrap; }
 
-@container (max-width: 23rem) {
+@variant narrow-logbook {
   .logbook :global(:is(td, th)) { padding-inline: 0.4em; font-size: 0.875rem; }
 }
 
-@container (max-width: 20rem) {
+@variant narrowest-logbook {
   .flush { padding-inline: 0 4px; }
   .logbook :global(:is(td, th)) { padding-inline: 0.25em; font-size: 0.8rem; }
 
@@ -32,17 +31,17 @@
 .record dt { color: var(--faint); font-size: 0.85rem; }
 .record dd { margin: 0; color: var(--lamp); font: 1.8rem var(--font-heading); }
 
-@media (min-width: 568px) and (max-height: 607px) {
+@variant sideways {
   .results { gap: 0.5rem; padding: 0.3rem 0.5rem 0; }
   .standings li { padding: 0.15em 0; }
   .standings b { font-size: 1.1rem; }
 }
 
-@container (max-width: 22rem) {
+@variant narrowest-cage {
   .standings { gap: 4px; font-size: 0.8rem; }
 }
 
-@container (max-height: 20.5rem) and (max-width: 28rem) {
+@variant cramped-cage {
   .results { gap: 4px; }
   .results h2 { font-size: 1.1rem; }
   .standings { line-height: 1.15; }

@@ -16,20 +16,20 @@
 .practice-start label::before, .practice-start label::after { content: ""; flex: 1; border-top: 1px solid; opacity: 0.35; }
 
 /* In a narrow cage, "Carry on" takes the room of the introduction, which you've already seen. */
-@container (max-width: 560px) {
+@variant narrow-cage {
   .welcome:has(.carry-on) .intro { display: none; }
 }
 
-@container (max-height: 20.5rem) and (max-width: 28rem) {
+@variant cramped-cage {
   .start, .practice-start { gap: 4px; }
 }
 
-@container (max-width: 22rem) {
+@variant narrowest-cage {
   .crew { font-size: 0.85rem; }
   .crew button { padding-inline: 0.5em; font-size: 0.9rem; }
 }
 
-@container (max-width: 29rem) {
+@variant narrower-cage {
   .practice-start { display: grid; grid-template-columns: auto auto; }
   .practice-start :is(label, select) { grid-column: 1 / 3; }
 }
