@@ -16,7 +16,7 @@ live places: List<Text> = if current.is_over {
   [".sweep", ".skip", ".replay"]
 }
 
-task keep_focus {
+task restore_focus {
   // Between them, these decide which controls there are, and which of them are enabled.
   restart on current.has_started,
     current.stage,
