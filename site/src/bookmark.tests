@@ -22,14 +22,14 @@ fn bookmarks_of(seed: u64) -> List<Bookmark> {
 
 test "every state of a ride reads back as it was" (seed: u64) {
   for bookmark in bookmarks_of(seed) {
-    kept = Kept { sitting: 3, bookmark }
-    expect read(write(kept)) == kept
+    sitting = Sitting { number: 3, bookmark }
+    expect read(write(sitting)) == sitting
   }
 }
 
 test "a text that's cut off anywhere, or has any one byte lost or changed, is damaged" {
   bookmark = bookmarks_of(1).first_where(it => it.ride.level == :stables and it.sung_count > 0)
-  text = write(Kept { sitting: 3, bookmark })
+  text = write(Sitting { number: 3, bookmark })
   expect read(text)?.bookmark is not none
   for at in 0..text.size {
     (before, after) = (text[..at], text[at + 1..])
@@ -42,11 +42,11 @@ test "a text that's cut off anywhere, or has any one byte lost or changed, is da
 
 // The first round of a ride, after you've claimed 1 Iron, with one piece of its JSON replaced and
 // the checksum put right.
-fn forged(piece: Str, replacement: Str) -> Kept? {
+fn forged(piece: Str, replacement: Str) -> Sitting? {
   var rng = random.new(2713), ride = Ride(edit rng)
   expect ride.play(:you, :raise(Bid { count: 1, pitch: :iron }))
   bookmark = Bookmark { ride, crew: :weary, hushed_for: 0s, sung_count: 0 }
-  body = json.encode(Kept { sitting: 1, bookmark })
+  body = json.encode(Sitting { number: 1, bookmark })
   expect body.contains(piece)
   changed = body.replace(piece, replacement)
   read("{crc.crc32(0, changed)} {changed}")
