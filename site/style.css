@@ -31,6 +31,9 @@ body { background: var(--night); color: var(--chalk); }
  */
 @utility unseen { position: absolute; clip-path: inset(50%); }
 
+/* The button that starts a ride or carries one on is larger than the rest. */
+.carry-on, .start .primary { min-height: 3rem; padding-inline: 2em; font-size: 1.05rem; }
+
 /* A data table with this class keeps within its column. */
 .flush { margin-inline: 0; }
 

@@ -1,6 +1,7 @@
 // Finds the focus a new place when its control has vanished or been disabled.
 import ./current
 import ./game
+import ./help
 import ./training
 import ./web_audio
 
@@ -24,7 +25,7 @@ task restore_focus {
     current.to_compare,
     game.last_bid,
     game.choice,
-    game.is_paused,
+    help.is_open,
     web_audio.is_unavailable
 
   await next_draw()

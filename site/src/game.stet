@@ -4,6 +4,7 @@ import ./bids { Bid }
 import ./bookmark { Bookmark }
 import ./current { cue, new_rng }
 import ./ear
+import ./help
 import ./kept
 import ./miners { Miner }
 import ./record
@@ -24,9 +25,6 @@ var crew = settings.crew
 // Whether this tab lost its last ride to another.
 pub var was_taken = false
 
-// The rivals wait while you read the rules.
-pub var is_paused = false
-
 // The rung that you last pressed. A rival's claim may have passed it since.
 var pressed: Bid? = none
 
@@ -43,11 +41,11 @@ fn new_ride() -> Ride {
   Ride(edit rng)
 }
 
-pub fn start() { board(new_ride(), settings.crew) }
+pub fn start() { take_up(new_ride(), settings.crew) }
 
-pub fn carry_on(bookmark: Bookmark) { board(bookmark.ride, bookmark.crew) }
+pub fn carry_on(bookmark: Bookmark) { take_up(bookmark.ride, bookmark.crew) }
 
-fn board(take next: Ride, rivals_crew: Crew) {
+fn take_up(take next: Ride, rivals_crew: Crew) {
   @ride = next
   @crew = rivals_crew
   @has_started = true
@@ -68,8 +66,6 @@ pub fn step_aside() {
   @was_taken = true
   @pressed = none
 }
-
-pub fn pause(should_pause: Bool) { @is_paused = should_pause }
 
 pub fn is_open(bid: Bid) -> Bool { @has_started and @ride.is_humming() and bid.beats(@last_bid) }
 
@@ -122,7 +118,10 @@ pub fn ride_on() {
 }
 
 task let_rival_speak {
-  run while @ride.stage == :open and @ride.round.turn != :you and not ear.is_busy and not @is_paused
+  run while @ride.stage == :open
+    and @ride.round.turn != :you
+    and not ear.is_busy
+    and not help.is_open
   restart on @ride.round.turn
 
   await sight.wait(1600ms + Duration.from_ms(Random.below(900)))

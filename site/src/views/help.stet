@@ -2,19 +2,19 @@
 import icons { Icon }
 import widgets/dialog
 import widgets/shortcuts
-import ../game
+import ../help
 import ../keys
 
 pub view Help() {
-  <button class="ghost" aria-label="How to play" on.click={game.pause(true)}>
+  <button class="ghost" aria-label="How to play" on.click={help.open()}>
     <Icon name={icons.circle_question_mark}/>
     <span class="wide-only">"How to play"</span>
   </button>
-  if game.is_paused {
-    <dialog.Dialog class="help" aria-labelledby="help-title" on.close={game.pause(false)}>
+  if help.is_open {
+    <dialog.Dialog class="help" aria-labelledby="help-title" on.close={help.close()}>
       <header>
         <h2 id="help-title">"How to play"</h2>
-        <button autofocus on.click={game.pause(false)}>"Close"</button>
+        <button autofocus on.click={help.close()}>"Close"</button>
       </header>
       <div class="parts"><Rules/><Listening/><Practising/><Learning/></div>
       <section class="wide-only">

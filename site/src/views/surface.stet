@@ -8,7 +8,7 @@ import ../narration { pence }
 import ../practice { Practice }
 import ../record
 import ../ride { Outcome }
-import ./welcome { CrewPicker, PracticeStart, Start }
+import ./start { CrewPicker, PracticeStart, Start }
 
 pub view Results() {
   <div class="results">

@@ -1,15 +1,10 @@
 // What you see at the pit bottom, before the ride begins.
 import icons { Icon }
-import widgets/dialog
 import ../current
 import ../game
 import ../kept
-import ../levels { Level }
 import ../narration
-import ../rivals { Crew }
-import ../settings
-import ../training
-import ./my_ear { MyEarButton }
+import ./start { Start }
 
 pub view Welcome() {
   <div class="welcome">
@@ -33,64 +28,5 @@ pub view Welcome() {
     <small>
       <Icon name={icons.headphones}/>"Use headphones, or turn on the picture."
     </small>
-  </div>
-}
-
-action ask_to_start() {
-  skip if running
-
-  if kept.waiting_now() is not none {
-    is_sure = await dialog.confirm(
-      "Give up your unfinished ride?",
-      detail: "Only one ride is kept. One that's given up isn't counted in your record.",
-      accept: "Give it up",
-      decline: "Keep it",
-      is_destructive: true,
-    )
-
-    if not is_sure { return }
-  }
-
-  current.start_ride()
-}
-
-pub view Start(label: Str, is_primary: Bool = true) {
-  <div class="start">
-    <CrewPicker/>
-    <button
-      class="start-ride"
-      class.primary={is_primary}
-      autofocus={is_primary and not current.has_started}
-      on.click={ask_to_start()}
-    >
-      {label}
-    </button>
-  </div>
-  <PracticeStart label="Practise"><MyEarButton/></PracticeStart>
-}
-
-pub view PracticeStart(label: Str, children: view()) {
-  <div class="practice-start">
-    <label for="practice-level">"Level to practise"</label>
-    <select id="practice-level" value={training.level} on.change={training.choose_level(value)}>
-      for level in Level.all {
-        <option value={level.name}>"Level {Int(level) + 1}: {level.label}"</option>
-      }
-    </select>
-    <button on.click={current.start_practice()}>{label}</button>
-    children()
-  </div>
-}
-
-pub view CrewPicker() {
-  <div class="crew">
-    <span id="crew-label">"Rivals' ears"</span>
-    <div class="segmented" role="group" aria-labelledby="crew-label">
-      for crew in Crew.all {
-        <button aria-pressed={settings.crew == crew} on.click={settings.set_crew(crew)}>
-          {crew.label}
-        </button>
-      }
-    </div>
   </div>
 }
