@@ -1,8 +1,7 @@
-// The deal that's in front of you, and the timing of its hush and its singing. Every wait here is a
-// `sight.wait`, so that nothing happens while the tab is hidden.
-import random
+// The deal that's in front of you, and the timing of its hush and its singing. It's from either
+// game.stet's ride or training.stet's practice, and neither of those knows of this file. Every wait
+// here is a `sight.wait`, so that nothing happens while the tab is hidden.
 import ./attention { Replay, scene_before_ride, scene_of }
-import ./audio/cues { Cue }
 import ./bids { Bid }
 import ./cards { Card }
 import ./ear
@@ -11,7 +10,8 @@ import ./kept
 import ./miners { Miner }
 import ./session { Session }
 import ./sight
-import ./speaker { Speaker }
+import ./speaker { Speaker, cue }
+import ./stages { Step }
 import ./training
 
 const hush_time = 6s
@@ -58,7 +58,12 @@ pub live scene = if @has_started {
   scene_before_ride(ear.attention)
 }
 
-pub fn new_rng() -> random.Rng { random.new(Random.bytes(8).load_le64(0)) }
+fn advance(step: Step) {
+  match @session {
+    :ride(_) => game.advance(step)
+    :practice(_) => training.advance(step)
+  }
+}
 
 pub fn start_ride() {
   game.start()
@@ -85,7 +90,7 @@ pub fn leave_practice() {
 
 pub fn go_on() {
   if @stage != :settled { return }
-  if training.is_on { training.go_on() } else { game.ride_on() }
+  advance(:go_on)
   begin_afresh()
 }
 
@@ -101,8 +106,9 @@ pub fn compare() {
 }
 
 pub fn hush() {
-  is_hushed = if training.is_on { training.hush() } else { game.hush() }
-  if is_hushed { @hushed_at = sight.elapsed() }
+  if not @session.can_hush() { return }
+  advance(:hush)
+  @hushed_at = sight.elapsed()
 }
 
 fn hushed_for() -> Duration {
@@ -114,9 +120,7 @@ pub fn share_of_hush_left() -> F64 {
   max(1.0 - hushed_for().float_seconds() / hush_time.float_seconds(), 0.0)
 }
 
-pub fn end_singing() {
-  if training.is_on { training.settle() } else { game.settle() }
-}
+pub fn end_singing() { advance(:settle) }
 
 pub fn toggle_replay() {
   if @stage != :settled { return }
@@ -131,8 +135,6 @@ pub fn toggle_gear() {
     :unmasked => :masked
   }
 }
-
-pub fn cue(sound: Cue) { Speaker.play(sound.tones(@level.seating())) }
 
 task sound_the_scene {
   restart on @scene
@@ -155,7 +157,7 @@ task end_hush {
   run while @stage == :hushed
 
   await sight.wait(hush_time - hushed_for())
-  if training.is_on { training.resume() } else { game.resume() }
+  advance(:end_hush)
 }
 
 task sing_hands {
@@ -165,7 +167,7 @@ task sing_hands {
   for card in @session.song()[@sung_count..] {
     if card.holder != @singer { await sight.wait(500ms) }
     @sung_count += 1
-    cue(:sung(card))
+    cue(:sung(card), @level)
     await sight.wait(380ms)
   }
 

@@ -2,7 +2,7 @@
 // that nobody moves while the tab is hidden.
 import ./bids { Bid }
 import ./bookmark { Bookmark }
-import ./current { cue, new_rng }
+import ./dice { new_rng }
 import ./ear
 import ./help
 import ./kept
@@ -13,6 +13,8 @@ import ./rivals { Crew }
 import ./round { Move }
 import ./settings
 import ./sight
+import ./speaker { cue }
+import ./stages { Step }
 
 // Until you start, the cage waits at the pit bottom, and `ride` isn't shown or heard. A ride
 // that's kept only comes here when you carry it on.
@@ -80,40 +82,41 @@ pub fn raise() {
 
 pub fn challenge() { play(:you, :challenge) }
 
-pub fn hush() -> Bool {
-  if not @ride.hush() { return false }
-  cue(:penny)
-  true
-}
-
-pub fn resume() { @ride.resume() }
-
 fn play(miner: Miner, move: Move) {
   if not @ride.play(miner, move) { return }
   if miner == :you or move == :challenge { ear.relax() }
   match move {
-    :raise(bid) => cue(:knocks(miner, bid))
-    :challenge => cue(:bell)
+    :raise(bid) => cue(:knocks(miner, bid), @ride.level)
+    :challenge => cue(:bell, @ride.level)
   }
 }
 
-pub fn settle() {
+pub fn advance(step: Step) {
+  match step {
+    :hush => if @ride.hush() { cue(:penny, @ride.level) }
+    :end_hush => @ride.resume()
+    :settle => settle()
+    :go_on => ride_on()
+  }
+}
+
+fn settle() {
   if @ride.stage != :singing { return }
   @ride.settle()
   showdown = @ride.round.showdown else return
-  if showdown.winner() == :you { cue(:won) }
-  if showdown.loser() == :you { cue(:lost) }
-  cue(:penny)
+  if showdown.winner() == :you { cue(:won, @ride.level) }
+  if showdown.loser() == :you { cue(:lost, @ride.level) }
+  cue(:penny, @ride.level)
 }
 
-pub fn ride_on() {
+fn ride_on() {
   if @ride.stage != :settled { return }
   var rng = new_rng()
   @ride.climb(edit rng)
   @pressed = none
   if @ride.is_humming() { return }
   if not kept.keep(none) { return step_aside() }
-  cue(:daylight)
+  cue(:daylight, @ride.level)
   record.add(@ride)
 }
 

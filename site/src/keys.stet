@@ -81,7 +81,7 @@ fn play(key: Key) {
 // The focus goes along too, so that a screen reader says which number it is.
 fn pick(across: Int, up: Int) {
   if training.is_guessing {
-    training.step(across, up)
+    training.move_cursor(across, up)
     count = training.guess_on(training.cursor) else return
     Window.focus("guess-{training.cursor.name}-{count}")
   } else if current.is_tuning {

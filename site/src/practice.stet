@@ -71,7 +71,6 @@ pub fn Practice.deal_number(self) -> Int {
   if @stage is :settled | :over { @scores.size } else { @scores.size + 1 }
 }
 
-// The hum has one voice for each card in play, apart from your own while you're hushed.
 pub fn Practice.hum(self) -> Chord {
   claim every pitch: Pitch {
     result.on(pitch) == match @stage {
@@ -81,11 +80,7 @@ pub fn Practice.hum(self) -> Chord {
     }
   }
 
-  match @stage {
-    :open => chord_of(@cards)
-    :hushed => chord_of(@cards.filter(card => card.holder != :you))
-    else => Chord {}
-  }
+  @stage.hum_of(@cards)
 }
 
 pub fn Practice.can_guess(self, pitch: Pitch, count: Voices) -> Bool {

@@ -80,7 +80,6 @@ pub fn Ride.is_humming(self) -> Bool {
   @stage.is_humming()
 }
 
-// The hum has one voice for each card in play, apart from your own while you're hushed.
 pub fn Ride.hum(self) -> Chord {
   claim every pitch: Pitch {
     result.on(pitch) == match @stage {
@@ -90,11 +89,7 @@ pub fn Ride.hum(self) -> Chord {
     }
   }
 
-  match @stage {
-    :open => chord_of(@round.all_cards())
-    :hushed => chord_of(@round.all_cards().filter(card => card.holder != :you))
-    else => Chord {}
-  }
+  @stage.hum_of(@round.all_cards())
 }
 
 pub fn Ride.can_hush(self) -> Bool { @stage == :open and @purse(:you) >= hush_price }

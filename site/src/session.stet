@@ -42,6 +42,10 @@ pub fn Session.round(self) -> Round? {
   if self is :ride(ride) { ride.round } else { none }
 }
 
+pub fn Session.can_hush(self) -> Bool {
+  if self is :ride(ride) { ride.can_hush() } else { @stage() == :open }
+}
+
 pub fn Session.your_hand(self) -> List<Card> {
   claim result == @all_cards().filter(card => card.holder == :you)
 

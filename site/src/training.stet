@@ -2,11 +2,13 @@
 // here just as it was.
 import ./bids { Bid, Count }
 import ./cards { Pitch, Voices }
-import ./current { cue, new_rng }
+import ./dice { new_rng }
 import ./ear
 import ./levels { Level }
 import ./practice { Practice }
 import ./settings
+import ./speaker { cue }
+import ./stages { Step }
 import ./tallies
 
 pub var practice: Practice? = none
@@ -55,38 +57,33 @@ pub fn guess(pitch: Pitch, count: Voices) {
 }
 
 // Moves the cursor across the pitches, or its guess up or down.
-pub fn step(across: Int, up: Int) {
+pub fn move_cursor(across: Int, up: Int) {
   @cursor = Pitch.all.get(Int(@cursor) + across) else return
   guessed = guess_on(@cursor) else return
   if up != 0 and Voices.of(guessed + up) is some(count) { guess(@cursor, count) }
 }
 
-pub fn hush() -> Bool {
-  edit active = @practice else return false
-  active.hush()
-}
-
-pub fn resume() {
-  if edit @practice is some(practice) { practice.resume() }
-}
-
 pub fn answer() {
   edit active = @practice else return
   score = active.answer() else return
+  cue(:bell, active.level)
   tallies.add(score, @had_picture)
   ear.relax()
-  cue(:bell)
 }
 
-pub fn settle() {
-  if edit @practice is some(practice) { practice.settle() }
-}
-
-pub fn go_on() {
+pub fn advance(step: Step) {
   edit active = @practice else return
-  var rng = new_rng()
-  active.go_on(edit rng)
-  begin_deal()
+  match step {
+    :hush => _ = active.hush()
+    :end_hush => active.resume()
+    :settle => active.settle()
+    :go_on => {
+      if active.stage != :settled { return }
+      var rng = new_rng()
+      active.go_on(edit rng)
+      begin_deal()
+    }
+  }
 }
 
 // The picture can be turned on by its switch, by its key or from another tab.

@@ -85,9 +85,7 @@ view Sweep() {
 }
 
 view Hush() {
-  live can_hush = if training.is_on { current.stage == :open } else { game.ride.can_hush() }
-
-  <button class="hush" disabled={not @can_hush} on.click={current.hush()}>
+  <button class="hush" disabled={not current.session.can_hush()} on.click={current.hush()}>
     if current.stage == :hushed { <TimeLeft/> }
     <Icon name={icons.mic_off}/>
     if training.is_on { "Hush" } else { "Hush " <small>{narration.pence(hush_price)}</small> }
