@@ -12,7 +12,6 @@ import ./rivals
 import ./settings
 import ./speaker { Speaker }
 import ./tallies
-import ./training
 import ./views/board { Board }
 import ./views/cage { Cage }
 import ./views/controls { Hearing, Moves, Tools }
@@ -84,10 +83,10 @@ view Page() {
       <Cage/>
       if not current.is_over {
         <Panel/>
-      } else if training.is_on {
-        <MyEar></MyEar>
+      } else if current.session is :ride(ride) {
+        <Logbook outcomes={ride.outcomes}/>
       } else {
-        <Logbook/>
+        <MyEar></MyEar>
       }
     </main>
     <dialog.ConfirmDialog/>

@@ -2,7 +2,6 @@
 import ./current
 import ./game
 import ./help
-import ./training
 import ./web_audio
 
 // Where the focus may go, best first. None of these costs or stakes anything, since the next key
@@ -11,7 +10,7 @@ live places: List<Text> = if current.is_over {
   [".results h2"]
 } else if not current.has_started {
   [".carry-on", ".start-ride"]
-} else if game.is_your_turn or training.is_guessing {
+} else if current.session.waits_for_you() {
   [".rung[tabindex='0']", ".sweep"]
 } else {
   [".sweep", ".skip", ".replay"]

@@ -1,9 +1,10 @@
 // The sentences that say what's happening.
 import ./attention { Attention, Replay }
 import ./miners { Miner }
-import ./practice { Practice }
+import ./practice { Practice, deals_in_practice }
 import ./ride { Outcome, Ride }
 import ./round { Round, Showdown }
+import ./session { Session }
 
 pub fn pence(count: Int) -> Text { count.with_noun("penny", "pence") }
 
@@ -93,12 +94,28 @@ pub table ordinal(place: Int) -> Str {
   else => "4th"
 }
 
-pub fn of_result(ride: Ride) -> Text {
-  "Daylight. {of_winners(Miner.all.filter(miner => ride.place(miner) == 1), "ride")}"
+// What follows the level's name, at the top of the page.
+pub fn of_level(session: Session) -> Text {
+  match session {
+    :ride(ride) => "{ride.level.meters} m down · stake {pence(ride.level.stake)}"
+    :practice(practice) => "Practice · deal {practice.deal_number()} of {deals_in_practice}"
+  }
 }
 
-pub fn of_practice(practice: Practice) -> Text {
-  of_winners(Miner.all.filter(miner => practice.place(miner) == 1), "practice")
+// What a miner's place in the standings goes by.
+pub fn of_total(session: Session, miner: Miner) -> Text {
+  match session {
+    :ride(ride) => pence(ride.purse(miner))
+    :practice(practice) => misses(practice.misses(miner))
+  }
+}
+
+pub fn of_result(session: Session) -> Text {
+  winners = Miner.all.filter(miner => session.place(miner) == 1)
+  match session {
+    :ride(_) => "Daylight. {of_winners(winners, "ride")}"
+    :practice(_) => of_winners(winners, "practice")
+  }
 }
 
 fn of_winners(winners: [Miner], contest: Str) -> Text {

@@ -1,9 +1,11 @@
-// A ride or a practice, which sound and look alike until it comes to claims or guesses.
+// A ride or a practice, which sound and look alike until it comes to claims or guesses. The page
+// asks a Session what it needs to know, and only looks at which it is to draw a different view.
 import ./cards { Card, Chord, Pitch, chord_of }
 import ./gear { Gear }
 import ./levels { Level }
+import ./miners { Miner }
 import ./practice { Practice }
-import ./ride { Ride }
+import ./ride { Ride, hush_price }
 import ./round { Round }
 import ./stages { Stage }
 
@@ -42,8 +44,43 @@ pub fn Session.round(self) -> Round? {
   if self is :ride(ride) { ride.round } else { none }
 }
 
+// A practice has no turns, so it waits for you for as long as it's hummed.
+pub fn Session.waits_for_you(self) -> Bool {
+  @stage().is_humming() and if self is :ride(ride) { ride.round.turn == :you } else { true }
+}
+
+// A practice ends on the level where it began.
+pub fn Session.is_at_surface(self) -> Bool { self is :ride(ride) and ride.stage == :over }
+
+// A practice has no pennies.
+pub fn Session.purse(self, miner: Miner) -> Size? {
+  if self is :ride(ride) { ride.purse(miner) } else { none }
+}
+
+pub fn Session.pot(self) -> Size {
+  if self is :ride(ride) { ride.pot } else { 0 }
+}
+
+pub fn Session.price_of_hush(self) -> Size {
+  if self is :ride(_) { hush_price } else { 0 }
+}
+
 pub fn Session.can_hush(self) -> Bool {
   if self is :ride(ride) { ride.can_hush() } else { @stage() == :open }
+}
+
+pub fn Session.place(self, miner: Miner) -> Int {
+  match self {
+    :ride(ride) => ride.place(miner)
+    :practice(practice) => practice.place(miner)
+  }
+}
+
+pub fn Session.standings(self) -> List<Miner> {
+  match self {
+    :ride(ride) => ride.standings()
+    :practice(practice) => practice.standings()
+  }
 }
 
 pub fn Session.your_hand(self) -> List<Card> {

@@ -1,15 +1,12 @@
 // The inside of the cage, with the rivals facing you and the shaft sliding by behind them.
 import ../current
-import ../game
 import ../miners { Miner }
 import ../narration { pence }
 import ../round { Round }
-import ../training
-import ./controls { Narrator }
+import ./controls { News }
 import ./hand { Hand }
 import ./portraits { Portrait }
-import ./scorecard { Scorecard }
-import ./surface { PracticeResults, Results }
+import ./surface { Results }
 import ./welcome { Welcome }
 
 pub view Cage() {
@@ -21,18 +18,9 @@ pub view Cage() {
       }
     </div>
     if current.is_over {
-      if training.practice is some(practice) {
-        <PracticeResults practice={practice}/>
-      } else {
-        <Results/>
-      }
+      <Results/>
     } else if current.has_started {
-      <div class="news">
-        <Narrator/>
-        if current.stage == :settled and training.practice is some(practice) {
-          <Scorecard practice={practice}/>
-        }
-      </div>
+      <div class="news"><News/></div>
       <OwnPlace/>
     } else {
       <Welcome/>
@@ -41,17 +29,19 @@ pub view Cage() {
 }
 
 view OwnPlace() {
+  live pot = current.session.pot()
+
   <div class="own-place">
     <div class="own-money">
       <Nameplate miner={:you}/>
-      if game.ride.pot > 0 { <p class="pot">"{pence(game.ride.pot)} in the pot"</p> }
+      if @pot > 0 { <p class="pot">"{pence(@pot)} in the pot"</p> }
     </div>
     <Hand miner={:you}/>
   </div>
 }
 
 view Shaft() {
-  live is_daylight = current.is_over and not training.is_on
+  live is_daylight = current.session.is_at_surface()
 
   <div class="shaft" aria-hidden="true">
     <div class="rock"></div>
@@ -99,7 +89,7 @@ view Speech(miner: Miner, round: Round) {
   } else if current.stage.is_humming() and round.turn == miner {
     <p class="speech thinking" aria-label="Thinking">"· · ·"</p>
   } else if round.calls.last_where(call => call.miner == miner) is some(call) {
-    <p class="speech pitch-{call.bid.pitch.name}" class.passed={call.bid != game.last_bid}>
+    <p class="speech pitch-{call.bid.pitch.name}" class.passed={call.bid != round.last_bid()}>
       {call.bid.label()}
     </p>
   }
@@ -108,8 +98,8 @@ view Speech(miner: Miner, round: Round) {
 view Nameplate(miner: Miner) {
   <p class="nameplate" class.speaking={current.stage.is_humming() and current.round?.turn == miner}>
     <b>{miner.label}</b>
-    if game.has_started and not training.is_on {
-      <span class="purse" title="Pence">{game.ride.purse(miner)}</span>
+    if current.has_started and current.session.purse(miner) is some(purse) {
+      <span class="purse" title="Pence">{purse}</span>
     }
   </p>
 }

@@ -5,18 +5,25 @@ import ../ear
 import ../game
 import ../narration
 import ../practice { Practice, deals_in_practice }
-import ../ride { hush_price }
+import ../ride { Ride }
+import ../round { Round }
 import ../training
+import ./scorecard { Scorecard }
 
-pub view Narrator() {
+pub view News() {
+  match current.session {
+    :ride(ride) => <RideNews ride={ride}/>
+    :practice(practice) => <PracticeNews practice={practice}/>
+  }
+}
+
+view RideNews(ride: Ride) {
   <div class="narrator" class.yours={game.is_your_turn} role="status">
-    if training.practice is some(practice) {
-      <PracticeNews practice={practice}/>
-    } else if current.stage.is_humming() {
-      <p>{narration.of_bidding(game.ride.round)}</p>
-    } else if current.stage == :singing and game.ride.round.showdown is some(showdown) {
+    if ride.is_humming() {
+      <p>{narration.of_bidding(ride.round)}</p>
+    } else if ride.stage == :singing and ride.round.showdown is some(showdown) {
       <p>{narration.of_challenge(showdown)}</p>
-    } else if game.ride.outcomes.last() is some(outcome) {
+    } else if ride.outcomes.last() is some(outcome) {
       <p>{narration.of_count(outcome.showdown)}</p>
       <p class="aside">{narration.of_payment(outcome)}</p>
     }
@@ -24,14 +31,17 @@ pub view Narrator() {
 }
 
 view PracticeNews(practice: Practice) {
-  if practice.stage.is_humming() {
-    <p>"How many of each pitch do the four hands hold?"</p>
-    <p class="sum">"Your guesses: "<b>{narration.of_guesses(practice)}</b></p>
-  } else if practice.stage == :singing {
-    <p>"You answer, and the hands are sung."</p>
-  } else if practice.scores.last() is some(score) {
-    <p class="score">"You have {narration.misses(score.misses(:you))}."</p>
-  }
+  <div class="narrator" role="status">
+    if practice.stage.is_humming() {
+      <p>"How many of each pitch do the four hands hold?"</p>
+      <p class="sum">"Your guesses: "<b>{narration.of_guesses(practice)}</b></p>
+    } else if practice.stage == :singing {
+      <p>"You answer, and the hands are sung."</p>
+    } else if practice.scores.last() is some(score) {
+      <p class="score">"You have {narration.misses(score.misses(:you))}."</p>
+    }
+  </div>
+  if practice.stage == :settled { <Scorecard practice={practice}/> }
 }
 
 pub view Hearing() {
@@ -85,10 +95,12 @@ view Sweep() {
 }
 
 view Hush() {
+  live price = current.session.price_of_hush()
+
   <button class="hush" disabled={not current.session.can_hush()} on.click={current.hush()}>
     if current.stage == :hushed { <TimeLeft/> }
     <Icon name={icons.mic_off}/>
-    if training.is_on { "Hush" } else { "Hush " <small>{narration.pence(hush_price)}</small> }
+    if @price == 0 { "Hush" } else { "Hush " <small>{narration.pence(@price)}</small> }
   </button>
 }
 
@@ -108,40 +120,44 @@ view TimeLeft() {
 
 pub view Moves() {
   <div class="moves">
-    if training.practice is some(practice) {
-      <PracticeMoves is_last={practice.deal_number() == deals_in_practice}/>
-    } else if current.stage.is_humming() {
-      <button
-        class="challenge"
-        disabled={not game.ride.round.allows(:you, :challenge)}
-        on.click={game.challenge()}
-      >
-        if game.last_bid is some(bid) and game.is_your_turn {
-          "Challenge {bid.label()}"
-        } else {
-          "Challenge"
-        }
-      </button>
-      <button
-        class="primary"
-        disabled={game.choice is none or not game.is_your_turn}
-        on.click={game.raise()}
-      >
-        if game.choice is some(bid) { "Claim {bid.label()}" } else { "Pick a claim" }
-      </button>
-    } else {
-      <GoOn label="Ride on"/>
+    match current.session {
+      :ride(ride) if ride.is_humming() => <Bidding round={ride.round}/>
+      :ride(_) => <GoOn label="Ride on"/>
+      :practice(practice) => <PracticeMoves practice={practice}/>
     }
   </div>
 }
 
+view Bidding(round: Round) {
+  <button
+    class="challenge"
+    disabled={not round.allows(:you, :challenge)}
+    on.click={game.challenge()}
+  >
+    if game.last_bid is some(bid) and game.is_your_turn {
+      "Challenge {bid.label()}"
+    } else {
+      "Challenge"
+    }
+  </button>
+  <button
+    class="primary"
+    disabled={game.choice is none or not game.is_your_turn}
+    on.click={game.raise()}
+  >
+    if game.choice is some(bid) { "Claim {bid.label()}" } else { "Pick a claim" }
+  </button>
+}
+
 // Each button keeps a place of its own, so that a double click on one can't press another.
-view PracticeMoves(is_last: Bool) {
+view PracticeMoves(practice: Practice) {
+  live is_last = practice.deal_number() == deals_in_practice
+
   <button class="leave" on.click={current.leave_practice()}>"Leave"</button>
-  <button class="primary" disabled={not training.is_guessing} on.click={training.answer()}>
+  <button class="primary" disabled={not practice.stage.is_humming()} on.click={training.answer()}>
     "Answer"
   </button>
-  <GoOn label={if is_last { "Standings" } else { "Next deal" }}/>
+  <GoOn label={if @is_last { "Standings" } else { "Next deal" }}/>
 }
 
 view GoOn(label: Str) {

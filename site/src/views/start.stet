@@ -41,7 +41,14 @@ pub view Start(label: Str, is_primary: Bool = true) {
   <PracticeStart label="Practise"><MyEarButton/></PracticeStart>
 }
 
-pub view PracticeStart(label: Str, children: view()) {
+pub view PractiseAgain() {
+  <CrewPicker/>
+  <PracticeStart label="Practise again">
+    <button on.click={current.leave_practice()}>"Leave"</button>
+  </PracticeStart>
+}
+
+view PracticeStart(label: Str, children: view()) {
   <div class="practice-start">
     <label for="practice-level">"Level to practise"</label>
     <select id="practice-level" value={training.level} on.change={training.choose_level(value)}>
@@ -54,7 +61,7 @@ pub view PracticeStart(label: Str, children: view()) {
   </div>
 }
 
-pub view CrewPicker() {
+view CrewPicker() {
   <div class="crew">
     <span id="crew-label">"Rivals' ears"</span>
     <div class="segmented" role="group" aria-labelledby="crew-label">

@@ -2,52 +2,27 @@
 import fields { Fields }
 import extra/data_table
 import ../current
-import ../game
-import ../miners { Miner }
-import ../narration { pence }
-import ../practice { Practice }
+import ../narration
 import ../record
 import ../ride { Outcome }
-import ./start { CrewPicker, PracticeStart, Start }
+import ./start { PractiseAgain, Start }
 
 pub view Results() {
+  live session = current.session
+
   <div class="results">
-    <h2 tabindex="-1" autofocus>{narration.of_result(game.ride)}</h2>
+    <h2 tabindex="-1" autofocus>{narration.of_result(@session)}</h2>
     <ol class="standings" aria-label="Standings">
-      for miner in game.ride.standings() {
-        <Standing
-          miner={miner}
-          place={game.ride.place(miner)}
-          total={pence(game.ride.purse(miner))}
-        />
+      for miner in @session.standings() {
+        <li class.first={@session.place(miner) == 1}>
+          <small>"{narration.ordinal(@session.place(miner))} "</small>
+          <b>"{miner.label} "</b>
+          <span>{narration.of_total(@session, miner)}</span>
+        </li>
       }
     </ol>
-    <Start label="Ride again"/>
+    if @session.is_at_surface() { <Start label="Ride again"/> } else { <PractiseAgain/> }
   </div>
-}
-
-pub view PracticeResults(practice: Practice) {
-  <div class="results">
-    <h2 tabindex="-1" autofocus>{narration.of_practice(practice)}</h2>
-    <ol class="standings" aria-label="Standings">
-      for miner in practice.standings() {
-        total = narration.misses(practice.misses(miner))
-        <Standing miner={miner} place={practice.place(miner)} total={total}/>
-      }
-    </ol>
-    <CrewPicker/>
-    <PracticeStart label="Practise again">
-      <button on.click={current.leave_practice()}>"Leave"</button>
-    </PracticeStart>
-  </div>
-}
-
-view Standing(miner: Miner, place: Int, total: Str) {
-  <li class.first={place == 1}>
-    <small>"{narration.ordinal(place)} "</small>
-    <b>"{miner.label} "</b>
-    <span>{total}</span>
-  </li>
 }
 
 data Line { depth: Text, said: Text, challenger: Text, count: Int, yours: Text }
@@ -65,7 +40,7 @@ fn line_of(outcome: Outcome) -> Line {
   }
 }
 
-pub view Logbook() {
+pub view Logbook(outcomes: [Outcome]) {
   live columns = [
     data_table.column("depth", "Depth", sortable: false),
     data_table.column("said", "Claim", sortable: false),
@@ -74,7 +49,7 @@ pub view Logbook() {
     data_table.column("yours", "You", sortable: false, numeric: true),
   ]
 
-  live lines = game.ride.outcomes.map(line_of)
+  live lines = outcomes.map(line_of)
   live table = data_table.table(@lines, line => line.depth, @columns)
 
   <section class="logbook" aria-label="The ride">
