@@ -24,6 +24,9 @@ limits site
   only site/src/game may use site/src/ride.Ride.play
   only site/src/training may use site/src/practice.Practice.answer
 
+  // Whether there's a ride or a practice in front of you is decided in one place.
+  only site/src/current may use site/src/training.practice
+
   // Nothing but a ride goes in your record of rides.
   only site/src/game may use site/src/record.add
 

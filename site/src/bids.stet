@@ -1,10 +1,13 @@
 // The claims that miners make. The code calls one a bid, since Stet has its own use for "claim".
-import ./cards { Pitch, copies_in_pack }
+import ./cards { Pitch, Voices, copies_in_pack }
 
 pub type Count = Int where 1 <= it <= copies_in_pack
 
 // Says that the four hands hold at least `count` cards of this pitch between them.
 pub data Bid { count: Count, pitch: Pitch }
+
+// There's no bid for a count of 0.
+pub fn bid_of(pitch: Pitch, count: Voices) -> Bid? { Bid { count: try Count.of(count), pitch } }
 
 pub fn Bid.label(self) -> Text { "{@count} {@pitch.label}" }
 

@@ -2,7 +2,6 @@
 // game.stet's ride or training.stet's practice, and neither of those knows of this file. Every wait
 // here is a `sight.wait`, so that nothing happens while the tab is hidden.
 import ./attention { Replay, scene_before_ride, scene_of }
-import ./bids { Bid }
 import ./cards { Card }
 import ./ear
 import ./game
@@ -30,7 +29,7 @@ pub live session: Session = if training.practice is some(practice) {
   :ride(game.ride)
 }
 
-pub live has_started = game.has_started or training.is_on
+pub live has_started = game.has_started or training.practice is not none
 pub live stage = @session.stage()
 pub live level = @session.level()
 pub live round = @session.round()
@@ -38,11 +37,6 @@ pub live is_over = @stage == :over
 pub live is_humming = @has_started and @stage.is_humming()
 pub live is_replaying = @replay != :off
 pub live has_hum = @is_humming or @is_replaying
-
-// Whether a number on the board sounds that many clean voices.
-pub live is_tuning = not @has_started or @is_replaying
-
-pub live to_compare: Bid? = if training.is_on { training.to_compare } else { game.to_compare }
 
 pub live sung: List<Card> = match @stage {
   :open | :hushed => []
@@ -99,10 +93,6 @@ fn begin_afresh() {
   @sung_count = 0
   @replay = :off
   if @is_humming { ear.sweep() } else { ear.relax() }
-}
-
-pub fn compare() {
-  if @to_compare is some(bid) { ear.compare(bid) }
 }
 
 pub fn hush() {

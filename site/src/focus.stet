@@ -2,6 +2,7 @@
 import ./current
 import ./game
 import ./help
+import ./rungs
 import ./web_audio
 
 // Where the focus may go, best first. None of these costs or stakes anything, since the next key
@@ -21,7 +22,7 @@ task restore_focus {
   restart on current.has_started,
     current.stage,
     current.replay,
-    current.to_compare,
+    rungs.to_compare,
     game.last_bid,
     game.choice,
     help.is_open,

@@ -1,10 +1,10 @@
 // Playing from the keyboard.
 import widgets/shortcuts { Command }
-import ./bids { Bid, step }
 import ./cards { Pitch }
 import ./current
 import ./ear
 import ./game
+import ./rungs
 import ./settings
 import ./training
 
@@ -57,7 +57,7 @@ pub fn press(event: KeyEvent) {
   if event.repeat and key is not :pick(_, _) { return }
   match key {
     :picture => settings.show_picture(not settings.shows_picture)
-    :pick(across, up) => pick(across, up)
+    :pick(across, up) => rungs.move_by(across, up)
     :next => if current.stage == :singing { current.end_singing() } else { current.go_on() }
     :replay => current.toggle_replay()
     :gear => current.toggle_gear()
@@ -72,26 +72,8 @@ fn play(key: Key) {
     :raise => game.raise()
     :challenge => game.challenge()
     :answer => training.answer()
-    :compare => current.compare()
+    :compare => rungs.compare()
     :hush => current.hush()
     else => {}
-  }
-}
-
-// The focus goes along too, so that a screen reader says which number it is.
-fn pick(across: Int, up: Int) {
-  if training.is_guessing {
-    training.move_cursor(across, up)
-    count = training.guess_on(training.cursor) else return
-    Window.focus("guess-{training.cursor.name}-{count}")
-  } else if current.is_tuning {
-    bid = step(ear.tuned, across, up, none) else return
-    if bid != ear.tuned { ear.imagine(bid) }
-    Window.focus("rung-{bid.rank()}")
-  } else {
-    bid = step(game.choice, across, up, game.last_bid) else return
-    if not game.is_open(bid) or bid == game.choice { return }
-    game.press(bid)
-    Window.focus("rung-{bid.rank()}")
   }
 }

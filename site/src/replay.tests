@@ -116,6 +116,15 @@ test "the flames of a practice flicker as you listen again, and stand still once
   }
 }
 
+test "a number that you tuned to keeps the focus into a ride's next round, but not into a guess" {
+  is_practice = each(false, true)
+  (tab, _) = settle_deal(is_practice)
+  for key in ["l", "up", "up", "right", "n"] { tab.press(key) }
+  expect tab.is_focused(
+    if is_practice { css(".pitch-coal .rung[aria-pressed=true]") } else { "2 Iron" }
+  )
+}
+
 test "leaving a practice ends the listening" {
   (tab, _) = settle_deal(true)
   for target in ["Listen again", "Stop the gear", "Leave"] { tab.click(target) }

@@ -1,6 +1,7 @@
 // A ride or a practice, which sound and look alike until it comes to claims or guesses. The page
 // asks a Session what it needs to know, and only looks at which it is to draw a different view.
-import ./cards { Card, Chord, Pitch, chord_of }
+import ./bids { bid_of }
+import ./cards { Card, Chord, Pitch, Voices, chord_of }
 import ./gear { Gear }
 import ./levels { Level }
 import ./miners { Miner }
@@ -67,6 +68,22 @@ pub fn Session.price_of_hush(self) -> Size {
 
 pub fn Session.can_hush(self) -> Bool {
   if self is :ride(ride) { ride.can_hush() } else { @stage() == :open }
+}
+
+// Who has named a number on the board, and whether it's the claim or the answer that stands.
+pub data Mark { miner: Miner, is_standing: Bool }
+
+pub fn Session.mark_on(self, pitch: Pitch, count: Voices) -> Mark? {
+  match self {
+    :ride(ride) => {
+      call = try ride.round.calls.first_where(it => it.bid == bid_of(pitch, count))
+      Mark { miner: call.miner, is_standing: call.bid == ride.round.last_bid() }
+    }
+    :practice(practice) => {
+      is_answer = not practice.stage.is_humming() and practice.guesses.on(pitch) == count
+      if is_answer { Mark { miner: :you, is_standing: true } } else { none }
+    }
+  }
 }
 
 pub fn Session.place(self, miner: Miner) -> Int {

@@ -1,6 +1,6 @@
 // The practice that's under way, if there is one. Only game.stet can change the ride, which waits
 // here just as it was.
-import ./bids { Bid, Count }
+import ./bids { Bid, bid_of }
 import ./cards { Pitch, Voices }
 import ./dice { new_rng }
 import ./ear
@@ -23,15 +23,16 @@ var last_set: Pitch? = none
 // Whether the picture has been on at any time since this deal was dealt.
 var had_picture = false
 
-pub live is_on = @practice is not none
-pub live is_guessing = @practice is some(practice) and practice.stage.is_humming()
-
-pub live to_compare: Bid? = if @last_set is some(pitch) { guess_as_bid(pitch) } else { none }
+// There's nothing to imagine for a guess of 0.
+pub live to_compare: Bid? = if @last_set is some(pitch) and guess_on(pitch) is some(count) {
+  bid_of(pitch, count)
+} else {
+  none
+}
 
 pub fn guess_on(pitch: Pitch) -> Voices? { @practice?.guesses.on(pitch) }
 
-// There's nothing to imagine for a guess of 0.
-fn guess_as_bid(pitch: Pitch) -> Bid? { Bid { count: try Count.of(try guess_on(pitch)), pitch } }
+pub fn can_guess(pitch: Pitch, count: Voices) -> Bool { @practice?.can_guess(pitch, count) == true }
 
 pub fn choose_level(chosen: Level) { @level = chosen }
 

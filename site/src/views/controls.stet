@@ -7,6 +7,7 @@ import ../narration
 import ../practice { Practice, deals_in_practice }
 import ../ride { Ride }
 import ../round { Round }
+import ../rungs
 import ../training
 import ./scorecard { Scorecard }
 
@@ -62,9 +63,9 @@ pub view Tools() {
   <div class="tools">
     if current.stage.is_humming() {
       <Sweep/>
-      <button disabled={current.to_compare is none} on.click={current.compare()}>
+      <button disabled={rungs.to_compare is none} on.click={rungs.compare()}>
         <Icon name={icons.scale}/>
-        if current.to_compare is some(bid) { "Compare {bid.label()}" } else { "Compare" }
+        if rungs.to_compare is some(bid) { "Compare {bid.label()}" } else { "Compare" }
       </button>
       <Hush/>
     } else if current.stage == :singing {
