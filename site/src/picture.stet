@@ -6,7 +6,7 @@ import ./audio/synth { Scene }
 import ./cards { Chord, Pitch }
 import ./gear { Gear }
 import ./miners { Miner }
-import ./senses { masked, misjudge }
+import ./senses { masked, mistakes_of }
 
 pub const frame_time = 50ms
 
@@ -63,13 +63,15 @@ fn steady_heights(scene: Scene) -> List<F64> {
   Pitch.all.map(pitch => max(judged[Int(pitch)], 0.0) * scene.share_of(pitch))
 }
 
+// A flame has the stray voices that any ear has, which a hush doesn't change, but a scale of its
+// own in place of an ear's bias.
 fn judge(hum: Chord, gear: Gear) -> List<F64> {
   heard = masked(hum, gear, :you)
   if gear.din == 0.0 { return heard }
-  scaled = Pitch.all.map(pitch => heard[Int(pitch)] * misjudged_scale(hum, gear, pitch))
-
-  // That leaves the mistake that any ear makes even on a silent pitch, which a hush doesn't change.
-  misjudge(scaled, gear, :you, 0.0)
+  mistakes = mistakes_of(:you, gear)
+  Pitch.all.map(pitch => {
+    heard[Int(pitch)] * misjudged_scale(hum, gear, pitch) + mistakes[Int(pitch)].stray_voices
+  })
 }
 
 // How much too tall or too short a flame is, in proportion. Each number of voices has a mistake of

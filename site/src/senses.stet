@@ -39,7 +39,11 @@ pub proof fn sees_no_other_hand(a: [Card], b: [Card], gear: Gear, miner: Miner, 
 }
 
 fn mishear(hum: Chord, gear: Gear, miner: Miner, ear_error: F64) -> List<F64> {
-  misjudge(masked(hum, gear, miner), gear, miner, ear_error)
+  (heard, mistakes) = (masked(hum, gear, miner), mistakes_of(miner, gear))
+  Pitch.all.map(pitch => {
+    mistake = mistakes[Int(pitch)]
+    heard[Int(pitch)] * (1.0 + ear_error * mistake.bias) + mistake.stray_voices
+  })
 }
 
 // How strong each pitch is as it reaches a listener through the gear.
@@ -49,15 +53,18 @@ pub fn masked(hum: Chord, gear: Gear, listener: Miner) -> List<F64> {
   Pitch.all.map(pitch => F64(hum.on(pitch)) * gear.strength(pitch, moment))
 }
 
-// What a listener makes of the strengths that reach them. Each listener has their own mistakes,
-// which last until the next level.
-pub fn misjudge(strengths: [F64], gear: Gear, listener: Miner, ear_error: F64) -> List<F64> {
-  var rng = random.stream(gear.seed, Int(listener)), judged = List<F64>()
-  for strength in strengths {
-    judged.push(strength * (1.0 + ear_error * rng.normal()) + least_error * rng.normal())
+// A listener's mistake on one pitch. `bias` is in proportion to what they hear, and counts for more
+// in a worse ear. Any ear adds or loses `stray_voices`, even on a pitch that's silent.
+pub data Mistake { bias: F64 = 0.0, stray_voices: F64 = 0.0 }
+
+// Each listener has their own mistakes, which last until the next level.
+pub fn mistakes_of(listener: Miner, gear: Gear) -> [Mistake; 5] {
+  var rng = random.stream(gear.seed, Int(listener)), mistakes = [Mistake {}; 5]
+  for edit mistake in mistakes {
+    mistake = Mistake { bias: rng.normal(), stray_voices: least_error * rng.normal() }
   }
 
-  judged
+  mistakes
 }
 
 // The chance that a bid is true.

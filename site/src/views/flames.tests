@@ -81,6 +81,6 @@ test "hushing again in the same round costs another penny, and shows nothing new
   tab.click("Hush 1 penny")
   expect purses(tab)[0] == "18"
 
-  // Even over four seconds, the flicker and the drift leave a little difference.
+  // The two averages catch the flicker at different moments, which leaves a little difference.
   for i, height in average_heights(tab) { expect (height - first[i]).abs() < 0.1 + 0.05 * height }
 }
