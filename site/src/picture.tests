@@ -10,19 +10,33 @@ import ./ride { Ride }
 import ./rivals { Crew, ear_error_of }
 import ./senses { sense }
 
-// The average of two seconds of frames, which is about the best that a patient eye could do.
-fn long_look_at(scene: Scene) -> List<F64> {
-  var picture = Picture(), average = List.filled(5, 0.0)
-  for _ in 0..12 { _ = picture.next_frame(scene) }
-  for _ in 0..40 {
-    for i, strength in picture.next_frame(scene) { average[i] += strength / 40.0 }
-  }
-
-  average
+// Returns the flames once they have less than a millionth of the way left to go.
+fn settle(edit picture: Picture, scene: Scene) -> List<F64> {
+  for _ in 1..30 { _ = picture.next_frame(scene) }
+  picture.next_frame(scene)
 }
 
+// A settled flame's height in each of a run of frames, and their average.
+data Flicker { heights: List<F64>, average: F64 }
+
+fn watch(edit picture: Picture, scene: Scene, frame_count: Int) -> List<Flicker> {
+  _ = settle(edit picture, scene)
+  frames = List.filled_by(frame_count, _ => picture.next_frame(scene))
+  List.filled_by(5, i => {
+    heights = frames.map(frame => frame[i])
+    Flicker { heights, average: heights.sum() / F64(frame_count) }
+  })
+}
+
+// The standard deviation of its height.
+fn Flicker.swing(self) -> F64 {
+  (@heights.sum(height => (height - @average).powi(2)) / F64(@heights.size)).sqrt()
+}
+
+// The average of two seconds of frames, which is about the best that a patient eye could do.
 fn long_look(ride: Ride, attention: Attention) -> List<F64> {
-  long_look_at(scene_of(:ride(ride), attention))
+  var picture = Picture()
+  watch(edit picture, scene_of(:ride(ride), attention), 40).map(flame => flame.average)
 }
 
 // Each round's claim is true, so the losses go round the cage, and you can still afford a hush.
@@ -93,8 +107,8 @@ test "leaning shows nothing new, but only shrinks the other flames, mistakes and
     }
   }
 
-  // The grinding on one pitch spills into the next, which leaves a few hundredths of a voice.
-  expect change < 0.07
+  // Both looks catch the same moments of the flicker, so only rounding is left.
+  expect change < 1e-9
 }
 
 fn misread(estimates: [F64], ride: Ride) -> Int {
@@ -140,22 +154,21 @@ test "after any change, all the flames go straight to their new heights, in step
 ) {
   set_time_limit(180s)
   var picture = Picture(), from = List.filled(5, 0.0)
-  if first is some(look) {
-    earlier = steady_scene(level, seed, look)
-    for _ in 0..20 { from = picture.next_frame(earlier) }
-  }
+  if first is some(look) { from = settle(edit picture, steady_scene(level, seed, look)) }
 
   scene = steady_scene(level, seed, second)
-  to = long_look_at(scene)
+  var ahead = Picture()
+  to = settle(edit ahead, scene)
   furthest =
     [0, 1, 2, 3, 4].max_by(i => (to[i] - from[i]).abs()) else panic("there are five flames")
+  way = to[furthest] - from[furthest]
 
-  // The singers' sway moves a flame by a few hundredths of its height.
-  slack = List.filled_by(5, i => 0.05 + 0.05 * max(from[i], to[i]))
+  // A trace of the flicker is left, and after twelve frames so is a 460th of the way.
+  slack = List.filled_by(5, i => 0.01 + 0.005 * max(from[i], to[i]))
   for frame in 1..=12 {
     flames = picture.next_frame(scene)
-    progress =
-      ((flames[furthest] - from[furthest]) / (to[furthest] - from[furthest])).clamp(0.0, 1.0)
+    gone = flames[furthest] - from[furthest]
+    progress = if way == 0.0 { 1.0 } else { (gone / way).clamp(0.0, 1.0) }
     for i, flame in flames {
       expect (flame - (from[i] + progress * (to[i] - from[i]))).abs() < slack[i]
       if frame == 12 { expect (flame - to[i]).abs() < slack[i] }
@@ -243,12 +256,12 @@ test "in a round, the same voices always make the same flame, whatever you've do
   (whole, hushed) =
     (Look { attention: :open, is_hushed: false }, Look { attention: :open, is_hushed: true })
   for look in [whole, hushed] + between + [whole, hushed] {
-    var scene = steady_scene(level, seed, look), flames = List<F64>()
-    for _ in 0..12 { flames = picture.next_frame(scene) }
+    scene = steady_scene(level, seed, look)
+    flames = settle(edit picture, scene)
     if look.attention != :open { continue }
     for i, pitch in Pitch.all {
       first = heights.get_or_insert((pitch, scene.hum.on(pitch)), flames[i])
-      expect (flames[i] - first).abs() < 0.05 + 0.05 * first
+      expect (flames[i] - first).abs() < 0.001 + 0.001 * first
     }
   }
 }
@@ -267,22 +280,20 @@ test "with the gear stopped, every flame rounds to its true count in every frame
 // guessed `by_ear`.
 data Watched { held: F64, count: F64, height: F64, swing: F64, by_ear: F64 }
 
-fn watch_deals(level: Level, deals: Int, edit rng: Rng) -> List<Watched> {
+fn flames_in_deals(level: Level, deals: Int, edit rng: Rng) -> List<Watched> {
   var flames = List<Watched>()
   for _ in 0..deals {
     var practice = Practice(level, :sharp, edit rng)
     scene = scene_of(:practice(practice), :open)
-    var picture = Picture(), frames = List<List<F64>>()
-    for _ in 0..12 { _ = picture.next_frame(scene) }
-    for _ in 0..300 { frames.push(picture.next_frame(scene)) }
+    var picture = Picture()
+    seen = watch(edit picture, scene, 300)
     score = practice.answer() else panic("a new deal can be answered")
     for i, pitch in Pitch.all {
-      height = frames.sum(frame => frame[i]) / 300.0
       flames.push(Watched {
         held: F64(practice.guesses.on(pitch)),
         count: F64(scene.hum.on(pitch)),
-        height,
-        swing: (frames.sum(frame => (frame[i] - height).powi(2)) / 300.0).sqrt(),
+        height: seen[i].average,
+        swing: seen[i].swing(),
         by_ear: F64(score.guess_of(:mags).on(pitch)),
       })
     }
@@ -314,7 +325,7 @@ test "how far a flame rises and falls doesn't help you to count it" {
   set_time_limit(300s)
   level = each(Level.sump, Level.old_workings, Level.under_wheel)
   var rng = random.new(6)
-  (studied, fresh) = (watch_deals(level, 150, edit rng), watch_deals(level, 150, edit rng))
+  (studied, fresh) = (flames_in_deals(level, 150, edit rng), flames_in_deals(level, 150, edit rng))
   by_height = misses_by(studied, fresh, it => [1.0, it.held, it.height])
   by_swing = misses_by(studied, fresh, it => [1.0, it.held, it.height, it.swing])
   expect by_swing >= 0.9 * by_height
@@ -326,21 +337,10 @@ test "after a long watch you miss as much as the sharpest rival does, within a f
   var rng = random.new(7)
 
   // With only 1,000 deals, chance alone moves the ratio by several hundredths.
-  (studied, fresh) = (watch_deals(level, 500, edit rng), watch_deals(level, 4000, edit rng))
+  (studied, fresh) = (flames_in_deals(level, 500, edit rng), flames_in_deals(level, 4000, edit rng))
   by_picture = misses_by(studied, fresh, it => [1.0, it.held, it.height, it.swing])
   by_ear = fresh.sum(it => (it.by_ear - it.count).abs())
   expect 0.8 * by_ear < by_picture < 1.2 * by_ear
-}
-
-// Each flame's frames once it has settled, as shares of its average height. One that's out has
-// none.
-fn motions(edit picture: Picture, scene: Scene) -> List<List<F64>?> {
-  for _ in 0..30 { _ = picture.next_frame(scene) }
-  frames = List.filled_by(20, _ => picture.next_frame(scene))
-  List.filled_by(5, i => {
-    height = frames.sum(frame => frame[i]) / 20.0
-    if height > 0.01 { frames.map(frame => frame[i] / height) } else { none }
-  })
 }
 
 // So it can't tell you anything about the cards or the masking, however you measure it.
@@ -352,11 +352,16 @@ test "for its height, a flame moves just the same in any deal, wherever you lean
   set_time_limit(180s)
   var pictures = [Picture(), Picture()]
   for look in looks {
-    ours = motions(edit pictures[0], scene_for(level, seeds[0], look))
-    theirs = motions(edit pictures[1], scene_for(level, seeds[1], look))
-    for i in 0..5 {
-      (some(one), some(other)) = (ours[i], theirs[i]) else continue
-      for frame in 0..one.size { expect (one[frame] - other[frame]).abs() < 0.001 }
+    ours = watch(edit pictures[0], scene_for(level, seeds[0], look), 20)
+    theirs = watch(edit pictures[1], scene_for(level, seeds[1], look), 20)
+    for i, one in ours {
+      other = theirs[i]
+
+      // A flame that's out has no motion.
+      if min(one.average, other.average) <= 0.01 { continue }
+      for frame, height in one.heights {
+        expect (height / one.average - other.heights[frame] / other.average).abs() < 0.001
+      }
     }
   }
 }
