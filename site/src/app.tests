@@ -1,8 +1,8 @@
 import test_tabs { css, wait }
-import ./playing {
+import ./speaker { Speaker }
+import ./test_helpers/playing {
   FakeSpeaker, make_claim, narration, ride_to_second_turn, start_ride, wait_for_verdict,
 }
-import ./speaker { Speaker }
 
 with test_tabs, Speaker = FakeSpeaker {}
 

@@ -1,16 +1,17 @@
 import test_tabs { BrowserTab, css, open_tab, wait }
 import ./audio/synth { Scene }
-import ./keeping { at_level_four, at_level_one, carry_on, leave_at_level_four, offer }
-import ./playing {
+import ./speaker { Speaker }
+import ./test_helpers/keeping {
+  at_level_four, at_level_one, carry_on, leave_at_level_four, offer, old_record,
+}
+import ./test_helpers/playing {
   FakeSpeaker, LoadedDice, comes_round, hand, has_useful_focus, make_claim, narration, press_start,
   purses, start_ride, throw_round,
 }
-import ./practising { answer_and_skip, known_deal }
-import ./speaker { Speaker }
+import ./test_helpers/practising { answer_and_skip, known_deal }
 
 with test_tabs, Speaker = FakeSpeaker {}, Random = LoadedDice { seed: known_deal }
 
-const old_record = `{"rides": 4, "wins": 1, "best_purse": 21}`
 const damage_notice = "Your ride was damaged, so it can't be carried on."
 
 fn claims(tab: BrowserTab) -> List<Text> {

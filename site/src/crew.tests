@@ -1,16 +1,9 @@
 import test_tabs { BrowserTab, css, open_tab, wait }
-import ./playing { FakeSpeaker, LoadedDice, make_claim, narration, open_page, press_start }
-import ./rivals { Crew }
 import ./speaker { Speaker }
+import ./test_helpers/playing { FakeSpeaker, LoadedDice, make_claim, narration, start_against }
+import ./rivals { Crew }
 
 with test_tabs, Speaker = FakeSpeaker {}, Random = LoadedDice {}
-
-fn start_against(crew: Str) -> BrowserTab {
-  tab = open_page()
-  tab.click(crew)
-  press_start(tab)
-  tab
-}
 
 // You open with 1 Coal, and challenge whatever comes back to you. Returns every claim on the board,
 // and how the round ended.

@@ -1,8 +1,8 @@
 import test_tabs { css, wait }
-import ./playing {
+import ./speaker { Speaker }
+import ./test_helpers/playing {
   FakeSpeaker, hearing, make_claim, narration, start_ride, throw_round, wait_for_verdict,
 }
-import ./speaker { Speaker }
 
 with test_tabs, Speaker = FakeSpeaker {}
 

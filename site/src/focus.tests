@@ -1,6 +1,6 @@
 import test_tabs { becomes_true, css, open_tab, wait }
-import ./playing { FakeSpeaker, has_useful_focus, start_ride }
 import ./speaker { Speaker }
+import ./test_helpers/playing { FakeSpeaker, has_useful_focus, start_ride }
 
 with test_tabs, Speaker = FakeSpeaker {}
 

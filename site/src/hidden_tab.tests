@@ -1,11 +1,11 @@
 import test_tabs { BrowserTab, becomes_true, css, wait }
 import ./audio/synth { Scene }
 import ./audio/tones { Tone }
-import ./playing {
+import ./speaker { Speaker }
+import ./test_helpers/playing {
   FakeSpeaker, LoadedDice, hand, hearing, make_claim, narration, pitch_at, purses, start_ride,
   wait_for_verdict,
 }
-import ./speaker { Speaker }
 
 with test_tabs, Speaker = FakeSpeaker {}
 

@@ -1,9 +1,9 @@
 import test_tabs { css, wait }
 import ./cards { Pitch }
-import ./playing {
+import ./speaker { Speaker }
+import ./test_helpers/playing {
   FakeSpeaker, hand, hearing, make_claim, narration, purses, start_ride, wait_for_verdict,
 }
-import ./speaker { Speaker }
 
 with test_tabs, Speaker = FakeSpeaker {}
 

@@ -1,7 +1,7 @@
 import test_tabs { BrowserTab, becomes_true, css, open_blank_tab, open_tab, wait }
-import ./playing { FakeSpeaker, make_claim, throw_round, wait_for_verdict }
-import ./practising { answer_and_skip, finish_practice }
 import ./speaker { Speaker }
+import ./test_helpers/playing { FakeSpeaker, make_claim, throw_round, wait_for_verdict }
+import ./test_helpers/practising { answer_and_skip, finish_practice }
 
 with test_tabs, Speaker = FakeSpeaker {}
 

@@ -2,12 +2,12 @@
 import random
 import test_tabs { BrowserTab, becomes_true, css, open_tab, wait }
 import ./audio/synth { Scene }
-import ./keeping { carry_on, offer }
-import ./playing {
-  FakeSpeaker, LoadedDice, hand, hearing, make_claim, open_page, pitch_at, press_start, purses,
-  start_ride, wait_for_verdict,
-}
 import ./speaker { Speaker }
+import ./test_helpers/keeping { carry_on, offer }
+import ./test_helpers/playing {
+  FakeSpeaker, LoadedDice, hand, hear_rivals_out, hearing, make_claim, open_with_crew, pitch_at,
+  purses, start_against, start_ride, wait_for_verdict,
+}
 
 with test_tabs, Speaker = FakeSpeaker {}, Random = LoadedDice {}
 
@@ -62,21 +62,15 @@ test "a showdown goes on from the card that it had reached, and is paid for once
   expect Speaker.played.size == 2 + 8 + 2 and purses(tab) == ["17", "23", "20", "20"]
 }
 
-// The claims that these rivals make after your 2 Coal. Before they speak, you leave, and choose
-// `next` for the next ride.
-fn claims_of(crew: Str, next: Str) -> List<Text> {
-  tab = open_page()
-  tab.click(crew)
-  press_start(tab)
+// What these rivals say to your 2 Coal. Before they speak, you leave, and choose `next` for the
+// next ride.
+fn replies_after_leaving(crew: Str, next: Str) -> List<Text> {
+  tab = start_against(crew)
   make_claim(tab, "2 Coal")
   tab.close()
-  back = open_tab("/")
-  back.click(next)
+  back = open_with_crew(next)
   carry_on(back)
-  wait(10s)
-  said = back.texts(css(".speech"))
-  back.close()
-  said
+  hear_rivals_out(back)
 }
 
 test "a ride that's carried on keeps the crew that it started with" {
@@ -84,9 +78,9 @@ test "a ride that's carried on keeps the crew that it started with" {
   var differences = 0
   for seed in 0..4 {
     Random.seed = u8(seed)
-    weary = claims_of("Weary", "Weary")
-    expect claims_of("Weary", "Sharp") == weary
-    if claims_of("Sharp", "Weary") != weary { differences += 1 }
+    weary = replies_after_leaving("Weary", "Weary")
+    expect replies_after_leaving("Weary", "Sharp") == weary
+    if replies_after_leaving("Sharp", "Weary") != weary { differences += 1 }
   }
 
   expect differences > 0

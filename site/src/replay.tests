@@ -1,11 +1,11 @@
 import test_tabs { BrowserTab, becomes_true, css, wait }
 import ./audio/synth { Scene }
 import ./cards { Chord, Pitch }
-import ./playing {
+import ./speaker { Speaker }
+import ./test_helpers/playing {
   FakeSpeaker, LoadedDice, flame_heights, hearing, make_claim, purses, start_ride, wait_for_verdict,
 }
-import ./practising { known_deal, start_practice }
-import ./speaker { Speaker }
+import ./test_helpers/practising { known_deal, start_practice }
 
 with test_tabs, Speaker = FakeSpeaker {}, Random = LoadedDice { seed: known_deal }
 

@@ -1,6 +1,6 @@
 import test_tabs { css, open_tab }
-import ./playing { FakeSpeaker, throw_round }
 import ./speaker { Speaker }
+import ./test_helpers/playing { FakeSpeaker, throw_round }
 
 with test_tabs, Speaker = FakeSpeaker {}
 

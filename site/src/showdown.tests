@@ -1,9 +1,9 @@
 import test_tabs { BrowserTab, becomes_true, css, wait }
-import ./playing {
+import ./speaker { Speaker }
+import ./test_helpers/playing {
   FakeSpeaker, hand, make_claim, narration, purses, ride_to_second_turn, start_ride,
   wait_for_verdict,
 }
-import ./speaker { Speaker }
 
 with test_tabs, Speaker = FakeSpeaker {}
 

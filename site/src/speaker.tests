@@ -4,11 +4,11 @@ import ./audio/cues { Cue }
 import ./audio/listening { a_weighted_strength, height_at, record }
 import ./audio/synth { Synth }
 import ./cards { Chord, Pitch }
-import ./playing {
+import ./test_helpers/playing {
   FakeSpeaker, LoadedDice, comes_round, hand, hearing, make_claim, narration, pitch_at, start_ride,
   throw_round, wait_for_verdict,
 }
-import ./practising { known_deal }
+import ./test_helpers/practising { known_deal }
 
 with test_tabs, Speaker = FakeSpeaker {}
 

@@ -1,7 +1,10 @@
 import test_tabs { BrowserTab, css, open_tab, wait }
-import ./playing { FakeSpeaker, LoadedDice, narration, open_page }
-import ./practising { answer_and_skip, finish_practice, known_deal, set_guesses, start_practice }
 import ./speaker { Speaker }
+import ./test_helpers/keeping { old_record }
+import ./test_helpers/playing { FakeSpeaker, LoadedDice, narration, open_page }
+import ./test_helpers/practising {
+  answer_and_skip, finish_practice, known_deal, set_guesses, start_practice,
+}
 
 with test_tabs, Speaker = FakeSpeaker {}, Random = LoadedDice { seed: known_deal }
 
@@ -135,17 +138,15 @@ test "an answer adds to the newest tallies, even in a tab that hasn't heard of t
   expect look(frozen) == (twice, nothing)
 }
 
-const record = `{"rides": 4, "wins": 1, "best_purse": 21}`
-
 fn expect_rest_kept(tab: BrowserTab) {
   tab.reload()
   expect tab.texts(css(".crew [aria-pressed=true]")) == ["Sharp"]
-  expect tab.stored(:local, "record") == record
+  expect tab.stored(:local, "record") == old_record
 }
 
 test "the tallies are only cleared once you confirm, and nothing else is" {
   tab = open_tab("/")
-  tab.store(:local, "record", record)
+  tab.store(:local, "record", old_record)
   for target in ["Sharp", "Practise", "Answer", "Leave", "Picture", "Practise", "Answer", "Leave"] {
     tab.click(target)
   }
@@ -177,7 +178,7 @@ test "damaged tallies start again, and lose nothing else" {
   )
 
   tab = open_tab("/")
-  tab.store(:local, "record", record)
+  tab.store(:local, "record", old_record)
   tab.click("Sharp")
   tab.store(:local, "tallies", damage)
   expect_rest_kept(tab)

@@ -1,14 +1,14 @@
 import test_tabs { becomes_true, css, open_tab, wait }
 import ./audio/synth { Scene }
 import ./cards { Chord }
-import ./playing {
+import ./speaker { Speaker }
+import ./test_helpers/playing {
   FakeSpeaker, LoadedDice, hand, hearing, narration, open_page, pitch_at, purses, start_ride,
   throw_round,
 }
-import ./practising {
+import ./test_helpers/practising {
   answer_and_skip, finish_practice, guesses, known_deal, set_guesses, start_practice,
 }
-import ./speaker { Speaker }
 
 with test_tabs, Speaker = FakeSpeaker {}, Random = LoadedDice { seed: known_deal }
 

@@ -1,11 +1,11 @@
 // Only one ride is kept, however many tabs are open.
 import test_tabs { BrowserTab, css, open_tab, wait }
-import ./keeping { at_level_one, carry_on, offer }
-import ./playing {
+import ./speaker { Speaker }
+import ./test_helpers/keeping { at_level_one, carry_on, offer }
+import ./test_helpers/playing {
   FakeSpeaker, LoadedDice, make_claim, narration, press_start, purses, start_ride, throw_round,
   wait_for_verdict,
 }
-import ./speaker { Speaker }
 
 with test_tabs, Speaker = FakeSpeaker {}, Random = LoadedDice {}
 

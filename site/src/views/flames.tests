@@ -1,6 +1,8 @@
 import test_tabs { BrowserTab, css, wait }
-import ../playing { FakeSpeaker, flame_heights, make_claim, purses, start_ride, wait_for_verdict }
 import ../speaker { Speaker }
+import ../test_helpers/playing {
+  FakeSpeaker, flame_heights, make_claim, purses, start_ride, wait_for_verdict,
+}
 
 with test_tabs, Speaker = FakeSpeaker {}
 

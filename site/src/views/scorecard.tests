@@ -1,7 +1,7 @@
-import test_tabs { BrowserTab, css, open_tab }
-import ../playing { FakeSpeaker, LoadedDice, open_page }
-import ../practising { answer_and_skip, known_deal, set_guesses, start_practice }
+import test_tabs { BrowserTab, css }
 import ../speaker { Speaker }
+import ../test_helpers/playing { FakeSpeaker, LoadedDice, open_with_crew }
+import ../test_helpers/practising { answer_and_skip, known_deal, set_guesses, start_practice }
 
 with test_tabs, Speaker = FakeSpeaker {}, Random = LoadedDice { seed: known_deal }
 
@@ -51,13 +51,10 @@ test "each deal's misses add up to the standings" {
 }
 
 // The rivals' rows in the first two deals, if another tab chooses `meanwhile` as the first begins.
-fn rivals_of(crew: Str, meanwhile: Str) -> List<Text> {
-  tab = open_page()
-  tab.click(crew)
+fn rivals_rows(crew: Str, meanwhile: Str) -> List<Text> {
+  tab = open_with_crew(crew)
   tab.click("Practise")
-  other = open_tab("/")
-  other.click(meanwhile)
-  other.close()
+  open_with_crew(meanwhile).close()
 
   var seen = List<Text>()
   for _ in 0..2 {
@@ -71,6 +68,6 @@ fn rivals_of(crew: Str, meanwhile: Str) -> List<Text> {
 }
 
 test "a practice keeps the crew that was chosen when it started" {
-  weary = rivals_of("Weary", "Weary")
-  expect rivals_of("Weary", "Sharp") == weary and rivals_of("Sharp", "Weary") != weary
+  weary = rivals_rows("Weary", "Weary")
+  expect rivals_rows("Weary", "Sharp") == weary and rivals_rows("Sharp", "Weary") != weary
 }

@@ -1,7 +1,10 @@
 import test_tabs { BrowserTab, css }
 import ../cards { Pitch }
-import ../playing { FakeSpeaker, comes_round, make_claim, purses, start_ride, throw_round }
 import ../speaker { Speaker }
+import ../test_helpers/keeping { old_record }
+import ../test_helpers/playing {
+  FakeSpeaker, comes_round, make_claim, purses, start_ride, throw_round,
+}
 
 with test_tabs, Speaker = FakeSpeaker {}
 
@@ -45,7 +48,7 @@ fn play_perfectly(tab: BrowserTab) {
 test "a perfect ear wins, the logbook agrees with the cards, and the record adds up" {
   set_time_limit(180s)
   tab = start_ride()
-  tab.store(:local, "record", `{"rides": 4, "wins": 1, "best_purse": 21}`)
+  tab.store(:local, "record", old_record)
   var counts = List<Text>()
   for _ in 0..9 {
     play_perfectly(tab)

@@ -1,7 +1,9 @@
 import test_tabs { css, open_tab, wait }
 import ../audio/synth { Scene }
-import ../playing { FakeSpeaker, LoadedDice, hearing, make_claim, open_page, press_start }
 import ../speaker { Speaker }
+import ../test_helpers/playing {
+  FakeSpeaker, LoadedDice, hear_rivals_out, hearing, make_claim, start_against,
+}
 
 with test_tabs, Speaker = FakeSpeaker {}
 
@@ -34,15 +36,10 @@ test "the choice of rivals is remembered" {
   expect tab.texts(css(".crew [aria-pressed=true]")) == ["Sharp"]
 }
 
-fn claims_of(crew: Str) -> List<Text> {
-  tab = open_page()
-  tab.click(crew)
-  press_start(tab)
+fn replies_from(crew: Str) -> List<Text> {
+  tab = start_against(crew)
   make_claim(tab, "2 Coal")
-  wait(10s)
-  said = tab.texts(css(".speech"))
-  tab.close()
-  said
+  hear_rivals_out(tab)
 }
 
 test "on the same deals, sharp rivals play differently from weary ones"
@@ -50,9 +47,9 @@ test "on the same deals, sharp rivals play differently from weary ones"
   var differences = 0, games = Set<List<Text>>()
   for seed in 0..4 {
     Random.seed = u8(seed)
-    weary = claims_of("Weary")
-    expect claims_of("Weary") == weary
-    if claims_of("Sharp") != weary { differences += 1 }
+    weary = replies_from("Weary")
+    expect replies_from("Weary") == weary
+    if replies_from("Sharp") != weary { differences += 1 }
     games.add(weary)
   }
 

@@ -1,9 +1,9 @@
 // Helpers for the page tests, which play as a person would and know only what the page shows.
 import test_tabs { BrowserTab, becomes_true, css, open_tab, wait }
-import ./audio/synth { Scene }
-import ./audio/tones { Tone }
-import ./cards { Pitch }
-import ./speaker { Speaker }
+import ../audio/synth { Scene }
+import ../audio/tones { Tone }
+import ../cards { Pitch }
+import ../speaker { Speaker }
 
 // Remembers what it's told, in place of making a sound.
 pub data FakeSpeaker {
@@ -55,6 +55,26 @@ pub fn start_ride() -> BrowserTab {
   press_start(tab)
   wait(4100ms)
   tab
+}
+
+pub fn open_with_crew(crew: Str) -> BrowserTab {
+  tab = open_page()
+  tab.click(crew)
+  tab
+}
+
+pub fn start_against(crew: Str) -> BrowserTab {
+  tab = open_with_crew(crew)
+  press_start(tab)
+  tab
+}
+
+// Returns what the rivals have said ten seconds from now, and closes the tab.
+pub fn hear_rivals_out(tab: BrowserTab) -> List<Text> {
+  wait(10s)
+  said = tab.texts(css(".speech"))
+  tab.close()
+  said
 }
 
 pub fn narration(tab: BrowserTab) -> Text { tab.texts(css(".narrator p")).join(" ") }

@@ -1,4 +1,4 @@
-// Helpers for the page tests of a kept ride.
+// Helpers for the page tests of what the browser keeps.
 import test_tabs { BrowserTab, css, open_tab }
 import ./playing { start_ride, throw_round }
 
@@ -6,6 +6,8 @@ import ./playing { start_ride, throw_round }
 pub fn offer(tab: BrowserTab) -> Text { tab.texts(css(".carry-on")).join(" ") }
 
 pub fn carry_on(tab: BrowserTab) { tab.click(css(".carry-on")) }
+
+pub const old_record = `{"rides": 4, "wins": 1, "best_purse": 21}`
 
 pub const at_level_one = "Carry on level 1, 20 pence"
 pub const at_level_four = "Carry on level 4, 11 pence"

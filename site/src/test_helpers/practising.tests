@@ -1,6 +1,6 @@
 // Helpers for the page tests of practice.
 import test_tabs { BrowserTab, css, wait }
-import ./cards { Pitch }
+import ../cards { Pitch }
 import ./playing { open_page }
 
 // On the first level, `LoadedDice` with this seed deal you Iron and Copper, Bryn Iron and Gold, and
