@@ -1,5 +1,6 @@
 import test_tabs { becomes_true, css, open_tab, wait }
 import ./speaker { Speaker }
+import ./test_helpers/deeds { Deed, perform, select_steps }
 import ./test_helpers/playing { FakeSpeaker, has_useful_focus, start_ride }
 
 with test_tabs, Speaker = FakeSpeaker {}
@@ -47,36 +48,26 @@ test "holding Enter follows the focus no further than the verdict" {
   expect tab.is_focused("Ride on")
 }
 
-table Deed | key: Str {
-  up       | "up"
-  left     | "left"
-  right    | "right"
-  raise    | "r"
-  doubt    | "x"
-  answer   | "a"
-  hush     | "h"
-  replay   | "l"
-  gear     | "g"
-  next     | "n"
-  press    | "enter"
-}
+const key_presses: List<Deed> = [
+  :up, :left, :right, :enter, :claim_pick, :challenge, :answer, :next, :hush, :replay, :gear,
+]
 
 // You press a key, on one of the buttons that are enabled or else where the focus is, and wait.
 data Step { button: u8?, deed: Deed, seconds: Seconds }
 type Seconds = Int where 0 <= it <= 4
-type Steps = List<Step> where it.size <= 8
+type Steps = List<Step> where it.size <= 20
 
 test "whatever you press, and whatever the rivals do, a control has the focus" (
   is_practice: Bool,
-  steps: Steps,
+  drawn: Steps,
 ) {
   set_time_limit(120s)
   tab = open_tab("/")
   tab.press_in(if is_practice { "Practise" } else { "Start the ride" }, "enter")
-  for step in steps {
+  for step in select_steps(drawn, 8, it => key_presses.has(it.deed)) {
     buttons = tab.texts(css(":is(.tools, .moves, .start) button:enabled"))
     if step.button is some(number) { tab.focus(buttons[Int(number) % buttons.size]) }
-    tab.press(step.deed.key)
+    perform(tab, step.deed)
     expect has_useful_focus(tab)
     wait(1s * step.seconds)
     expect has_useful_focus(tab)

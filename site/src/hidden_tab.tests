@@ -2,6 +2,7 @@ import test_tabs { BrowserTab, becomes_true, css, wait }
 import ./audio/synth { Scene }
 import ./audio/tones { Tone }
 import ./speaker { Speaker }
+import ./test_helpers/deeds { Deed, perform, select_steps }
 import ./test_helpers/playing {
   FakeSpeaker, LoadedDice, hand, hearing, make_claim, narration, pitch_at, purses, start_ride,
   wait_for_verdict,
@@ -92,37 +93,14 @@ test "a showdown goes on from the card that it had reached, and is paid for once
   expect Speaker.played.size == 2 + 8 + 2 and purses(tab) == ["17", "23", "20", "20"]
 }
 
-// The keys do nothing when they don't apply, so these can be taken in any order.
-type Deed = nothing | hush | raise | overreach | challenge | next | read_rules
+// There's no sweep or comparison here, since those run out in a hidden tab.
+const moves: List<Deed> = [:nothing, :hush, :raise, :overreach, :challenge, :next, :read_rules]
+
 type Tenths = Int where 0 <= it <= 40
 
 // You do something, watch for a while, and then leave for `away` tenths of a second, squared.
 data Glance { deed: Deed, watched: Tenths, away: Tenths }
-type Glances = List<Glance> where it.size <= 8
-
-fn perform(tab: BrowserTab, deed: Deed) {
-  match deed {
-    :nothing => {}
-    :hush => tab.press("h")
-    :raise => for key in ["up", "r"] { tab.press(key) }
-    :overreach => if tab.is_enabled("8 Silver") {
-      tab.click("8 Silver")
-      tab.press("r")
-    }
-    :challenge => tab.press("x")
-    :next => {
-      tab.press("n")
-
-      // Riding on starts a sweep, which would run out in a hidden tab.
-      wait(4100ms)
-    }
-    :read_rules => {
-      tab.click("How to play")
-      wait(2s)
-      tab.click("Close")
-    }
-  }
-}
+type Glances = List<Glance> where it.size <= 28
 
 data Witnessed { screen: Text, scene: Scene, played: List<List<Tone>> }
 
@@ -135,6 +113,9 @@ fn ride_through(glances: [Glance], is_leaving: Bool) -> List<Witnessed> {
   var seen = List<Witnessed>()
   for glance in glances {
     perform(tab, glance.deed)
+
+    // Riding on starts a sweep, which has to end first.
+    if glance.deed == :next { wait(4100ms) }
 
     // Each glance is followed by more, so that most rounds get as far as their verdict.
     for _ in 0..3 {
@@ -150,10 +131,11 @@ fn ride_through(glances: [Glance], is_leaving: Bool) -> List<Witnessed> {
 
 test "whenever you leave, and for however long, the ride is just as if you had stayed" (
   seed: u8,
-  glances: Glances,
+  drawn: Glances,
 ) with Random = LoadedDice {} {
   set_time_limit(120s)
   Random.seed = seed
+  glances = select_steps(drawn, 8, it => moves.has(it.deed))
   stayed = ride_through(glances, false)
   Speaker.played.clear()
   for i, witnessed in ride_through(glances, true) { expect witnessed == stayed[i] }

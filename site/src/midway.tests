@@ -3,6 +3,7 @@ import random
 import test_tabs { BrowserTab, becomes_true, css, open_tab, wait }
 import ./audio/synth { Scene }
 import ./speaker { Speaker }
+import ./test_helpers/deeds { Deed, perform }
 import ./test_helpers/keeping { carry_on, offer }
 import ./test_helpers/playing {
   FakeSpeaker, LoadedDice, hand, hear_rivals_out, hearing, make_claim, open_with_crew, pitch_at,
@@ -97,11 +98,9 @@ test "wherever you leave a ride, what you carry on looks and sounds just the sam
   set_time_limit(120s)
   Random.seed = u8(each(0..3))
   var rng = random.new(Random.seed), tab = start_ride()
-
-  // The keys do nothing when they don't apply.
-  deeds: List<List<Str>> = [["h"], ["up", "r"], ["x"], ["n"]]
+  deeds: List<Deed> = [:hush, :raise, :challenge, :next]
   while tab.texts(css(".depth b")) != ["Old Workings"] {
-    for key in deeds[rng.below(deeds.size)] { tab.press(key) }
+    perform(tab, deeds[rng.below(deeds.size)])
     wait(100ms * rng.below(80))
     stop_fidgeting(tab)
     (screen, scene) = (tab.screen(), copy Speaker.scene)

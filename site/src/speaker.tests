@@ -4,6 +4,7 @@ import ./audio/cues { Cue }
 import ./audio/listening { a_weighted_strength, height_at, record }
 import ./audio/synth { Synth }
 import ./cards { Chord, Pitch }
+import ./test_helpers/deeds { Deed, perform, select_steps }
 import ./test_helpers/playing {
   FakeSpeaker, LoadedDice, comes_round, hand, hearing, make_claim, narration, pitch_at, start_ride,
   throw_round, wait_for_verdict,
@@ -129,25 +130,11 @@ test "four Coal sound stronger than three Gold" {
   expect strength_on_first_screen("4 Coal") > strength_on_first_screen("3 Gold")
 }
 
-// The keys do nothing when they don't apply, so these can be taken in any order.
-type Step = hush | sweep | compare | lean(Pitch) | raise | rules | pause(Tenths)
-type Tenths = Int where 1 <= it <= 70
-type Steps = List<Step> where it.size <= 16
+type Deeds = List<Deed> where it.size <= 56
 
-fn take_step(tab: BrowserTab, step: Step) {
-  match step {
-    :hush => tab.press("h")
-    :sweep => tab.press("s")
-    :compare => tab.press("c")
-    :lean(pitch) => tab.press("{Int(pitch) + 1}")
-    :raise => for key in ["up", "r"] { tab.press(key) }
-    :rules => {
-      tab.click("How to play")
-      wait(2s)
-      tab.click("Close")
-    }
-    :pause(tenths) => wait(100ms * tenths)
-  }
+// None of these ends the round by itself.
+fn stays_in_round(deed: Deed) -> Bool {
+  deed is :hush | :sweep | :compare | :lean(_) | :raise | :read_rules | :pause(_)
 }
 
 // What should be sounding, going by the page's own caption and the cards that it turned up.
@@ -160,13 +147,13 @@ fn counts_for(caption: Str, yours: [Text], others: [Text]) -> List<Size> {
 }
 
 test "the hum is the cards in play, however your listening and the rivals' turns overlap" (
-  steps: Steps,
+  drawn: Deeds,
 ) {
   set_time_limit(120s)
   tab = start_ride()
   var heard = [(hearing(tab), Speaker.scene.hum)].list()
-  for step in steps {
-    take_step(tab, step)
+  for deed in select_steps(drawn, 16, stays_in_round) {
+    perform(tab, deed)
     heard.push((hearing(tab), Speaker.scene.hum))
   }
 
