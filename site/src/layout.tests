@@ -1,17 +1,61 @@
-import test_tabs { BrowserTab, becomes_true, css, open_blank_tab, open_tab, wait }
+import test_tabs { BoundingBox, BrowserTab, becomes_true, css, open_blank_tab, open_tab, wait }
 import ./speaker { Speaker }
 import ./test_helpers/playing { FakeSpeaker, make_claim, throw_round, wait_for_verdict }
 import ./test_helpers/practising { answer_and_skip, finish_practice }
 
 with test_tabs, Speaker = FakeSpeaker {}
 
-fn expect_to_fit(tab: BrowserTab, height: Int) {
+// A phone's buttons are larger than a mouse's, so most of these tests have a touch screen.
+fn open_phone(width: Int, height: Int) -> BrowserTab {
+  tab = open_blank_tab()
+  tab.add_touch_screen()
+  tab.resize(width, height)
+  tab.visit("/")
+  tab
+}
+
+fn screen(width: Int, height: Int) -> BoundingBox {
+  BoundingBox { x: 0.0, y: 0.0, width: F64(width), height: F64(height) }
+}
+
+fn cage(tab: BrowserTab) -> BoundingBox { tab.bounding_box(css(".cage")) }
+
+// For each element that matches, whether it lies wholly within all of the frames.
+fn within(tab: BrowserTab, selector: Str, frames: [BoundingBox]) -> List<Bool> {
+  boxes = tab.bounding_boxes(css(selector))
+  expect not boxes.is_empty()
+  boxes.map(box => frames.all(frame => {
+    frame.x <= box.x
+      and box.x + box.width <= frame.x + frame.width
+      and frame.y <= box.y
+      and box.y + box.height <= frame.y + frame.height
+  }))
+}
+
+fn expect_within(tab: BrowserTab, selector: Str, frames: [BoundingBox]) {
   expect not tab.overflows_horizontally(css("html"))
+    and not within(tab, selector, frames).has(false)
+}
+
+const standings = ".results :is(h2, li, button, label, select)"
+
+// There's nothing to scroll to, nothing is cut off or covered, and the board's numbers haven't
+// shrunk to make that so.
+fn expect_deal_to_fit(tab: BrowserTab, width: Int, height: Int) {
+  expect_within(tab, ".page, button, .playing-card", [screen(width, height)])
+  expect_within(tab, ".playing-card, .nameplate, .news", [cage(tab)])
+  expect tab.bounding_box(css(".page")).y == 0.0
+  expect not tab.overflows_horizontally(css(".tools button, .moves button, .foot, .depth"))
+
   hand = tab.bounding_box(css(".rival[aria-label=Mags] .hand"))
   expect hand.y + hand.height <= tab.bounding_box(css(".news")).y + 1.0
-  for box in tab.bounding_boxes(css("button, .playing-card")) {
-    expect box.y >= 0.0 and box.y + box.height <= F64(height)
+  neighbors = tab.bounding_boxes(css(".board, .cage"))
+  for button in tab.bounding_boxes(css(".tools button, .moves button")) {
+    expect not neighbors.any(box => box.overlaps(button))
   }
+
+  expect tab.bounding_boxes(css(".rung")).all(box => box.height >= 19.0)
+  expect tab.bounding_boxes(css(".rung b")).all(box => box.height >= 16.0)
 }
 
 test "a round fits on the screen, with no scrolling" {
@@ -23,51 +67,12 @@ test "a round fits on the screen, with no scrolling" {
   tab.click("Start the ride")
   tab.click("Hush 1 penny")
   tab.click("8 Copper")
-  expect_to_fit(tab, height)
+  expect_deal_to_fit(tab, width, height)
   make_claim(tab, "8 Gold")
   wait_for_verdict(tab)
   wait(1s)
-  expect_to_fit(tab, height)
-  expect tab.bounding_box(css(".speech")).y >= tab.bounding_box(css(".cage")).y
-}
-
-// A phone's buttons are larger than a mouse's, so these tests have a touch screen.
-fn open_phone(width: Int, height: Int) -> BrowserTab {
-  tab = open_blank_tab()
-  tab.add_touch_screen()
-  tab.resize(width, height)
-  tab.visit("/")
-  tab
-}
-
-// The page has nothing to scroll to, and the cage cuts off none of what's in it.
-fn expect_to_fit_phone(tab: BrowserTab, height: Int) {
-  expect_to_fit(tab, height)
-  page = tab.bounding_box(css(".page"))
-  expect page.y == 0.0 and page.height <= F64(height)
-
-  cage = tab.bounding_box(css(".cage"))
-  for box in tab.bounding_boxes(css(".playing-card, .nameplate, .news")) {
-    expect box.y >= cage.y and box.y + box.height <= cage.y + cage.height
-    expect box.x >= cage.x and box.x + box.width <= cage.x + cage.width
-  }
-
-  board = tab.bounding_box(css(".board"))
-  for box in tab.bounding_boxes(css(".tools button, .moves button")) {
-    expect not box.overlaps(board) and not box.overlaps(cage)
-  }
-
-  expect not tab.overflows_horizontally(css(".tools button, .moves button, .foot, .depth"))
-}
-
-fn expect_results_in_view(tab: BrowserTab, height: Int) {
-  expect not tab.overflows_horizontally(css("html"))
-  cage = tab.bounding_box(css(".cage"))
-  for box in tab.bounding_boxes(css(".results :is(h2, li, button, label, select)")) {
-    expect box.y >= max(cage.y, 0.0)
-      and box.y + box.height <= min(cage.y + cage.height, F64(height))
-    expect box.x >= cage.x and box.x + box.width <= cage.x + cage.width
-  }
+  expect_deal_to_fit(tab, width, height)
+  expect_within(tab, ".speech", [cage(tab)])
 }
 
 test "the top level of a ride fits a phone, either way up" {
@@ -78,17 +83,17 @@ test "the top level of a ride fits a phone, either way up" {
   for _ in 0..8 { throw_round(tab) }
   wait(1s)
   tab.click("8 Copper")
-  expect_to_fit_phone(tab, height)
+  expect_deal_to_fit(tab, width, height)
   make_claim(tab, "8 Gold")
   expect becomes_true(10s, () => tab.is_visible("Skip the singing"))
-  expect_to_fit_phone(tab, height)
+  expect_deal_to_fit(tab, width, height)
   wait_for_verdict(tab)
   wait(1s)
-  expect_to_fit_phone(tab, height)
+  expect_deal_to_fit(tab, width, height)
   for key in ["l", "g", "3"] { tab.press(key) }
-  expect_to_fit_phone(tab, height)
+  expect_deal_to_fit(tab, width, height)
   tab.click("Ride on")
-  expect_results_in_view(tab, height)
+  expect_within(tab, standings, [cage(tab), screen(width, height)])
 }
 
 test "the top level of a practice fits a phone, either way up, and a low window" {
@@ -100,22 +105,22 @@ test "the top level of a practice fits a phone, either way up, and a low window"
   wait(1s)
   tab.click("8 Copper")
   tab.click("Hush")
-  expect_to_fit_phone(tab, height)
+  expect_deal_to_fit(tab, width, height)
   tab.click("Answer")
-  expect_to_fit_phone(tab, height)
+  expect_deal_to_fit(tab, width, height)
   tab.click("Skip the singing")
   wait(1s)
-  expect_to_fit_phone(tab, height)
+  expect_deal_to_fit(tab, width, height)
   expect not tab.overflows_horizontally(css(".scorecard"))
   for key in ["l", "g", "3"] { tab.press(key) }
-  expect_to_fit_phone(tab, height)
+  expect_deal_to_fit(tab, width, height)
 
   for _ in 0..4 {
     for key in ["n", "a", "n"] { tab.press(key) }
   }
 
   tab.click("Standings")
-  expect_results_in_view(tab, height)
+  expect_within(tab, standings, [cage(tab), screen(width, height)])
 }
 
 test "Carry on is in view when the page opens, and the cage cuts off nothing around it" {
@@ -124,20 +129,8 @@ test "Carry on is in view when the page opens, and the cage cuts off nothing aro
   tab = open_phone(width, height)
   tab.click("Start the ride")
   tab.reload()
-  expect not tab.overflows_horizontally(css("html"))
-  (button, cage) = (tab.bounding_box(css(".carry-on")), tab.bounding_box(css(".cage")))
-  expect button.y >= 0.0 and button.y + button.height <= F64(height)
-  for box in tab.bounding_boxes(css(".welcome > *, .nameplate")) {
-    expect box.y >= cage.y and box.y + box.height <= cage.y + cage.height
-  }
-}
-
-// Which of the standings' controls are wholly in view.
-fn controls_in_view(tab: BrowserTab, height: Int) -> List<Bool> {
-  cage = tab.bounding_box(css(".cage"))
-  bottom = min(cage.y + cage.height, F64(height))
-  tab.bounding_boxes(css(".results :is(button, select)"))
-    .map(box => box.y >= max(cage.y, 0.0) and box.y + box.height <= bottom)
+  expect_within(tab, ".carry-on", [screen(width, height)])
+  expect_within(tab, ".welcome > *, .nameplate", [cage(tab)])
 }
 
 fn lose_ride(tab: BrowserTab) {
@@ -149,15 +142,16 @@ test "on a small phone that's on its side, a swipe reaches every control at the 
   set_time_limit(180s)
   tab = open_phone(667, 375)
   lose_ride(tab)
+  controls = ".results :is(button, select)"
   for (width, height) in [(667, 375), (667, 331), (568, 320)] {
     tab.resize(width, height)
     tab.scroll_by(css(".cage"), 0.0, -1000.0)
     heading = tab.bounding_box(css("h2", text: "Daylight. Bryn and Mags share the win."))
     expect not tab.bounding_boxes(css(".nameplate, .standings li")).any(it => it.overlaps(heading))
 
-    before = controls_in_view(tab, height)
+    before = within(tab, controls, [cage(tab), screen(width, height)])
     tab.scroll_by(css(".cage"), 0.0, 1000.0)
-    after = controls_in_view(tab, height)
+    after = within(tab, controls, [cage(tab), screen(width, height)])
     expect List.filled_by(after.size, i => before[i] or after[i]) == List.filled(7, true)
   }
 }
@@ -167,7 +161,7 @@ test "at 568 by 320, a practice's standings are in view, and Leave goes back" {
   tab = open_phone(568, 320)
   tab.click("Practise")
   finish_practice(tab)
-  expect_results_in_view(tab, 320)
+  expect_within(tab, standings, [cage(tab), screen(568, 320)])
   for words in ["Copper", "Silver", "Too high"] {
     expect not tab.overflows_horizontally(css(".tally :is(th, td)", text: words))
   }
@@ -188,25 +182,23 @@ test "the logbook shows every entry in full, with no scrolling sideways" {
   }
 }
 
-// The board's numbers are as large as on any other phone.
-fn expect_to_fit_short_phone(tab: BrowserTab, height: Int) {
-  wait(1s)
-  expect_to_fit_phone(tab, height)
-  expect tab.bounding_boxes(css(".rung")).all(box => box.height >= 19.0)
-  expect tab.bounding_boxes(css(".rung b")).all(box => box.height >= 16.0)
-}
-
 test "a ride fits a short upright phone, on the bottom and top levels" {
   set_time_limit(180s)
   (width, height) = each((375, 553), (320, 568))
   tab = open_phone(width, height)
   tab.click("Start the ride")
   for level in 1..=9 {
-    is_checked = level is 1 | 9
-    if is_checked { expect_to_fit_short_phone(tab, height) }
+    if level is not 1 | 9 {
+      throw_round(tab)
+      continue
+    }
+
+    wait(1s)
+    expect_deal_to_fit(tab, width, height)
     make_claim(tab, "8 Gold")
     wait_for_verdict(tab)
-    if is_checked { expect_to_fit_short_phone(tab, height) }
+    wait(1s)
+    expect_deal_to_fit(tab, width, height)
     tab.click("Ride on")
   }
 }
@@ -218,9 +210,11 @@ test "a practice fits a short upright phone, on the bottom and top levels" {
   for level in ["Level 1: The Sump", "Level 9: Under the Wheel"] {
     tab.type("Level to practise", level)
     tab.click("Practise")
-    expect_to_fit_short_phone(tab, height)
+    wait(1s)
+    expect_deal_to_fit(tab, width, height)
     answer_and_skip(tab)
-    expect_to_fit_short_phone(tab, height)
+    wait(1s)
+    expect_deal_to_fit(tab, width, height)
     tab.click("Leave")
   }
 }
