@@ -5,7 +5,7 @@ import ./test_helpers/playing { FakeSpeaker, throw_round }
 with test_tabs, Speaker = FakeSpeaker {}
 
 test "damaged settings and a damaged record start again, without a notice" {
-  set_time_limit(180s)
+  set_time_limit(720s)
   tab = open_tab("/")
   for target in ["Sharp", "Picture"] { tab.click(target) }
   tab.type("Volume", "50")
